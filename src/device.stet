@@ -1,0 +1,21 @@
+// What the file system needs from a disk.
+
+pub const sector_size = 512
+
+pub data DeviceError { reason: Text }
+
+DeviceError is Shown {
+  fn text(self) -> Text { "the disk failed: {@reason}" }
+}
+
+// A disk of 512-byte sectors. Each transfer is a whole number of sectors, and lies within the disk.
+//
+// A crash has to leave each sector with either what it held at the last flush or something that was
+// written to it since, and never a mixture. Nothing is assumed about the order in which sectors are
+// saved between two flushes.
+pub trait Device: Owned {
+  sector_count(self) -> Size
+  read(edit self, sector: Size, edit into: [u8]) fails DeviceError
+  write(edit self, sector: Size, bytes: [u8]) fails DeviceError
+  flush(edit self) fails DeviceError
+}

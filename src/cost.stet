@@ -1,0 +1,51 @@
+// Counts what a disk is asked to do, and prices it in simulated time.
+import ./device { sector_size }
+
+const sectors_per_mebibyte = (1 << 20) / sector_size
+
+pub type Price = Duration where it >= 0s
+
+// What a disk charges for a seek, for each mebibyte that's read or written, and for a flush.
+pub data Prices { seek: Price, mebibyte: Price, flush: Price }
+
+pub const hard_disk = Prices { seek: 8ms, mebibyte: 7ms, flush: 4ms }
+pub const solid_state = Prices { seek: 60us, mebibyte: 2ms, flush: 500us }
+
+// A seek is a transfer that doesn't start where the one before it ended.
+pub data Traffic {
+  seeks: Int = 0,
+  sectors_read: Int = 0,
+  sectors_written: Int = 0,
+  flushes: Int = 0,
+}
+
+pub fn Prices.of(self, traffic: Traffic) -> Duration {
+  sectors = traffic.sectors_read + traffic.sectors_written
+  @seek * traffic.seeks + @mebibyte * sectors / sectors_per_mebibyte + @flush * traffic.flushes
+}
+
+// Follows the disk's head. The same type counts real transfers and rehearses planned ones, so
+// estimates and reports are in the same terms.
+pub type Meter { head: Int? = none, pub readonly traffic: Traffic = Traffic {} }
+
+pub fn Meter.new() -> Meter { Meter {} }
+
+// Returns a meter that has counted nothing, with its head where this one's is.
+pub fn Meter.rehearsal(self) -> Meter { Meter { head: @head } }
+
+pub fn Meter.read(edit self, sector: Int, count: Int) {
+  @move_over(sector, count)
+  @traffic.sectors_read += count
+}
+
+pub fn Meter.write(edit self, sector: Int, count: Int) {
+  @move_over(sector, count)
+  @traffic.sectors_written += count
+}
+
+pub fn Meter.flush(edit self) { @traffic.flushes += 1 }
+
+fn Meter.move_over(edit self, sector: Int, count: Int) {
+  if @head != sector { @traffic.seeks += 1 }
+  @head = sector + count
+}

@@ -1,10 +1,18 @@
 // The ways in which a call can fail, apart from a failure of the disk itself.
 
-pub type Error = | needs_recovery
+// Names are limited so that the file table always fits in the room that's kept for it.
+pub const max_name_size = 255
+
+pub type Error = missing | exists | bad_name | too_many_files | damaged | needs_recovery
 
 Error is Shown {
   fn text(self) -> Text {
     match self {
+      :missing => "there's no file of that name"
+      :exists => "there's already a file of that name"
+      :bad_name => "a name has to be from 1 to {max_name_size} bytes long"
+      :too_many_files => "the disk already has the max_files that it was formatted for"
+      :damaged => "the file system's records on the disk are damaged"
       :needs_recovery => "the disk failed during a change, so the file system has to be recovered"
     }
   }

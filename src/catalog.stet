@@ -1,0 +1,69 @@
+// Which files exist, where their blocks are, and which blocks are free.
+import ./block_map { BlockMap }
+import ./device { sector_size }
+import ./errors { Error, max_name_size }
+import ./space { FreeSpace, Run }
+
+pub const sectors_per_block = 8
+pub const block_size = sectors_per_block * sector_size
+
+// The bytes of the last block that lie past `size` are arbitrary. Nobody sees them, since a write
+// that lengthens a file supplies every new byte.
+pub data File { size: Int = 0, blocks: BlockMap }
+
+// Gives a file a new size, and puts the free blocks `fresh` in it from the block at `position`.
+pub data Update { name: Str, size: Int, position: Int = 0, fresh: List<Run> = [] }
+
+pub type Change = create(Str) | remove(Str) | update(Update)
+
+pub type Catalog {
+  pub readonly files: Map<Text, File>,
+  pub readonly space: FreeSpace,
+  max_files: Int,
+}
+
+pub fn Catalog.new(data_area: Run, max_files: Int) -> Catalog {
+  Catalog { files: Map(), space: FreeSpace(data_area), max_files }
+}
+
+pub fn Catalog.file(self, name: Str) -> read File fails Error {
+  @files.get(name) else fail :missing
+}
+
+pub fn Catalog.check_can_create(self, name: Str) fails Error {
+  if not 1 <= name.size <= max_name_size { fail :bad_name }
+  if @files.has(name) { fail :exists }
+  if @files.size >= @max_files { fail :too_many_files }
+}
+
+// Makes a change, whether it's new or was read from the disk, and returns the blocks that it freed.
+// It returns none for a change that makes no sense, and the catalog mustn't be used after that.
+pub fn Catalog.apply(edit self, change: Change) -> List<Run>? {
+  freed = match change {
+    :create(name) => {
+      @check_can_create(name) catch _ { return none }
+      @files[name] = File { blocks: BlockMap() }
+      List<Run>()
+    }
+    :remove(name) => (try @files.swap_remove(name)).blocks.all_runs()
+    :update(update) => try @update_file(update)
+  }
+
+  for run in freed { @space.release(run) }
+  freed
+}
+
+fn Catalog.update_file(edit self, update: Update) -> List<Run>? {
+  edit file = try @files.get(update.name)
+  if update.position > file.blocks.count { return none }
+  for run in update.fresh {
+    if run.count == 0 or not @space.occupy(run) { return none }
+  }
+
+  var freed = file.blocks.replace(update.position, update.fresh)
+  needed = update.size.ceil_div(block_size)
+  if needed > file.blocks.count { return none }
+  freed.append(file.blocks.truncate(needed))
+  file.size = update.size
+  freed
+}

@@ -1,0 +1,96 @@
+// Turns changes and whole catalogs into bytes, and back. Every number is a LEB128 varint.
+import cursor { Cursor }
+import leb128
+import ./catalog { Catalog, Change, Update }
+import ./errors { Error, max_name_size }
+import ./space { Run }
+
+const create_tag: u8 = 1
+const remove_tag: u8 = 2
+const update_tag: u8 = 3
+
+pub fn put_change(edit out: List<u8>, change: Change) {
+  match change {
+    :create(name) => {
+      out.push(create_tag)
+      cursor.put_length_prefixed(edit out, name)
+    }
+    :remove(name) => {
+      out.push(remove_tag)
+      cursor.put_length_prefixed(edit out, name)
+    }
+    :update(update) => {
+      out.push(update_tag)
+      cursor.put_length_prefixed(edit out, update.name)
+      put_number(edit out, update.size)
+      put_number(edit out, update.position)
+      put_runs(edit out, update.fresh)
+    }
+  }
+}
+
+pub fn read_change(edit input: Cursor) -> Change fails Error | cursor.Error {
+  tag = input.u8()
+  name = read_name(edit input)
+  if tag == create_tag { return :create(name) }
+  if tag == remove_tag { return :remove(name) }
+  if tag != update_tag { fail Error.damaged }
+  size = input.varint_size()
+  position = input.varint_size()
+  :update(Update { name, size, position, fresh: read_runs(edit input) })
+}
+
+// The file table has each file's name, size and runs.
+pub fn put_table(edit out: List<u8>, catalog: Catalog) {
+  for name, file in catalog.files {
+    cursor.put_length_prefixed(edit out, name)
+    put_number(edit out, file.size)
+    put_runs(edit out, file.blocks.all_runs())
+  }
+}
+
+// Adds a table's files to an empty catalog.
+pub fn load_table(edit catalog: Catalog, table: [u8]) fails Error {
+  var input = cursor.new(table)
+  while not input.is_at_end() {
+    load_file(edit catalog, edit input) catch _ { fail :damaged }
+  }
+}
+
+fn load_file(edit catalog: Catalog, edit input: Cursor) {
+  name = read_name(edit input)
+  size = input.varint_size()
+  fresh = read_runs(edit input)
+  _ = catalog.apply(:create(name)) else fail Error.damaged
+  _ = catalog.apply(:update(Update { name, size, fresh })) else fail Error.damaged
+}
+
+// The size of a table with the longest names, in which every block is a run of its own. A longer
+// run never takes more bytes for each of its blocks.
+pub fn max_table_size(max_files: Int, block_count: Int) -> Int {
+  per_file = number_size(max_name_size) + max_name_size + 2 * leb128.max_size
+  max_files * per_file + block_count * (number_size(block_count) + 1)
+}
+
+fn number_size(number: Int) -> Int { (u64(number) | 1).bit_width().ceil_div(7) }
+
+pub fn put_number(edit out: List<u8>, number: Int) { leb128.put(edit out, u64(number)) }
+
+fn put_runs(edit out: List<u8>, runs: [Run]) {
+  put_number(edit out, runs.size)
+  for run in runs {
+    put_number(edit out, run.start)
+    put_number(edit out, run.count)
+  }
+}
+
+fn read_runs(edit input: Cursor) -> List<Run> {
+  var runs = List<Run>()
+  for _ in 0..input.varint_size() {
+    runs.push(Run { start: input.varint_size(), count: input.varint_size() })
+  }
+
+  runs
+}
+
+fn read_name(edit input: Cursor) -> Str { input.length_prefixed().utf8() else fail Error.damaged }

@@ -1,0 +1,46 @@
+import ./catalog { block_size }
+
+test "a change reads back as it was written" (name: Text, size: Size, runs: List<(Size, Size)>) {
+  fresh = runs.map(((start, count)) => Run { start, count })
+  update = Update { name, size, position: size / 2, fresh }
+  for change in [Change.create(name), :remove(name), :update(update)] {
+    var bytes = List<u8>()
+    put_change(edit bytes, change)
+    var input = cursor.new(bytes)
+    expect read_change(edit input) == change and input.is_at_end()
+  }
+}
+
+const data_area = Run { start: 100, count: 200 }
+
+test "the largest table reads back, and fits the room that's kept for it" {
+  var catalog = Catalog(data_area, max_files: 2)
+  for index, letter in ["a", "b"] {
+    name = letter.repeat(max_name_size)
+    fresh = List.filled_by(100, block => Run { start: 100 + 2 * block + index, count: 1 })
+    expect catalog.apply(:create(name)) == []
+    expect catalog.apply(:update(Update { name, size: 100 * block_size - 1, fresh })) == []
+  }
+
+  var table = List<u8>(), loaded = Catalog(data_area, max_files: 2)
+  put_table(edit table, catalog)
+  expect table.size <= max_table_size(2, data_area.end())
+  load_table(edit loaded, table)
+  expect loaded.space.total == 0 and loaded.files.keys() == catalog.files.keys()
+  for name, file in catalog.files {
+    expect loaded.file(name).size == file.size
+    expect loaded.file(name).blocks.all_runs() == file.blocks.all_runs()
+  }
+}
+
+test "a table that's cut short, or gives a block to two files, is damaged" {
+  var catalog = Catalog(data_area, max_files: 2)
+  table = each<List<u8>>([1, 'a', 5, 1, 100], [1, 'a', 5, 1, 100, 1, 1, 'b', 5, 1, 100, 1])
+  expect load_table(edit catalog, table) fails :damaged
+}
+
+test "no table makes the reader panic" (table: List<u8>) {
+  var catalog = Catalog(data_area, max_files: 2)
+  load_table(edit catalog, table) catch error { expect error == :damaged }
+  expect catalog.files.size <= 2
+}

@@ -3,7 +3,15 @@
 // Names are limited so that the file table always fits in the room that's kept for it.
 pub const max_name_size = 255
 
-pub type Error = missing | exists | bad_name | too_many_files | damaged | needs_recovery
+pub type Error =
+  | missing
+  | exists
+  | bad_name
+  | too_many_files
+  | too_small
+  | not_formatted
+  | damaged
+  | needs_recovery
 
 Error is Shown {
   fn text(self) -> Text {
@@ -12,6 +20,8 @@ Error is Shown {
       :exists => "there's already a file of that name"
       :bad_name => "a name has to be from 1 to {max_name_size} bytes long"
       :too_many_files => "the disk already has the max_files that it was formatted for"
+      :too_small => "the disk has no room for data beside its journal_size and max_files"
+      :not_formatted => "the disk doesn't hold this kind of file system"
       :damaged => "the file system's records on the disk are damaged"
       :needs_recovery => "the disk failed during a change, so the file system has to be recovered"
     }

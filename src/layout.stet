@@ -1,0 +1,92 @@
+// Where things are on the disk. In order, it has the superblock, two slots for the file table, the
+// journal, and the data blocks.
+import crc
+import ./catalog { sectors_per_block }
+import ./device { sector_size }
+import ./encoding
+import ./errors { Error }
+import ./space { Run }
+
+// The sizes that are fixed when a disk is formatted.
+// - `max_files`: by default, one for each 64 KiB of the disk, and at least 16.
+// - `journal_size`: in bytes. By default it's 1/64 of the disk, from 16 KiB to 8 MiB. A write that
+//   doesn't fit in it can't be journaled, and the file system keeps up to this much in memory.
+pub data Options { max_files: Size? = none, journal_size: Size? = none }
+
+pub type Layout {
+  pub readonly block_count: Int,
+  pub readonly max_files: Int,
+  pub readonly journal_sectors: Int,
+}
+
+pub fn Layout.new(sector_count: Size, options: Options) -> Layout fails Error {
+  disk_size = sector_count * sector_size
+  max_files = options.max_files else max(disk_size / (64 << 10), 16)
+  journal_size = options.journal_size else (disk_size / 64).clamp(16 << 10, 8 << 20)
+  block_count = sector_count / sectors_per_block
+  checked(block_count, max_files, journal_size.ceil_div(sector_size)) else fail :too_small
+}
+
+// Returns none if there'd be no room for data.
+fn checked(block_count: Int, max_files: Int, journal_sectors: Int) -> Layout? {
+  // A file takes over a sector in the two tables, and ruling this out first avoids an overflow.
+  if max_files > block_count * sectors_per_block { return none }
+  layout = Layout { block_count, max_files, journal_sectors }
+  if layout.data_area().count > 0 { layout } else { none }
+}
+
+fn Layout.table_sectors(self) -> Int {
+  encoding.max_table_size(@max_files, @block_count).ceil_div(sector_size)
+}
+
+// Generations take turns with the two slots, so a new table never overwrites the one in use.
+pub fn Layout.table_start(self, generation: Int) -> Int { 1 + generation % 2 * @table_sectors() }
+
+pub fn Layout.journal_start(self) -> Int { 1 + 2 * @table_sectors() }
+
+pub fn Layout.data_area(self) -> Run {
+  start = (@journal_start() + @journal_sectors).ceil_div(sectors_per_block)
+  Run { start, count: @block_count - start }
+}
+
+// Sector 0. Each checkpoint starts a new generation by rewriting it, which switches to a new table
+// and retires every entry of the journal in one indivisible step.
+pub data Superblock { layout: Layout, generation: Int, table_size: Int, table_checksum: u64 }
+
+const magic = "3WAYSFS1"
+const checksum_at = sector_size - 8
+
+pub fn Superblock.encode(self) -> List<u8> {
+  var sector = copy magic.bytes
+  for number in [
+    @layout.block_count,
+    @layout.max_files,
+    @layout.journal_sectors,
+    @generation,
+    @table_size,
+  ] {
+    sector.put_le64(u64(number))
+  }
+
+  sector.put_le64(@table_checksum)
+  sector.grow_to(checksum_at, 0)
+  sector.put_le64(crc.crc64(0, sector))
+  sector
+}
+
+pub fn Superblock.decode(sector: [u8; sector_size], sector_count: Size) -> Superblock fails Error {
+  if not sector.starts_with(magic) { fail :not_formatted }
+  if sector.load_le64(checksum_at) != crc.crc64(0, sector[..checksum_at]) { fail :damaged }
+
+  block_count = number_at(sector, 8)
+  if block_count > sector_count / sectors_per_block { fail :damaged }
+  layout = checked(block_count, number_at(sector, 16), number_at(sector, 24)) else fail :damaged
+  table_size = number_at(sector, 40)
+  if table_size > layout.table_sectors() * sector_size { fail :damaged }
+  generation = number_at(sector, 32)
+  Superblock { layout, generation, table_size, table_checksum: sector.load_le64(48) }
+}
+
+fn number_at(sector: [u8], at: Int) -> Size fails Error {
+  Size.of(sector.load_le64(at)) else fail :damaged
+}

@@ -2,11 +2,73 @@
 
 pub module
 
+import ./src/catalog
 import ./src/device
+import ./src/drive { Drive }
+import ./src/errors
+import ./src/layout
 import ./src/memory_disk
+import ./src/volume { Volume }
 
 pub trait Device = device.Device
 pub type DeviceError = device.DeviceError
 pub type MemoryDisk = memory_disk.MemoryDisk
+pub type Error = errors.Error
+pub type Options = layout.Options
 
 pub const sector_size = device.sector_size
+pub const block_size = catalog.block_size
+
+// Each change is on the disk when its call returns, so there's nothing to close. A call that fails
+// with an Error has changed nothing. One that fails with a DeviceError may have taken effect, and
+// then others fail with `:needs_recovery` until `recover` has found out.
+pub unique type FileSystem<D: Device> { drive: Drive<D>, volume: Volume }
+
+// Erases the disk, and starts an empty file system on it.
+pub fn format<D: Device>(take disk: D, options: Options = Options {}) -> FileSystem<D>
+    fails Error | DeviceError {
+  var drive = Drive.new(disk)
+  formatted = volume.format(edit drive, options)
+  FileSystem { drive, volume: formatted }
+}
+
+// Opens the file system that's on the disk, and recovers it if it had crashed.
+pub fn mount<D: Device>(take disk: D) -> FileSystem<D> fails Error | DeviceError {
+  var drive = Drive.new(disk)
+  mounted = volume.mount(edit drive)
+  FileSystem { drive, volume: mounted }
+}
+
+// Mounts the same disk again, after it has failed.
+pub fn FileSystem.recover(edit self) fails Error | DeviceError {
+  @volume = volume.mount(edit @drive) catch error {
+    @drive.stop()
+    fail error
+  }
+}
+
+// Gives the disk back just as it is, which is what a crash would do.
+pub fn FileSystem.into_disk(take self) -> D { take @drive.device }
+
+// Makes an empty file.
+pub fn FileSystem.create(edit self, name: Str) fails Error | DeviceError {
+  @drive.check_working()
+  @volume.catalog.check_can_create(name)
+  @volume.commit(edit @drive, :create(name))
+}
+
+pub fn FileSystem.remove(edit self, name: Str) fails Error | DeviceError {
+  _ = @size(name)
+  @volume.commit(edit @drive, :remove(name))
+}
+
+// Lists the files, in order of name.
+pub fn FileSystem.names(self) -> List<Text> fails Error {
+  @drive.check_working()
+  @volume.catalog.files.keys().sorted()
+}
+
+pub fn FileSystem.size(self, name: Str) -> Size fails Error {
+  @drive.check_working()
+  @volume.catalog.file(name).size
+}

@@ -16,12 +16,14 @@ pub fn Drive.new(take device: D) -> Drive<D> { Drive { device, meter: Meter() } 
 
 pub fn Drive.read(edit self, sector: Int, edit into: [u8]) fails DeviceError | Error {
   @check_working()
+  if into.is_empty() { return }
   @meter.read(sector, into.size / sector_size)
   @device.read(sector, edit into)
 }
 
 pub fn Drive.write(edit self, sector: Int, bytes: [u8]) fails DeviceError | Error {
   @check_working()
+  if bytes.is_empty() { return }
   @meter.write(sector, bytes.size / sector_size)
   @has_failed = true
   @device.write(sector, bytes)
@@ -39,6 +41,8 @@ pub fn Drive.flush(edit self) fails DeviceError | Error {
 pub fn Drive.check_working(self) fails Error {
   if @has_failed { fail :needs_recovery }
 }
+
+pub fn Drive.stop(edit self) { @has_failed = true }
 
 // Starts again after a failure. It flushes, so that whatever is read afterward can't still be lost.
 pub fn Drive.restart(edit self) fails DeviceError | Error {

@@ -60,7 +60,7 @@ pub fn Journal.append<D: Device>(edit self, edit drive: Drive<D>, body: [u8]) {
 // Returns the bodies of this generation's entries, oldest first. One that a crash tore is left out.
 pub fn Journal.read_entries<D: Device>(self, edit drive: Drive<D>) -> List<List<u8>> {
   var area = List.filled(@capacity * sector_size, u8(0)), bodies = List<List<u8>>(), at = 0
-  if @capacity > 0 { drive.read(@start, edit area) }
+  drive.read(@start, edit area)
   while entry_at(area[at * sector_size..], @generation) is some(body) {
     decreases @capacity - at
 

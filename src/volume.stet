@@ -1,0 +1,97 @@
+// A mounted file system's state, and the steps that keep it safe on the disk. What the disk holds
+// is always the table that the superblock names, followed by the journal's entries of that
+// generation.
+import crc
+import cursor
+import ./catalog { Catalog, Change }
+import ./device { Device, sector_size }
+import ./drive { Drive }
+import ./encoding
+import ./errors { Error }
+import ./journal { Journal }
+import ./layout { Layout, Options, Superblock }
+
+pub type Volume { layout: Layout, pub readonly catalog: Catalog, pub readonly journal: Journal }
+
+fn empty(layout: Layout, generation: Int) -> Volume {
+  catalog = Catalog(layout.data_area(), layout.max_files)
+  Volume { layout, catalog, journal: Journal(layout, generation) }
+}
+
+pub fn format<D: Device>(edit drive: Drive<D>, options: Options) -> Volume {
+  layout = Layout(drive.device.sector_count(), options)
+
+  // The old superblock goes first, so that a crash can't leave an old file system half erased. The
+  // journal is erased because an old one's generations will come around again.
+  drive.write(0, [u8(0); sector_size])
+  drive.flush()
+  drive.write(layout.journal_start(), List.filled(layout.journal_sectors * sector_size, u8(0)))
+
+  var volume = empty(layout, 0)
+  volume.checkpoint(edit drive)
+  volume
+}
+
+pub fn mount<D: Device>(edit drive: Drive<D>) -> Volume {
+  if drive.device.sector_count() == 0 { fail Error.not_formatted }
+  drive.restart()
+  var sector = [u8(0); sector_size]
+  drive.read(0, edit sector)
+  superblock = Superblock.decode(sector, drive.device.sector_count())
+
+  var volume = empty(superblock.layout, superblock.generation)
+  encoding.load_table(edit volume.catalog, read_table(edit drive, superblock))
+  for body in volume.journal.read_entries(edit drive) {
+    volume.replay(body) catch _ { fail Error.damaged }
+  }
+
+  // This is needed even if there were no entries. Pieces of a torn one may still be there, and in
+  // the same generation, pieces of a new one could complete it and bring back a write that was
+  // absent.
+  volume.checkpoint(edit drive)
+  volume
+}
+
+fn read_table<D: Device>(edit drive: Drive<D>, superblock: Superblock) -> List<u8> {
+  var table = List.filled(superblock.table_size.round_up(sector_size), u8(0))
+  drive.read(superblock.layout.table_start(superblock.generation), edit table)
+  table.truncate(superblock.table_size)
+  if crc.crc64(0, table) != superblock.table_checksum { fail Error.damaged }
+  table
+}
+
+fn Volume.replay(edit self, body: [u8]) {
+  var input = cursor.new(body)
+  _ = @catalog.apply(encoding.read_change(edit input)) else fail Error.damaged
+}
+
+// Makes a change atomically. The caller has checked that it makes sense.
+pub fn Volume.commit<D: Device>(edit self, edit drive: Drive<D>, change: Change) {
+  var body = List<u8>()
+  encoding.put_change(edit body, change)
+
+  // If the entry doesn't fit, the checkpoint's new table commits the change instead.
+  has_room = @journal.has_room(body.size)
+  if has_room { @journal.append(edit drive, body) }
+  _ = @catalog.apply(change) else panic("a new change has been checked")
+  if not has_room { @checkpoint(edit drive) }
+}
+
+// Saves the file table, and empties the journal.
+pub fn Volume.checkpoint<D: Device>(edit self, edit drive: Drive<D>) {
+  var table = List<u8>()
+  encoding.put_table(edit table, @catalog)
+  superblock = Superblock {
+    layout: @layout,
+    generation: @journal.generation + 1,
+    table_size: table.size,
+    table_checksum: crc.crc64(0, table),
+  }
+
+  table.grow_to(table.size.round_up(sector_size), 0)
+  drive.write(@layout.table_start(superblock.generation), table)
+  drive.flush()
+  drive.write(0, superblock.encode())
+  drive.flush()
+  @journal = Journal(@layout, superblock.generation)
+}

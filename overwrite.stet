@@ -5,10 +5,12 @@ pub module
 import ./src/catalog
 import ./src/device
 import ./src/drive { Drive }
+import ./src/edits { Edit, resizing, writing_at }
 import ./src/errors
 import ./src/layout
 import ./src/memory_disk
 import ./src/volume { Volume }
+import ./src/writing
 
 pub trait Device = device.Device
 pub type DeviceError = device.DeviceError
@@ -71,4 +73,50 @@ pub fn FileSystem.names(self) -> List<Text> fails Error {
 pub fn FileSystem.size(self, name: Str) -> Size fails Error {
   @drive.check_working()
   @volume.catalog.file(name).size
+}
+
+// The bytes that are free for files, which take a whole number of blocks each.
+pub fn FileSystem.free_space(self) -> Size fails Error {
+  @drive.check_working()
+  @volume.catalog.space.total * block_size
+}
+
+// Fills `into` from `offset` onward. Returns the number of bytes read, which is smaller only where
+// the file ends.
+pub fn FileSystem.read_into(edit self, name: Str, offset: Size, edit into: [u8]) -> Size
+    fails Error | DeviceError {
+  count = (@size(name) - offset).clamp(0, into.size)
+  @volume.read_bytes(edit @drive, @volume.file(name), offset, edit into[..count])
+  count
+}
+
+// Returns `count` bytes from `offset` onward, or as many of them as the file has. With just a name,
+// it returns the whole file.
+pub fn FileSystem.read(edit self, name: Str, offset: Size = 0, count: Size? = none) -> List<u8>
+    fails Error | DeviceError {
+  available = max(@size(name) - offset, 0)
+  var bytes = List.filled(min(count else available, available), u8(0))
+  _ = @read_into(name, offset, edit bytes)
+  bytes
+}
+
+// Puts bytes at `offset`, lengthening the file if need be. A gap after its old end reads as zeros.
+pub fn FileSystem.write(edit self, name: Str, offset: Size, bytes: [u8]) fails Error | DeviceError {
+  @make(writing_at(name, @size(name), offset, bytes))
+}
+
+// Replaces all that the file holds, and so its size too, in one atomic write.
+pub fn FileSystem.replace(edit self, name: Str, bytes: [u8]) fails Error | DeviceError {
+  @make(Edit { name, start: 0, bytes, size: bytes.size })
+}
+
+// Cuts the file short, or lengthens it with zeros, in one atomic write.
+pub fn FileSystem.resize(edit self, name: Str, size: Size) fails Error | DeviceError {
+  @make(resizing(name, @size(name), size))
+}
+
+fn FileSystem.make(edit self, change: Edit) fails Error | DeviceError {
+  if change.size == @size(change.name) and change.end() == change.start { return }
+  update = writing.plan_redirect(@volume, change) else fail Error.full
+  writing.redirect(edit @volume, edit @drive, change, update)
 }

@@ -59,3 +59,47 @@ test "after the disk fails, calls are refused until a recovery succeeds" {
   files.recover()
   expect files.names() == ["a"]
 }
+
+// No byte is zero, and different seeds give different bytes.
+fn pattern(size: Int, seed: Int) -> List<u8> {
+  List.filled_by(size, at => u8((at + at / 251 + seed * 37) % 255 + 1))
+}
+
+test "a file reads back in any piece, before and after a power cut" {
+  var files = small(), expected = pattern(20_000, 1)
+  files.create("a")
+  files.replace("a", expected)
+  files.write("a", 4000, pattern(5000, 2))
+  expected[4000..9000].copy_from(pattern(5000, 2))
+
+  expect files.read("a", 511, 9000) == expected[511..9511]
+  expect files.read("a", 19_990, 100) == expected[19_990..]
+  expect files.read("a", 30_000) == []
+  var mounted = after_power_cut(files)
+  expect mounted.read("a") == expected
+}
+
+test "a gap reads as zeros, whatever the file held there before" {
+  var files = small()
+  files.create("a")
+  files.replace("a", pattern(9000, 1))
+  files.resize("a", 10)
+  files.write("a", 5000, "end")
+  files.resize("a", 5010)
+  files.write("a", 9000, "")
+  expect files.read("a") == concat([pattern(10, 1), [u8(0); 4990], "end", [u8(0); 7]])
+}
+
+test "a write that doesn't fit is refused, and changes nothing" {
+  var files = small()
+  room = files.free_space()
+  files.create("a")
+  files.replace("a", pattern(room, 1))
+  expect files.write("a", room, "x") fails Error.full
+  expect files.write("a", 1 << 56, "x") fails Error.full
+  expect files.replace("a", pattern(room, 2)) fails Error.full
+  expect files.read("a") == pattern(room, 1)
+
+  files.resize("a", 1)
+  expect files.free_space() == room - block_size
+}

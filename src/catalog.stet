@@ -67,3 +67,42 @@ fn Catalog.update_file(edit self, update: Update) -> List<Run>? {
   file.size = update.size
   freed
 }
+
+// `count` sectors that lie side by side both in a file, from `in_file`, and on the disk.
+pub data Extent { in_file: Int, on_disk: Int, count: Int }
+
+// The part of a buffer that goes with this extent, if the buffer starts at the file's sector
+// `first`.
+pub fn Extent.byte_range(self, first: Int) -> (Int, Int) {
+  ((@in_file - first) * sector_size, (@in_file - first + @count) * sector_size)
+}
+
+pub type Extents { blocks: read BlockMap, at: Int, end: Int }
+
+// Says where `count` of the file's sectors are, from `first` onward.
+pub fn File.extents(self, first: Int, count: Int) -> Extents {
+  Extents { blocks: @blocks, at: first, end: first + count }
+}
+
+pub Extents is Iterator {
+  fn next(edit self) -> Extent? {
+    if @at == @end { return none }
+    run = @blocks.run_at(@at / sectors_per_block)
+    on_disk = run.start * sectors_per_block + @at % sectors_per_block
+    count = min(run.end() * sectors_per_block - on_disk, @end - @at)
+    @at += count
+    Extent { in_file: @at - count, on_disk, count }
+  }
+}
+
+// Says where the fresh blocks are, as far as the file's sector `end`.
+pub fn Update.extents(self, end: Int) -> List<Extent> {
+  var extents = List<Extent>(), in_file = @position * sectors_per_block
+  for run in @fresh {
+    count = min(run.count * sectors_per_block, end - in_file)
+    extents.push(Extent { in_file, on_disk: run.start * sectors_per_block, count })
+    in_file += count
+  }
+
+  extents
+}

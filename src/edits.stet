@@ -5,6 +5,18 @@ import ./device { sector_size }
 // never past the file's old end.
 pub data Edit { name: Str, start: Int, zeros: Int = 0, bytes: [u8], size: Int }
 
+pub fn writing_at(name: Str, old_size: Int, offset: Int, bytes: [u8]) -> Edit {
+  // As elsewhere, writing nothing past a file's end doesn't lengthen it.
+  if bytes.is_empty() { return resizing(name, old_size, old_size) }
+  start = min(offset, old_size)
+  Edit { name, start, zeros: offset - start, bytes, size: max(old_size, offset + bytes.size) }
+}
+
+pub fn resizing(name: Str, old_size: Int, size: Int) -> Edit {
+  start = min(size, old_size)
+  Edit { name, start, zeros: size - start, bytes: "", size }
+}
+
 pub fn Edit.end(self) -> Int { @start + @zeros + @bytes.size }
 
 // The sectors of a file from `first` up to `end`.

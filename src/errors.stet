@@ -7,6 +7,7 @@ pub type Error =
   | missing
   | exists
   | bad_name
+  | full
   | too_many_files
   | too_small
   | not_formatted
@@ -19,6 +20,7 @@ Error is Shown {
       :missing => "there's no file of that name"
       :exists => "there's already a file of that name"
       :bad_name => "a name has to be from 1 to {max_name_size} bytes long"
+      :full => "the disk has too little free space to make this write atomically"
       :too_many_files => "the disk already has the max_files that it was formatted for"
       :too_small => "the disk has no room for data beside its journal_size and max_files"
       :not_formatted => "the disk doesn't hold this kind of file system"

@@ -3,7 +3,7 @@
 // generation.
 import crc
 import cursor
-import ./catalog { Catalog, Change }
+import ./catalog { Catalog, Change, File }
 import ./device { Device, sector_size }
 import ./drive { Drive }
 import ./encoding
@@ -63,6 +63,56 @@ fn read_table<D: Device>(edit drive: Drive<D>, superblock: Superblock) -> List<u
 fn Volume.replay(edit self, body: [u8]) {
   var input = cursor.new(body)
   _ = @catalog.apply(encoding.read_change(edit input)) else fail Error.damaged
+}
+
+// Returns a file that's known to exist.
+pub fn Volume.file(self, name: Str) -> read File {
+  from self
+
+  @catalog.files.get(name) else panic("the name was looked up when the call began")
+}
+
+// Reads whole sectors of a file, from `first` onward.
+pub fn Volume.read_sectors<D: Device>(
+  self,
+  edit drive: Drive<D>,
+  file: File,
+  first: Int,
+  edit into: [u8],
+) {
+  for extent in file.extents(first, into.size / sector_size) {
+    (start, end) = extent.byte_range(first)
+    drive.read(extent.on_disk, edit into[start..end])
+  }
+}
+
+// Reads any bytes that lie within a file. Whole sectors go straight to `into`.
+pub fn Volume.read_bytes<D: Device>(
+  self,
+  edit drive: Drive<D>,
+  file: File,
+  offset: Int,
+  edit into: [u8],
+) {
+  var done = 0
+  while done < into.size {
+    decreases into.size - done
+
+    first = (offset + done) / sector_size
+    skip = (offset + done) % sector_size
+    left = into.size - done
+    if skip == 0 and left >= sector_size {
+      count = left - left % sector_size
+      @read_sectors(edit drive, file, first, edit into[done..done + count])
+      done += count
+    } else {
+      count = min(left, sector_size - skip)
+      var sector = [u8(0); sector_size]
+      @read_sectors(edit drive, file, first, edit sector)
+      into[done..done + count].copy_from(sector[skip..skip + count])
+      done += count
+    }
+  }
 }
 
 // Makes a change atomically. The caller has checked that it makes sense.

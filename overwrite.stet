@@ -115,8 +115,14 @@ pub fn FileSystem.resize(edit self, name: Str, size: Size) fails Error | DeviceE
   @make(resizing(name, @size(name), size))
 }
 
+// Copies the journaled writes home now. That happens anyway when the journal fills, and at a mount.
+pub fn FileSystem.checkpoint(edit self) fails Error | DeviceError {
+  @drive.check_working()
+  @volume.checkpoint(edit @drive)
+}
+
 fn FileSystem.make(edit self, change: Edit) fails Error | DeviceError {
   if change.size == @size(change.name) and change.end() == change.start { return }
-  update = writing.plan_redirect(@volume, change) else fail Error.full
-  writing.redirect(edit @volume, edit @drive, change, update)
+  plan = writing.plan_redirect(@volume, change) else writing.plan_journal(@volume, change)
+  writing.carry_out(edit @volume, edit @drive, change, plan else fail Error.full)
 }

@@ -103,3 +103,49 @@ test "a write that doesn't fit is refused, and changes nothing" {
   files.resize("a", 1)
   expect files.free_space() == room - block_size
 }
+
+fn FileSystem.journal(edit self, name: Str, offset: Int, bytes: [u8]) {
+  change = writing_at(name, @size(name), offset, bytes)
+  plan = writing.plan_journal(@volume, change) else panic("it can't be journaled")
+  writing.carry_out(edit @volume, edit @drive, change, plan)
+}
+
+test "a full disk can still be edited, through the journal" {
+  var files = small(), expected = pattern(files.free_space(), 1)
+  files.create("a")
+  files.replace("a", expected)
+  for round in 0..30 {
+    files.write("a", round * 700, pattern(1000, round))
+    expected[round * 700..round * 700 + 1000].copy_from(pattern(1000, round))
+    expect files.read("a") == expected
+  }
+
+  if each(false, true) { files.checkpoint() }
+  var mounted = after_power_cut(files)
+  expect mounted.read("a") == expected
+}
+
+test "a journaled write can lengthen a file" {
+  var files = small()
+  files.create("a")
+  files.journal("a", 0, "start")
+  files.journal("a", 5000, "end")
+  var mounted = after_power_cut(files)
+  expect mounted.read("a") == concat(["start", [u8(0); 4995], "end"])
+}
+
+test "an older journaled write doesn't override a redirected one, or the block's next owner" {
+  var files = small()
+  for name in ["a", "b"] { files.create(name) }
+  files.replace("a", pattern(block_size, 1))
+  block = files.volume.file("a").blocks.all_runs()
+  files.journal("a", 100, pattern(1000, 2))
+  files.replace("a", pattern(block_size, 3))
+  files.replace("b", pattern(block_size, 4))
+  expect files.volume.file("b").blocks.all_runs() == block
+
+  if each(false, true) { files.checkpoint() }
+  var mounted = after_power_cut(files)
+  expect mounted.read("a") == pattern(block_size, 3)
+  expect mounted.read("b") == pattern(block_size, 4)
+}

@@ -2,6 +2,7 @@
 import cursor { Cursor }
 import leb128
 import ./catalog { Catalog, Change, Update }
+import ./device { sector_size }
 import ./errors { Error, max_name_size }
 import ./space { Run }
 
@@ -40,6 +41,22 @@ pub fn read_change(edit input: Cursor) -> Change fails Error | cursor.Error {
   :update(Update { name, size, position, fresh: read_runs(edit input) })
 }
 
+// A journaled write is its update, the place in the file of its first sector, and its sectors.
+pub fn put_entry(edit out: List<u8>, update: Update, first: Int, sectors: [u8]) {
+  put_change(edit out, :update(update))
+  put_number(edit out, first)
+  out.extend(sectors)
+}
+
+// The size of the journal's entry for an update that comes with this many sectors, or with none.
+pub fn entry_size(update: Update, first: Int, sector_count: Int) -> Int {
+  name = number_size(update.name.size) + update.name.size
+  runs = number_size(update.fresh.size)
+    + update.fresh.sum(run => number_size(run.start) + number_size(run.count))
+  sectors = if sector_count == 0 { 0 } else { number_size(first) + sector_count * sector_size }
+  1 + name + number_size(update.size) + number_size(update.position) + runs + sectors
+}
+
 // The file table has each file's name, size and runs.
 pub fn put_table(edit out: List<u8>, catalog: Catalog) {
   for name, file in catalog.files {
@@ -74,7 +91,7 @@ pub fn max_table_size(max_files: Int, block_count: Int) -> Int {
 
 fn number_size(number: Int) -> Int { (u64(number) | 1).bit_width().ceil_div(7) }
 
-pub fn put_number(edit out: List<u8>, number: Int) { leb128.put(edit out, u64(number)) }
+fn put_number(edit out: List<u8>, number: Int) { leb128.put(edit out, u64(number)) }
 
 fn put_runs(edit out: List<u8>, runs: [Run]) {
   put_number(edit out, runs.size)

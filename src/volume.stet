@@ -3,7 +3,8 @@
 // generation.
 import crc
 import cursor
-import ./catalog { Catalog, Change, File }
+import ./backlog { Backlog }
+import ./catalog { Catalog, Change, File, Update, sectors_per_block }
 import ./device { Device, sector_size }
 import ./drive { Drive }
 import ./encoding
@@ -11,11 +12,16 @@ import ./errors { Error }
 import ./journal { Journal }
 import ./layout { Layout, Options, Superblock }
 
-pub type Volume { layout: Layout, pub readonly catalog: Catalog, pub readonly journal: Journal }
+pub type Volume {
+  layout: Layout,
+  pub readonly catalog: Catalog,
+  pub readonly journal: Journal,
+  pub readonly backlog: Backlog,
+}
 
 fn empty(layout: Layout, generation: Int) -> Volume {
   catalog = Catalog(layout.data_area(), layout.max_files)
-  Volume { layout, catalog, journal: Journal(layout, generation) }
+  Volume { layout, catalog, journal: Journal(layout, generation), backlog: Backlog() }
 }
 
 pub fn format<D: Device>(edit drive: Drive<D>, options: Options) -> Volume {
@@ -62,7 +68,37 @@ fn read_table<D: Device>(edit drive: Drive<D>, superblock: Superblock) -> List<u
 
 fn Volume.replay(edit self, body: [u8]) {
   var input = cursor.new(body)
-  _ = @catalog.apply(encoding.read_change(edit input)) else fail Error.damaged
+  change = encoding.read_change(edit input)
+  if not @apply(change) { fail Error.damaged }
+  if input.is_at_end() { return }
+
+  :update(update) = change else fail Error.damaged
+  first = input.varint_size()
+  room = @file(update.name).blocks.count * sectors_per_block - first
+  if input.rest.size % sector_size != 0 or input.rest.size / sector_size > room {
+    fail Error.damaged
+  }
+
+  @hold(update.name, first, input.rest)
+}
+
+// A new change and a replayed one both come through here and `hold`, in the same order. So a
+// recovery forgets the journaled sectors of a freed block just where the running system did.
+fn Volume.apply(edit self, change: Change) -> Bool {
+  freed = @catalog.apply(change) else return false
+  for run in freed {
+    @backlog.forget(run.start * sectors_per_block, run.count * sectors_per_block)
+  }
+
+  true
+}
+
+fn Volume.hold(edit self, name: Str, first: Int, sectors: [u8]) {
+  file = @catalog.files.get(name) else panic("the file was just updated")
+  for extent in file.extents(first, sectors.size / sector_size) {
+    (start, end) = extent.byte_range(first)
+    @backlog.put(extent.on_disk, sectors[start..end])
+  }
 }
 
 // Returns a file that's known to exist.
@@ -82,7 +118,7 @@ pub fn Volume.read_sectors<D: Device>(
 ) {
   for extent in file.extents(first, into.size / sector_size) {
     (start, end) = extent.byte_range(first)
-    drive.read(extent.on_disk, edit into[start..end])
+    @backlog.read(edit drive, extent.on_disk, edit into[start..end])
   }
 }
 
@@ -123,12 +159,30 @@ pub fn Volume.commit<D: Device>(edit self, edit drive: Drive<D>, change: Change)
   // If the entry doesn't fit, the checkpoint's new table commits the change instead.
   has_room = @journal.has_room(body.size)
   if has_room { @journal.append(edit drive, body) }
-  _ = @catalog.apply(change) else panic("a new change has been checked")
+  if not @apply(change) { panic("a new change has been checked") }
   if not has_room { @checkpoint(edit drive) }
 }
 
-// Saves the file table, and empties the journal.
+// Makes an update atomically, along with new contents for the file's sectors from `first` onward.
+pub fn Volume.commit_sectors<D: Device>(
+  edit self,
+  edit drive: Drive<D>,
+  update: Update,
+  first: Int,
+  sectors: [u8],
+) {
+  if sectors.is_empty() { return @commit(edit drive, :update(update)) }
+  var body = List<u8>()
+  encoding.put_entry(edit body, update, first, sectors)
+  if not @journal.has_room(body.size) { @checkpoint(edit drive) }
+  @journal.append(edit drive, body)
+  if not @apply(:update(update)) { panic("a new change has been checked") }
+  @hold(update.name, first, sectors)
+}
+
+// Copies the journaled sectors home, saves the file table, and empties the journal.
 pub fn Volume.checkpoint<D: Device>(edit self, edit drive: Drive<D>) {
+  @backlog.copy_home(edit drive)
   var table = List<u8>()
   encoding.put_table(edit table, @catalog)
   superblock = Superblock {

@@ -3,24 +3,67 @@ import ./catalog { Update, block_size, sectors_per_block }
 import ./device { Device, sector_size }
 import ./drive { Drive }
 import ./edits { Edit, Image, Span }
+import ./encoding
+import ./journal
 import ./volume { Volume }
 
 // A long write goes to the disk in pieces of this many sectors, which stay in the processor's
 // cache.
 const piece_sectors = 256
 
-// Returns none if there aren't enough free blocks for all that the edit touches.
-pub fn plan_redirect(state: Volume, change: Edit) -> Update? {
+pub type Plan = journal(Update) | redirect(Update)
+
+// A write can be journaled if its entry fits in an empty journal, and there are free blocks for
+// what it adds to the file.
+pub fn plan_journal(state: Volume, change: Edit) -> Plan? {
+  from change
+
+  had = state.file(change.name).blocks.count
+  needed = change.size.ceil_div(block_size)
+  update = try with_fresh_blocks(state, change, had, max(needed - had, 0))
+  span = change.span(sector_size)
+  entry_sectors = journal.sectors_for(encoding.entry_size(update, span.first, span.count()))
+  if entry_sectors <= state.journal.capacity { :journal(update) } else { none }
+}
+
+// A write can be redirected if there are free blocks for all that it touches.
+pub fn plan_redirect(state: Volume, change: Edit) -> Plan? {
   from change
 
   span = change.span(block_size)
-  position = span.first / sectors_per_block
+  count = span.count().ceil_div(sectors_per_block)
+  :redirect(try with_fresh_blocks(state, change, span.first / sectors_per_block, count))
+}
+
+fn with_fresh_blocks(state: Volume, change: Edit, position: Int, count: Int) -> Update? {
+  from change
+
+  if count == 0 { return Update { name: change.name, size: change.size } }
   preferred = state.file(change.name).blocks.seamless_at(position)
-  fresh = try state.catalog.space.find(span.count().ceil_div(sectors_per_block), preferred)
+  fresh = try state.catalog.space.find(count, preferred)
   Update { name: change.name, size: change.size, position, fresh }
 }
 
-pub fn redirect<D: Device>(edit state: Volume, edit drive: Drive<D>, change: Edit, update: Update) {
+pub fn carry_out<D: Device>(edit state: Volume, edit drive: Drive<D>, change: Edit, plan: Plan) {
+  match plan {
+    :journal(update) => write_to_journal(edit state, edit drive, change, update)
+    :redirect(update) => redirect(edit state, edit drive, change, update)
+  }
+}
+
+fn write_to_journal<D: Device>(
+  edit state: Volume,
+  edit drive: Drive<D>,
+  change: Edit,
+  update: Update,
+) {
+  span = change.span(sector_size)
+  var sectors = List.filled(span.count() * sector_size, u8(0))
+  read_image(state, edit drive, change, span).copy_to(span.first, edit sectors)
+  state.commit_sectors(edit drive, update, span.first, sectors)
+}
+
+fn redirect<D: Device>(edit state: Volume, edit drive: Drive<D>, change: Edit, update: Update) {
   span = change.span(block_size)
   image = read_image(state, edit drive, change, span)
   var buffer = List.filled(min(span.count(), piece_sectors) * sector_size, u8(0))

@@ -123,6 +123,8 @@ pub fn FileSystem.checkpoint(edit self) fails Error | DeviceError {
 
 fn FileSystem.make(edit self, change: Edit) fails Error | DeviceError {
   if change.size == @size(change.name) and change.end() == change.start { return }
-  plan = writing.plan_redirect(@volume, change) else writing.plan_journal(@volume, change)
+  plan = writing.plan(@volume, change, :patch)
+    else writing.plan(@volume, change, :redirect)
+    else writing.plan(@volume, change, :journal)
   writing.carry_out(edit @volume, edit @drive, change, plan else fail Error.full)
 }

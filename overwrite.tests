@@ -106,7 +106,7 @@ test "a write that doesn't fit is refused, and changes nothing" {
 
 fn FileSystem.journal(edit self, name: Str, offset: Int, bytes: [u8]) {
   change = writing_at(name, @size(name), offset, bytes)
-  plan = writing.plan_journal(@volume, change) else panic("it can't be journaled")
+  plan = writing.plan(@volume, change, :journal) else panic("it can't be journaled")
   writing.carry_out(edit @volume, edit @drive, change, plan)
 }
 
@@ -148,4 +148,36 @@ test "an older journaled write doesn't override a redirected one, or the block's
   var mounted = after_power_cut(files)
   expect mounted.read("a") == pattern(block_size, 3)
   expect mounted.read("b") == pattern(block_size, 4)
+}
+
+fn FileSystem.can_patch(self, name: Str, offset: Int, count: Int) -> Bool {
+  bytes = pattern(count, 0)
+  writing.plan(@volume, writing_at(name, @size(name), offset, bytes), :patch) is not none
+}
+
+test "a patch is safe only within one sector of the file's present size" {
+  var files = small()
+  files.create("a")
+  files.replace("a", pattern(2000, 1))
+  files.checkpoint()
+  expect files.can_patch("a", 512, 512) and files.can_patch("a", 1999, 1)
+  expect not files.can_patch("a", 511, 2) and not files.can_patch("a", 1999, 2)
+}
+
+test "a sector that the journal has isn't patched until it has been copied home" {
+  var files = small()
+  files.create("a")
+  files.replace("a", pattern(2000, 1))
+  files.checkpoint()
+  files.journal("a", 0, "older")
+  expect not files.can_patch("a", 100, 5) and files.can_patch("a", 512, 5)
+
+  if each(false, true) {
+    files.checkpoint()
+    expect files.can_patch("a", 0, 5)
+  }
+
+  files.write("a", 0, "newer")
+  var mounted = after_power_cut(files)
+  expect mounted.read("a", 0, 5) == "newer".bytes
 }

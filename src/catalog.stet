@@ -84,6 +84,10 @@ pub fn File.extents(self, first: Int, count: Int) -> Extents {
   Extents { blocks: @blocks, at: first, end: first + count }
 }
 
+pub fn File.on_disk(self, sector: Int) -> Int {
+  @blocks.run_at(sector / sectors_per_block).start * sectors_per_block + sector % sectors_per_block
+}
+
 pub Extents is Iterator {
   fn next(edit self) -> Extent? {
     if @at == @end { return none }

@@ -180,6 +180,14 @@ pub fn Volume.commit_sectors<D: Device>(
   @hold(update.name, first, sectors)
 }
 
+// Overwrites one sector where it lies, which the disk does atomically.
+pub fn Volume.patch<D: Device>(self, edit drive: Drive<D>, sector: Int, bytes: [u8; sector_size]) {
+  require not @backlog.has(sector)
+
+  drive.write(sector, bytes)
+  drive.flush()
+}
+
 // Copies the journaled sectors home, saves the file table, and empties the journal.
 pub fn Volume.checkpoint<D: Device>(edit self, edit drive: Drive<D>) {
   @backlog.copy_home(edit drive)

@@ -1,5 +1,6 @@
 // Plans a write, and carries the plan out.
 import ./catalog { Update, block_size, sectors_per_block }
+import ./choice { Method }
 import ./device { Device, sector_size }
 import ./drive { Drive }
 import ./edits { Edit, Image, Span }
@@ -11,11 +12,33 @@ import ./volume { Volume }
 // cache.
 const piece_sectors = 256
 
-pub type Plan = journal(Update) | redirect(Update)
+// A patch holds the disk's sector that it overwrites.
+pub type Plan = patch(Int) | journal(Update) | redirect(Update)
+
+// Returns none if the method isn't safe for this write.
+pub fn plan(state: Volume, change: Edit, method: Method) -> Plan? {
+  from change
+
+  match method {
+    :patch => :patch(try sector_to_patch(state, change))
+    :journal => :journal(try plan_journal(state, change))
+    :redirect => :redirect(try plan_redirect(state, change))
+  }
+}
+
+// A write can be patched if one sector is all that changes, which rules out a new size. The journal
+// mustn't have that sector, or its older bytes would later be copied over the patch.
+fn sector_to_patch(state: Volume, change: Edit) -> Int? {
+  file = state.file(change.name)
+  span = change.span(sector_size)
+  if span.count() != 1 or change.size != file.size { return none }
+  sector = file.on_disk(span.first)
+  if state.backlog.has(sector) { none } else { sector }
+}
 
 // A write can be journaled if its entry fits in an empty journal, and there are free blocks for
 // what it adds to the file.
-pub fn plan_journal(state: Volume, change: Edit) -> Plan? {
+fn plan_journal(state: Volume, change: Edit) -> Update? {
   from change
 
   had = state.file(change.name).blocks.count
@@ -23,16 +46,16 @@ pub fn plan_journal(state: Volume, change: Edit) -> Plan? {
   update = try with_fresh_blocks(state, change, had, max(needed - had, 0))
   span = change.span(sector_size)
   entry_sectors = journal.sectors_for(encoding.entry_size(update, span.first, span.count()))
-  if entry_sectors <= state.journal.capacity { :journal(update) } else { none }
+  if entry_sectors <= state.journal.capacity { update } else { none }
 }
 
 // A write can be redirected if there are free blocks for all that it touches.
-pub fn plan_redirect(state: Volume, change: Edit) -> Plan? {
+fn plan_redirect(state: Volume, change: Edit) -> Update? {
   from change
 
   span = change.span(block_size)
   count = span.count().ceil_div(sectors_per_block)
-  :redirect(try with_fresh_blocks(state, change, span.first / sectors_per_block, count))
+  with_fresh_blocks(state, change, span.first / sectors_per_block, count)
 }
 
 fn with_fresh_blocks(state: Volume, change: Edit, position: Int, count: Int) -> Update? {
@@ -44,11 +67,19 @@ fn with_fresh_blocks(state: Volume, change: Edit, position: Int, count: Int) -> 
   Update { name: change.name, size: change.size, position, fresh }
 }
 
-pub fn carry_out<D: Device>(edit state: Volume, edit drive: Drive<D>, change: Edit, plan: Plan) {
-  match plan {
+pub fn carry_out<D: Device>(edit state: Volume, edit drive: Drive<D>, change: Edit, chosen: Plan) {
+  match chosen {
+    :patch(sector) => patch(state, edit drive, change, sector)
     :journal(update) => write_to_journal(edit state, edit drive, change, update)
     :redirect(update) => redirect(edit state, edit drive, change, update)
   }
+}
+
+fn patch<D: Device>(state: Volume, edit drive: Drive<D>, change: Edit, sector: Int) {
+  span = change.span(sector_size)
+  var bytes = [u8(0); sector_size]
+  read_image(state, edit drive, change, span).copy_to(span.first, edit bytes)
+  state.patch(edit drive, sector, bytes)
 }
 
 fn write_to_journal<D: Device>(

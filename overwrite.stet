@@ -3,42 +3,59 @@
 pub module
 
 import ./src/catalog
+import ./src/choice
+import ./src/cost
 import ./src/device
 import ./src/drive { Drive }
 import ./src/edits { Edit, resizing, writing_at }
 import ./src/errors
+import ./src/estimating
 import ./src/layout
 import ./src/memory_disk
 import ./src/volume { Volume }
-import ./src/writing
+import ./src/writing { Plan }
+
+pub type Traffic = cost.Traffic
+
+pub type Price = cost.Price
 
 pub trait Device = device.Device
 pub type DeviceError = device.DeviceError
 pub type MemoryDisk = memory_disk.MemoryDisk
 pub type Error = errors.Error
 pub type Options = layout.Options
+pub type Prices = cost.Prices
+pub type Method = choice.Method
+pub type Estimate = choice.Estimate
+pub type Estimates = choice.Estimates
+pub type Choice = choice.Choice
 
 pub const sector_size = device.sector_size
 pub const block_size = catalog.block_size
+pub const hard_disk: Prices = cost.hard_disk
+pub const solid_state: Prices = cost.solid_state
 
 // Each change is on the disk when its call returns, so there's nothing to close. A call that fails
 // with an Error has changed nothing. One that fails with a DeviceError may have taken effect, and
 // then others fail with `:needs_recovery` until `recover` has found out.
-pub unique type FileSystem<D: Device> { drive: Drive<D>, volume: Volume }
+pub unique type FileSystem<D: Device> { drive: Drive<D>, volume: Volume, prices: Prices }
 
 // Erases the disk, and starts an empty file system on it.
-pub fn format<D: Device>(take disk: D, options: Options = Options {}) -> FileSystem<D>
-    fails Error | DeviceError {
+pub fn format<D: Device>(
+  take disk: D,
+  prices: Prices,
+  options: Options = Options {},
+) -> FileSystem<D> fails Error | DeviceError {
   var drive = Drive.new(disk)
   formatted = volume.format(edit drive, options)
-  FileSystem { drive, volume: formatted }
+  FileSystem { drive, volume: formatted, prices }
 }
 
 // Opens the file system that's on the disk, and recovers it if it had crashed.
-pub fn mount<D: Device>(take disk: D) -> FileSystem<D> fails Error | DeviceError {
+pub fn mount<D: Device>(take disk: D, prices: Prices) -> FileSystem<D> fails Error | DeviceError {
   var drive = Drive.new(disk)
   mounted = volume.mount(edit drive)
-  FileSystem { drive, volume: mounted }
+  FileSystem { drive, volume: mounted, prices }
 }
 
 // Mounts the same disk again, after it has failed.
@@ -101,17 +118,22 @@ pub fn FileSystem.read(edit self, name: Str, offset: Size = 0, count: Size? = no
 }
 
 // Puts bytes at `offset`, lengthening the file if need be. A gap after its old end reads as zeros.
-pub fn FileSystem.write(edit self, name: Str, offset: Size, bytes: [u8]) fails Error | DeviceError {
+// Like `replace` and `resize`, it returns how the write was made, or none if there was nothing to
+// write.
+pub fn FileSystem.write(edit self, name: Str, offset: Size, bytes: [u8]) -> ignorable Choice?
+    fails Error | DeviceError {
   @make(writing_at(name, @size(name), offset, bytes))
 }
 
 // Replaces all that the file holds, and so its size too, in one atomic write.
-pub fn FileSystem.replace(edit self, name: Str, bytes: [u8]) fails Error | DeviceError {
+pub fn FileSystem.replace(edit self, name: Str, bytes: [u8]) -> ignorable Choice?
+    fails Error | DeviceError {
   @make(Edit { name, start: 0, bytes, size: bytes.size })
 }
 
 // Cuts the file short, or lengthens it with zeros, in one atomic write.
-pub fn FileSystem.resize(edit self, name: Str, size: Size) fails Error | DeviceError {
+pub fn FileSystem.resize(edit self, name: Str, size: Size) -> ignorable Choice?
+    fails Error | DeviceError {
   @make(resizing(name, @size(name), size))
 }
 
@@ -121,10 +143,33 @@ pub fn FileSystem.checkpoint(edit self) fails Error | DeviceError {
   @volume.checkpoint(edit @drive)
 }
 
-fn FileSystem.make(edit self, change: Edit) fails Error | DeviceError {
-  if change.size == @size(change.name) and change.end() == change.start { return }
-  plan = writing.plan(@volume, change, :patch)
-    else writing.plan(@volume, change, :redirect)
-    else writing.plan(@volume, change, :journal)
-  writing.carry_out(edit @volume, edit @drive, change, plan else fail Error.full)
+fn FileSystem.make(edit self, change: Edit) -> Choice? fails Error | DeviceError {
+  if change.size == @size(change.name) and change.end() == change.start { return none }
+  patch = writing.plan(@volume, change, :patch)
+  journal = writing.plan(@volume, change, :journal)
+  redirect = writing.plan(@volume, change, :redirect)
+  estimates = Estimates {
+    patch: @estimate(change, patch),
+    journal: @estimate(change, journal),
+    redirect: @estimate(change, redirect),
+  }
+
+  chosen = choice.choose(estimates) else fail Error.full
+  plan = match chosen.method {
+    :patch => patch
+    :journal => journal
+    :redirect => redirect
+  }
+
+  writing.carry_out(
+    edit @volume,
+    edit @drive,
+    change,
+    plan else panic("only a plan has an estimate"),
+  )
+  chosen
+}
+
+fn FileSystem.estimate(self, change: Edit, plan: Plan?) -> Estimate? {
+  estimating.estimate(@volume, @drive.meter, @prices, change, try plan)
 }

@@ -1,13 +1,13 @@
 type Simulated = FileSystem<MemoryDisk>
 
 // Its journal has 32 sectors, and it has room for 16 files.
-fn small() -> Simulated { format(MemoryDisk(256 << 10)) }
+fn small() -> Simulated { format(MemoryDisk(256 << 10), hard_disk) }
 
 // Cuts the power so that nothing unflushed survives, and mounts the disk again.
 fn after_power_cut(take files: Simulated) -> Simulated {
   var disk = files.into_disk()
   disk.cut_power(_ => false)
-  mount(disk)
+  mount(disk, hard_disk)
 }
 
 test "files that were created and removed stay so, through many checkpoints" {
@@ -29,14 +29,14 @@ test "a name is refused if it's taken, and missing if it isn't" {
 }
 
 test "a disk that's blank or tiny is refused" {
-  expect mount(MemoryDisk(each(0, 256 << 10))) fails Error.not_formatted
-  expect format(MemoryDisk(each(0, 16 << 10))) fails Error.too_small
+  expect mount(MemoryDisk(each(0, 256 << 10)), hard_disk) fails Error.not_formatted
+  expect format(MemoryDisk(each(0, 16 << 10)), hard_disk) fails Error.too_small
 }
 
 test "formatting leaves nothing of the old file system" {
   var files = small()
   files.create("old")
-  expect after_power_cut(format(files.into_disk())).names() == []
+  expect after_power_cut(format(files.into_disk(), hard_disk)).names() == []
 }
 
 test "damage to the file table is reported" {
@@ -44,7 +44,7 @@ test "damage to the file table is reported" {
   files.create("a")
   var disk = after_power_cut(files).into_disk()
   disk.write(1, [u8(0); sector_size])
-  expect mount(disk) fails Error.damaged
+  expect mount(disk, hard_disk) fails Error.damaged
 }
 
 test "after the disk fails, calls are refused until a recovery succeeds" {
@@ -104,9 +104,10 @@ test "a write that doesn't fit is refused, and changes nothing" {
   expect files.free_space() == room - block_size
 }
 
-fn FileSystem.journal(edit self, name: Str, offset: Int, bytes: [u8]) {
+// Writes by a method that may not be the cheapest.
+fn FileSystem.write_by(edit self, method: Method, name: Str, offset: Int, bytes: [u8]) {
   change = writing_at(name, @size(name), offset, bytes)
-  plan = writing.plan(@volume, change, :journal) else panic("it can't be journaled")
+  plan = writing.plan(@volume, change, method) else panic("{method} isn't safe")
   writing.carry_out(edit @volume, edit @drive, change, plan)
 }
 
@@ -128,8 +129,8 @@ test "a full disk can still be edited, through the journal" {
 test "a journaled write can lengthen a file" {
   var files = small()
   files.create("a")
-  files.journal("a", 0, "start")
-  files.journal("a", 5000, "end")
+  files.write_by(:journal, "a", 0, "start")
+  files.write_by(:journal, "a", 5000, "end")
   var mounted = after_power_cut(files)
   expect mounted.read("a") == concat(["start", [u8(0); 4995], "end"])
 }
@@ -139,9 +140,9 @@ test "an older journaled write doesn't override a redirected one, or the block's
   for name in ["a", "b"] { files.create(name) }
   files.replace("a", pattern(block_size, 1))
   block = files.volume.file("a").blocks.all_runs()
-  files.journal("a", 100, pattern(1000, 2))
-  files.replace("a", pattern(block_size, 3))
-  files.replace("b", pattern(block_size, 4))
+  files.write_by(:journal, "a", 100, pattern(1000, 2))
+  files.write_by(:redirect, "a", 0, pattern(block_size, 3))
+  files.write_by(:redirect, "b", 0, pattern(block_size, 4))
   expect files.volume.file("b").blocks.all_runs() == block
 
   if each(false, true) { files.checkpoint() }
@@ -169,7 +170,7 @@ test "a sector that the journal has isn't patched until it has been copied home"
   files.create("a")
   files.replace("a", pattern(2000, 1))
   files.checkpoint()
-  files.journal("a", 0, "older")
+  files.write_by(:journal, "a", 0, "older")
   expect not files.can_patch("a", 100, 5) and files.can_patch("a", 512, 5)
 
   if each(false, true) {
@@ -180,4 +181,53 @@ test "a sector that the journal has isn't patched until it has been copied home"
   files.write("a", 0, "newer")
   var mounted = after_power_cut(files)
   expect mounted.read("a", 0, 5) == "newer".bytes
+}
+
+// It has a 2 MiB file named "a", and an empty journal of 4 MiB.
+fn roomy(prices: Prices) -> Simulated {
+  var files = format(MemoryDisk(12 << 20), prices, Options { journal_size: 4 << 20 })
+  files.create("a")
+  files.replace("a", List.filled(2 << 20, u8(1)))
+  files.checkpoint()
+  files
+}
+
+fn method_for(offset: Int, count: Int) -> Method? {
+  var files = roomy(hard_disk)
+  files.write("a", offset, List.filled(count, u8(2)))?.method
+}
+
+test method_for {
+  100, 20    => :patch
+  500, 20    => :journal
+  8192, 4096 => :journal
+  0, 1 << 20 => :redirect
+  100, 0     => none
+}
+
+test "the estimates for a tiny edit are what a hand calculation gives" {
+  // A sector takes 1 ms, and the journal has 8192 of them.
+  var files = roomy(Prices { seek: 100ms, mebibyte: 2048ms, flush: 10ms })
+  share = (2 * 100ms + 2 * 1ms + 2 * 10ms) / 8192
+  expect files.write("a", 100, "edit") == Choice {
+    method: :patch,
+    estimates: Estimates {
+      patch: Estimate { now: 101ms + 101ms + 10ms },
+      journal: Estimate { now: 101ms + 102ms + 10ms, later: 101ms + 2 * share },
+      redirect: Estimate { now: 108ms + 108ms + 10ms + 101ms + 10ms, later: share },
+    },
+  }
+}
+
+test "the prices decide: where only transfers cost anything, even a page is redirected" {
+  var files = roomy(Prices { seek: 0s, mebibyte: 2048ms, flush: 0s })
+  expect files.write("a", 8192, pattern(4096, 1))?.method == :redirect
+}
+
+test "journaling a sector again adds nothing to copy home" {
+  var files = roomy(hard_disk)
+  first = try files.write("a", 500, pattern(20, 1))?.estimates.journal
+  again = try files.write("a", 600, pattern(20, 2))
+  expect again.method == :journal and again.estimates.patch is none
+  expect first.later > 8ms and (try again.estimates.journal).later < 1ms
 }

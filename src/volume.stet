@@ -17,6 +17,7 @@ pub type Volume {
   pub readonly catalog: Catalog,
   pub readonly journal: Journal,
   pub readonly backlog: Backlog,
+  pub readonly table_sectors: Int = 0,  // As of the last checkpoint.
 }
 
 fn empty(layout: Layout, generation: Int) -> Volume {
@@ -206,4 +207,5 @@ pub fn Volume.checkpoint<D: Device>(edit self, edit drive: Drive<D>) {
   drive.write(0, superblock.encode())
   drive.flush()
   @journal = Journal(@layout, superblock.generation)
+  @table_sectors = table.size / sector_size
 }

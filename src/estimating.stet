@@ -1,0 +1,87 @@
+// Works out what a plan would cost, by rehearsing its transfers on a meter.
+import ./catalog { Extent, File, Update, block_size }
+import ./choice { Estimate }
+import ./cost { Meter, Prices, Traffic }
+import ./device { sector_size }
+import ./edits { Edit, Span }
+import ./encoding
+import ./journal
+import ./volume { Volume }
+import ./writing { Plan }
+
+type Rehearsal { state: read Volume, file: read File, change: Edit, prices: Prices, meter: Meter }
+
+// `meter` is the drive's, which knows where the head is.
+pub fn estimate(state: Volume, meter: Meter, prices: Prices, change: Edit, plan: Plan) -> Estimate {
+  file = state.file(change.name)
+  var rehearsal = Rehearsal { state, file, change, prices, meter: meter.rehearsal() }
+  match plan {
+    :patch(sector) => rehearsal.patch(sector)
+    :journal(update) => rehearsal.journal(update)
+    :redirect(update) => rehearsal.redirect(update)
+  }
+}
+
+fn Rehearsal.patch(edit self, sector: Int) -> Estimate {
+  @read_edges(@change.span(sector_size))
+  @meter.write(sector, 1)
+  @meter.flush()
+  Estimate { now: @prices.of(@meter.traffic) }
+}
+
+fn Rehearsal.journal(edit self, update: Update) -> Estimate {
+  span = @change.span(sector_size)
+  @read_edges(span)
+  checkpoint = @append_entry(encoding.entry_size(update, span.first, span.count()))
+  Estimate { now: @prices.of(@meter.traffic), later: checkpoint + @copying_home(span, update) }
+}
+
+fn Rehearsal.redirect(edit self, update: Update) -> Estimate {
+  span = @change.span(block_size)
+  @read_edges(span)
+  for extent in update.extents(span.end) { @meter.write(extent.on_disk, extent.count) }
+  @meter.flush()
+  checkpoint = @append_entry(encoding.entry_size(update, 0, 0))
+  Estimate { now: @prices.of(@meter.traffic), later: checkpoint }
+}
+
+fn Rehearsal.read_edges(edit self, span: Span) {
+  for edge in @change.edges(span) {
+    for extent in @file.extents(edge.first, edge.count()) {
+      held = @state.backlog.count_in(extent.on_disk, extent.count)
+      if held < extent.count { @meter.read(extent.on_disk, extent.count) }
+    }
+  }
+}
+
+// Returns the entry's share of a checkpoint, which is its share of the journal. The write that
+// happens to fill the journal pays no more than the others, or every write would avoid being it.
+fn Rehearsal.append_entry(edit self, body_size: Int) -> Duration {
+  sectors_written = @state.table_sectors + 1
+  checkpoint = @prices.of(Traffic { seeks: 2, sectors_written, flushes: 2 })
+  sectors = journal.sectors_for(body_size)
+  if sectors > @state.journal.capacity { return checkpoint }
+  @meter.write(@state.journal.next_sector(), sectors)
+  @meter.flush()
+  checkpoint * sectors / @state.journal.capacity
+}
+
+// A sector that's already waiting to be copied home costs nothing more, and one that's next to such
+// a sector needs no seek.
+fn Rehearsal.copying_home(self, span: Span, update: Update) -> Duration {
+  var traffic = Traffic {}, head: Int? = none
+  for extent in @homes(span, update) {
+    is_apart = @state.backlog.count_in(extent.on_disk - 1, extent.count + 2) == 0
+    traffic.seeks += Int(is_apart and head != extent.on_disk)
+    traffic.sectors_written += extent.count - @state.backlog.count_in(extent.on_disk, extent.count)
+    head = extent.on_disk + extent.count
+  }
+
+  @prices.of(traffic)
+}
+
+// A journaled write's sectors go in the blocks that the file has, and then in those that it adds.
+fn Rehearsal.homes(self, span: Span, update: Update) -> List<Extent> {
+  old_end = @file.blocks.count * block_size / sector_size
+  @file.extents(span.first, min(span.end, old_end) - span.first).list() + update.extents(span.end)
+}

@@ -102,8 +102,10 @@ pub fn FileSystem.free_space(self) -> Size fails Error {
 // the file ends.
 pub fn FileSystem.read_into(edit self, name: Str, offset: Size, edit into: [u8]) -> Size
     fails Error | DeviceError {
-  count = (@size(name) - offset).clamp(0, into.size)
+  size = @size(name)
+  count = (size - offset).clamp(0, into.size)
   @volume.read_bytes(edit @drive, @volume.file(name), offset, edit into[..count])
+  @volume.history(name).note_read(offset, count, size)
   count
 }
 
@@ -137,14 +139,16 @@ pub fn FileSystem.resize(edit self, name: Str, size: Size) -> ignorable Choice?
   @make(resizing(name, @size(name), size))
 }
 
-// Copies the journaled writes home now. That happens anyway when the journal fills, and at a mount.
+// Copies the journaled writes home and saves the reading histories. That also happens whenever the
+// journal fills, and at a mount.
 pub fn FileSystem.checkpoint(edit self) fails Error | DeviceError {
   @drive.check_working()
   @volume.checkpoint(edit @drive)
 }
 
 fn FileSystem.make(edit self, change: Edit) -> Choice? fails Error | DeviceError {
-  if change.size == @size(change.name) and change.end() == change.start { return none }
+  old_size = @size(change.name)
+  if change.size == old_size and change.end() == change.start { return none }
   patch = writing.plan(@volume, change, :patch)
   journal = writing.plan(@volume, change, :journal)
   redirect = writing.plan(@volume, change, :redirect)
@@ -167,6 +171,8 @@ fn FileSystem.make(edit self, change: Edit) -> Choice? fails Error | DeviceError
     change,
     plan else panic("only a plan has an estimate"),
   )
+  overwritten = min(change.end(), old_size) - change.start
+  @volume.history(change.name).note_overwrite(overwritten, old_size)
   chosen
 }
 

@@ -231,3 +231,34 @@ test "journaling a sector again adds nothing to copy home" {
   expect again.method == :journal and again.estimates.patch is none
   expect first.later > 8ms and (try again.estimates.journal).later < 1ms
 }
+
+test "a file that's often read through is kept in one piece, even after a mount" {
+  is_read = each(false, true)
+  var files = roomy(hard_disk)
+  if is_read {
+    for _ in 0..3 { _ = files.read("a") }
+  }
+
+  files.checkpoint()
+  var mounted = after_power_cut(files)
+  chosen = try mounted.write("a", 1 << 19, List.filled(1 << 20, u8(2)))
+
+  // Redirecting the middle makes two seams, and each is expected to cost three seeks.
+  expect chosen.estimates.redirect?.fragmentation == if is_read { 48ms } else { 0s }
+  expect chosen.method == if is_read { :journal } else { :redirect }
+}
+
+test "a small write is redirected if that mends the seams of a file that's often read" {
+  var files = roomy(hard_disk)
+  files.write_by(:redirect, "a", 8192, pattern(4096, 1))
+  for _ in 0..2 { _ = files.read("a") }
+  chosen = try files.write("a", 8192, pattern(4096, 2))
+  expect chosen.method == :redirect and chosen.estimates.redirect?.fragmentation == -32ms
+  expect files.volume.file("a").blocks.run_count() == 1
+}
+
+test "rewriting a file makes its old reads count for less" {
+  var files = roomy(hard_disk)
+  files.replace("a", files.read("a"))
+  expect files.volume.file("a").history.passes == 0.5
+}

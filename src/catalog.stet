@@ -2,6 +2,7 @@
 import ./block_map { BlockMap }
 import ./device { sector_size }
 import ./errors { Error, max_name_size }
+import ./history { History }
 import ./space { FreeSpace, Run }
 
 pub const sectors_per_block = 8
@@ -9,7 +10,7 @@ pub const block_size = sectors_per_block * sector_size
 
 // The bytes of the last block that lie past `size` are arbitrary. Nobody sees them, since a write
 // that lengthens a file supplies every new byte.
-pub data File { size: Int = 0, blocks: BlockMap }
+pub data File { size: Int = 0, blocks: BlockMap, history: History }
 
 // Gives a file a new size, and puts the free blocks `fresh` in it from the block at `position`.
 pub data Update { name: Str, size: Int, position: Int = 0, fresh: List<Run> = [] }
@@ -30,6 +31,11 @@ pub fn Catalog.file(self, name: Str) -> read File fails Error {
   @files.get(name) else fail :missing
 }
 
+// A history is only a hint, so it changes without being journaled, and is saved by checkpoints.
+pub fn Catalog.history(edit self, name: Str) -> edit History {
+  (@files.get(name) else panic("the caller has found the file")).history
+}
+
 pub fn Catalog.check_can_create(self, name: Str) fails Error {
   if not 1 <= name.size <= max_name_size { fail :bad_name }
   if @files.has(name) { fail :exists }
@@ -42,7 +48,7 @@ pub fn Catalog.apply(edit self, change: Change) -> List<Run>? {
   freed = match change {
     :create(name) => {
       @check_can_create(name) catch _ { return none }
-      @files[name] = File { blocks: BlockMap() }
+      @files[name] = File { blocks: BlockMap(), history: History() }
       List<Run>()
     }
     :remove(name) => (try @files.swap_remove(name)).blocks.all_runs()

@@ -1,9 +1,10 @@
-// Turns changes and whole catalogs into bytes, and back. Every number is a LEB128 varint.
+// Turns changes and whole catalogs into bytes, and back. Every integer is a LEB128 varint.
 import cursor { Cursor }
 import leb128
 import ./catalog { Catalog, Change, Update }
 import ./device { sector_size }
 import ./errors { Error, max_name_size }
+import ./history { History }
 import ./space { Run }
 
 const create_tag: u8 = 1
@@ -57,12 +58,13 @@ pub fn entry_size(update: Update, first: Int, sector_count: Int) -> Int {
   1 + name + number_size(update.size) + number_size(update.position) + runs + sectors
 }
 
-// The file table has each file's name, size and runs.
+// The file table has each file's name, size, runs and reading history.
 pub fn put_table(edit out: List<u8>, catalog: Catalog) {
   for name, file in catalog.files {
     cursor.put_length_prefixed(edit out, name)
     put_number(edit out, file.size)
     put_runs(edit out, file.blocks.all_runs())
+    out.put_le64(file.history.passes.bits())
   }
 }
 
@@ -80,12 +82,13 @@ fn load_file(edit catalog: Catalog, edit input: Cursor) {
   fresh = read_runs(edit input)
   _ = catalog.apply(:create(name)) else fail Error.damaged
   _ = catalog.apply(:update(Update { name, size, fresh })) else fail Error.damaged
+  catalog.history(name) = History.restore(F64.from_bits(input.le64())) else fail Error.damaged
 }
 
 // The size of a table with the longest names, in which every block is a run of its own. A longer
 // run never takes more bytes for each of its blocks.
 pub fn max_table_size(max_files: Int, block_count: Int) -> Int {
-  per_file = number_size(max_name_size) + max_name_size + 2 * leb128.max_size
+  per_file = number_size(max_name_size) + max_name_size + 2 * leb128.max_size + 8
   max_files * per_file + block_count * (number_size(block_count) + 1)
 }
 

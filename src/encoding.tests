@@ -45,7 +45,9 @@ test "the largest table reads back, and fits the room that's kept for it" {
 
 test "a table that's cut short, or gives a block to two files, is damaged" {
   var catalog = Catalog(data_area, max_files: 2)
-  table = each<List<u8>>([1, 'a', 5, 1, 100], [1, 'a', 5, 1, 100, 1, 1, 'b', 5, 1, 100, 1])
+  a = concat([[1, 'a', 5, 1, 100, 1], [u8(0); 8]])
+  b = concat([[1, 'b', 5, 1, 100, 1], [u8(0); 8]])
+  table = if each(false, true) { copy a[..5] } else { a + b }
   expect load_table(edit catalog, table) fails :damaged
 }
 

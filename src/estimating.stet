@@ -33,7 +33,11 @@ fn Rehearsal.journal(edit self, update: Update) -> Estimate {
   span = @change.span(sector_size)
   @read_edges(span)
   checkpoint = @append_entry(encoding.entry_size(update, span.first, span.count()))
-  Estimate { now: @prices.of(@meter.traffic), later: checkpoint + @copying_home(span, update) }
+  Estimate {
+    now: @prices.of(@meter.traffic),
+    later: checkpoint + @copying_home(span, update),
+    fragmentation: @fragmentation(update),
+  }
 }
 
 fn Rehearsal.redirect(edit self, update: Update) -> Estimate {
@@ -42,7 +46,16 @@ fn Rehearsal.redirect(edit self, update: Update) -> Estimate {
   for extent in update.extents(span.end) { @meter.write(extent.on_disk, extent.count) }
   @meter.flush()
   checkpoint = @append_entry(encoding.entry_size(update, 0, 0))
-  Estimate { now: @prices.of(@meter.traffic), later: checkpoint }
+  Estimate {
+    now: @prices.of(@meter.traffic),
+    later: checkpoint,
+    fragmentation: @fragmentation(update),
+  }
+}
+
+fn Rehearsal.fragmentation(self, update: Update) -> Duration {
+  seams = @file.blocks.seams_added(update.position, update.fresh, update.size.ceil_div(block_size))
+  @file.history.cost_of_seams(seams, @prices.seek)
 }
 
 fn Rehearsal.read_edges(edit self, span: Span) {

@@ -9,6 +9,7 @@ import ./device { Device, sector_size }
 import ./drive { Drive }
 import ./encoding
 import ./errors { Error }
+import ./history { History }
 import ./journal { Journal }
 import ./layout { Layout, Options, Superblock }
 
@@ -108,6 +109,8 @@ pub fn Volume.file(self, name: Str) -> read File {
 
   @catalog.files.get(name) else panic("the name was looked up when the call began")
 }
+
+pub fn Volume.history(edit self, name: Str) -> edit History { @catalog.history(name) }
 
 // Reads whole sectors of a file, from `first` onward.
 pub fn Volume.read_sectors<D: Device>(

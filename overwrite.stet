@@ -12,6 +12,7 @@ import ./src/errors
 import ./src/estimating
 import ./src/layout
 import ./src/memory_disk
+import ./src/report
 import ./src/volume { Volume }
 import ./src/writing { Plan }
 
@@ -29,6 +30,8 @@ pub type Method = choice.Method
 pub type Estimate = choice.Estimate
 pub type Estimates = choice.Estimates
 pub type Choice = choice.Choice
+pub type Tally = report.Tally
+pub type Report = report.Report
 
 pub const sector_size = device.sector_size
 pub const block_size = catalog.block_size
@@ -38,7 +41,12 @@ pub const solid_state: Prices = cost.solid_state
 // Each change is on the disk when its call returns, so there's nothing to close. A call that fails
 // with an Error has changed nothing. One that fails with a DeviceError may have taken effect, and
 // then others fail with `:needs_recovery` until `recover` has found out.
-pub unique type FileSystem<D: Device> { drive: Drive<D>, volume: Volume, prices: Prices }
+pub unique type FileSystem<D: Device> {
+  drive: Drive<D>,
+  volume: Volume,
+  prices: Prices,
+  writes: Tally = Tally {},
+}
 
 // Erases the disk, and starts an empty file system on it.
 pub fn format<D: Device>(
@@ -146,6 +154,12 @@ pub fn FileSystem.checkpoint(edit self) fails Error | DeviceError {
   @volume.checkpoint(edit @drive)
 }
 
+// Says what has been chosen and spent, starting with the call of `format` or `mount`.
+pub fn FileSystem.report(self) -> Report {
+  traffic = @drive.meter.traffic
+  Report { writes: @writes, traffic, cost: @prices.of(traffic) }
+}
+
 fn FileSystem.make(edit self, change: Edit) -> Choice? fails Error | DeviceError {
   old_size = @size(change.name)
   if change.size == old_size and change.end() == change.start { return none }
@@ -173,6 +187,7 @@ fn FileSystem.make(edit self, change: Edit) -> Choice? fails Error | DeviceError
   )
   overwritten = min(change.end(), old_size) - change.start
   @volume.history(change.name).note_overwrite(overwritten, old_size)
+  @writes.add(chosen.method)
   chosen
 }
 

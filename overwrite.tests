@@ -262,3 +262,22 @@ test "rewriting a file makes its old reads count for less" {
   files.replace("a", files.read("a"))
   expect files.volume.file("a").history.passes == 0.5
 }
+
+test "the report counts each method, and prices all of the traffic" {
+  var files = format(MemoryDisk(256 << 10), Prices { seek: 1s, mebibyte: 2048ms, flush: 100ms })
+  files.create("a")
+  expect files.replace("a", pattern(40 * 512, 1))?.method == :redirect
+  expect files.write("a", 0, pattern(512, 2))?.method == :patch
+  expect files.write("a", 512, pattern(512, 3))?.method == :patch
+  expect files.write("a", 1024, pattern(1024, 4))?.method == :journal
+  expect files.write("a", 1 << 20, "too far") fails Error.full
+  _ = files.read("a", 4096, 512)
+
+  // Formatting wrote 34 sectors, with 3 seeks and 3 flushes.
+  expect "{files.report()}" == """
+    writes: 2 patched, 1 journaled, 1 redirected
+    sectors: 1 read, 81 written
+    seeks: 9, flushes: 9
+    simulated disk cost: 9.982s
+    """
+}

@@ -1,0 +1,149 @@
+// Long random workloads, through the calls that a user has.
+import overwrite {
+  Choice, Device, DeviceError, Error, FileSystem, MemoryDisk, Options, Prices, Tally, Traffic,
+}
+import random
+import ../src/model { Action, Files, Name, after, pattern }
+
+// Counts what really reaches the disk, with none of the file system's code.
+type Spy { disk: MemoryDisk, seen: Traffic = Traffic {}, head: Int = -1 }
+
+fn Spy.pass_over(edit self, sector: Int, size: Int) {
+  if sector != @head { @seen.seeks += 1 }
+  @head = sector + size / 512
+}
+
+Spy is Device {
+  fn sector_count(self) -> Size { @disk.sector_count() }
+
+  fn read(edit self, sector: Size, edit into: [u8]) fails DeviceError {
+    @pass_over(sector, into.size)
+    @seen.sectors_read += into.size / 512
+    @disk.read(sector, edit into)
+  }
+
+  fn write(edit self, sector: Size, bytes: [u8]) fails DeviceError {
+    @pass_over(sector, bytes.size)
+    @seen.sectors_written += bytes.size / 512
+    @disk.write(sector, bytes)
+  }
+
+  fn flush(edit self) fails DeviceError {
+    @seen.flushes += 1
+    @disk.flush()
+  }
+}
+
+fn random_action(edit rng: random.Rng) -> Action {
+  name = Name.all[rng.below(3)]
+  match rng.below(20) {
+    0 | 1 => :create(name)
+    2 => if rng.below(3) == 0 { :remove(name) } else { :checkpoint }
+    3 | 4 => :replace(name, rng.below(20_000))
+    5 => :resize(name, rng.below(20_000))
+    6..=8 => :write(name, rng.below(20_000), rng.below(20_000))
+    9 | 10 => :write(name, 512 * rng.below(24), 512 * rng.below(9))
+    else => :write(name, rng.below(6000), rng.below(200))
+  }
+}
+
+fn run(edit system: FileSystem<Spy>, action: Action, seed: Int) -> Choice? {
+  match action {
+    :create(file) => system.create(file.name)
+    :remove(file) => system.remove(file.name)
+    :checkpoint => system.checkpoint()
+    :write(file, offset, count) => return system.write(file.name, offset, pattern(count, seed))
+    :replace(file, size) => return system.replace(file.name, pattern(size, seed))
+    :resize(file, size) => return system.resize(file.name, size)
+  }
+
+  none
+}
+
+fn contents(edit system: FileSystem<Spy>) -> Files {
+  var files = Files()
+  for name in system.names() { files[name] = system.read(name) }
+  files
+}
+
+fn expect_cheapest(chosen: Choice) {
+  paid = chosen.estimates.of(chosen.method) else panic("an unsafe method was chosen")
+  for other in [chosen.estimates.patch, chosen.estimates.journal, chosen.estimates.redirect] {
+    rival = other else continue
+    expect paid.now + paid.later + paid.fragmentation
+      <= rival.now + rival.later + rival.fragmentation
+  }
+}
+
+// Runs actions until the disk fails or 60 are done. Returns what the files may hold after a crash.
+fn run_until_failure(edit system: FileSystem<Spy>, edit rng: random.Rng) -> [Files; 2] {
+  var files = contents(edit system), tally = Tally {}
+  for _ in 0..60 {
+    action = random_action(edit rng)
+    seed = rng.below(255)
+    wanted = after(files, action, seed)
+    before = system.report()
+    made = run(edit system, action, seed) catch error {
+      match error {
+        DeviceError(_) => return [files, wanted else panic("a bad call reached the disk")]
+        Error(reason) => {
+          expect if wanted is none { reason is :missing | :exists } else { reason == :full }
+          expect system.report() == before and contents(edit system) == files
+          continue
+        }
+      }
+    }
+
+    files = wanted else panic("a bad call succeeded")
+    if made is some(chosen) {
+      expect_cheapest(chosen)
+      tally.patched += Int(chosen.method == :patch)
+      tally.journaled += Int(chosen.method == :journal)
+      tally.redirected += Int(chosen.method == :redirect)
+    }
+
+    expect system.report().writes == tally
+    if rng.below(3) == 0 { expect contents(edit system) == files }
+  }
+
+  [files, files]
+}
+
+test "through any prices, failures and crashes, the files match a plain model" (seed: u32) {
+  var rng = random.new(seed)
+  prices = Prices {
+    seek: rng.below(9) * 1ms,
+    mebibyte: rng.below(4) * 500ms,
+    flush: rng.below(5) * 1ms,
+  }
+
+  // Some of these disks fill up, and some have no journal at all.
+  options = Options { max_files: 3, journal_size: 4096 * rng.below(6) }
+  blank = Spy { disk: MemoryDisk((72 + rng.below(100)) << 10) }
+  var disk = overwrite.format(blank, prices, options).into_disk().disk
+  var allowed = [Files(), Files()]
+  for _ in 0..8 {
+    // A mount takes fewer than 50 steps, so the failure comes during an action.
+    disk.fail_after(50 + rng.below(800))
+    var system = overwrite.mount(Spy { disk }, prices)
+    found = contents(edit system)
+    expect allowed.has(found)
+
+    // No block has leaked, or belongs to two files.
+    in_use = found.values().sum(bytes => bytes.size.round_up(4096))
+    expect system.free_space() + in_use == overwrite.format(blank, prices, options).free_space()
+
+    allowed = run_until_failure(edit system, edit rng)
+    report = system.report()
+    spy = system.into_disk()
+    expect report.traffic == spy.seen
+    sectors = spy.seen.sectors_read + spy.seen.sectors_written
+    expect report.cost
+      == prices.seek * spy.seen.seeks
+        + prices.flush * spy.seen.flushes
+        + prices.mebibyte * sectors / 2048
+
+    disk = spy.disk
+    if rng.below(4) > 0 { disk.cut_power(_ => rng.below(2) == 0) }
+  }
+}

@@ -15,7 +15,12 @@ DeviceError is Shown {
 // saved between two flushes.
 pub trait Device: Owned {
   sector_count(self) -> Size
+
   read(edit self, sector: Size, edit into: [u8]) fails DeviceError
+    require into.size % sector_size == 0
+
   write(edit self, sector: Size, bytes: [u8]) fails DeviceError
+    require bytes.size % sector_size == 0
+
   flush(edit self) fails DeviceError
 }

@@ -15,6 +15,8 @@ pub type Drive<D: Device> {
 pub fn Drive.new(take device: D) -> Drive<D> { Drive { device, meter: Meter() } }
 
 pub fn Drive.read(edit self, sector: Int, edit into: [u8]) fails DeviceError | Error {
+  require into.size % sector_size == 0
+
   @check_working()
   if into.is_empty() { return }
   @meter.read(sector, into.size / sector_size)
@@ -22,6 +24,8 @@ pub fn Drive.read(edit self, sector: Int, edit into: [u8]) fails DeviceError | E
 }
 
 pub fn Drive.write(edit self, sector: Int, bytes: [u8]) fails DeviceError | Error {
+  require bytes.size % sector_size == 0
+
   @check_working()
   if bytes.is_empty() { return }
   @meter.write(sector, bytes.size / sector_size)

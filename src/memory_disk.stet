@@ -63,7 +63,6 @@ pub MemoryDisk is Device {
   }
 
   fn write(edit self, sector: Size, bytes: [u8]) fails DeviceError {
-    if bytes.size % sector_size != 0 { panic("a write has to be of whole sectors") }
     count = @take_steps(bytes.size / sector_size)
     start = sector * sector_size
     size = count * sector_size

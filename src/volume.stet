@@ -103,11 +103,11 @@ fn Volume.hold(edit self, name: Str, first: Int, sectors: [u8]) {
   }
 }
 
-// Returns a file that's known to exist.
 pub fn Volume.file(self, name: Str) -> read File {
   from self
+  require @catalog.files.has(name)
 
-  @catalog.files.get(name) else panic("the name was looked up when the call began")
+  @catalog.files[name]
 }
 
 pub fn Volume.history(edit self, name: Str) -> edit History { @catalog.history(name) }

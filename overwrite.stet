@@ -5,16 +5,16 @@ pub module
 import ./src/catalog
 import ./src/choice
 import ./src/cost
+import ./src/deciding
 import ./src/device
 import ./src/drive { Drive }
 import ./src/edits { Edit, resizing, writing_at }
 import ./src/errors
-import ./src/estimating
 import ./src/layout
 import ./src/memory_disk
 import ./src/report
 import ./src/volume { Volume }
-import ./src/writing { Plan }
+import ./src/writing
 
 pub type Traffic = cost.Traffic
 
@@ -132,18 +132,24 @@ pub fn FileSystem.read(edit self, name: Str, offset: Size = 0, count: Size? = no
 // write.
 pub fn FileSystem.write(edit self, name: Str, offset: Size, bytes: [u8]) -> ignorable Choice?
     fails Error | DeviceError {
+  claim if succeeds and result is some(chosen) { chosen.is_cheapest_safe() }
+
   @make(writing_at(name, @size(name), offset, bytes))
 }
 
 // Replaces all that the file holds, and so its size too, in one atomic write.
 pub fn FileSystem.replace(edit self, name: Str, bytes: [u8]) -> ignorable Choice?
     fails Error | DeviceError {
+  claim if succeeds and result is some(chosen) { chosen.is_cheapest_safe() }
+
   @make(Edit { name, start: 0, bytes, size: bytes.size })
 }
 
 // Cuts the file short, or lengthens it with zeros, in one atomic write.
 pub fn FileSystem.resize(edit self, name: Str, size: Size) -> ignorable Choice?
     fails Error | DeviceError {
+  claim if succeeds and result is some(chosen) { chosen.is_cheapest_safe() }
+
   @make(resizing(name, @size(name), size))
 }
 
@@ -161,36 +167,15 @@ pub fn FileSystem.report(self) -> Report {
 }
 
 fn FileSystem.make(edit self, change: Edit) -> Choice? fails Error | DeviceError {
+  claim if succeeds and result is some(chosen) { chosen.is_cheapest_safe() }
+
   old_size = @size(change.name)
   if change.size == old_size and change.end() == change.start { return none }
-  patch = writing.plan(@volume, change, :patch)
-  journal = writing.plan(@volume, change, :journal)
-  redirect = writing.plan(@volume, change, :redirect)
-  estimates = Estimates {
-    patch: @estimate(change, patch),
-    journal: @estimate(change, journal),
-    redirect: @estimate(change, redirect),
-  }
+  (chosen, plan) = deciding.decide(@volume, @drive.meter, @prices, change) else fail Error.full
+  writing.carry_out(edit @volume, edit @drive, change, plan)
 
-  chosen = choice.choose(estimates) else fail Error.full
-  plan = match chosen.method {
-    :patch => patch
-    :journal => journal
-    :redirect => redirect
-  }
-
-  writing.carry_out(
-    edit @volume,
-    edit @drive,
-    change,
-    plan else panic("only a plan has an estimate"),
-  )
   overwritten = min(change.end(), old_size) - change.start
   @volume.history(change.name).note_overwrite(overwritten, old_size)
   @writes.add(chosen.method)
   chosen
-}
-
-fn FileSystem.estimate(self, change: Edit, plan: Plan?) -> Estimate? {
-  estimating.estimate(@volume, @drive.meter, @prices, change, try plan)
 }

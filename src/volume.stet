@@ -186,7 +186,8 @@ pub fn Volume.commit_sectors<D: Device>(
 
 // Overwrites one sector where it lies, which the disk does atomically.
 pub fn Volume.patch<D: Device>(self, edit drive: Drive<D>, sector: Int, bytes: [u8; sector_size]) {
-  require not @backlog.has(sector)
+  // A checkpoint or a recovery would copy the journal's older bytes over the patch.
+  proved require not @backlog.has(sector)
 
   drive.write(sector, bytes)
   drive.flush()

@@ -15,9 +15,22 @@ const piece_sectors = 256
 // A patch holds the disk's sector that it overwrites.
 pub type Plan = patch(Int) | journal(Update) | redirect(Update)
 
+pub spec fn Plan.method(self) -> Method {
+  match self {
+    :patch(_) => :patch
+    :journal(_) => :journal
+    :redirect(_) => :redirect
+  }
+}
+
+pub spec fn Plan.avoids_backlog(self, state: Volume) -> Bool {
+  if self is :patch(sector) { not state.backlog.has(sector) } else { true }
+}
+
 // Returns none if the method isn't safe for this write.
 pub fn plan(state: Volume, change: Edit, method: Method) -> Plan? {
   from change
+  claim if result is some(made) { made.method() == method and made.avoids_backlog(state) }
 
   match method {
     :patch => :patch(try sector_to_patch(state, change))
@@ -68,6 +81,8 @@ fn with_fresh_blocks(state: Volume, change: Edit, position: Int, count: Int) -> 
 }
 
 pub fn carry_out<D: Device>(edit state: Volume, edit drive: Drive<D>, change: Edit, chosen: Plan) {
+  proved require chosen.avoids_backlog(state)
+
   match chosen {
     :patch(sector) => patch(state, edit drive, change, sector)
     :journal(update) => write_to_journal(edit state, edit drive, change, update)
@@ -76,6 +91,8 @@ pub fn carry_out<D: Device>(edit state: Volume, edit drive: Drive<D>, change: Ed
 }
 
 fn patch<D: Device>(state: Volume, edit drive: Drive<D>, change: Edit, sector: Int) {
+  proved require not state.backlog.has(sector)
+
   span = change.span(sector_size)
   var bytes = [u8(0); sector_size]
   read_image(state, edit drive, change, span).copy_to(span.first, edit bytes)

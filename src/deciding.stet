@@ -1,0 +1,46 @@
+// Plans a write by every safe method, and keeps the cheapest plan.
+import ./choice { Choice, Estimate, Estimates, Method, choose }
+import ./cost { Meter, Prices }
+import ./edits { Edit }
+import ./estimating { estimate }
+import ./volume { Volume }
+import ./writing { Plan, plan }
+
+// Returns none if no method is safe.
+pub fn decide(state: Volume, meter: Meter, prices: Prices, change: Edit) -> (Choice, Plan)? {
+  from change
+
+  // The choice that's reported is the plan that's returned.
+  claim if result is some((chosen, best)) {
+    chosen.is_cheapest_safe()
+      and best.method() == chosen.method
+      and chosen.estimates.of(chosen.method) == estimate(state, meter, prices, change, best)
+  }
+
+  claim if result is some((_, best)) { best.avoids_backlog(state) }
+
+  // No safe method is left out of the comparison, and a write that has one is never refused.
+  claim every method: Method {
+    if plan(state, change, method) is some(other) {
+      result is some((chosen, _))
+        and chosen.estimates.of(method) == estimate(state, meter, prices, change, other)
+    }
+  }
+
+  patch = plan(state, change, :patch)
+  journal = plan(state, change, :journal)
+  redirect = plan(state, change, :redirect)
+  chosen = try choose(Estimates {
+    patch: patch.map(safe => estimate(state, meter, prices, change, safe)),
+    journal: journal.map(safe => estimate(state, meter, prices, change, safe)),
+    redirect: redirect.map(safe => estimate(state, meter, prices, change, safe)),
+  })
+
+  best = match chosen.method {
+    :patch => patch
+    :journal => journal
+    :redirect => redirect
+  }
+
+  (chosen, best else panic("only a plan has an estimate"))
+}

@@ -1,3 +1,5 @@
+import random
+
 type Simulated = FileSystem<MemoryDisk>
 
 // Its journal has 32 sectors, and it has room for 16 files.
@@ -280,4 +282,41 @@ test "the report counts each method, and prices all of the traffic" {
     seeks: 9, flushes: 9
     simulated disk cost: 9.982s
     """
+}
+
+// A database gets tiny edits and lookups, while drawings are saved, revised and plotted. With a
+// `habit`, every write is made that way.
+fn cost_of_a_day(prices: Prices, habit: Method?) -> Duration {
+  var files = roomy(prices), rng = random.new(1)
+  files.create("drawings")
+  drawings = List.filled(2 << 20, u8(3))
+  for minute in 0..600 {
+    (name, offset, count) = match minute % 60 {
+      0 => ("drawings", 0, drawings.size)
+      20 | 40 => ("drawings", rng.below(1 << 20), 100_000)
+      else => ("a", rng.below(2_000_000), 40)
+    }
+
+    if habit is some(method) {
+      files.write_by(method, name, offset, drawings[..count])
+    } else {
+      files.write(name, offset, drawings[..count])
+    }
+
+    _ = files.read("a", 4096 * rng.below(512), 4096)
+    if minute % 30 == 0 { _ = files.read("drawings") }
+  }
+
+  files.checkpoint()
+
+  // Journaled sectors are read from memory until they're copied home, which makes a large journal a
+  // read cache. That isn't a cost of writing, so sectors read are left out. Their seeks still
+  // count.
+  prices.of(Traffic { ..files.report().traffic, sectors_read: 0 })
+}
+
+test "on a mixed day, choosing costs less than always journaling or always redirecting" {
+  prices = each(hard_disk, solid_state)
+  chosen = cost_of_a_day(prices, none)
+  expect chosen < cost_of_a_day(prices, :journal) and chosen < cost_of_a_day(prices, :redirect)
 }

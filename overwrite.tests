@@ -320,3 +320,11 @@ test "on a mixed day, choosing costs less than always journaling or always redir
   chosen = cost_of_a_day(prices, none)
   expect chosen < cost_of_a_day(prices, :journal) and chosen < cost_of_a_day(prices, :redirect)
 }
+
+test "a recovery that finds damage doesn't let calls carry on from what's in memory" {
+  var files = small()
+  files.create("a")
+  files.drive.device.write(0, [u8(0); sector_size])
+  expect files.recover() fails Error.not_formatted
+  expect files.create("b") fails Error.needs_recovery
+}

@@ -15,3 +15,21 @@
 4. The method chosen has the lowest estimated cost among those that are safe.
 5. The report tells the truth: it counts each write's method, and all that the disk was asked to do.
 6. A write that's refused changes nothing.
+
+## Other rules that a user would notice
+- Files are in one flat folder. A name is any text of 1 to 255 bytes.
+- A write of no bytes, or a `resize` to the same size, does nothing and isn't counted.
+- A gap past a file's end is filled with real zeros, which take space.
+- A write that's too large for the journal needs free space for all of its blocks, even the ones that
+  it overwrites. If no method is safe, it fails with `:full`.
+- Equal estimates go to patching first, then journaling, then redirecting.
+- A checkpoint's cost is shared among the entries that filled the journal, so the write that sets one
+  off costs more than its own estimate.
+- Each write is judged alone. Estimates give no credit for the reads that are served from memory
+  while journaled sectors wait, so a fixed method can come out ahead on some workloads.
+- Reading a file through counts as one pass, and a new seam is expected to cost a seek for each pass.
+  Overwriting all of a file halves its passes, and a crash forgets those since the last checkpoint.
+- A mount always writes to the disk. The report starts again from it, but not from `recover`.
+- Damage to the superblock, the file table or the journal fails the mount, except in the journal's
+  last entry, which looks like a crash and is dropped. The contents of files have no checksums.
+- A crash during `format` can leave a disk that's not formatted.

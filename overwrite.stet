@@ -1,4 +1,6 @@
-// A file system whose writes are all atomic.
+// A file system whose writes are all atomic. For each write it estimates what it would cost to
+// patch one sector, to journal the bytes and copy them home, or to redirect them to fresh blocks,
+// and uses the cheapest of those that are safe.
 
 pub module
 
@@ -39,8 +41,8 @@ pub const hard_disk: Prices = cost.hard_disk
 pub const solid_state: Prices = cost.solid_state
 
 // Each change is on the disk when its call returns, so there's nothing to close. A call that fails
-// with an Error has changed nothing. One that fails with a DeviceError may have taken effect, and
-// then others fail with `:needs_recovery` until `recover` has found out.
+// with an Error has changed nothing. If the disk fails to write or flush, the call fails with a
+// DeviceError and may have taken effect, and others fail with `:needs_recovery` until `recover`.
 pub unique type FileSystem<D: Device> {
   drive: Drive<D>,
   volume: Volume,

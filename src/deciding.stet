@@ -17,7 +17,10 @@ pub fn decide(state: Volume, meter: Meter, prices: Prices, change: Edit) -> (Cho
       and chosen.estimates.of(chosen.method) == estimate(state, meter, prices, change, best)
   }
 
-  claim if result is some((_, best)) { best.avoids_backlog(state) }
+  // That plan is a safe one.
+  claim if result is some((chosen, best)) {
+    plan(state, change, chosen.method) == best and best.avoids_backlog(state)
+  }
 
   // No safe method is left out of the comparison, and a write that has one is never refused.
   claim every method: Method {

@@ -49,6 +49,8 @@ pub unique type FileSystem<D: Device> {
   prices: Prices,
   writes: Tally = Tally {},
 }
+  // Only a write changes the report's counts of writes. In particular, `recover` doesn't.
+  claim every method except [write, replace, resize, make] { @writes == old @writes }
 
 // Erases the disk, and starts an empty file system on it.
 pub fn format<D: Device>(
@@ -70,6 +72,9 @@ pub fn mount<D: Device>(take disk: D, prices: Prices) -> FileSystem<D> fails Err
 
 // Mounts the same disk again, after it has failed.
 pub fn FileSystem.recover(edit self) fails Error | DeviceError {
+  // If it fails, so does every call until it has succeeded.
+  claim if fails { @drive.has_failed }
+
   @volume = volume.mount(edit @drive) catch error {
     @drive.stop()
     fail error
@@ -135,6 +140,7 @@ pub fn FileSystem.read(edit self, name: Str, offset: Size = 0, count: Size? = no
 pub fn FileSystem.write(edit self, name: Str, offset: Size, bytes: [u8]) -> ignorable Choice?
     fails Error | DeviceError {
   claim if succeeds and result is some(chosen) { chosen.is_cheapest_safe() }
+  claim @writes.follows(old @writes, if succeeds { result } else { none })
 
   @make(writing_at(name, @size(name), offset, bytes))
 }
@@ -143,6 +149,7 @@ pub fn FileSystem.write(edit self, name: Str, offset: Size, bytes: [u8]) -> igno
 pub fn FileSystem.replace(edit self, name: Str, bytes: [u8]) -> ignorable Choice?
     fails Error | DeviceError {
   claim if succeeds and result is some(chosen) { chosen.is_cheapest_safe() }
+  claim @writes.follows(old @writes, if succeeds { result } else { none })
 
   @make(Edit { name, start: 0, bytes, size: bytes.size })
 }
@@ -151,6 +158,7 @@ pub fn FileSystem.replace(edit self, name: Str, bytes: [u8]) -> ignorable Choice
 pub fn FileSystem.resize(edit self, name: Str, size: Size) -> ignorable Choice?
     fails Error | DeviceError {
   claim if succeeds and result is some(chosen) { chosen.is_cheapest_safe() }
+  claim @writes.follows(old @writes, if succeeds { result } else { none })
 
   @make(resizing(name, @size(name), size))
 }
@@ -170,6 +178,7 @@ pub fn FileSystem.report(self) -> Report {
 
 fn FileSystem.make(edit self, change: Edit) -> Choice? fails Error | DeviceError {
   claim if succeeds and result is some(chosen) { chosen.is_cheapest_safe() }
+  claim @writes.follows(old @writes, if succeeds { result } else { none })
 
   old_size = @size(change.name)
   if change.size == old_size and change.end() == change.start { return none }

@@ -328,3 +328,35 @@ test "a recovery that finds damage doesn't let calls carry on from what's in mem
   expect files.recover() fails Error.not_formatted
   expect files.create("b") fails Error.needs_recovery
 }
+
+test "the report carries on through a recovery, and starts again at a mount" {
+  var files = small()
+  files.create("a")
+  files.replace("a", pattern(40 * 512, 1))
+  files.write("a", 0, pattern(512, 2))
+  files.write("a", 1024, pattern(1024, 3))
+  writes = Tally { patched: 1, journaled: 1, redirected: 1 }
+
+  // The write that the disk fails isn't counted, and nor does a failed recovery lose anything.
+  if each(false, true) {
+    files.drive.device.fail_after(0)
+    expect files.write("a", 0, "x") fails DeviceError { .. }
+    expect files.recover() fails DeviceError { .. }
+    files.drive.device.repair()
+  }
+
+  before = files.report()
+  var mounted = mount(files.drive.device, hard_disk)
+  files.recover()
+  expect before.writes == writes and files.report().writes == writes
+  expect mounted.report().writes == Tally {}
+
+  // A recovery does to the disk just what a mount does.
+  added = mounted.report().traffic
+  expect files.report().traffic == Traffic {
+    seeks: before.traffic.seeks + added.seeks,
+    sectors_read: before.traffic.sectors_read + added.sectors_read,
+    sectors_written: before.traffic.sectors_written + added.sectors_written,
+    flushes: before.traffic.flushes + added.flushes,
+  }
+}

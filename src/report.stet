@@ -1,5 +1,5 @@
 // What a file system has chosen, and what its disk has cost.
-import ./choice { Method }
+import ./choice { Choice, Method }
 import ./cost { Traffic }
 
 // How many writes were made by each method.
@@ -11,6 +11,13 @@ pub fn Tally.add(edit self, method: Method) {
     :journal => @journaled += 1
     :redirect => @redirected += 1
   }
+}
+
+// Whether this is `before` with one more write by the chosen method, or with none.
+pub spec fn Tally.follows(self, before: Tally, made: Choice?) -> Bool {
+  @patched == before.patched + Int(made?.method == :patch)
+    and @journaled == before.journaled + Int(made?.method == :journal)
+    and @redirected == before.redirected + Int(made?.method == :redirect)
 }
 
 // `traffic` and `cost` cover all use of the disk, including reads, checkpoints and recovery.

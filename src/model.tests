@@ -48,3 +48,65 @@ pub fn after(files: Files, action: Action, seed: Int) -> Files? {
 
   next
 }
+
+// A write of the bytes from `start` up to `end`, including any gap that it fills with zeros.
+pub data Write { name: Text, start: Int, end: Int, old_size: Int, size: Int }
+
+// Returns none if the action isn't a write to a file that exists, or has nothing to write.
+pub fn write_of(files: Files, action: Action) -> Write? {
+  (:write(file, _, _) | :replace(file, _) | :resize(file, _)) = action else return none
+  old_size = (try files.get(file.name)).size
+  size = (try after(files, action, 0))[file.name].size
+  (start, end) = match action {
+    :write(_, offset, count) => if count > 0 {
+      (min(offset, old_size), offset + count)
+    } else {
+      (0, 0)
+    }
+    :replace(_, _) => (0, size)
+    else => (min(old_size, size), size)
+  }
+
+  if start == end and size == old_size { return none }
+  Write { name: file.name, start, end, old_size, size }
+}
+
+// The numbers of the sectors or blocks that it has any bytes in.
+fn Write.touched(self, unit: Int) -> List<Int> {
+  if @start == @end { return [] }
+  List.filled_by((@end - 1) / unit - @start / unit + 1, index => @start / unit + index)
+}
+
+// What README.md's table of safe methods depends on. `journaled` has each file's sectors that the
+// journal has.
+pub data Room { free_blocks: Int, journal_sectors: Int, journaled: Set<(Text, Int)> = Set() }
+
+pub data Safe { patch: Bool, journal: Bool, redirect: Bool }
+
+pub fn Room.safe_for(self, write: Write) -> Safe {
+  sectors = write.touched(512)
+  growth = write.size.ceil_div(4096) - write.old_size.ceil_div(4096)
+  Safe {
+    patch: write.size == write.old_size
+      and sectors.size == 1
+      and not @journaled.has((write.name, sectors[0])),
+
+    // With these short names and writes, all that an entry adds to its sectors fits in one more.
+    journal: sectors.size + 1 <= @journal_sectors and growth <= @free_blocks,
+    redirect: write.touched(4096).size <= @free_blocks,
+  }
+}
+
+pub fn Room.note_journaled(edit self, write: Write) {
+  for sector in write.touched(512) { @journaled.add((write.name, sector)) }
+}
+
+pub fn Room.note_redirected(edit self, write: Write) {
+  blocks = write.touched(4096)
+  @journaled.retain(((name, sector)) => name != write.name or not blocks.has(sector / 8))
+}
+
+// Drops the sectors of blocks that were cut off or removed.
+pub fn Room.keep_within(edit self, files: Files) {
+  @journaled.retain(((name, sector)) => sector / 8 * 4096 < (files.get(name)?.size else 0))
+}

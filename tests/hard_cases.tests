@@ -1,5 +1,7 @@
 // Cases that random workloads are too small or too tidy to reach.
-import overwrite { Device, DeviceError, MemoryDisk, Options, block_size, hard_disk }
+import overwrite {
+  Device, DeviceError, Error, FileSystem, MemoryDisk, Options, block_size, hard_disk,
+}
 import ../src/model { pattern }
 
 test "a long write with a long gap, at an odd place" {
@@ -72,4 +74,36 @@ test "an unreadable sector fails only the calls that need it, and can be overwri
   files.write("a", 0, pattern(512, 3))
   files.recover()
   expect files.read("a") == concat([pattern(512, 3), pattern(30_000, 1)[509..]])
+}
+
+// It has one file, of whole blocks, and a journal of 8 sectors.
+fn nearly_full(free_blocks: Int) -> FileSystem<MemoryDisk> {
+  var files = overwrite.format(MemoryDisk(256 << 10), hard_disk, Options { journal_size: 4096 })
+  files.create("a")
+  files.replace("a", pattern(files.free_space() - free_blocks * block_size, 1))
+  files
+}
+
+test "a write whose entry just fills the journal is made, and one byte more is refused" {
+  var files = nearly_full(0)
+  expect files.write("a", 512, pattern(7 * 512 + 1, 2)) fails Error.full
+  expect files.write("a", 512, pattern(7 * 512, 2))?.method == :journal
+  var mounted = overwrite.mount(files.into_disk(), hard_disk)
+  expect mounted.read("a", 512, 7 * 512) == pattern(7 * 512, 2)
+}
+
+test "a redirect can take the last free blocks, wherever in the file it starts" {
+  var files = nearly_full(2)
+  offset = each(0, block_size, 5 * block_size, files.size("a"))
+  expect files.write("a", offset, pattern(2 * block_size + 1, 2)) fails Error.full
+  expect files.write("a", offset, pattern(2 * block_size, 2))?.method == :redirect
+  var mounted = overwrite.mount(files.into_disk(), hard_disk)
+  expect mounted.read("a", offset, 2 * block_size) == pattern(2 * block_size, 2)
+}
+
+test "a journaled write can take the last free block" {
+  var files = nearly_full(1)
+  chosen = try files.write("a", files.size("a") - 1, "xy")
+  expect chosen.method == :journal and chosen.estimates.redirect is none
+  expect files.free_space() == 0
 }

@@ -3,7 +3,7 @@ import overwrite {
   Choice, Device, DeviceError, Error, FileSystem, MemoryDisk, Options, Prices, Tally, Traffic,
 }
 import random
-import ../src/model { Action, Files, Name, after, pattern }
+import ../src/model { Action, Files, Name, Room, Safe, after, pattern, write_of }
 
 // Counts what really reaches the disk, with none of the file system's code.
 type Spy { disk: MemoryDisk, seen: Traffic = Traffic {}, head: Int = -1 }
@@ -66,6 +66,14 @@ fn contents(edit system: FileSystem<Spy>) -> Files {
   files
 }
 
+fn compared(chosen: Choice) -> Safe {
+  Safe {
+    patch: chosen.estimates.patch is not none,
+    journal: chosen.estimates.journal is not none,
+    redirect: chosen.estimates.redirect is not none,
+  }
+}
+
 fn expect_cheapest(chosen: Choice) {
   paid = chosen.estimates.of(chosen.method) else panic("an unsafe method was chosen")
   for other in [chosen.estimates.patch, chosen.estimates.journal, chosen.estimates.redirect] {
@@ -76,18 +84,35 @@ fn expect_cheapest(chosen: Choice) {
 }
 
 // Runs actions until the disk fails or 60 are done. Returns what the files may hold after a crash.
-fn run_until_failure(edit system: FileSystem<Spy>, edit rng: random.Rng) -> [Files; 2] {
-  var files = contents(edit system), tally = Tally {}
+fn run_until_failure(
+  edit system: FileSystem<Spy>,
+  edit rng: random.Rng,
+  empty: Room,
+) -> [Files; 2] {
+  var files = contents(edit system), tally = Tally {}, room = copy empty
   for _ in 0..60 {
     action = random_action(edit rng)
     seed = rng.below(255)
     wanted = after(files, action, seed)
+    write = write_of(files, action)
+
+    // No block has leaked, or belongs to two files.
+    room.free_blocks = empty.free_blocks - files.values().sum(bytes => bytes.size.ceil_div(4096))
+    expect system.free_space() == room.free_blocks * 4096
+
+    safe = write.map(it => room.safe_for(it))
     before = system.report()
     made = run(edit system, action, seed) catch error {
       match error {
         DeviceError(_) => return [files, wanted else panic("a bad call reached the disk")]
         Error(reason) => {
-          expect if wanted is none { reason is :missing | :exists } else { reason == :full }
+          if wanted is none {
+            expect reason == if action is :create(_) { :exists } else { :missing }
+          } else {
+            expect reason == :full
+              and safe == Safe { patch: false, journal: false, redirect: false }
+          }
+
           expect system.report() == before and contents(edit system) == files
           continue
         }
@@ -95,8 +120,17 @@ fn run_until_failure(edit system: FileSystem<Spy>, edit rng: random.Rng) -> [Fil
     }
 
     files = wanted else panic("a bad call succeeded")
-    if made is some(chosen) {
+    expect made.map(compared) == safe
+
+    // A change flushes once, or twice if it's redirected. Any more than that were a checkpoint's.
+    flushes = system.report().traffic.flushes - before.traffic.flushes
+    if flushes > 1 + Int(made?.method == :redirect) { room.journaled.clear() }
+    room.keep_within(files)
+
+    if made is some(chosen) and write is some(done) {
       expect_cheapest(chosen)
+      if chosen.method == :journal { room.note_journaled(done) }
+      if chosen.method == :redirect { room.note_redirected(done) }
       tally.patched += Int(chosen.method == :patch)
       tally.journaled += Int(chosen.method == :journal)
       tally.redirected += Int(chosen.method == :redirect)
@@ -118,22 +152,19 @@ test "through any prices, failures and crashes, the files match a plain model" (
   }
 
   // Some of these disks fill up, and some have no journal at all.
-  options = Options { max_files: 3, journal_size: 4096 * rng.below(6) }
+  journal_sectors = max(rng.below(45) - 4, 0)
+  options = Options { max_files: 3, journal_size: 512 * journal_sectors }
   blank = Spy { disk: MemoryDisk((72 + rng.below(100)) << 10) }
-  var disk = overwrite.format(blank, prices, options).into_disk().disk
+  formatted = overwrite.format(blank, prices, options)
+  empty = Room { free_blocks: formatted.free_space() / 4096, journal_sectors }
+  var disk = formatted.into_disk().disk
   var allowed = [Files(), Files()]
   for _ in 0..8 {
     // A mount takes fewer than 50 steps, so the failure comes during an action.
     disk.fail_after(50 + rng.below(800))
     var system = overwrite.mount(Spy { disk }, prices)
-    found = contents(edit system)
-    expect allowed.has(found)
-
-    // No block has leaked, or belongs to two files.
-    in_use = found.values().sum(bytes => bytes.size.round_up(4096))
-    expect system.free_space() + in_use == overwrite.format(blank, prices, options).free_space()
-
-    allowed = run_until_failure(edit system, edit rng)
+    expect allowed.has(contents(edit system))
+    allowed = run_until_failure(edit system, edit rng, empty)
     report = system.report()
     spy = system.into_disk()
     expect report.traffic == spy.seen

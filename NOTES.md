@@ -32,4 +32,5 @@
 - A mount always writes to the disk. The report starts again from it, but not from `recover`.
 - Damage to the superblock, the file table or the journal fails the mount, except in the journal's
   last entry, which looks like a crash and is dropped. The contents of files have no checksums.
+- A disk of the first format (`3WAYSFS1`) is upgraded by its next mount, and older code then refuses it.
 - A crash during `format` can leave a disk that's not formatted.

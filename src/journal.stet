@@ -1,18 +1,25 @@
 // The log of what has changed since the last checkpoint.
 //
-// An entry is a checksum, a generation, a size and a body, and starts on a sector of its own. The
-// first byte of every sector says whether an entry starts there. So a file's bytes that an old
-// entry left behind are never taken for an entry, even if that file is the image of another disk.
+// An entry is a checksum, a size and a body, and starts on a sector of its own. Every sector begins
+// with a stamp, which is a byte that says whether an entry starts there, and then the generation. A
+// generation writes each sector once at most, so an entry is whole if all its sectors are stamped.
+// The checksum is only there to find damage. It can't be trusted to find a tear, since a file's
+// bytes can keep a CRC from changing, as records that end with their own do.
+//
+// A file's bytes never lie where a stamp does. So those that an old entry left behind are never
+// taken for an entry, even if that file is the image of another disk.
 import crc
 import ./device { Device, DeviceError, sector_size }
 import ./drive { Drive }
 import ./errors { Error }
 import ./layout { Layout }
 
-const starts_entry: u8 = 1
-const continues_entry: u8 = 0
-const sector_room = sector_size - 1
-const header_size = 24
+// Version 1's sectors begin with 0 or 1, and so never look stamped.
+const starts_entry: u8 = 2
+const continues_entry: u8 = 3
+const stamp_size = 9
+const sector_room = sector_size - stamp_size
+const header_size = 16
 
 pub type Journal {
   start: Int,
@@ -39,19 +46,7 @@ pub fn Journal.next_sector(self) -> Int { @start + @used }
 pub fn Journal.append<D: Device>(edit self, edit drive: Drive<D>, body: [u8]) {
   require @has_room(body.size)
 
-  first_size = min(body.size, sector_room - header_size)
-  @buffer.clear()
-  @buffer.push(starts_entry)
-  @buffer.put_le64(checksum(@generation, body))
-  @buffer.put_le64(u64(@generation))
-  @buffer.put_le64(u64(body.size))
-  @buffer.extend(body[..first_size])
-  for piece in body[first_size..].chunks(sector_room) {
-    @buffer.push(continues_entry)
-    @buffer.extend(piece)
-  }
-
-  @buffer.grow_to(@buffer.size.round_up(sector_size), 0)
+  frame(edit @buffer, @generation, body)
   drive.write(@next_sector(), @buffer)
   drive.flush()
   @used += sectors_for(body.size)
@@ -77,14 +72,47 @@ pub fn Journal.read_entries<D: Device>(self, edit drive: Drive<D>) -> List<List<
   bodies
 }
 
+// Replaces `out` with the sectors of an entry.
+fn frame(edit out: List<u8>, generation: Int, body: [u8]) {
+  out.clear()
+  for index in 0..sectors_for(body.size) {
+    out.push(if index == 0 { starts_entry } else { continues_entry })
+    out.put_le64(u64(generation))
+    if index == 0 {
+      out.put_le64(checksum(generation, body))
+      out.put_le64(u64(body.size))
+    }
+
+    out.extend(body[body_before(index, body.size)..body_before(index + 1, body.size)])
+  }
+
+  out.grow_to(out.size.round_up(sector_size), 0)
+}
+
 fn entry_at(area: [u8], generation: Int) -> List<u8>? {
-  if area.first() != starts_entry or area.load_le64(9) != u64(generation) { return none }
-  size = try Size.of(area.load_le64(17))
-  sectors = try area.slice(0, sectors_for(size) * sector_size)
-  var body = copy sectors[1 + header_size..sector_size]
-  for sector in sectors[sector_size..].chunks(sector_size) { body.extend(sector[1..]) }
-  body.truncate(size)
-  if area.load_le64(1) == checksum(generation, body) { body } else { none }
+  if not is_stamped(area, 0, generation) { return none }
+  size = try Size.of(area.load_le64(stamp_size + 8))
+  var body = List<u8>()
+  for index in 0..sectors_for(size) {
+    if not is_stamped(area, index, generation) { return none }
+    start = index * sector_size + stamp_size + (if index == 0 { header_size } else { 0 })
+    body.extend(area[start..start + body_before(index + 1, size) - body.size])
+  }
+
+  if area.load_le64(stamp_size) == checksum(generation, body) { body } else { none }
+}
+
+// Whether this generation wrote the sector, for an entry that starts where `area` does.
+fn is_stamped(area: [u8], index: Int, generation: Int) -> Bool {
+  at = index * sector_size
+  at + sector_size <= area.size
+    and area[at] == (if index == 0 { starts_entry } else { continues_entry })
+    and area.load_le64(at + 1) == u64(generation)
+}
+
+// How many of a body's bytes are in the entry's sectors before this one.
+fn body_before(index: Int, body_size: Int) -> Int {
+  (index * sector_room - header_size).clamp(0, body_size)
 }
 
 fn checksum(generation: Int, body: [u8]) -> u64 { crc.crc64(u64(generation), body) }

@@ -9,7 +9,7 @@ fn body_of(size: Int) -> List<u8> { List.filled_by(size, at => u8((at + size) % 
 
 test "entries of every size around a sector's end read back" {
   var drive = new_drive(), journal = journal_of(1)
-  bodies = [1, 486, 487, 488, 998, 999, 3000].map(body_of)
+  bodies = [1, 486, 487, 488, 990, 991, 3000].map(body_of)
   for body in bodies { journal.append(edit drive, body) }
   expect journal.used == 1 + 1 + 1 + 2 + 2 + 3 + 6
   drive.device.cut_power(_ => false)
@@ -51,4 +51,13 @@ test "a body that holds a copy of a future entry isn't taken for one, wherever t
     journal.append(edit drive, List.filled(padding, u8(0)) + future.buffer)
     expect future.read_entries(edit drive) == []
   }
+}
+
+test "damage inside an entry that has all its stamps is found by the checksum" {
+  var drive = new_drive(), journal = journal_of(1), sector = [u8(0); sector_size]
+  for size in [600, 1] { journal.append(edit drive, body_of(size)) }
+  drive.read(journal.start + 1, edit sector)
+  sector[100] ^= 1
+  drive.write(journal.start + 1, sector)
+  expect journal.read_entries(edit drive) fails Error.damaged
 }

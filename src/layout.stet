@@ -51,13 +51,21 @@ pub fn Layout.data_area(self) -> Run {
 
 // Sector 0. Each checkpoint starts a new generation by rewriting it, which switches to a new table
 // and retires every entry of the journal in one indivisible step.
-pub data Superblock { layout: Layout, generation: Int, table_size: Int, table_checksum: u64 }
+pub data Superblock {
+  layout: Layout,
+  generation: Int,
+  table_size: Int,
+  table_checksum: u64,
+  is_version_1: Bool = false,
+}
 
-const magic = "3WAYSFS1"
+// The two versions differ only in the journal's entries.
+const magic = "3WAYSFS2"
+const version_1_magic = "3WAYSFS1"
 const checksum_at = sector_size - 8
 
 pub fn Superblock.encode(self) -> List<u8> {
-  var sector = copy magic.bytes
+  var sector = copy (if @is_version_1 { version_1_magic } else { magic }).bytes
   for number in [
     @layout.block_count,
     @layout.max_files,
@@ -75,7 +83,8 @@ pub fn Superblock.encode(self) -> List<u8> {
 }
 
 pub fn Superblock.decode(sector: [u8; sector_size], sector_count: Size) -> Superblock fails Error {
-  if not sector.starts_with(magic) { fail :not_formatted }
+  is_version_1 = sector.starts_with(version_1_magic)
+  if not is_version_1 and not sector.starts_with(magic) { fail :not_formatted }
   if sector.load_le64(checksum_at) != crc.crc64(0, sector[..checksum_at]) { fail :damaged }
 
   block_count = number_at(sector, 8)
@@ -84,7 +93,7 @@ pub fn Superblock.decode(sector: [u8; sector_size], sector_count: Size) -> Super
   table_size = number_at(sector, 40)
   if table_size > layout.table_sectors() * sector_size { fail :damaged }
   generation = number_at(sector, 32)
-  Superblock { layout, generation, table_size, table_checksum: sector.load_le64(48) }
+  Superblock { layout, generation, table_size, table_checksum: sector.load_le64(48), is_version_1 }
 }
 
 fn number_at(sector: [u8], at: Int) -> Size fails Error {

@@ -12,6 +12,7 @@ import ./errors { Error }
 import ./history { History }
 import ./journal { Journal }
 import ./layout { Layout, Options, Superblock }
+import ./old_journal
 
 pub type Volume {
   layout: Layout,
@@ -49,7 +50,13 @@ pub fn mount<D: Device>(edit drive: Drive<D>) -> Volume {
 
   var volume = empty(superblock.layout, superblock.generation)
   encoding.load_table(edit volume.catalog, read_table(edit drive, superblock))
-  for body in volume.journal.read_entries(edit drive) {
+  bodies = if superblock.is_version_1 {
+    old_journal.read_entries(edit drive, superblock.layout, superblock.generation)
+  } else {
+    volume.journal.read_entries(edit drive)
+  }
+
+  for body in bodies {
     volume.replay(body) catch _ { fail Error.damaged }
   }
 

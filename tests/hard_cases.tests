@@ -1,4 +1,5 @@
 // Cases that random workloads are too small or too tidy to reach.
+import crc
 import overwrite {
   Device, DeviceError, Error, FileSystem, MemoryDisk, Options, block_size, hard_disk,
 }
@@ -106,4 +107,34 @@ test "a journaled write can take the last free block" {
   chosen = try files.write("a", files.size("a") - 1, "xy")
   expect chosen.method == :journal and chosen.estimates.redirect is none
   expect files.free_space() == 0
+}
+
+// A database's page, with a record at each end. Each record ends with its own CRC-64, so swapping
+// it for another leaves the CRC-64 of the whole page as it was.
+fn page_of_records(version: Int) -> List<u8> {
+  var record = pattern(32, version)
+  record.put_le64(crc.crc64(0, record))
+  concat([record, List.filled(1024 - 2 * record.size, u8(0)), record])
+}
+
+test "a torn write isn't taken for whole because the file's records have their own checksums" {
+  saved = each(0..8)
+  var files = nearly_full(0)
+  for version in 1..=2 {
+    files.checkpoint()
+    files.write("a", 0, page_of_records(version))
+  }
+
+  files.checkpoint()
+  var disk = files.into_disk()
+
+  // This lets a mount's 5 steps through, and then the entry's 3 sectors but not their flush.
+  disk.fail_after(5 + 3)
+  var failing = overwrite.mount(disk, hard_disk)
+  expect failing.write("a", 0, page_of_records(3)) fails DeviceError { .. }
+  var crashed = failing.into_disk()
+  expect crashed.unflushed_count() == 3
+  crashed.cut_power(index => ((saved >> index) & 1) == 1)
+  var mounted = overwrite.mount(crashed, hard_disk)
+  expect mounted.read("a", 0, 1024) == page_of_records(if saved == 7 { 3 } else { 2 })
 }

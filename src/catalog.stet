@@ -63,7 +63,7 @@ fn Catalog.update_file(edit self, update: Update) -> List<Run>? {
   edit file = try @files.get(update.name)
   if update.position > file.blocks.count { return none }
   for run in update.fresh {
-    if run.count == 0 or not @space.occupy(run) { return none }
+    if run.count <= 0 or not @space.occupy(run) { return none }
   }
 
   var freed = file.blocks.replace(update.position, update.fresh)

@@ -1,20 +1,44 @@
 // Keeps track of the free blocks.
-import sorted { SortedMap, SortedSet }
+import sorted { SortedMap }
 
 // Blocks that are next to each other on the disk.
 pub data Run { start: Int, count: Int }
 
 pub fn Run.end(self) -> Int { @start + @count }
 
+pub spec fn Run.has(self, block: Int) -> Bool { @start <= block < @start + @count }
+
 // The same runs are kept in two orders. No two of them touch.
 pub type FreeSpace {
   by_start: SortedMap<Int, Int>,
-  by_count: SortedSet<(Int, Int)>,
+  by_count: SortedMap<(Int, Int), ()>,
   pub readonly total: Int,
+}
+  claim @by_start.is_valid() and @by_count.is_valid()
+  claim every run in @by_start.entries() { run.value > 0 and @by_count.has((run.value, run.key)) }
+  claim every run in @by_count.entries() { @by_start.get(run.key.1) == run.key.0 }
+  claim every a in @by_start.entries() {
+    every b in @by_start.entries() {
+      if a.key < b.key { a.key + a.value < b.key }
+    }
+  }
+  claim @total == @by_start.entries().sum(run => run.value)
+  claim @total == @by_count.entries().sum(run => run.key.0)
+
+pub spec fn FreeSpace.has(self, block: Int) -> Bool {
+  any run in @by_start.entries() { run.key <= block < run.key + run.value }
+}
+
+pub spec fn FreeSpace.has_all(self, runs: [Run]) -> Bool {
+  every run in runs {
+    run.count > 0 and every block in run.start..run.start + run.count { @has(block) }
+  }
 }
 
 pub fn FreeSpace.new(all: Run) -> FreeSpace {
-  var space = FreeSpace { by_start: SortedMap(), by_count: SortedSet(), total: 0 }
+  claim every block: Int { result.has(block) == all.has(block) }
+
+  var space = FreeSpace { by_start: SortedMap(), by_count: SortedMap(), total: 0 }
   space.add(all)
   space
 }
@@ -22,18 +46,29 @@ pub fn FreeSpace.new(all: Run) -> FreeSpace {
 // Proposes `count` free blocks in as few runs as possible, without taking them. One run that starts
 // at `preferred` is best, and after that the tightest fit, which leaves long runs for long writes.
 pub fn FreeSpace.find(self, count: Int, preferred: Int?) -> List<Run>? {
+  require count >= 0
+  claim (result is none) == (count > @total)
+  claim if result is some(runs) { runs.sum(run => run.count) == count and @has_all(runs) }
+
   if count > @total { return none }
   if count == 0 { return [] }
   if preferred is some(start) and @by_start.get(start) is some(room) and room >= count {
     return [Run { start, count }]
   }
 
-  if @by_count.iter().at_least((count, 0)).first() is some((_, start)) {
-    return [Run { start, count }]
+  if @by_count.iter().at_least((count, 0)).first() is some(fit) {
+    return [Run { start: fit.key.1, count }]
   }
 
   var runs = List<Run>(), left = count
-  for (room, start) in @by_count.iter().descending() {
+  for entry in @by_count.iter().descending() {
+    invariant @has_all(runs) and runs.sum(run => run.count) + left == count
+    invariant 0 < left <= _rest.entries().sum(run => run.key.0)
+    invariant every other in _rest.entries() { @by_start.get(other.key.1) == other.key.0 }
+
+    (room, start) = entry.key
+    prove @by_start.get(start) == room and room > 0
+    prove every block in start..start + room { @has(block) }
     runs.push(Run { start, count: min(room, left) })
     left -= room
     if left <= 0 { break }
@@ -44,8 +79,18 @@ pub fn FreeSpace.find(self, count: Int, preferred: Int?) -> List<Run>? {
 
 // Marks the blocks as used. It returns false, and changes nothing, unless they were all free.
 pub fn FreeSpace.occupy(edit self, run: Run) -> Bool {
+  proved require run.count > 0
+  claim if result { (old self).has_all([run]) }
+  claim every block: Int {
+    @has(block) == ((old self).has(block) and not (result and run.has(block)))
+  }
+
   around = @last_run_up_to(run.start) else return false
   if run.end() > around.end() { return false }
+  prove every block: Int {
+    if around.has(block) { @has(block) }
+  }
+
   @remove(around)
   @add(Run { start: around.start, count: run.start - around.start })
   @add(Run { start: run.end(), count: around.end() - run.end() })
@@ -54,6 +99,9 @@ pub fn FreeSpace.occupy(edit self, run: Run) -> Bool {
 
 // Frees blocks that were in use.
 pub fn FreeSpace.release(edit self, run: Run) {
+  require run.count > 0
+  claim every block: Int { @has(block) == ((old self).has(block) or run.has(block)) }
+
   var joined = run
   if @last_run_up_to(run.end() - 1) is some(before) {
     if before.end() > run.start { panic("a block was freed twice") }
@@ -63,27 +111,51 @@ pub fn FreeSpace.release(edit self, run: Run) {
     }
   }
 
+  prove every other in @by_start.entries() {
+    other.key + other.value < joined.start or run.start + run.count <= other.key
+  }
+
   if @by_start.get(run.end()) is some(count) {
     joined.count += count
     @remove(Run { start: run.end(), count })
+  }
+
+  prove every other in @by_start.entries() {
+    other.key + other.value < joined.start or joined.start + joined.count < other.key
   }
 
   @add(joined)
 }
 
 fn FreeSpace.last_run_up_to(self, block: Int) -> Run? {
+  claim if result is some(run) { run.start <= block and @by_start.get(run.start) == run.count }
+  claim every other in @by_start.entries() {
+    if other.key <= block { result is some(run) and other.key <= run.start }
+  }
+
   entry = try @by_start.iter().at_most(block).descending().first()
   Run { start: entry.key, count: entry.value }
 }
 
 fn FreeSpace.add(edit self, run: Run) {
-  if run.count == 0 { return }
+  proved require run.count <= 0 or every other in @by_start.entries() {
+    other.key + other.value < run.start or run.start + run.count < other.key
+  }
+
+  claim every block: Int { @has(block) == ((old self).has(block) or run.has(block)) }
+
+  if run.count <= 0 { return }
   _ = @by_start.put(run.start, run.count)
-  _ = @by_count.add((run.count, run.start))
+  _ = @by_count.put((run.count, run.start), ())
   @total += run.count
 }
 
 fn FreeSpace.remove(edit self, run: Run) {
+  proved require @by_start.get(run.start) == run.count
+  claim every block: Int {
+    @has(block) == ((old self).has(block) and not run.has(block))
+  }
+
   _ = @by_start.remove(run.start)
   _ = @by_count.remove((run.count, run.start))
   @total -= run.count

@@ -49,6 +49,6 @@ test "it agrees with a list of flags" (steps: List<Step>) {
     // Neighbors are always joined, so there's one run for each stretch of free blocks.
     starts = List.filled_by(24, at => is_free[at] and (at == 0 or not is_free[at - 1]))
     expect space.by_start.size == starts.count(flag => flag)
-    expect space.by_count.size() == space.by_start.size
+    expect space.by_count.size == space.by_start.size
   }
 }

@@ -8,6 +8,14 @@ pub fn Run.end(self) -> Int { @start + @count }
 
 pub spec fn Run.has(self, block: Int) -> Bool { @start <= block < @start + @count }
 
+// Whether the run has any blocks, and all their numbers fit in an Int.
+pub spec fn Run.is_proper(self) -> Bool { @count > 0 and @start + @count <= Int.max_value() }
+
+pub spec fn Run.blocks(self) -> List<Int> { range_list(@start, @start + @count) }
+
+// The blocks of some runs, in order.
+pub spec fn listed(runs: [Run]) -> List<Int> { runs.flat_map(run => run.blocks()) }
+
 // The same runs are kept in two orders. No two of them touch.
 pub type FreeSpace {
   by_start: SortedMap<Int, Int>,

@@ -49,6 +49,9 @@ pub unique type FileSystem<D: Device> {
   prices: Prices,
   writes: Tally = Tally {},
 }
+  // Whenever it will take a call, no block belongs to two files, or is both a file's and free.
+  claim @drive.has_failed or @volume.is_sound()
+
   // Only a write changes the report's counts of writes. In particular, `recover` doesn't.
   claim every method except [write, replace, resize, make] { @writes == old @writes }
 

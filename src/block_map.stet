@@ -93,7 +93,7 @@ pub fn BlockMap.run_count(self) -> Int { @runs.size }
 // Puts `fresh` at `position` and onward, which may lengthen the file. Returns the runs it replaced.
 pub fn BlockMap.replace(edit self, position: Int, fresh: [Run]) -> List<Run> {
   require 0 <= position <= @count
-  require every run in fresh { run.count > 0 and run.start + run.count <= Int.max_value() }
+  proved require every run in fresh { run.is_proper() }
   claim @list == overwritten(old @list, position, listed(fresh))
   claim listed(result) == (old @list)[position..min(position + listed(fresh).size, old @count)]
 

@@ -1,9 +1,9 @@
 // Which files exist, where their blocks are, and which blocks are free.
-import ./block_map { BlockMap }
+import ./block_map { BlockMap, overwritten }
 import ./device { sector_size }
 import ./errors { Error, max_name_size }
 import ./history { History }
-import ./space { FreeSpace, Run }
+import ./space { FreeSpace, Run, listed }
 
 pub const sectors_per_block = 8
 pub const block_size = sectors_per_block * sector_size
@@ -21,10 +21,40 @@ pub type Catalog {
   pub readonly files: Map<Text, File>,
   pub readonly space: FreeSpace,
   max_files: Int,
+  pub readonly data_area: ProofOnly<Run>,
+}
+
+// Each block of the data area is either free or in one place in one file, and no other block is
+// either. Each file has just the blocks that its size needs.
+pub spec fn Catalog.is_sound(self) -> Bool {
+  (every block: Int {
+    @uses(block) + Int(@space.has(block)) == Int(@data_area.has(block))
+  })
+    and every _, file in @files {
+      file.size >= 0 and file.blocks.count == file.size.ceil_div(block_size)
+    }
+}
+
+// How many times the files have this block.
+spec fn Catalog.uses(self, block: Int) -> Int {
+  @files.values().sum(file => file.blocks.list.count_of(block))
+}
+
+// No block belongs to two files, or twice to one, and no file's block is free.
+pub proof fn no_block_is_shared(catalog: Catalog, name: Text, at: Int, other: Text, other_at: Int) {
+  require catalog.is_sound(), catalog.files.has(name), catalog.files.has(other)
+  require 0 <= at < catalog.files[name].blocks.count,
+    0 <= other_at < catalog.files[other].blocks.count
+
+  spec block = catalog.files[name].blocks.list[at]
+  claim catalog.data_area.has(block) and not catalog.space.has(block)
+  claim if catalog.files[other].blocks.list[other_at] == block { other == name and other_at == at }
 }
 
 pub fn Catalog.new(data_area: Run, max_files: Int) -> Catalog {
-  Catalog { files: Map(), space: FreeSpace(data_area), max_files }
+  claim result.is_sound() and result.files.is_empty() and result.data_area == data_area
+
+  Catalog { files: Map(), space: FreeSpace(data_area), max_files, data_area: proof_only(data_area) }
 }
 
 pub fn Catalog.file(self, name: Str) -> read File fails Error {
@@ -45,6 +75,8 @@ pub fn Catalog.check_can_create(self, name: Str) fails Error {
 // Makes a change, whether it's new or was read from the disk, and returns the blocks that it freed.
 // It returns none for a change that makes no sense, and the catalog mustn't be used after that.
 pub fn Catalog.apply(edit self, change: Change) -> List<Run>? {
+  claim if (old self).is_sound() and result is not none { @is_sound() }
+
   freed = match change {
     :create(name) => {
       @check_can_create(name) catch _ { return none }
@@ -55,22 +87,42 @@ pub fn Catalog.apply(edit self, change: Change) -> List<Run>? {
     :update(update) => try @update_file(update)
   }
 
-  for run in freed { @space.release(run) }
+  prove if (old self).is_sound() {
+    every block: Int {
+      @uses(block) + Int(@space.has(block)) + listed(freed).count_of(block)
+        == Int(@data_area.has(block))
+    }
+  }
+
+  prove every block: Int { @uses(block) >= 0 }
+  @space.release_all(freed)
   freed
 }
 
 fn Catalog.update_file(edit self, update: Update) -> List<Run>? {
   edit file = try @files.get(update.name)
-  if update.position > file.blocks.count { return none }
-  for run in update.fresh {
-    if run.count <= 0 or not @space.occupy(run) { return none }
+  if not @space.occupy_all(update.fresh) { return none }
+  file.update(update)
+}
+
+fn File.update(edit self, update: Update) -> List<Run>? {
+  proved require every run in update.fresh { run.is_proper() }
+  claim if result is some(freed) {
+    @size == update.size
+      and @size >= 0
+      and @blocks.count == @size.ceil_div(block_size)
+      and every block: Int {
+        @blocks.list.count_of(block) + listed(freed).count_of(block)
+          == (old @blocks).list.count_of(block) + listed(update.fresh).count_of(block)
+      }
   }
 
-  var freed = file.blocks.replace(update.position, update.fresh)
+  if update.size < 0 or update.position > @blocks.count { return none }
+  var freed = @blocks.replace(update.position, update.fresh)
   needed = update.size.ceil_div(block_size)
-  if needed > file.blocks.count { return none }
-  freed.append(file.blocks.truncate(needed))
-  file.size = update.size
+  if needed > @blocks.count { return none }
+  freed.append(@blocks.truncate(needed))
+  @size = update.size
   freed
 }
 

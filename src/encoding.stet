@@ -70,13 +70,20 @@ pub fn put_table(edit out: List<u8>, catalog: Catalog) {
 
 // Adds a table's files to an empty catalog.
 pub fn load_table(edit catalog: Catalog, table: [u8]) fails Error {
+  claim if (old catalog).is_sound() and succeeds { catalog.is_sound() }
+  claim catalog.data_area == old catalog.data_area
+
   var input = cursor.new(table)
   while not input.is_at_end() {
+    invariant if (old catalog).is_sound() { catalog.is_sound() }
+
     load_file(edit catalog, edit input) catch _ { fail :damaged }
   }
 }
 
 fn load_file(edit catalog: Catalog, edit input: Cursor) {
+  claim if (old catalog).is_sound() and succeeds { catalog.is_sound() }
+
   name = read_name(edit input)
   size = input.varint_size()
   fresh = read_runs(edit input)

@@ -16,6 +16,17 @@ pub spec fn Run.blocks(self) -> List<Int> { range_list(@start, @start + @count) 
 // The blocks of some runs, in order.
 pub spec fn listed(runs: [Run]) -> List<Int> { runs.flat_map(run => run.blocks()) }
 
+proof fn has_each_block_once(run: Run) {
+  decreases run.count
+  claim every block: Int { run.blocks().count_of(block) == Int(run.has(block)) }
+
+  if run.count > 0 {
+    shorter = Run { start: run.start, count: run.count - 1 }
+    has_each_block_once(shorter)
+    prove run.blocks() == shorter.blocks() + [run.start + shorter.count]
+  }
+}
+
 // The same runs are kept in two orders. No two of them touch.
 pub type FreeSpace {
   by_start: SortedMap<Int, Int>,
@@ -88,7 +99,7 @@ pub fn FreeSpace.find(self, count: Int, preferred: Int?) -> List<Run>? {
 // Marks the blocks as used. It returns false, and changes nothing, unless they were all free.
 pub fn FreeSpace.occupy(edit self, run: Run) -> Bool {
   proved require run.count > 0
-  claim if result { (old self).has_all([run]) }
+  claim if result { run.is_proper() and (old self).has_all([run]) }
   claim every block: Int {
     @has(block) == ((old self).has(block) and not (result and run.has(block)))
   }
@@ -103,6 +114,46 @@ pub fn FreeSpace.occupy(edit self, run: Run) -> Bool {
   @add(Run { start: around.start, count: run.start - around.start })
   @add(Run { start: run.end(), count: around.end() - run.end() })
   true
+}
+
+// Marks the runs as used. It returns false, perhaps partway, unless all their blocks were free.
+pub fn FreeSpace.occupy_all(edit self, runs: [Run]) -> Bool {
+  claim if result {
+    every run in runs { run.is_proper() }
+  }
+
+  claim if result {
+    every block: Int {
+      Int(@has(block)) + listed(runs).count_of(block) == Int((old self).has(block))
+    }
+  }
+
+  for done, run in runs {
+    invariant every earlier in runs[..done] { earlier.is_proper() }
+    invariant every block: Int {
+      Int(@has(block)) + listed(runs[..done]).count_of(block) == Int((old self).has(block))
+    }
+
+    if run.count <= 0 or not @occupy(run) { return false }
+    proof has_each_block_once(run)
+  }
+
+  true
+}
+
+pub fn FreeSpace.release_all(edit self, runs: [Run]) {
+  claim every block: Int {
+    @has(block) == ((old self).has(block) or listed(runs).count_of(block) > 0)
+  }
+
+  for done, run in runs {
+    invariant every block: Int {
+      @has(block) == ((old self).has(block) or listed(runs[..done]).count_of(block) > 0)
+    }
+
+    @release(run)
+    proof has_each_block_once(run)
+  }
 }
 
 // Frees blocks that were in use.

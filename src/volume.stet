@@ -21,6 +21,11 @@ pub type Volume {
   pub readonly backlog: Backlog,
   pub readonly table_sectors: Int = 0,  // As of the last checkpoint.
 }
+  claim every method except [history, apply] {
+    if (old self).is_sound() and succeeds { @is_sound() }
+  }
+
+pub spec fn Volume.is_sound(self) -> Bool { @catalog.is_sound() }
 
 fn empty(layout: Layout, generation: Int) -> Volume {
   catalog = Catalog(layout.data_area(), layout.max_files)
@@ -28,6 +33,8 @@ fn empty(layout: Layout, generation: Int) -> Volume {
 }
 
 pub fn format<D: Device>(edit drive: Drive<D>, options: Options) -> Volume {
+  claim if succeeds { result.is_sound() }
+
   layout = Layout(drive.device.sector_count(), options)
 
   // The old superblock goes first, so that a crash can't leave an old file system half erased. The
@@ -42,6 +49,8 @@ pub fn format<D: Device>(edit drive: Drive<D>, options: Options) -> Volume {
 }
 
 pub fn mount<D: Device>(edit drive: Drive<D>) -> Volume {
+  claim if succeeds { result.is_sound() }
+
   if drive.device.sector_count() == 0 { fail Error.not_formatted }
   drive.restart()
   var sector = [u8(0); sector_size]

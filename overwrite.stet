@@ -15,6 +15,7 @@ import ./src/errors
 import ./src/layout
 import ./src/memory_disk
 import ./src/report
+import ./src/safety { is_safe }
 import ./src/volume { Volume }
 import ./src/writing
 
@@ -182,6 +183,16 @@ pub fn FileSystem.report(self) -> Report {
 fn FileSystem.make(edit self, change: Edit) -> Choice? fails Error | DeviceError {
   claim if succeeds and result is some(chosen) { chosen.is_cheapest_safe() }
   claim @writes.follows(old @writes, if succeeds { result } else { none })
+
+  // The methods that were compared are just the safe ones, and `:full` means that there were none.
+  claim every method: Method {
+    is_it_safe = is_safe(old @volume, change, method)
+    if fails Error.full {
+      not is_it_safe
+    } else if succeeds and result is some(chosen) {
+      is_it_safe == (chosen.estimates.of(method) is not none)
+    }
+  }
 
   old_size = @size(change.name)
   if change.size == old_size and change.end() == change.start { return none }

@@ -9,10 +9,19 @@ import ./drive { Drive }
 
 // `slots` says where in `bytes` each sector is. It never has more than the journal does.
 pub type Backlog { slots: SortedMap<Int, Int>, bytes: List<u8> = [] }
+  claim @slots.is_valid()
+
+pub spec fn Backlog.holds(self, sector: Int) -> Bool {
+  Int.min_value() <= sector <= Int.max_value() and @slots.has(sector)
+}
 
 pub fn Backlog.new() -> Backlog { Backlog { slots: SortedMap() } }
 
-pub fn Backlog.has(self, sector: Int) -> Bool { @slots.has(sector) }
+pub fn Backlog.has(self, sector: Int) -> Bool {
+  claim result == @holds(sector)
+
+  @slots.has(sector)
+}
 
 pub fn Backlog.count_in(self, first: Int, count: Int) -> Int {
   @slots.iter().at_least(first).less_than(first + count).count()

@@ -142,7 +142,14 @@ pub fn File.extents(self, first: Int, count: Int) -> Extents {
   Extents { blocks: @blocks, at: first, end: first + count }
 }
 
+// Where on the disk a file with these blocks has its sector.
+pub spec fn home(blocks: [Int], sector: Int) -> Int {
+  (blocks.get(sector / sectors_per_block) else 0) * sectors_per_block + sector % sectors_per_block
+}
+
 pub fn File.on_disk(self, sector: Int) -> Int {
+  claim result == home(@blocks.list, sector)
+
   @blocks.run_at(sector / sectors_per_block).start * sectors_per_block + sector % sectors_per_block
 }
 

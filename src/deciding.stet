@@ -3,12 +3,14 @@ import ./choice { Choice, Estimate, Estimates, Method, choose }
 import ./cost { Meter, Prices }
 import ./edits { Edit }
 import ./estimating { estimate }
+import ./safety { is_safe }
 import ./volume { Volume }
 import ./writing { Plan, plan }
 
 // Returns none if no method is safe.
 pub fn decide(state: Volume, meter: Meter, prices: Prices, change: Edit) -> (Choice, Plan)? {
   from change
+  proved require state.catalog.files.has(change.name)
 
   // The choice that's reported is the plan that's returned.
   claim if result is some((chosen, best)) {
@@ -22,7 +24,14 @@ pub fn decide(state: Volume, meter: Meter, prices: Prices, change: Edit) -> (Cho
     plan(state, change, chosen.method) == best and best.avoids_backlog(state)
   }
 
-  // No safe method is left out of the comparison, and a write that has one is never refused.
+  // The methods that are compared are just the safe ones, and a write that has one is never
+  // refused.
+  claim every method: Method {
+    is_safe(state, change, method)
+      == (result is some((chosen, _)) and chosen.estimates.of(method) is not none)
+  }
+
+  // Each of them is judged by its own plan's estimate.
   claim every method: Method {
     if plan(state, change, method) is some(other) {
       result is some((chosen, _))

@@ -4,6 +4,7 @@ import ./device { sector_size }
 // Puts `zeros` zeros and then `bytes` at `start`, and leaves the file with `size` bytes. `start` is
 // never past the file's old end.
 pub data Edit { name: Str, start: Int, zeros: Int = 0, bytes: [u8], size: Int }
+  where start >= 0, zeros >= 0, start + zeros + bytes.size <= size
 
 pub fn writing_at(name: Str, old_size: Int, offset: Int, bytes: [u8]) -> Edit {
   // As elsewhere, writing nothing past a file's end doesn't lengthen it.

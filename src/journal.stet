@@ -36,7 +36,14 @@ pub fn Journal.new(layout: Layout, generation: Int) -> Journal {
 
 pub fn sectors_for(body_size: Int) -> Int { (header_size + body_size).ceil_div(sector_room) }
 
+// Whether this many sectors have room for an entry.
+pub spec fn could_hold(sectors: Int, body_size: Int) -> Bool {
+  header_size + body_size <= sectors * sector_room
+}
+
 pub fn Journal.has_room(self, body_size: Int) -> Bool {
+  claim result == could_hold(@capacity - @used, body_size)
+
   sectors_for(body_size) <= @capacity - @used
 }
 

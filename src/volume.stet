@@ -203,7 +203,7 @@ pub fn Volume.commit_sectors<D: Device>(
 // Overwrites one sector where it lies, which the disk does atomically.
 pub fn Volume.patch<D: Device>(self, edit drive: Drive<D>, sector: Int, bytes: [u8; sector_size]) {
   // A checkpoint or a recovery would copy the journal's older bytes over the patch.
-  proved require not @backlog.has(sector)
+  proved require not @backlog.holds(sector)
 
   drive.write(sector, bytes)
   drive.flush()

@@ -5,7 +5,9 @@ import ./device { Device, sector_size }
 import ./drive { Drive }
 import ./edits { Edit, Image, Span }
 import ./encoding
+import ./errors { Error }
 import ./journal
+import ./safety { is_safe }
 import ./volume { Volume }
 
 // A long write goes to the disk in pieces of this many sectors, which stay in the processor's
@@ -24,13 +26,15 @@ pub spec fn Plan.method(self) -> Method {
 }
 
 pub spec fn Plan.avoids_backlog(self, state: Volume) -> Bool {
-  if self is :patch(sector) { not state.backlog.has(sector) } else { true }
+  if self is :patch(sector) { not state.backlog.holds(sector) } else { true }
 }
 
 // Returns none if the method isn't safe for this write.
 pub fn plan(state: Volume, change: Edit, method: Method) -> Plan? {
   from change
+  proved require state.catalog.files.has(change.name)
   claim if result is some(made) { made.method() == method and made.avoids_backlog(state) }
+  claim (result is not none) == is_safe(state, change, method)
 
   match method {
     :patch => :patch(try sector_to_patch(state, change))
@@ -82,6 +86,8 @@ fn with_fresh_blocks(state: Volume, change: Edit, position: Int, count: Int) -> 
 
 pub fn carry_out<D: Device>(edit state: Volume, edit drive: Drive<D>, change: Edit, chosen: Plan) {
   proved require chosen.avoids_backlog(state)
+  claim if (old state).is_sound() { state.is_sound() }
+  claim never fails Error.full
 
   match chosen {
     :patch(sector) => patch(state, edit drive, change, sector)
@@ -91,7 +97,7 @@ pub fn carry_out<D: Device>(edit state: Volume, edit drive: Drive<D>, change: Ed
 }
 
 fn patch<D: Device>(state: Volume, edit drive: Drive<D>, change: Edit, sector: Int) {
-  proved require not state.backlog.has(sector)
+  proved require not state.backlog.holds(sector)
 
   span = change.span(sector_size)
   var bytes = [u8(0); sector_size]

@@ -10,12 +10,34 @@ import ./drive { Drive }
 // `slots` says where in `bytes` each sector is. It never has more than the journal does.
 pub type Backlog { slots: SortedMap<Int, Int>, bytes: List<u8> = [] }
   claim @slots.is_valid()
+  claim every slot in @slots.entries() { 0 <= slot.value <= @bytes.size - sector_size }
+  claim every a in @slots.entries() {
+    every b in @slots.entries() { a.key == b.key or (a.value - b.value).abs() >= sector_size }
+  }
 
 pub spec fn Backlog.holds(self, sector: Int) -> Bool {
   Int.min_value() <= sector <= Int.max_value() and @slots.has(sector)
 }
 
-pub fn Backlog.new() -> Backlog { Backlog { slots: SortedMap() } }
+// The bytes that are waiting for this sector.
+pub spec fn Backlog.get(self, sector: Int) -> List<u8>? {
+  if not @holds(sector) { return none }
+  at = try @slots.get(sector)
+  @bytes[at..at + sector_size]
+}
+
+// One sector out of several.
+pub spec fn sector_of(sectors: [u8], index: Int) -> List<u8> {
+  require 0 <= index < sectors.size / sector_size
+
+  sectors[index * sector_size..index * sector_size + sector_size]
+}
+
+pub fn Backlog.new() -> Backlog {
+  claim every sector: Int { not result.holds(sector) }
+
+  Backlog { slots: SortedMap() }
+}
 
 pub fn Backlog.has(self, sector: Int) -> Bool {
   claim result == @holds(sector)
@@ -27,22 +49,58 @@ pub fn Backlog.count_in(self, first: Int, count: Int) -> Int {
   @slots.iter().at_least(first).less_than(first + count).count()
 }
 
+// Newer bytes replace older ones.
 pub fn Backlog.put(edit self, first: Int, sectors: [u8]) {
+  claim every sector: Int {
+    @get(sector)
+      == if first <= sector < first + sectors.size / sector_size {
+        sector_of(sectors, sector - first)
+      } else {
+        (old self).get(sector)
+      }
+  }
+
   for index in 0..sectors.size / sector_size {
-    bytes = sectors[index * sector_size..(index + 1) * sector_size]
-    at = copy @slots.get_or_insert(first + index, @bytes.size)
-    if at == @bytes.size {
-      @bytes.extend(bytes)
-    } else {
-      @bytes[at..at + sector_size].copy_from(bytes)
+    invariant every sector: Int {
+      @get(sector)
+        == if first <= sector < first + index {
+          sector_of(sectors, sector - first)
+        } else {
+          (old self).get(sector)
+        }
     }
+
+    @put_one(first + index, sectors[index * sector_size..(index + 1) * sector_size])
+  }
+}
+
+fn Backlog.put_one(edit self, sector: Int, bytes: [u8]) {
+  proved require bytes.size == sector_size
+  claim @get(sector) == bytes
+  claim every other: Int { other == sector or @get(other) == (old self).get(other) }
+
+  if @slots.get(sector) is some(at) {
+    @bytes[at..at + sector_size].copy_from(bytes)
+  } else {
+    _ = @slots.put(sector, @bytes.size)
+    @bytes.extend(bytes)
   }
 }
 
 // Drops sectors that no file has any longer. Otherwise copying them home would overwrite whatever
 // is put there next.
 pub fn Backlog.forget(edit self, first: Int, count: Int) {
-  for sector in @slots.iter().at_least(first).less_than(first + count).map((key, _) => key) {
+  claim every sector: Int {
+    @get(sector) == if first <= sector < first + count { none } else { (old self).get(sector) }
+  }
+
+  while @slots.iter().at_least(first).less_than(first + count).first()?.key is some(sector) {
+    invariant @bytes == old @bytes
+    invariant every key: Int {
+      @slots.get(key) == (old @slots).get(key)
+        or (first <= key < first + count and not @slots.has(key))
+    }
+
     _ = @slots.remove(sector)
   }
 }
@@ -59,6 +117,12 @@ pub fn Backlog.read<D: Device>(self, edit drive: Drive<D>, first: Int, edit into
 
 // Writes the sectors in the disk's order, without flushing, and empties the backlog.
 pub fn Backlog.copy_home<D: Device>(edit self, edit drive: Drive<D>) {
+  claim if succeeds {
+    every sector: Int { not @holds(sector) }
+  } else {
+    identical(self, old self)
+  }
+
   var stretch = List<u8>(), first = 0
   for entry in @slots.iter() {
     if entry.key != first + stretch.size / sector_size {

@@ -35,6 +35,13 @@ pub spec fn Catalog.is_sound(self) -> Bool {
     }
 }
 
+// Whether the disk's sector is in a block of some file's, given that the catalog is sound.
+pub spec fn Catalog.is_in_use(self, sector: Int) -> Bool {
+  @data_area.has(block_of(sector)) and not @space.has(block_of(sector))
+}
+
+pub spec fn block_of(sector: Int) -> Int { sector.floor_div(sectors_per_block) }
+
 // How many times the files have this block.
 spec fn Catalog.uses(self, block: Int) -> Int {
   @files.values().sum(file => file.blocks.list.count_of(block))
@@ -49,6 +56,18 @@ pub proof fn no_block_is_shared(catalog: Catalog, name: Text, at: Int, other: Te
   spec block = catalog.files[name].blocks.list[at]
   claim catalog.data_area.has(block) and not catalog.space.has(block)
   claim if catalog.files[other].blocks.list[other_at] == block { other == name and other_at == at }
+}
+
+// Each of a file's sectors is in use.
+pub proof fn homes_are_in_use(catalog: Catalog, name: Text) {
+  require catalog.is_sound(), catalog.files.has(name)
+
+  spec blocks = catalog.files[name].blocks.list
+  claim every sector in 0..blocks.size * sectors_per_block {
+    catalog.is_in_use(home(blocks, sector))
+  } by {
+    no_block_is_shared(catalog, name, sector / sectors_per_block, name, 0)
+  }
 }
 
 pub fn Catalog.new(data_area: Run, max_files: Int) -> Catalog {
@@ -76,6 +95,14 @@ pub fn Catalog.check_can_create(self, name: Str) fails Error {
 // It returns none for a change that makes no sense, and the catalog mustn't be used after that.
 pub fn Catalog.apply(edit self, change: Change) -> List<Run>? {
   claim if (old self).is_sound() and result is not none { @is_sound() }
+  claim @data_area == old @data_area
+
+  // It frees no block without saying so.
+  claim if result is some(freed) {
+    every block: Int {
+      if @space.has(block) { (old @space).has(block) or listed(freed).has(block) }
+    }
+  }
 
   freed = match change {
     :create(name) => {
@@ -129,13 +156,25 @@ fn File.update(edit self, update: Update) -> List<Run>? {
 // `count` sectors that lie side by side both in a file, from `in_file`, and on the disk.
 pub data Extent { in_file: Int, on_disk: Int, count: Int }
 
+pub spec fn Extent.lies_in(self, blocks: [Int]) -> Bool {
+  every sector in @in_file..@in_file + @count {
+    0 <= sector < blocks.size * sectors_per_block
+      and home(blocks, sector) == @on_disk + sector - @in_file
+  }
+}
+
+pub spec fn Extent.is_within(self, run: Run) -> Bool {
+  @on_disk == run.start * sectors_per_block and @count <= run.count * sectors_per_block
+}
+
 // The part of a buffer that goes with this extent, if the buffer starts at the file's sector
 // `first`.
 pub fn Extent.byte_range(self, first: Int) -> (Int, Int) {
   ((@in_file - first) * sector_size, (@in_file - first + @count) * sector_size)
 }
 
-pub type Extents { blocks: read BlockMap, at: Int, end: Int }
+pub type Extents { pub readonly blocks: read BlockMap, pub readonly at: Int, pub readonly end: Int }
+  where at >= 0, end >= 0
 
 // Says where `count` of the file's sectors are, from `first` onward.
 pub fn File.extents(self, first: Int, count: Int) -> Extents {
@@ -147,6 +186,18 @@ pub spec fn home(blocks: [Int], sector: Int) -> Int {
   (blocks.get(sector / sectors_per_block) else 0) * sectors_per_block + sector % sectors_per_block
 }
 
+// Which of a file's `count` sectors, counting from `first`, is at this sector of the disk.
+pub spec fn index_at(blocks: [Int], first: Int, count: Int, sector: Int) -> Int? {
+  claim if result is some(index) { 0 <= index < count and home(blocks, first + index) == sector }
+  claim every index in 0..count {
+    if home(blocks, first + index) == sector { result is some(found) and index <= found }
+  }
+
+  if count <= 0 { return none }
+  if home(blocks, first + count - 1) == sector { return count - 1 }
+  index_at(blocks, first, count - 1, sector)
+}
+
 pub fn File.on_disk(self, sector: Int) -> Int {
   claim result == home(@blocks.list, sector)
 
@@ -155,6 +206,15 @@ pub fn File.on_disk(self, sector: Int) -> Int {
 
 pub Extents is Iterator {
   fn next(edit self) -> Extent? {
+    claim @end == old @end and @blocks.list == old @blocks.list
+    claim if result is some(extent) {
+      extent.in_file == old @at and @at == old @at + extent.count and extent.lies_in(@blocks.list)
+    } else {
+      @at == old @at and @at == @end
+    }
+
+    claim if old @at <= @end { old @at <= @at <= @end }
+
     if @at == @end { return none }
     run = @blocks.run_at(@at / sectors_per_block)
     on_disk = run.start * sectors_per_block + @at % sectors_per_block
@@ -166,8 +226,14 @@ pub Extents is Iterator {
 
 // Says where the fresh blocks are, as far as the file's sector `end`.
 pub fn Update.extents(self, end: Int) -> List<Extent> {
+  claim result.size == @fresh.size
+    and every index, extent in result { extent.is_within(@fresh[index]) }
+
   var extents = List<Extent>(), in_file = @position * sectors_per_block
-  for run in @fresh {
+  for done, run in @fresh {
+    invariant extents.size == done
+      and every index, extent in extents { extent.is_within(@fresh[index]) }
+
     count = min(run.count * sectors_per_block, end - in_file)
     extents.push(Extent { in_file, on_disk: run.start * sectors_per_block, count })
     in_file += count

@@ -21,7 +21,7 @@ pub fn decide(state: Volume, meter: Meter, prices: Prices, change: Edit) -> (Cho
 
   // That plan is a safe one.
   claim if result is some((chosen, best)) {
-    plan(state, change, chosen.method) == best and best.avoids_backlog(state)
+    plan(state, change, chosen.method) == best and best.is_harmless(state, change)
   }
 
   // The methods that are compared are just the safe ones, and a write that has one is never

@@ -16,7 +16,7 @@ pub spec fn Run.blocks(self) -> List<Int> { range_list(@start, @start + @count) 
 // The blocks of some runs, in order.
 pub spec fn listed(runs: [Run]) -> List<Int> { runs.flat_map(run => run.blocks()) }
 
-proof fn has_each_block_once(run: Run) {
+pub proof fn has_each_block_once(run: Run) {
   decreases run.count
   claim every block: Int { run.blocks().count_of(block) == Int(run.has(block)) }
 
@@ -45,6 +45,7 @@ pub type FreeSpace {
   claim @total == @by_count.entries().sum(run => run.key.0)
 
 pub spec fn FreeSpace.has(self, block: Int) -> Bool {
+  opaque
   any run in @by_start.entries() { run.key <= block < run.key + run.value }
 }
 

@@ -3,8 +3,10 @@
 // generation.
 import crc
 import cursor
-import ./backlog { Backlog }
-import ./catalog { Catalog, Change, File, Update, sectors_per_block }
+import ./backlog { Backlog, sector_of }
+import ./catalog {
+  Catalog, Change, File, Update, block_of, home, homes_are_in_use, index_at, sectors_per_block,
+}
 import ./device { Device, sector_size }
 import ./drive { Drive }
 import ./encoding
@@ -13,6 +15,7 @@ import ./history { History }
 import ./journal { Journal }
 import ./layout { Layout, Options, Superblock }
 import ./old_journal
+import ./space { Run, has_each_block_once, listed }
 
 pub type Volume {
   layout: Layout,
@@ -25,7 +28,12 @@ pub type Volume {
     if (old self).is_sound() and succeeds { @is_sound() }
   }
 
-pub spec fn Volume.is_sound(self) -> Bool { @catalog.is_sound() }
+// Nothing waits to be copied home to a free block, where it would overwrite the next redirect.
+pub spec fn Volume.is_sound(self) -> Bool {
+  @catalog.is_sound() and every sector: Int {
+    if @backlog.holds(sector) { @catalog.is_in_use(sector) }
+  }
+}
 
 fn empty(layout: Layout, generation: Int) -> Volume {
   catalog = Catalog(layout.data_area(), layout.max_files)
@@ -103,19 +111,79 @@ fn Volume.replay(edit self, body: [u8]) {
 // A new change and a replayed one both come through here and `hold`, in the same order. So a
 // recovery forgets the journaled sectors of a freed block just where the running system did.
 fn Volume.apply(edit self, change: Change) -> Bool {
+  claim if (old self).is_sound() and result { @is_sound() }
+
   freed = @catalog.apply(change) else return false
-  for run in freed {
-    @backlog.forget(run.start * sectors_per_block, run.count * sectors_per_block)
+  forget_blocks(edit @backlog, freed)
+  true
+}
+
+fn forget_blocks(edit backlog: Backlog, runs: [Run]) {
+  claim every sector: Int {
+    backlog.get(sector)
+      == if listed(runs).has(block_of(sector)) { none } else { (old backlog).get(sector) }
   }
 
-  true
+  for done, run in runs {
+    invariant every sector: Int {
+      backlog.get(sector)
+        == if listed(runs[..done]).has(block_of(sector)) { none } else { (old backlog).get(sector) }
+    }
+
+    backlog.forget(run.start * sectors_per_block, run.count * sectors_per_block)
+    proof has_each_block_once(run)
+  }
 }
 
 fn Volume.hold(edit self, name: Str, first: Int, sectors: [u8]) {
   file = @catalog.files.get(name) else panic("the file was just updated")
+  proof if @catalog.is_sound() { homes_are_in_use(@catalog, name) }
+  hold_sectors(edit @backlog, file, first, sectors)
+}
+
+fn hold_sectors(edit backlog: Backlog, file: File, first: Int, sectors: [u8]) {
+  spec blocks = file.blocks.list
+  spec count = sectors.size / sector_size
+  claim count == 0 or (0 <= first and first + count <= blocks.size * sectors_per_block)
+  claim every sector: Int {
+    backlog.get(sector)
+      == if index_at(blocks, first, count, sector) is some(index) {
+        sector_of(sectors, index)
+      } else {
+        (old backlog).get(sector)
+      }
+  }
+
   for extent in file.extents(first, sectors.size / sector_size) {
+    invariant _rest.blocks.list == blocks
+      and 0 <= first <= _rest.at <= _rest.end
+      and _rest.end == first + count
+    invariant _rest.at == first or _rest.at <= blocks.size * sectors_per_block
+    invariant every sector: Int {
+      backlog.get(sector)
+        == if index_at(blocks, first, _rest.at - first, sector) is some(index) {
+          sector_of(sectors, index)
+        } else {
+          (old backlog).get(sector)
+        }
+    }
+
     (start, end) = extent.byte_range(first)
-    @backlog.put(extent.on_disk, sectors[start..end])
+    spec done = extent.in_file - first
+    prove every sector: Int {
+      index_at(blocks, first, done + extent.count, sector)
+        == if extent.on_disk <= sector < extent.on_disk + extent.count {
+          done + sector - extent.on_disk
+        } else {
+          index_at(blocks, first, done, sector)
+        }
+    } by {
+      prove if extent.on_disk <= sector < extent.on_disk + extent.count {
+        home(blocks, extent.in_file + sector - extent.on_disk) == sector
+      }
+    }
+
+    backlog.put(extent.on_disk, sectors[start..end])
   }
 }
 
@@ -207,6 +275,16 @@ pub fn Volume.patch<D: Device>(self, edit drive: Drive<D>, sector: Int, bytes: [
 
   drive.write(sector, bytes)
   drive.flush()
+}
+
+// Writes whole sectors for a redirect, without flushing.
+pub fn Volume.write_unused<D: Device>(self, edit drive: Drive<D>, first: Int, sectors: [u8]) {
+  // No file has them, and nothing older will be copied over them.
+  proved require every sector in first..first + sectors.size / sector_size {
+    @catalog.space.has(block_of(sector)) and not @backlog.holds(sector)
+  }
+
+  drive.write(first, sectors)
 }
 
 // Copies the journaled sectors home, saves the file table, and empties the journal.

@@ -1,5 +1,5 @@
 // Plans a write, and carries the plan out.
-import ./catalog { Update, block_size, sectors_per_block }
+import ./catalog { Update, block_size, home, sectors_per_block }
 import ./choice { Method }
 import ./device { Device, sector_size }
 import ./drive { Drive }
@@ -25,15 +25,22 @@ pub spec fn Plan.method(self) -> Method {
   }
 }
 
-pub spec fn Plan.avoids_backlog(self, state: Volume) -> Bool {
-  if self is :patch(sector) { not state.backlog.holds(sector) } else { true }
+// A patch is to the file's own sector, which isn't waiting to be copied home. The other methods
+// only take blocks that are free.
+pub spec fn Plan.is_harmless(self, state: Volume, change: Edit) -> Bool {
+  match self {
+    :patch(sector) => state.catalog.files.get(change.name) is some(file)
+      and sector == home(file.blocks.list, change.start / sector_size)
+      and not state.backlog.holds(sector)
+    :journal(update) | :redirect(update) => state.catalog.space.has_all(update.fresh)
+  }
 }
 
 // Returns none if the method isn't safe for this write.
 pub fn plan(state: Volume, change: Edit, method: Method) -> Plan? {
   from change
   proved require state.catalog.files.has(change.name)
-  claim if result is some(made) { made.method() == method and made.avoids_backlog(state) }
+  claim if result is some(made) { made.method() == method and made.is_harmless(state, change) }
   claim (result is not none) == is_safe(state, change, method)
 
   match method {
@@ -85,8 +92,8 @@ fn with_fresh_blocks(state: Volume, change: Edit, position: Int, count: Int) -> 
 }
 
 pub fn carry_out<D: Device>(edit state: Volume, edit drive: Drive<D>, change: Edit, chosen: Plan) {
-  proved require chosen.avoids_backlog(state)
-  claim if (old state).is_sound() { state.is_sound() }
+  proved require state.is_sound() and chosen.is_harmless(state, change)
+  claim state.is_sound()
   claim never fails Error.full
 
   match chosen {
@@ -118,6 +125,8 @@ fn write_to_journal<D: Device>(
 }
 
 fn redirect<D: Device>(edit state: Volume, edit drive: Drive<D>, change: Edit, update: Update) {
+  proved require state.is_sound() and state.catalog.space.has_all(update.fresh)
+
   span = change.span(block_size)
   image = read_image(state, edit drive, change, span)
   var buffer = List.filled(min(span.count(), piece_sectors) * sector_size, u8(0))
@@ -125,7 +134,7 @@ fn redirect<D: Device>(edit state: Volume, edit drive: Drive<D>, change: Edit, u
     for done in 0..extent.count by piece_sectors {
       edit piece = buffer[..min(extent.count - done, piece_sectors) * sector_size]
       image.copy_to(extent.in_file + done, edit piece)
-      drive.write(extent.on_disk + done, piece)
+      state.write_unused(edit drive, extent.on_disk + done, piece)
     }
   }
 

@@ -26,7 +26,7 @@ spec fn update_bytes(update: Update) -> List<u8> {
     + runs_bytes(update.fresh)
 }
 
-pub spec fn change_bytes(change: Change) -> List<u8> {
+spec fn change_bytes(change: Change) -> List<u8> {
   match change {
     :create(name) => [create_tag] + name_bytes(name)
     :remove(name) => [remove_tag] + name_bytes(name)
@@ -34,8 +34,21 @@ pub spec fn change_bytes(change: Change) -> List<u8> {
   }
 }
 
+// A varint can't be negative.
+spec fn can_encode_runs(runs: [Run]) -> Bool {
+  every run in runs { run.start >= 0 and run.count >= 0 }
+}
+
+spec fn can_encode_update(update: Update) -> Bool {
+  update.size >= 0 and update.position >= 0 and can_encode_runs(update.fresh)
+}
+
+spec fn can_encode(change: Change) -> Bool {
+  if change is :update(update) { can_encode_update(update) } else { true }
+}
+
 pub fn put_change(edit out: List<u8>, change: Change) {
-  claim out == old out + change_bytes(change)
+  claim can_encode(change) and out == old out + change_bytes(change)
 
   match change {
     :create(name) => {
@@ -57,23 +70,71 @@ pub fn put_change(edit out: List<u8>, change: Change) {
 }
 
 pub fn read_change(edit input: Cursor) -> Change fails Error | cursor.Error {
+  claim every change: Change {
+    if succeeds and can_encode(change) and (old input.rest).starts_with(change_bytes(change)) {
+      result == change and old input.rest == change_bytes(change) + input.rest
+    }
+  }
+
   tag = input.u8()
-  name = read_name(edit input)
-  if tag == create_tag { return :create(name) }
-  if tag == remove_tag { return :remove(name) }
+  if tag == create_tag { return :create(read_name(edit input)) }
+  if tag == remove_tag { return :remove(read_name(edit input)) }
   if tag != update_tag { fail Error.damaged }
-  size = input.varint_size()
-  position = input.varint_size()
-  :update(Update { name, size, position, fresh: read_runs(edit input) })
+  :update(read_update(edit input))
 }
 
-// A journaled write is its update, the place in the file of its first sector, and its sectors.
-pub fn put_entry(edit out: List<u8>, update: Update, first: Int, sectors: [u8]) {
-  claim out == old out + change_bytes(:update(update)) + number_bytes(first) + sectors
+fn read_update(edit input: Cursor) -> Update {
+  claim every update: Update {
+    if succeeds
+        and can_encode_update(update)
+        and (old input.rest).starts_with(update_bytes(update)) {
+      result == update and old input.rest == update_bytes(update) + input.rest
+    }
+  }
 
-  put_change(edit out, :update(update))
-  put_number(edit out, first)
-  out.extend(sectors)
+  name = read_name(edit input)
+  size = read_number(edit input)
+  position = read_number(edit input)
+  Update { name, size, position, fresh: read_runs(edit input) }
+}
+
+// What the journal keeps: a change, and for a journaled write, new contents for the file's sectors
+// from `first` onward.
+pub data Entry { change: Change, first: Int = 0, sectors: [u8] = "" }
+
+pub spec fn Entry.is_encoded_as(self, body: [u8]) -> Bool {
+  can_encode(@change)
+    and if @sectors.is_empty() {
+      @first == 0 and body == change_bytes(@change)
+    } else {
+      @first >= 0 and body == change_bytes(@change) + number_bytes(@first) + @sectors
+    }
+}
+
+pub fn Entry.encode(self) -> List<u8> {
+  require @first == 0 or not @sectors.is_empty()
+  claim @is_encoded_as(result)
+
+  var body = List<u8>()
+  put_change(edit body, @change)
+  if not @sectors.is_empty() {
+    put_number(edit body, @first)
+    body.extend(@sectors)
+  }
+
+  body
+}
+
+pub fn Entry.decode(body: [u8]) -> Entry fails Error | cursor.Error {
+  claim every entry: Entry {
+    if succeeds and entry.is_encoded_as(body) { result == entry }
+  }
+
+  var input = cursor.new(body)
+  change = read_change(edit input)
+  if input.is_at_end() { return Entry { change } }
+  first = read_number(edit input)
+  Entry { change, first, sectors: input.rest }
 }
 
 pub spec fn size_of_entry(update: Update, first: Int, sector_count: Int) -> Int {
@@ -164,16 +225,17 @@ fn runs_size(runs: [Run]) -> Int {
 }
 
 fn put_number(edit out: List<u8>, number: Int) {
-  claim out == old out + number_bytes(number)
+  claim number >= 0 and out == old out + number_bytes(number)
 
   leb128.put(edit out, u64(number))
 }
 
 fn put_runs(edit out: List<u8>, runs: [Run]) {
-  claim out == old out + runs_bytes(runs)
+  claim can_encode_runs(runs) and out == old out + runs_bytes(runs)
 
   put_number(edit out, runs.size)
   for done, run in runs {
+    invariant can_encode_runs(runs[..done])
     invariant out == old out + number_bytes(runs.size) + runs[..done].flat_map(run_bytes)
 
     put_number(edit out, run.start)
@@ -181,13 +243,59 @@ fn put_runs(edit out: List<u8>, runs: [Run]) {
   }
 }
 
-fn read_runs(edit input: Cursor) -> List<Run> {
-  var runs = List<Run>()
-  for _ in 0..input.varint_size() {
-    runs.push(Run { start: input.varint_size(), count: input.varint_size() })
+fn read_number(edit input: Cursor) -> Size {
+  claim every number: Int {
+    if succeeds and number >= 0 and (old input.rest).starts_with(number_bytes(number)) {
+      result == number and old input.rest == number_bytes(number) + input.rest
+    }
   }
 
-  runs
+  input.varint_size()
 }
 
-fn read_name(edit input: Cursor) -> Str { input.length_prefixed().utf8() else fail Error.damaged }
+fn read_run(edit input: Cursor) -> Run {
+  claim every run: Run {
+    if succeeds
+        and run.start >= 0
+        and run.count >= 0
+        and (old input.rest).starts_with(run_bytes(run)) {
+      result == run and old input.rest == run_bytes(run) + input.rest
+    }
+  }
+
+  Run { start: read_number(edit input), count: read_number(edit input) }
+}
+
+fn read_runs(edit input: Cursor) -> List<Run> {
+  claim every runs: List<Run> {
+    if succeeds and can_encode_runs(runs) and (old input.rest).starts_with(runs_bytes(runs)) {
+      result == runs and old input.rest == runs_bytes(runs) + input.rest
+    }
+  }
+
+  count = read_number(edit input)
+  var found = List<Run>()
+  for done in 0..count {
+    invariant every runs: List<Run> {
+      if can_encode_runs(runs) and (old input.rest).starts_with(runs_bytes(runs)) {
+        count == runs.size
+          and found == runs[..done]
+          and old input.rest == number_bytes(count) + runs[..done].flat_map(run_bytes) + input.rest
+      }
+    }
+
+    found.push(read_run(edit input))
+  }
+
+  found
+}
+
+fn read_name(edit input: Cursor) -> Str {
+  claim every name: Str {
+    if succeeds and (old input.rest).starts_with(name_bytes(name)) {
+      result == name and old input.rest == name_bytes(name) + input.rest
+    }
+  }
+
+  input.length_prefixed().utf8() else fail Error.damaged
+}

@@ -14,9 +14,8 @@ test "a change reads back as it was written" (name: Text, size: Size, runs: List
 test "an entry's size is known beforehand" (name: Text, size: Size, runs: List<(Size, Size)>) {
   fresh = runs.map(((start, count)) => Run { start, count })
   update = Update { name, size, position: size / 2, fresh }
-  var alone = List<u8>(), with_sectors = List<u8>()
-  put_change(edit alone, :update(update))
-  put_entry(edit with_sectors, update, size / 3, [u8(0); 1024])
+  alone = Entry { change: :update(update) }.encode()
+  with_sectors = Entry { change: :update(update), first: size / 3, sectors: [u8(0); 1024] }.encode()
   expect entry_size(update, size / 3, 0) == alone.size
   expect entry_size(update, size / 3, 2) == with_sectors.size
 }

@@ -2,14 +2,13 @@
 // is always the table that the superblock names, followed by the journal's entries of that
 // generation.
 import crc
-import cursor
 import ./backlog { Backlog, sector_of }
 import ./catalog {
   Catalog, Change, File, Update, block_of, home, homes_are_in_use, index_at, sectors_per_block,
 }
 import ./device { Device, sector_size }
 import ./drive { Drive }
-import ./encoding
+import ./encoding { Entry }
 import ./errors { Error }
 import ./history { History }
 import ./journal { Journal }
@@ -74,7 +73,8 @@ pub fn mount<D: Device>(edit drive: Drive<D>) -> Volume {
   }
 
   for body in bodies {
-    volume.replay(body) catch _ { fail Error.damaged }
+    entry = Entry.decode(body) catch _ { fail Error.damaged }
+    if not volume.apply(entry) { fail Error.damaged }
   }
 
   // This is needed even if there were no entries. Pieces of a torn one may still be there, and in
@@ -92,29 +92,25 @@ fn read_table<D: Device>(edit drive: Drive<D>, superblock: Superblock) -> List<u
   table
 }
 
-fn Volume.replay(edit self, body: [u8]) {
-  var input = cursor.new(body)
-  change = encoding.read_change(edit input)
-  if not @apply(change) { fail Error.damaged }
-  if input.is_at_end() { return }
-
-  :update(update) = change else fail Error.damaged
-  first = input.varint_size()
-  room = @file(update.name).blocks.count * sectors_per_block - first
-  if input.rest.size % sector_size != 0 or input.rest.size / sector_size > room {
-    fail Error.damaged
-  }
-
-  @hold(update.name, first, input.rest)
-}
-
-// A new change and a replayed one both come through here and `hold`, in the same order. So a
-// recovery forgets the journaled sectors of a freed block just where the running system did.
-fn Volume.apply(edit self, change: Change) -> Bool {
+// A new entry and a replayed one both come through here. So a recovery forgets the journaled
+// sectors of a freed block just where the running system did. Returns false if the entry makes no
+// sense.
+fn Volume.apply(edit self, entry: Entry) -> Bool {
   claim if (old self).is_sound() and result { @is_sound() }
 
-  freed = @catalog.apply(change) else return false
+  freed = @catalog.apply(entry.change) else return false
   forget_blocks(edit @backlog, freed)
+  if entry.sectors.is_empty() { return true }
+
+  :update(update) = entry.change else return false
+  file = @catalog.files.get(update.name) else panic("the file was just updated")
+  room = file.blocks.count * sectors_per_block - entry.first
+  if entry.sectors.size % sector_size != 0 or entry.sectors.size / sector_size > room {
+    return false
+  }
+
+  proof if @catalog.is_sound() { homes_are_in_use(@catalog, update.name) }
+  hold_sectors(edit @backlog, file, entry.first, entry.sectors)
   true
 }
 
@@ -133,12 +129,6 @@ fn forget_blocks(edit backlog: Backlog, runs: [Run]) {
     backlog.forget(run.start * sectors_per_block, run.count * sectors_per_block)
     proof has_each_block_once(run)
   }
-}
-
-fn Volume.hold(edit self, name: Str, first: Int, sectors: [u8]) {
-  file = @catalog.files.get(name) else panic("the file was just updated")
-  proof if @catalog.is_sound() { homes_are_in_use(@catalog, name) }
-  hold_sectors(edit @backlog, file, first, sectors)
 }
 
 fn hold_sectors(edit backlog: Backlog, file: File, first: Int, sectors: [u8]) {
@@ -241,13 +231,13 @@ pub fn Volume.read_bytes<D: Device>(
 
 // Makes a change atomically. The caller has checked that it makes sense.
 pub fn Volume.commit<D: Device>(edit self, edit drive: Drive<D>, change: Change) {
-  var body = List<u8>()
-  encoding.put_change(edit body, change)
+  entry = Entry { change }
+  body = entry.encode()
 
   // If the entry doesn't fit, the checkpoint's new table commits the change instead.
   has_room = @journal.has_room(body.size)
   if has_room { @journal.append(edit drive, body) }
-  if not @apply(change) { panic("a new change has been checked") }
+  if not @apply(entry) { panic("a new change has been checked") }
   if not has_room { @checkpoint(edit drive) }
 }
 
@@ -260,12 +250,11 @@ pub fn Volume.commit_sectors<D: Device>(
   sectors: [u8],
 ) {
   if sectors.is_empty() { return @commit(edit drive, :update(update)) }
-  var body = List<u8>()
-  encoding.put_entry(edit body, update, first, sectors)
+  entry = Entry { change: :update(update), first, sectors }
+  body = entry.encode()
   if not @journal.has_room(body.size) { @checkpoint(edit drive) }
   @journal.append(edit drive, body)
-  if not @apply(:update(update)) { panic("a new change has been checked") }
-  @hold(update.name, first, sectors)
+  if not @apply(entry) { panic("a new change has been checked") }
 }
 
 // Overwrites one sector where it lies, which the disk does atomically.

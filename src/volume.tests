@@ -30,14 +30,11 @@ test "a crash in a format leaves the old file system, the new one, or none" {
 test "an entry whose sectors are partial or outside its file is damage" {
   (first, size) = each((0, 100), (8, 512), (7, 1024), (1 << 56, 512))
   var (drive, state) = with_one_file()
-  var body = List<u8>()
-  encoding.put_entry(
-    edit body,
-    Update { name: "a", size: block_size },
-    first,
-    List.filled(size, u8(1)),
+  change = Change.update(Update { name: "a", size: block_size })
+  state.journal.append(
+    edit drive,
+    Entry { change, first, sectors: List.filled(size, u8(1)) }.encode(),
   )
-  state.journal.append(edit drive, body)
   expect mount(edit drive) fails Error.damaged
 }
 

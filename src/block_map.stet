@@ -64,10 +64,15 @@ pub fn BlockMap.seamless_at(self, position: Int) -> Int? {
 }
 
 pub fn BlockMap.all_runs(self) -> List<Run> {
-  claim listed(result) == @list
+  claim result == @run_list()
 
-  proof first_runs_are_listed(self, @runs.size)
   @runs.values()
+}
+
+pub spec fn BlockMap.run_list(self) -> List<Run> {
+  claim listed(result) == @list by { first_runs_are_listed(self, @runs.size) }
+
+  @runs.entries().map(entry => entry.value)
 }
 
 proof fn first_runs_are_listed(map: BlockMap, count: Int) {

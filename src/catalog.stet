@@ -17,6 +17,52 @@ pub data Update { name: Str, size: Int, position: Int = 0, fresh: List<Run> = []
 
 pub type Change = create(Str) | remove(Str) | update(Update)
 
+// All that a crash has to preserve about a file, apart from what its blocks hold.
+pub spec data Shape { size: Int, blocks: List<Int> }
+
+pub spec fn Change.name(self) -> Str {
+  match self {
+    :create(name) | :remove(name) => name
+    :update(update) => update.name
+  }
+}
+
+// What a change does to the file that it names. One that doesn't exist has no shape.
+pub spec fn Change.shape_after(self, before: Shape?) -> Shape? {
+  match self {
+    :create(_) => Shape { size: 0, blocks: [] }
+    :remove(_) => none
+    :update(update) => {
+      blocks = update.put_in(before?.blocks else [])
+      Shape {
+        size: update.size,
+        blocks: blocks[..update.size.ceil_div(block_size).clamp(0, blocks.size)],
+      }
+    }
+  }
+}
+
+// The blocks that a change takes away from the file that it names.
+pub spec fn Change.freed(self, before: Shape?) -> List<Int> {
+  had = before?.blocks else []
+  match self {
+    :create(_) => []
+    :remove(_) => had
+    :update(update) => {
+      start = update.position.clamp(0, had.size)
+      blocks = update.put_in(had)
+      had[start..min(start + listed(update.fresh).size, had.size)]
+        + blocks[update.size.ceil_div(block_size).clamp(0, blocks.size)..]
+    }
+  }
+}
+
+spec fn Update.put_in(self, blocks: [Int]) -> List<Int> {
+  overwritten(blocks, @position.clamp(0, blocks.size), listed(@fresh))
+}
+
+pub spec fn File.shape(self) -> Shape { Shape { size: @size, blocks: @blocks.list } }
+
 pub type Catalog {
   pub readonly files: Map<Text, File>,
   pub readonly space: FreeSpace,
@@ -34,6 +80,8 @@ pub spec fn Catalog.is_sound(self) -> Bool {
       file.size >= 0 and file.blocks.count == file.size.ceil_div(block_size)
     }
 }
+
+pub spec fn Catalog.shape(self, name: Str) -> Shape? { (try @files.get(name)).shape() }
 
 // Whether the disk's sector is in a block of some file's, given that the catalog is sound.
 pub spec fn Catalog.is_in_use(self, sector: Int) -> Bool {
@@ -97,6 +145,18 @@ pub fn Catalog.apply(edit self, change: Change) -> List<Run>? {
   claim if (old self).is_sound() and result is not none { @is_sound() }
   claim @data_area == old @data_area
 
+  // It does just what the change says, and leaves every other file alone.
+  claim if result is some(freed) {
+    listed(freed) == change.freed((old self).shape(change.name()))
+  }
+
+  claim if result is not none {
+    every name: Text {
+      before = (old self).shape(name)
+      @shape(name) == if name == change.name() { change.shape_after(before) } else { before }
+    }
+  }
+
   // It frees no block without saying so.
   claim if result is some(freed) {
     every block: Int {
@@ -142,6 +202,11 @@ fn File.update(edit self, update: Update) -> List<Run>? {
         @blocks.list.count_of(block) + listed(freed).count_of(block)
           == (old @blocks).list.count_of(block) + listed(update.fresh).count_of(block)
       }
+  }
+
+  claim if result is some(freed) {
+    @shape() == Change.update(update).shape_after((old self).shape())
+      and listed(freed) == Change.update(update).freed((old self).shape())
   }
 
   if update.size < 0 or update.position > @blocks.count { return none }

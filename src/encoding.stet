@@ -1,7 +1,7 @@
 // Turns changes and whole catalogs into bytes, and back. Every integer is a LEB128 varint.
 import cursor { Cursor }
 import leb128
-import ./catalog { Catalog, Change, Update }
+import ./catalog { Catalog, Change, File, Update, block_size }
 import ./device { sector_size }
 import ./errors { Error, max_name_size }
 import ./history { History }
@@ -157,33 +157,119 @@ pub fn entry_size(update: Update, first: Int, sector_count: Int) -> Int {
 }
 
 // The file table has each file's name, size, runs and reading history.
+pub spec fn is_table_of(table: [u8], catalog: Catalog) -> Bool {
+  table == catalog.files.entry_list().flat_map(row_bytes)
+    and every _, file in catalog.files { can_encode_file(file) }
+}
+
+spec fn row_bytes(row: MapEntry<Text, File>) -> List<u8> {
+  opaque
+  name_bytes(row.key) + file_bytes(row.value)
+}
+
+spec fn file_bytes(file: File) -> List<u8> {
+  number_bytes(file.size)
+    + runs_bytes(file.blocks.run_list())
+    + file.history.passes.bits().le_bytes()
+}
+
+spec fn can_encode_file(file: File) -> Bool {
+  file.size >= 0
+    and file.blocks.count == file.size.ceil_div(block_size)
+    and can_encode_runs(file.blocks.run_list())
+}
+
 pub fn put_table(edit out: List<u8>, catalog: Catalog) {
+  claim if catalog.is_sound() and old out.size == 0 { is_table_of(out, catalog) }
+
+  spec rows = catalog.files.entry_list()
+  spec var done = 0
   for name, file in catalog.files {
+    invariant 0 <= done <= rows.size and identical(_rest.entry_list(), rows[done..])
+    invariant out == old out + rows[..done].flat_map(row_bytes)
+    invariant every row in rows[..done] { can_encode_runs(row.value.blocks.run_list()) }
+
     cursor.put_length_prefixed(edit out, name)
-    put_number(edit out, file.size)
-    put_runs(edit out, file.blocks.all_runs())
-    out.put_le64(file.history.passes.bits())
+    put_file(edit out, file)
+    prove row_bytes(rows[done]) == name_bytes(name) + file_bytes(file)
+    spec done += 1
   }
+}
+
+fn put_file(edit out: List<u8>, file: File) {
+  claim out == old out + file_bytes(file) and can_encode_runs(file.blocks.run_list())
+
+  put_number(edit out, file.size)
+  put_runs(edit out, file.blocks.all_runs())
+  out.extend(file.history.passes.bits().le_bytes())
 }
 
 // Adds a table's files to an empty catalog.
 pub fn load_table(edit catalog: Catalog, table: [u8]) fails Error {
-  claim if (old catalog).is_sound() and succeeds { catalog.is_sound() }
+  proved require catalog.is_sound() and catalog.files.is_empty()
+  claim if succeeds { catalog.is_sound() }
   claim catalog.data_area == old catalog.data_area
+  claim every saved: Catalog {
+    if succeeds and is_table_of(table, saved) {
+      every name: Text { catalog.shape(name) == saved.shape(name) }
+    }
+  }
 
   var input = cursor.new(table)
+  spec var done = 0
   while not input.is_at_end() {
-    invariant if (old catalog).is_sound() { catalog.is_sound() }
+    invariant catalog.is_sound() and done >= 0
+    invariant every saved: Catalog {
+      rows = saved.files.entry_list()
+      if is_table_of(table, saved) {
+        done <= rows.size and input.rest == rows[done..].flat_map(row_bytes) and every name: Text {
+          catalog.shape(name)
+            == if rows[..done].any(row => row.key == name) { saved.shape(name) } else { none }
+        }
+      }
+    }
+
+    spec rest = input.rest
+    spec before = catalog
+    prove every saved: Catalog {
+      rows = saved.files.entry_list()
+      if is_table_of(table, saved) {
+        done < rows.size
+          and rest == row_bytes(rows[done]) + rows[done + 1..].flat_map(row_bytes)
+          and rest.starts_with(row_bytes(rows[done]))
+          and can_encode_file(rows[done].value)
+          and saved.shape(rows[done].key) == rows[done].value.shape()
+      }
+    }
 
     load_file(edit catalog, edit input) catch _ { fail :damaged }
+    prove every saved: Catalog {
+      rows = saved.files.entry_list()
+      if is_table_of(table, saved) {
+        rest == row_bytes(rows[done]) + input.rest and every name: Text {
+          catalog.shape(name)
+            == if name == rows[done].key { saved.shape(name) } else { before.shape(name) }
+        }
+      }
+    }
+
+    spec done += 1
   }
 }
 
 fn load_file(edit catalog: Catalog, edit input: Cursor) {
   claim if (old catalog).is_sound() and succeeds { catalog.is_sound() }
+  claim every row: MapEntry<Text, File> {
+    if succeeds and can_encode_file(row.value) and (old input.rest).starts_with(row_bytes(row)) {
+      old input.rest == row_bytes(row) + input.rest and every name: Text {
+        catalog.shape(name)
+          == if name == row.key { row.value.shape() } else { (old catalog).shape(name) }
+      }
+    }
+  }
 
   name = read_name(edit input)
-  size = input.varint_size()
+  size = read_number(edit input)
   fresh = read_runs(edit input)
   _ = catalog.apply(:create(name)) else fail Error.damaged
   _ = catalog.apply(:update(Update { name, size, fresh })) else fail Error.damaged

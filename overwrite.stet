@@ -50,8 +50,9 @@ pub unique type FileSystem<D: Device> {
   prices: Prices,
   writes: Tally = Tally {},
 }
-  // Whenever it will take a call, no block belongs to two files, or is both a file's and free.
-  claim @drive.has_failed or @volume.is_sound()
+  // Whenever it will take a call, each block is free or in one file, no free block has a sector
+  // waiting, and what it has in memory is what a recovery would rebuild.
+  claim @drive.has_failed or @volume.is_intact()
 
   // Only a write changes the report's counts of writes. In particular, `recover` doesn't.
   claim every method except [write, replace, resize, make] { @writes == old @writes }

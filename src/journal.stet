@@ -27,6 +27,9 @@ pub type Journal {
   pub readonly used: Int = 0,
   pub readonly generation: Int,
   buffer: List<u8> = [],
+
+  // The entries that have been appended in this generation.
+  pub readonly bodies: ProofOnly<List<List<u8>>> = proof_only([]),
 }
 
 // Returns a journal with no entries. Those of earlier generations no longer count.
@@ -52,11 +55,13 @@ pub fn Journal.next_sector(self) -> Int { @start + @used }
 // Adds an entry, which is safe on the disk once this returns.
 pub fn Journal.append<D: Device>(edit self, edit drive: Drive<D>, body: [u8]) {
   require @has_room(body.size)
+  claim if succeeds { @bodies == old @bodies + [body] } else { drive.has_failed }
 
   frame(edit @buffer, @generation, body)
   drive.write(@next_sector(), @buffer)
   drive.flush()
   @used += sectors_for(body.size)
+  @bodies = proof_only(@bodies + [body])
 }
 
 // Returns the bodies of this generation's entries, oldest first. One that a crash tore is left out.

@@ -6,7 +6,7 @@ import ./backlog { Backlog, sector_of }
 import ./catalog {
   Catalog, Change, File, Update, block_of, home, homes_are_in_use, index_at, sectors_per_block,
 }
-import ./device { Device, sector_size }
+import ./device { Device, DeviceError, sector_size }
 import ./drive { Drive }
 import ./encoding { Entry }
 import ./errors { Error }
@@ -14,6 +14,7 @@ import ./history { History }
 import ./journal { Journal }
 import ./layout { Layout, Options, Superblock }
 import ./old_journal
+import ./replay { shape_after, waiting_after, waiting_after_entry }
 import ./space { Run, has_each_block_once, listed }
 
 pub type Volume {
@@ -22,10 +23,16 @@ pub type Volume {
   pub readonly journal: Journal,
   pub readonly backlog: Backlog,
   pub readonly table_sectors: Int = 0,  // As of the last checkpoint.
+
+  // The catalog that the last checkpoint saved, and what the journal's entries have said since.
+  saved: ProofOnly<Catalog>,
+  log: ProofOnly<List<Entry>> = proof_only([]),
 }
-  claim every method except [history, apply] {
-    if (old self).is_sound() and succeeds { @is_sound() }
-  }
+
+pub spec fn Volume.is_intact(self) -> Bool {
+  opaque
+  @is_sound() and @is_recoverable()
+}
 
 // Nothing waits to be copied home to a free block, where it would overwrite the next redirect.
 pub spec fn Volume.is_sound(self) -> Bool {
@@ -34,13 +41,31 @@ pub spec fn Volume.is_sound(self) -> Bool {
   }
 }
 
+// The files and the waiting sectors are just what the saved table and the journal's entries say.
+spec fn Volume.is_recoverable(self) -> Bool {
+  @log.size == @journal.bodies.size
+    and (every index, entry in @log { entry.is_encoded_as(@journal.bodies[index]) })
+    and @follows(@saved, @log)
+}
+
+spec fn Volume.follows(self, saved: Catalog, log: [Entry]) -> Bool {
+  (every name: Text { @catalog.shape(name) == shape_after(saved, log, name) })
+    and every sector: Int { @backlog.get(sector) == waiting_after(saved, log, sector) }
+}
+
 fn empty(layout: Layout, generation: Int) -> Volume {
   catalog = Catalog(layout.data_area(), layout.max_files)
-  Volume { layout, catalog, journal: Journal(layout, generation), backlog: Backlog() }
+  Volume {
+    layout,
+    catalog,
+    journal: Journal(layout, generation),
+    backlog: Backlog(),
+    saved: proof_only(catalog),
+  }
 }
 
 pub fn format<D: Device>(edit drive: Drive<D>, options: Options) -> Volume {
-  claim if succeeds { result.is_sound() }
+  claim if succeeds { result.is_intact() }
 
   layout = Layout(drive.device.sector_count(), options)
 
@@ -56,7 +81,7 @@ pub fn format<D: Device>(edit drive: Drive<D>, options: Options) -> Volume {
 }
 
 pub fn mount<D: Device>(edit drive: Drive<D>) -> Volume {
-  claim if succeeds { result.is_sound() }
+  claim if succeeds { result.is_intact() }
 
   if drive.device.sector_count() == 0 { fail Error.not_formatted }
   drive.restart()
@@ -64,24 +89,84 @@ pub fn mount<D: Device>(edit drive: Drive<D>) -> Volume {
   drive.read(0, edit sector)
   superblock = Superblock.decode(sector, drive.device.sector_count())
 
-  var volume = empty(superblock.layout, superblock.generation)
-  encoding.load_table(edit volume.catalog, read_table(edit drive, superblock))
+  table = read_table(edit drive, superblock)
   bodies = if superblock.is_version_1 {
     old_journal.read_entries(edit drive, superblock.layout, superblock.generation)
   } else {
-    volume.journal.read_entries(edit drive)
+    Journal(superblock.layout, superblock.generation).read_entries(edit drive)
   }
 
-  for body in bodies {
-    entry = Entry.decode(body) catch _ { fail Error.damaged }
-    if not volume.apply(entry) { fail Error.damaged }
-  }
+  var volume = rebuild(superblock, table, bodies)
 
   // This is needed even if there were no entries. Pieces of a torn one may still be there, and in
   // the same generation, pieces of a new one could complete it and bring back a write that was
   // absent.
   volume.checkpoint(edit drive)
   volume
+}
+
+fn rebuild(superblock: Superblock, table: [u8], bodies: [List<u8>]) -> Volume fails Error {
+  claim if succeeds { result.is_sound() }
+
+  // Given the table and the entries that a system wrote, it has that system's files, and replays
+  // just the sectors that were waiting in that system's memory.
+  claim every running: Volume {
+    if succeeds and running.is_recoverable() and running.wrote(table, bodies) {
+      (every name: Text { result.catalog.shape(name) == running.catalog.shape(name) })
+        and every sector: Int { result.backlog.get(sector) == running.backlog.get(sector) }
+    }
+  }
+
+  var volume = empty(superblock.layout, superblock.generation)
+  encoding.load_table(edit volume.catalog, table)
+  for done, body in bodies {
+    invariant volume.is_sound()
+    invariant every running: Volume {
+      if running.is_recoverable() and running.wrote(table, bodies) {
+        volume.follows(running.saved, running.log[..done])
+      }
+    }
+
+    entry = Entry.decode(body) catch _ { fail :damaged }
+    spec before = volume
+    if not volume.apply(entry) { fail :damaged }
+    prove every running: Volume {
+      if running.is_recoverable() and running.wrote(table, bodies) {
+        volume.follows(running.saved, running.log[..done + 1])
+      }
+    } by {
+      prove running.log[done] == entry
+      follows_one_more(before, volume, running.saved, running.log[..done + 1])
+    }
+  }
+
+  volume
+}
+
+spec fn Volume.wrote(self, table: [u8], bodies: [List<u8>]) -> Bool {
+  encoding.is_table_of(table, @saved) and bodies == @journal.bodies
+}
+
+// Whether this is `before` with the entry applied.
+spec fn Volume.is_after(self, before: Volume, entry: Entry) -> Bool {
+  shape = before.catalog.shape(entry.change.name())
+  (every name: Text {
+    @catalog.shape(name)
+      == if name == entry.change.name() {
+        entry.change.shape_after(shape)
+      } else {
+        before.catalog.shape(name)
+      }
+  })
+    and every sector: Int {
+      @backlog.get(sector) == waiting_after_entry(entry, shape, sector, before.backlog.get(sector))
+    }
+}
+
+proof fn follows_one_more(before: Volume, after: Volume, saved: Catalog, log: [Entry]) {
+  require log.size > 0, before.follows(saved, log[..log.size - 1])
+  require after.is_after(before, log[log.size - 1])
+  claim after.follows(saved, log)
 }
 
 fn read_table<D: Device>(edit drive: Drive<D>, superblock: Superblock) -> List<u8> {
@@ -97,6 +182,7 @@ fn read_table<D: Device>(edit drive: Drive<D>, superblock: Superblock) -> List<u
 // sense.
 fn Volume.apply(edit self, entry: Entry) -> Bool {
   claim if (old self).is_sound() and result { @is_sound() }
+  claim if result { @is_after(old self, entry) }
 
   freed = @catalog.apply(entry.change) else return false
   forget_blocks(edit @backlog, freed)
@@ -231,14 +317,20 @@ pub fn Volume.read_bytes<D: Device>(
 
 // Makes a change atomically. The caller has checked that it makes sense.
 pub fn Volume.commit<D: Device>(edit self, edit drive: Drive<D>, change: Change) {
+  proved require @is_intact() and not drive.has_failed
+  claim if succeeds {
+    @is_intact() and not drive.has_failed
+  } else {
+    fails DeviceError(_) and drive.has_failed
+  }
+
   entry = Entry { change }
   body = entry.encode()
 
   // If the entry doesn't fit, the checkpoint's new table commits the change instead.
-  has_room = @journal.has_room(body.size)
-  if has_room { @journal.append(edit drive, body) }
+  if @journal.has_room(body.size) { return @append(edit drive, entry, body) }
   if not @apply(entry) { panic("a new change has been checked") }
-  if not has_room { @checkpoint(edit drive) }
+  @checkpoint(edit drive)
 }
 
 // Makes an update atomically, along with new contents for the file's sectors from `first` onward.
@@ -249,12 +341,34 @@ pub fn Volume.commit_sectors<D: Device>(
   first: Int,
   sectors: [u8],
 ) {
+  proved require @is_intact() and not drive.has_failed
+  claim if succeeds {
+    @is_intact() and not drive.has_failed
+  } else {
+    fails DeviceError(_) and drive.has_failed
+  }
+
   if sectors.is_empty() { return @commit(edit drive, :update(update)) }
   entry = Entry { change: :update(update), first, sectors }
   body = entry.encode()
   if not @journal.has_room(body.size) { @checkpoint(edit drive) }
+  @append(edit drive, entry, body)
+}
+
+fn Volume.append<D: Device>(edit self, edit drive: Drive<D>, entry: Entry, body: [u8]) {
+  proved require entry.is_encoded_as(body)
+  proved require @is_intact() and not drive.has_failed
+  claim if succeeds {
+    @is_intact() and not drive.has_failed
+  } else {
+    fails DeviceError(_) and drive.has_failed
+  }
+
   @journal.append(edit drive, body)
+  spec before = self
   if not @apply(entry) { panic("a new change has been checked") }
+  @log = proof_only(@log + [entry])
+  proof follows_one_more(before, self, @saved, @log)
 }
 
 // Overwrites one sector where it lies, which the disk does atomically.
@@ -278,6 +392,13 @@ pub fn Volume.write_unused<D: Device>(self, edit drive: Drive<D>, first: Int, se
 
 // Copies the journaled sectors home, saves the file table, and empties the journal.
 pub fn Volume.checkpoint<D: Device>(edit self, edit drive: Drive<D>) {
+  proved require @is_sound() and not drive.has_failed
+  claim if succeeds {
+    @is_intact() and not drive.has_failed
+  } else {
+    fails DeviceError(_) and drive.has_failed
+  }
+
   @backlog.copy_home(edit drive)
   var table = List<u8>()
   encoding.put_table(edit table, @catalog)
@@ -295,4 +416,6 @@ pub fn Volume.checkpoint<D: Device>(edit self, edit drive: Drive<D>) {
   drive.flush()
   @journal = Journal(@layout, superblock.generation)
   @table_sectors = table.size / sector_size
+  @saved = proof_only(@catalog)
+  @log = proof_only([])
 }

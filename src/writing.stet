@@ -1,11 +1,10 @@
 // Plans a write, and carries the plan out.
 import ./catalog { Update, block_size, home, sectors_per_block }
 import ./choice { Method }
-import ./device { Device, sector_size }
+import ./device { Device, DeviceError, sector_size }
 import ./drive { Drive }
 import ./edits { Edit, Image, Span }
 import ./encoding
-import ./errors { Error }
 import ./journal
 import ./safety { is_safe }
 import ./volume { Volume }
@@ -92,9 +91,9 @@ fn with_fresh_blocks(state: Volume, change: Edit, position: Int, count: Int) -> 
 }
 
 pub fn carry_out<D: Device>(edit state: Volume, edit drive: Drive<D>, change: Edit, chosen: Plan) {
-  proved require state.is_sound() and chosen.is_harmless(state, change)
-  claim state.is_sound()
-  claim never fails Error.full
+  proved require state.is_intact() and not drive.has_failed and chosen.is_harmless(state, change)
+  claim if fails { fails DeviceError(_) }
+  claim drive.has_failed or state.is_intact()
 
   match chosen {
     :patch(sector) => patch(state, edit drive, change, sector)
@@ -104,7 +103,8 @@ pub fn carry_out<D: Device>(edit state: Volume, edit drive: Drive<D>, change: Ed
 }
 
 fn patch<D: Device>(state: Volume, edit drive: Drive<D>, change: Edit, sector: Int) {
-  proved require not state.backlog.holds(sector)
+  proved require not state.backlog.holds(sector) and not drive.has_failed
+  claim if fails { fails DeviceError(_) }
 
   span = change.span(sector_size)
   var bytes = [u8(0); sector_size]
@@ -118,6 +118,10 @@ fn write_to_journal<D: Device>(
   change: Edit,
   update: Update,
 ) {
+  proved require state.is_intact() and not drive.has_failed
+  claim if fails { fails DeviceError(_) }
+  claim drive.has_failed or state.is_intact()
+
   span = change.span(sector_size)
   var sectors = List.filled(span.count() * sector_size, u8(0))
   read_image(state, edit drive, change, span).copy_to(span.first, edit sectors)
@@ -125,7 +129,10 @@ fn write_to_journal<D: Device>(
 }
 
 fn redirect<D: Device>(edit state: Volume, edit drive: Drive<D>, change: Edit, update: Update) {
-  proved require state.is_sound() and state.catalog.space.has_all(update.fresh)
+  proved require state.is_intact() and not drive.has_failed
+  proved require state.catalog.space.has_all(update.fresh)
+  claim if fails { fails DeviceError(_) }
+  claim drive.has_failed or state.is_intact()
 
   span = change.span(block_size)
   image = read_image(state, edit drive, change, span)
@@ -145,6 +152,8 @@ fn redirect<D: Device>(edit state: Volume, edit drive: Drive<D>, change: Edit, u
 
 fn read_image<D: Device>(state: Volume, edit drive: Drive<D>, change: Edit, span: Span) -> Image {
   from change
+  proved require not drive.has_failed
+  claim not drive.has_failed and if fails { fails DeviceError(_) }
 
   file = state.file(change.name)
   Image.new(

@@ -4,7 +4,7 @@
 // After a crash, replaying the journal rebuilds the backlog and copies it home. So these are
 // exactly the sectors that a recovery would overwrite.
 import sorted { SortedMap }
-import ./device { Device, sector_size }
+import ./device { Device, sector_of, sector_size }
 import ./drive { Drive }
 
 // `slots` says where in `bytes` each sector is. It never has more than the journal does.
@@ -24,13 +24,6 @@ pub spec fn Backlog.get(self, sector: Int) -> List<u8>? {
   if not @holds(sector) { return none }
   at = try @slots.get(sector)
   @bytes[at..at + sector_size]
-}
-
-// One sector out of several.
-pub spec fn sector_of(sectors: [u8], index: Int) -> List<u8> {
-  require 0 <= index < sectors.size / sector_size
-
-  sectors[index * sector_size..index * sector_size + sector_size]
 }
 
 pub fn Backlog.new() -> Backlog {

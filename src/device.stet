@@ -24,3 +24,10 @@ pub trait Device: Owned {
 
   flush(edit self) fails DeviceError
 }
+
+// One sector out of several.
+pub spec fn sector_of(sectors: [u8], index: Int) -> List<u8> {
+  require 0 <= index < sectors.size / sector_size
+
+  sectors[index * sector_size..index * sector_size + sector_size]
+}

@@ -8,8 +8,10 @@
 //
 // A file's bytes never lie where a stamp does. So those that an old entry left behind are never
 // taken for an entry, even if that file is the image of another disk.
+part journal_proofs
+
 import crc
-import ./device { Device, DeviceError, sector_size }
+import ./device { Device, DeviceError, sector_of, sector_size }
 import ./drive { Drive }
 import ./errors { Error }
 import ./layout { Layout }
@@ -20,24 +22,31 @@ const continues_entry: u8 = 3
 const stamp_size = 9
 const sector_room = sector_size - stamp_size
 const header_size = 16
+const checksum_at = stamp_size
+const size_at = stamp_size + 8
 
 pub type Journal {
   start: Int,
   pub readonly capacity: Int,  // This and `used` count sectors.
   pub readonly used: Int = 0,
-  pub readonly generation: Int,
+  pub readonly generation: Size,
   buffer: List<u8> = [],
 
   // The entries that have been appended in this generation.
   pub readonly bodies: ProofOnly<List<List<u8>>> = proof_only([]),
 }
+  claim @used == sectors_used(@bodies)
 
 // Returns a journal with no entries. Those of earlier generations no longer count.
 pub fn Journal.new(layout: Layout, generation: Int) -> Journal {
   Journal { start: layout.journal_start(), capacity: layout.journal_sectors, generation }
 }
 
-pub fn sectors_for(body_size: Int) -> Int { (header_size + body_size).ceil_div(sector_room) }
+pub fn sectors_for(body_size: Int) -> Int {
+  claim result == length(body_size)
+
+  (header_size + body_size).ceil_div(sector_room)
+}
 
 // Whether this many sectors have room for an entry.
 pub spec fn could_hold(sectors: Int, body_size: Int) -> Bool {
@@ -66,64 +75,112 @@ pub fn Journal.append<D: Device>(edit self, edit drive: Drive<D>, body: [u8]) {
 
 // Returns the bodies of this generation's entries, oldest first. One that a crash tore is left out.
 pub fn Journal.read_entries<D: Device>(self, edit drive: Drive<D>) -> List<List<u8>> {
-  var area = List.filled(@capacity * sector_size, u8(0)), bodies = List<List<u8>>(), at = 0
+  var area = List.filled(@capacity * sector_size, u8(0))
   drive.read(@start, edit area)
-  while entry_at(area[at * sector_size..], @generation) is some(body) {
-    decreases @capacity - at
+  entries_in(area, @generation)
+}
+
+fn entries_in(area: [u8], generation: Size) -> List<List<u8>> fails Error {
+  claim every bodies: List<List<u8>> {
+    if has_only(area, generation, bodies) { succeeds and result == bodies }
+  }
+
+  var found = List<List<u8>>(), at = 0
+  while entry_at(area, at, generation) is some(body) {
+    decreases area.size / sector_size - at
+    invariant at >= 0 and at == sectors_used(found)
+    invariant every bodies: List<List<u8>> {
+      if has_only(area, generation, bodies) {
+        found.size <= bodies.size and found == bodies[..found.size]
+      }
+    }
 
     at += sectors_for(body.size)
-    bodies.push(body)
+    found.push(body)
   }
 
   // Each entry is flushed before the next is begun, so a crash can only tear the last. Stopping
   // quietly at a bad one in the middle would lose the writes after it.
-  for later in at + 1..@capacity {
-    if entry_at(area[later * sector_size..], @generation) is not none { fail Error.damaged }
+  prove every bodies: List<List<u8>> {
+    if has_only(area, generation, bodies) { found == bodies }
   }
 
-  bodies
+  for later in at + 1..area.size / sector_size {
+    if entry_at(area, later, generation) is not none { fail :damaged }
+  }
+
+  found
 }
 
 // Replaces `out` with the sectors of an entry.
-fn frame(edit out: List<u8>, generation: Int, body: [u8]) {
+fn frame(edit out: List<u8>, generation: Size, body: [u8]) {
+  claim out.size == length(body.size) * sector_size and has_entry(out, 0, generation, body)
+
   out.clear()
   for index in 0..sectors_for(body.size) {
-    out.push(if index == 0 { starts_entry } else { continues_entry })
-    out.put_le64(u64(generation))
-    if index == 0 {
-      out.put_le64(checksum(generation, body))
-      out.put_le64(u64(body.size))
+    invariant out.size == index * sector_size
+    invariant every done in 0..index { is_part(sector_of(out, done), generation, body, done) }
+
+    put_part(edit out, generation, body, index)
+  }
+}
+
+fn put_part(edit out: List<u8>, generation: Size, body: [u8], index: Size) {
+  claim out.size == old out.size + sector_size and out[..old out.size] == old out
+  claim is_part(out[old out.size..], generation, body, index)
+
+  end = out.size + sector_size
+  out.push(if index == 0 { starts_entry } else { continues_entry })
+  out.put_le64(u64(generation))
+  if index == 0 {
+    out.put_le64(checksum(generation, body))
+    out.put_le64(u64(body.size))
+  }
+
+  out.extend(body[body_before(index, body.size)..body_before(index + 1, body.size)])
+  out.grow_to(end, 0)
+}
+
+fn entry_at(area: [u8], at: Int, generation: Size) -> List<u8>? {
+  require at >= 0
+  claim if result is not none { is_whole(area, at, generation) }
+  claim every body: List<u8> {
+    if has_entry(area, at, generation, body) { result == body }
+  }
+
+  head = try stamped_sector(area, at, 0, generation)
+  size = try Size.of(head.load_le64(size_at))
+  var found = List<u8>()
+  for index in 0..sectors_for(size) {
+    invariant found.size == body_offset(index, size)
+    invariant every done in 0..index { is_stamped(area, at, done, generation) }
+    invariant every body: List<u8> {
+      if has_entry(area, at, generation, body) { size == body.size and found == body[..found.size] }
     }
 
-    out.extend(body[body_before(index, body.size)..body_before(index + 1, body.size)])
+    sector = try stamped_sector(area, at, index, generation)
+    start = stamp_size + (if index == 0 { header_size } else { 0 })
+    found.extend(sector[start..start + body_before(index + 1, size) - found.size])
   }
 
-  out.grow_to(out.size.round_up(sector_size), 0)
+  if head.load_le64(checksum_at) == checksum(generation, found) { found } else { none }
 }
 
-fn entry_at(area: [u8], generation: Int) -> List<u8>? {
-  if not is_stamped(area, 0, generation) { return none }
-  size = try Size.of(area.load_le64(stamp_size + 8))
-  var body = List<u8>()
-  for index in 0..sectors_for(size) {
-    if not is_stamped(area, index, generation) { return none }
-    start = index * sector_size + stamp_size + (if index == 0 { header_size } else { 0 })
-    body.extend(area[start..start + body_before(index + 1, size) - body.size])
-  }
+// Returns one sector of the entry that starts at the sector `at`, if this generation wrote it.
+fn stamped_sector(area: [u8], at: Int, index: Int, generation: Size) -> [u8]? {
+  proved require at >= 0 and index >= 0
+  claim (result is not none) == is_stamped(area, at, index, generation)
+  claim if result is some(sector) { sector == sector_of(area, at + index) }
 
-  if area.load_le64(stamp_size) == checksum(generation, body) { body } else { none }
-}
-
-// Whether this generation wrote the sector, for an entry that starts where `area` does.
-fn is_stamped(area: [u8], index: Int, generation: Int) -> Bool {
-  at = index * sector_size
-  at + sector_size <= area.size
-    and area[at] == (if index == 0 { starts_entry } else { continues_entry })
-    and area.load_le64(at + 1) == u64(generation)
+  sector = try area.slice((at + index) * sector_size, (at + index + 1) * sector_size)
+  mark = if index == 0 { starts_entry } else { continues_entry }
+  if sector[0] == mark and sector.load_le64(1) == u64(generation) { sector } else { none }
 }
 
 // How many of a body's bytes are in the entry's sectors before this one.
-fn body_before(index: Int, body_size: Int) -> Int {
+fn body_before(index: Int, body_size: Size) -> Int {
+  claim result == body_offset(index, body_size)
+
   (index * sector_room - header_size).clamp(0, body_size)
 }
 

@@ -1,8 +1,7 @@
 // Says what a file table and the journal's entries after it mean. The running system is proved to
 // stay in step with this, and a recovery to arrive at it, so the two agree.
-import ./backlog { sector_of }
 import ./catalog { Catalog, Shape, block_of, index_at }
-import ./device { sector_size }
+import ./device { sector_of, sector_size }
 import ./encoding { Entry }
 
 pub spec fn shape_after(saved: Catalog, log: [Entry], name: Str) -> Shape? {

@@ -2,11 +2,11 @@
 // is always the table that the superblock names, followed by the journal's entries of that
 // generation.
 import crc
-import ./backlog { Backlog, sector_of }
+import ./backlog { Backlog }
 import ./catalog {
   Catalog, Change, File, Update, block_of, home, homes_are_in_use, index_at, sectors_per_block,
 }
-import ./device { Device, DeviceError, sector_size }
+import ./device { Device, DeviceError, sector_of, sector_size }
 import ./drive { Drive }
 import ./encoding { Entry }
 import ./errors { Error }

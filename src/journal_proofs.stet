@@ -1,0 +1,118 @@
+// Describes the journal's sectors, and proves that a crash leaves an entry whole or absent.
+part of journal
+
+// The number of sectors in an entry.
+pub spec fn length(body_size: Int) -> Int { (header_size + body_size).ceil_div(sector_room) }
+
+spec fn sectors_used(bodies: [List<u8>]) -> Int { bodies.sum(body => length(body.size)) }
+
+spec fn body_offset(index: Int, body_size: Int) -> Int {
+  max(0, min(index * sector_room - header_size, body_size))
+}
+
+spec fn has_stamp(sector: [u8], generation: Int, index: Int) -> Bool {
+  sector.size == sector_size
+    and sector[0] == (if index == 0 { starts_entry } else { continues_entry })
+    and sector.load_le64(1) == generation
+}
+
+// Whether the sector is this one of the body's entry.
+spec fn is_part(sector: [u8], generation: Size, body: [u8], index: Int) -> Bool {
+  piece = body[body_offset(index, body.size)..body_offset(index + 1, body.size)]
+  start = stamp_size + (if index == 0 { header_size } else { 0 })
+  index >= 0
+    and has_stamp(sector, generation, index)
+    and sector[start..start + piece.size] == piece
+    and if index == 0 {
+      sector.load_le64(size_at) == body.size
+        and sector.load_le64(checksum_at) == crc.crc64_of(u64(generation), body)
+    } else {
+      true
+    }
+}
+
+// Whether the area has all of the body's entry, from the sector `at` onward.
+pub spec fn has_entry(area: [u8], at: Int, generation: Size, body: [u8]) -> Bool {
+  0 <= at <= area.size / sector_size - length(body.size)
+    and every sector in at..at + length(body.size) {
+      is_part(sector_of(area, sector), generation, body, sector - at)
+    }
+}
+
+spec fn is_stamped(area: [u8], at: Int, index: Int, generation: Int) -> Bool {
+  0 <= at + index < area.size / sector_size
+    and has_stamp(sector_of(area, at + index), generation, index)
+}
+
+// Whether an entry starts at the sector `at`, and has all its stamps.
+spec fn is_whole(area: [u8], at: Int, generation: Int) -> Bool {
+  is_stamped(area, at, 0, generation)
+    and every index in 0..length(sector_of(area, at).load_le64(size_at)) {
+      is_stamped(area, at, index, generation)
+    }
+}
+
+spec fn has_entries(area: [u8], generation: Size, bodies: [List<u8>]) -> Bool {
+  every index, body in bodies {
+    has_entry(area, sectors_used(bodies[..index]), generation, body)
+  }
+}
+
+// Whether the area starts with these entries, and has no other that's whole.
+spec fn has_only(area: [u8], generation: Size, bodies: [List<u8>]) -> Bool {
+  has_entries(area, generation, bodies)
+    and every at in sectors_used(bodies)..area.size / sector_size {
+      not is_whole(area, at, generation)
+    }
+}
+
+// Whether the generation has written these entries, and none of the sectors after them.
+spec fn has_written(area: [u8], generation: Size, bodies: [List<u8>]) -> Bool {
+  has_entries(area, generation, bodies)
+    and every at in max(sectors_used(bodies), 0)..area.size / sector_size {
+      not has_stamp(sector_of(area, at), generation, 0)
+        and not has_stamp(sector_of(area, at), generation, 1)
+    }
+}
+
+// The journal's sectors were `before`, and `entry` was being written after its `bodies`. A crash
+// has left `crashed`, with any of the entry's sectors saved. Then a recovery reads the earlier
+// entries, and the new one just if all of it was saved, whatever bytes any of them hold.
+pub proof fn entry_is_whole_or_absent(
+  before: [u8],
+  crashed: [u8],
+  entry: [u8],
+  generation: Size,
+  bodies: List<List<u8>>,
+  body: List<u8>,
+) {
+  spec start = sectors_used(bodies)
+  spec end = start + length(body.size)
+
+  require has_written(before, generation, bodies), has_entry(entry, 0, generation, body)
+  require crashed.size == before.size, 0 <= start, end <= before.size / sector_size
+  require every at in 0..before.size / sector_size {
+    sector_of(crashed, at) == sector_of(before, at)
+      or (start <= at < end and sector_of(crashed, at) == sector_of(entry, at - start))
+  }
+
+  spec is_saved = every at in start..end { sector_of(crashed, at) == sector_of(entry, at - start) }
+  claim entries_in(crashed, generation) == if is_saved { bodies + [body] } else { bodies }
+
+  // The next entry then starts from the same conditions as this one did.
+  claim if is_saved { has_written(crashed, generation, bodies + [body]) }
+
+  prove every index, earlier in bodies {
+    sectors_used(bodies[..index]) + length(earlier.size) <= start
+  }
+
+  prove has_entries(crashed, generation, bodies)
+  if is_saved {
+    prove has_entry(crashed, start, generation, body)
+    prove has_written(crashed, generation, bodies + [body])
+    prove has_only(crashed, generation, bodies + [body])
+  } else {
+    prove not is_whole(crashed, start, generation)
+    prove has_only(crashed, generation, bodies)
+  }
+}

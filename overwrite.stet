@@ -54,6 +54,14 @@ pub unique type FileSystem<D: Device> {
   // waiting, and what it has in memory is what a recovery would rebuild.
   claim @drive.has_failed or @volume.is_intact()
 
+  // All that a call has written is flushed by the time that it returns.
+  claim @drive.has_failed or @drive.is_settled()
+
+  // A call that's refused changes nothing, in memory or on the disk.
+  claim every method except [recover] {
+    if fails Error(_) { identical(self, old self) }
+  }
+
   // Only a write changes the report's counts of writes. In particular, `recover` doesn't.
   claim every method except [write, replace, resize, make] { @writes == old @writes }
 
@@ -125,7 +133,7 @@ pub fn FileSystem.read_into(edit self, name: Str, offset: Size, edit into: [u8])
   size = @size(name)
   count = (size - offset).clamp(0, into.size)
   @volume.read_bytes(edit @drive, @volume.file(name), offset, edit into[..count])
-  @volume.history(name).note_read(offset, count, size)
+  @volume.edit_history(name, (edit history) => history.note_read(offset, count, size))
   count
 }
 
@@ -201,7 +209,7 @@ fn FileSystem.make(edit self, change: Edit) -> Choice? fails Error | DeviceError
   writing.carry_out(edit @volume, edit @drive, change, plan)
 
   overwritten = min(change.end(), old_size) - change.start
-  @volume.history(change.name).note_overwrite(overwritten, old_size)
+  @volume.edit_history(change.name, (edit history) => history.note_overwrite(overwritten, old_size))
   @writes.add(chosen.method)
   chosen
 }

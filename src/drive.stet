@@ -1,6 +1,6 @@
 // The file system's only way to its disk, so that every transfer is measured.
 import ./cost { Meter }
-import ./device { Device, DeviceError, sector_size }
+import ./device { Device, DeviceError, sector_of, sector_size }
 import ./errors { Error }
 
 pub type Drive<D: Device> {
@@ -10,7 +10,27 @@ pub type Drive<D: Device> {
   // After a write or a flush has failed, nobody knows what the disk holds. Carrying on could reuse
   // blocks that a change which did reach the disk refers to.
   pub readonly has_failed: Bool = false,
+
+  // Each write that the disk was asked for, even if it then failed, and whether any came after the
+  // last flush. A disk can fail at any step, so a claim that covers failures covers crashes too.
+  pub readonly writes: ProofOnly<List<Transfer>> = proof_only([]),
+  has_unflushed: ProofOnly<Bool> = proof_only(false),
 }
+
+pub spec data Transfer { first: Int, bytes: List<u8> }
+
+// What the last of these writes to the sector put there.
+pub spec fn latest(writes: [Transfer], sector: Int) -> List<u8>? {
+  last = writes.last() else return none
+  if last.first <= sector < last.first + last.bytes.size / sector_size {
+    sector_of(last.bytes, sector - last.first)
+  } else {
+    latest(writes[..writes.size - 1], sector)
+  }
+}
+
+// Whether it's working, and a crash now would lose nothing that was written.
+pub spec fn Drive.is_settled(self) -> Bool { not @has_failed and not @has_unflushed }
 
 pub fn Drive.new(take device: D) -> Drive<D> { Drive { device, meter: Meter() } }
 
@@ -28,6 +48,8 @@ pub fn Drive.write(edit self, sector: Int, bytes: [u8]) fails DeviceError | Erro
 
   @check_working()
   if bytes.is_empty() { return }
+  @writes = proof_only(@writes + [Transfer { first: sector, bytes }])
+  @has_unflushed = proof_only(true)
   @meter.write(sector, bytes.size / sector_size)
   @has_failed = true
   @device.write(sector, bytes)
@@ -39,7 +61,18 @@ pub fn Drive.flush(edit self) fails DeviceError | Error {
   @meter.flush()
   @has_failed = true
   @device.flush()
+  @has_unflushed = proof_only(false)
   @has_failed = false
+}
+
+// Overwrites one sector by itself, so that a crash leaves all that came before, and the sector
+// either as it was or as it should be.
+pub fn Drive.switch(edit self, sector: Int, bytes: [u8]) fails DeviceError | Error {
+  require bytes.size == sector_size
+  proved require @is_settled()
+
+  @write(sector, bytes)
+  @flush()
 }
 
 pub fn Drive.check_working(self) fails Error {

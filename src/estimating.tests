@@ -22,7 +22,8 @@ test "each method's transfers cost just what was estimated, and so do its seams"
     bytes = List.filled(1 + rng.below([40, 1000, 20_000][rng.below(3)]), u8(1))
     change = writing_at(name, size, rng.below(min(size + 5000, 200_000)), bytes)
     plan = writing.plan(state, change, Method.all[rng.below(3)]) else continue
-    state.history(name) = try History.restore(1.0)
+    read_once = try History.restore(1.0)
+    state.edit_history(name, (edit history) => { history = read_once })
     expected = estimate(state, drive.meter, prices, change, plan)
 
     spent = prices.of(drive.meter.traffic)

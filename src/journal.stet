@@ -12,7 +12,7 @@ part journal_proofs
 
 import crc
 import ./device { Device, DeviceError, sector_of, sector_size }
-import ./drive { Drive }
+import ./drive { Drive, Transfer }
 import ./errors { Error }
 import ./layout { Layout }
 
@@ -26,7 +26,7 @@ const checksum_at = stamp_size
 const size_at = stamp_size + 8
 
 pub type Journal {
-  start: Int,
+  pub readonly start: Int,
   pub readonly capacity: Int,  // This and `used` count sectors.
   pub readonly used: Int = 0,
   pub readonly generation: Size,
@@ -64,7 +64,18 @@ pub fn Journal.next_sector(self) -> Int { @start + @used }
 // Adds an entry, which is safe on the disk once this returns.
 pub fn Journal.append<D: Device>(edit self, edit drive: Drive<D>, body: [u8]) {
   require @has_room(body.size)
-  claim if succeeds { @bodies == old @bodies + [body] } else { drive.has_failed }
+
+  // All that the entry refers to is already on the disk, and so is the entry before it.
+  proved require drive.is_settled()
+  claim if succeeds {
+    @bodies == old @bodies + [body] and drive.is_settled()
+  } else {
+    fails DeviceError(_) and drive.has_failed
+  }
+
+  // It writes the entry just after the others, and nothing else.
+  claim drive.writes == old drive.writes + [Transfer { first: @start + old @used, bytes: @buffer }]
+  claim @buffer.size == length(body.size) * sector_size and has_entry(@buffer, 0, @generation, body)
 
   frame(edit @buffer, @generation, body)
   drive.write(@next_sector(), @buffer)

@@ -7,7 +7,7 @@ import ./catalog {
   Catalog, Change, File, Update, block_of, home, homes_are_in_use, index_at, sectors_per_block,
 }
 import ./device { Device, DeviceError, sector_of, sector_size }
-import ./drive { Drive }
+import ./drive { Drive, Transfer }
 import ./encoding { Entry }
 import ./errors { Error }
 import ./history { History }
@@ -65,14 +65,14 @@ fn empty(layout: Layout, generation: Int) -> Volume {
 }
 
 pub fn format<D: Device>(edit drive: Drive<D>, options: Options) -> Volume {
-  claim if succeeds { result.is_intact() }
+  proved require drive.is_settled()
+  claim if succeeds { result.is_intact() and drive.is_settled() }
 
   layout = Layout(drive.device.sector_count(), options)
 
   // The old superblock goes first, so that a crash can't leave an old file system half erased. The
   // journal is erased because an old one's generations will come around again.
-  drive.write(0, [u8(0); sector_size])
-  drive.flush()
+  drive.switch(0, [u8(0); sector_size])
   drive.write(layout.journal_start(), List.filled(layout.journal_sectors * sector_size, u8(0)))
 
   var volume = empty(layout, 0)
@@ -81,7 +81,7 @@ pub fn format<D: Device>(edit drive: Drive<D>, options: Options) -> Volume {
 }
 
 pub fn mount<D: Device>(edit drive: Drive<D>) -> Volume {
-  claim if succeeds { result.is_intact() }
+  claim if succeeds { result.is_intact() and drive.is_settled() }
 
   if drive.device.sector_count() == 0 { fail Error.not_formatted }
   drive.restart()
@@ -270,7 +270,13 @@ pub fn Volume.file(self, name: Str) -> read File {
   @catalog.files[name]
 }
 
-pub fn Volume.history(edit self, name: Str) -> edit History { @catalog.history(name) }
+pub fn Volume.edit_history(edit self, name: Str, change: fn(edit History)) {
+  claim if (old self).is_intact() { @is_intact() }
+
+  change(edit @catalog.history(name))
+  prove every other: Text { @catalog.shape(other) == (old @catalog).shape(other) }
+  prove if (old self).is_sound() { @is_sound() }
+}
 
 // Reads whole sectors of a file, from `first` onward.
 pub fn Volume.read_sectors<D: Device>(
@@ -317,9 +323,9 @@ pub fn Volume.read_bytes<D: Device>(
 
 // Makes a change atomically. The caller has checked that it makes sense.
 pub fn Volume.commit<D: Device>(edit self, edit drive: Drive<D>, change: Change) {
-  proved require @is_intact() and not drive.has_failed
+  proved require @is_intact() and drive.is_settled()
   claim if succeeds {
-    @is_intact() and not drive.has_failed
+    @is_intact() and drive.is_settled()
   } else {
     fails DeviceError(_) and drive.has_failed
   }
@@ -341,9 +347,9 @@ pub fn Volume.commit_sectors<D: Device>(
   first: Int,
   sectors: [u8],
 ) {
-  proved require @is_intact() and not drive.has_failed
+  proved require @is_intact() and drive.is_settled()
   claim if succeeds {
-    @is_intact() and not drive.has_failed
+    @is_intact() and drive.is_settled()
   } else {
     fails DeviceError(_) and drive.has_failed
   }
@@ -357,9 +363,9 @@ pub fn Volume.commit_sectors<D: Device>(
 
 fn Volume.append<D: Device>(edit self, edit drive: Drive<D>, entry: Entry, body: [u8]) {
   proved require entry.is_encoded_as(body)
-  proved require @is_intact() and not drive.has_failed
+  proved require @is_intact() and drive.is_settled()
   claim if succeeds {
-    @is_intact() and not drive.has_failed
+    @is_intact() and drive.is_settled()
   } else {
     fails DeviceError(_) and drive.has_failed
   }
@@ -374,10 +380,11 @@ fn Volume.append<D: Device>(edit self, edit drive: Drive<D>, entry: Entry, body:
 // Overwrites one sector where it lies, which the disk does atomically.
 pub fn Volume.patch<D: Device>(self, edit drive: Drive<D>, sector: Int, bytes: [u8; sector_size]) {
   // A checkpoint or a recovery would copy the journal's older bytes over the patch.
-  proved require not @backlog.holds(sector)
+  proved require not @backlog.holds(sector) and drive.is_settled()
+  claim drive.writes == old drive.writes + [Transfer { first: sector, bytes }]
+  claim if succeeds { drive.is_settled() } else { fails DeviceError(_) and drive.has_failed }
 
-  drive.write(sector, bytes)
-  drive.flush()
+  drive.switch(sector, bytes)
 }
 
 // Writes whole sectors for a redirect, without flushing.
@@ -394,7 +401,7 @@ pub fn Volume.write_unused<D: Device>(self, edit drive: Drive<D>, first: Int, se
 pub fn Volume.checkpoint<D: Device>(edit self, edit drive: Drive<D>) {
   proved require @is_sound() and not drive.has_failed
   claim if succeeds {
-    @is_intact() and not drive.has_failed
+    @is_intact() and drive.is_settled()
   } else {
     fails DeviceError(_) and drive.has_failed
   }
@@ -412,8 +419,7 @@ pub fn Volume.checkpoint<D: Device>(edit self, edit drive: Drive<D>) {
   table.grow_to(table.size.round_up(sector_size), 0)
   drive.write(@layout.table_start(superblock.generation), table)
   drive.flush()
-  drive.write(0, superblock.encode())
-  drive.flush()
+  drive.switch(0, superblock.encode())
   @journal = Journal(@layout, superblock.generation)
   @table_sectors = table.size / sector_size
   @saved = proof_only(@catalog)

@@ -91,9 +91,9 @@ fn with_fresh_blocks(state: Volume, change: Edit, position: Int, count: Int) -> 
 }
 
 pub fn carry_out<D: Device>(edit state: Volume, edit drive: Drive<D>, change: Edit, chosen: Plan) {
-  proved require state.is_intact() and not drive.has_failed and chosen.is_harmless(state, change)
+  proved require state.is_intact() and drive.is_settled() and chosen.is_harmless(state, change)
   claim if fails { fails DeviceError(_) }
-  claim drive.has_failed or state.is_intact()
+  claim drive.has_failed or (state.is_intact() and drive.is_settled())
 
   match chosen {
     :patch(sector) => patch(state, edit drive, change, sector)
@@ -103,7 +103,7 @@ pub fn carry_out<D: Device>(edit state: Volume, edit drive: Drive<D>, change: Ed
 }
 
 fn patch<D: Device>(state: Volume, edit drive: Drive<D>, change: Edit, sector: Int) {
-  proved require not state.backlog.holds(sector) and not drive.has_failed
+  proved require not state.backlog.holds(sector) and drive.is_settled()
   claim if fails { fails DeviceError(_) }
 
   span = change.span(sector_size)
@@ -118,9 +118,9 @@ fn write_to_journal<D: Device>(
   change: Edit,
   update: Update,
 ) {
-  proved require state.is_intact() and not drive.has_failed
+  proved require state.is_intact() and drive.is_settled()
   claim if fails { fails DeviceError(_) }
-  claim drive.has_failed or state.is_intact()
+  claim drive.has_failed or (state.is_intact() and drive.is_settled())
 
   span = change.span(sector_size)
   var sectors = List.filled(span.count() * sector_size, u8(0))
@@ -129,10 +129,10 @@ fn write_to_journal<D: Device>(
 }
 
 fn redirect<D: Device>(edit state: Volume, edit drive: Drive<D>, change: Edit, update: Update) {
-  proved require state.is_intact() and not drive.has_failed
+  proved require state.is_intact() and drive.is_settled()
   proved require state.catalog.space.has_all(update.fresh)
   claim if fails { fails DeviceError(_) }
-  claim drive.has_failed or state.is_intact()
+  claim drive.has_failed or (state.is_intact() and drive.is_settled())
 
   span = change.span(block_size)
   image = read_image(state, edit drive, change, span)
@@ -152,8 +152,10 @@ fn redirect<D: Device>(edit state: Volume, edit drive: Drive<D>, change: Edit, u
 
 fn read_image<D: Device>(state: Volume, edit drive: Drive<D>, change: Edit, span: Span) -> Image {
   from change
-  proved require not drive.has_failed
-  claim not drive.has_failed and if fails { fails DeviceError(_) }
+  proved require drive.is_settled()
+  claim drive.is_settled()
+    and drive.writes == old drive.writes
+    and if fails { fails DeviceError(_) }
 
   file = state.file(change.name)
   Image.new(

@@ -4,8 +4,8 @@
 // After a crash, replaying the journal rebuilds the backlog and copies it home. So these are
 // exactly the sectors that a recovery would overwrite.
 import sorted { SortedMap }
-import ./device { Device, sector_of, sector_size }
-import ./drive { Drive }
+import ./device { Device, DeviceError, sector_of, sector_size }
+import ./drive { Drive, latest }
 
 // `slots` says where in `bytes` each sector is. It never has more than the journal does.
 pub type Backlog { slots: SortedMap<Int, Int>, bytes: List<u8> = [] }
@@ -116,8 +116,39 @@ pub fn Backlog.copy_home<D: Device>(edit self, edit drive: Drive<D>) {
     identical(self, old self)
   }
 
+  // It writes nothing but the waiting bytes, each to its own sector, and misses none.
+  claim every sector: Int {
+    now = latest(drive.writes, sector)
+    if (old self).holds(sector) {
+      now == (old self).get(sector) or (fails and now == latest(old drive.writes, sector))
+    } else {
+      now == latest(old drive.writes, sector)
+    }
+  }
+
+  claim if not old drive.has_failed {
+    drive.has_failed == fails and if fails { fails DeviceError(_) }
+  }
+
   var stretch = List<u8>(), first = 0
   for entry in @slots.iter() {
+    invariant stretch.size % sector_size == 0 and drive.has_failed == old drive.has_failed
+    invariant every slot in _rest.entries() { @slots.get(slot.key) == slot.value }
+    invariant every sector in first..first + stretch.size / sector_size {
+      @get(sector) == sector_of(stretch, sector - first)
+    }
+
+    invariant every sector: Int {
+      now = latest(drive.writes, sector)
+      now == latest(old drive.writes, sector) or (@holds(sector) and now == @get(sector))
+    }
+
+    invariant every slot in @slots.entries() {
+      _rest.entries().has(slot)
+        or first <= slot.key < first + stretch.size / sector_size
+        or latest(drive.writes, slot.key) == @get(slot.key)
+    }
+
     if entry.key != first + stretch.size / sector_size {
       drive.write(first, stretch)
       stretch.clear()

@@ -106,6 +106,13 @@ pub proof fn no_block_is_shared(catalog: Catalog, name: Text, at: Int, other: Te
   claim if catalog.files[other].blocks.list[other_at] == block { other == name and other_at == at }
 }
 
+pub proof fn free_blocks_are_in_data_area(catalog: Catalog) {
+  require catalog.is_sound()
+  claim every block: Int {
+    if catalog.space.has(block) { catalog.data_area.has(block) }
+  }
+}
+
 // Each of a file's sectors is in use.
 pub proof fn homes_are_in_use(catalog: Catalog, name: Text) {
   require catalog.is_sound(), catalog.files.has(name)

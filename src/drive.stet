@@ -45,11 +45,19 @@ pub fn Drive.read(edit self, sector: Int, edit into: [u8]) fails DeviceError | E
 
 pub fn Drive.write(edit self, sector: Int, bytes: [u8]) fails DeviceError | Error {
   require bytes.size % sector_size == 0
+  claim every other: Int {
+    latest(@writes, other)
+      == if not old @has_failed and sector <= other < sector + bytes.size / sector_size {
+        sector_of(bytes, other - sector)
+      } else {
+        latest(old @writes, other)
+      }
+  }
 
   @check_working()
-  if bytes.is_empty() { return }
   @writes = proof_only(@writes + [Transfer { first: sector, bytes }])
   @has_unflushed = proof_only(true)
+  if bytes.is_empty() { return }
   @meter.write(sector, bytes.size / sector_size)
   @has_failed = true
   @device.write(sector, bytes)

@@ -35,7 +35,7 @@ pub type Journal {
   // The entries that have been appended in this generation.
   pub readonly bodies: ProofOnly<List<List<u8>>> = proof_only([]),
 }
-  claim @used == sectors_used(@bodies)
+  claim @used == sectors_used(@bodies) and 0 <= @used <= @capacity
 
 // Returns a journal with no entries. Those of earlier generations no longer count.
 pub fn Journal.new(layout: Layout, generation: Int) -> Journal {

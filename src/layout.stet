@@ -16,7 +16,8 @@ pub data Options { max_files: Size? = none, journal_size: Size? = none }
 pub type Layout {
   pub readonly block_count: Int,
   pub readonly max_files: Int,
-  pub readonly journal_sectors: Int,
+  pub readonly journal_sectors: Size,
+  pub readonly table_sectors: Size,  // In each of the two slots.
 }
 
 pub fn Layout.new(sector_count: Size, options: Options) -> Layout fails Error {
@@ -31,18 +32,15 @@ pub fn Layout.new(sector_count: Size, options: Options) -> Layout fails Error {
 fn checked(block_count: Int, max_files: Int, journal_sectors: Int) -> Layout? {
   // A file takes over a sector in the two tables, and ruling this out first avoids an overflow.
   if max_files > block_count * sectors_per_block { return none }
-  layout = Layout { block_count, max_files, journal_sectors }
+  table_sectors = encoding.max_table_size(max_files, block_count).ceil_div(sector_size)
+  layout = Layout { block_count, max_files, journal_sectors, table_sectors }
   if layout.data_area().count > 0 { layout } else { none }
 }
 
-fn Layout.table_sectors(self) -> Int {
-  encoding.max_table_size(@max_files, @block_count).ceil_div(sector_size)
-}
-
 // Generations take turns with the two slots, so a new table never overwrites the one in use.
-pub fn Layout.table_start(self, generation: Int) -> Int { 1 + generation % 2 * @table_sectors() }
+pub fn Layout.table_start(self, generation: Int) -> Int { 1 + generation % 2 * @table_sectors }
 
-pub fn Layout.journal_start(self) -> Int { 1 + 2 * @table_sectors() }
+pub fn Layout.journal_start(self) -> Int { 1 + 2 * @table_sectors }
 
 pub fn Layout.data_area(self) -> Run {
   start = (@journal_start() + @journal_sectors).ceil_div(sectors_per_block)
@@ -91,7 +89,7 @@ pub fn Superblock.decode(sector: [u8; sector_size], sector_count: Size) -> Super
   if block_count > sector_count / sectors_per_block { fail :damaged }
   layout = checked(block_count, number_at(sector, 16), number_at(sector, 24)) else fail :damaged
   table_size = number_at(sector, 40)
-  if table_size > layout.table_sectors() * sector_size { fail :damaged }
+  if table_size > layout.table_sectors * sector_size { fail :damaged }
   generation = number_at(sector, 32)
   Superblock { layout, generation, table_size, table_checksum: sector.load_le64(48), is_version_1 }
 }

@@ -14,7 +14,7 @@ test "the areas follow each other and fit the disk" (sector_count: u32, options:
     return
   }
 
-  table_sectors = layout.table_sectors()
+  table_sectors = layout.table_sectors
   expect layout.table_start(0) == 1 and layout.table_start(1) == 1 + table_sectors
   expect layout.journal_start() == layout.table_start(1) + table_sectors
   area = layout.data_area()

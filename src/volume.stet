@@ -7,7 +7,7 @@ import ./catalog {
   Catalog, Change, File, Update, block_of, home, homes_are_in_use, index_at, sectors_per_block,
 }
 import ./device { Device, DeviceError, sector_of, sector_size }
-import ./drive { Drive, Transfer }
+import ./drive { Drive, Transfer, latest }
 import ./encoding { Entry }
 import ./errors { Error }
 import ./history { History }
@@ -28,6 +28,10 @@ pub type Volume {
   saved: ProofOnly<Catalog>,
   log: ProofOnly<List<Entry>> = proof_only([]),
 }
+  // The superblock, the two tables, the journal and the data blocks don't overlap.
+  claim @journal.start == 1 + 2 * @layout.table_sectors
+    and @journal.capacity == @layout.journal_sectors
+  claim @journal.start + @journal.capacity <= @catalog.data_area.start * sectors_per_block
 
 pub spec fn Volume.is_intact(self) -> Bool {
   opaque
@@ -51,6 +55,50 @@ spec fn Volume.is_recoverable(self) -> Bool {
 spec fn Volume.follows(self, saved: Catalog, log: [Entry]) -> Bool {
   (every name: Text { @catalog.shape(name) == shape_after(saved, log, name) })
     and every sector: Int { @backlog.get(sector) == waiting_after(saved, log, sector) }
+}
+
+// Whether a recovery depends on what this sector of the disk holds. Those are the superblock, the
+// table that it names, the journal's entries, and each sector of a file that no entry replaces.
+spec fn Volume.needs(self, sector: Int) -> Bool {
+  sector == 0
+    or 0 <= sector - @table_start(@journal.generation) < @layout.table_sectors
+    or 0 <= sector - @journal.start < @journal.used
+    or (@catalog.is_in_use(sector) and not @backlog.holds(sector))
+}
+
+spec fn Volume.table_start(self, generation: Int) -> Int {
+  1 + generation % 2 * @layout.table_sectors
+}
+
+// Whether the writes since `before` have left alone all that a recovery depends on.
+spec fn Volume.is_spared(self, writes: [Transfer], before: [Transfer]) -> Bool {
+  every sector: Int {
+    if @needs(sector) { latest(writes, sector) == latest(before, sector) }
+  }
+}
+
+// Whether the last of the writes was the superblock's, and the others spared this volume.
+spec fn Volume.is_switched(self, writes: [Transfer], before: [Transfer]) -> Bool {
+  writes.last() is some(last)
+    and last.first == 0
+    and last.bytes.size == sector_size
+    and @is_spared(writes[..writes.size - 1], before)
+}
+
+// Whether the writes have copied home all that's waiting, and then put a table of the files in the
+// other slot.
+spec fn Volume.is_prepared(self, writes: [Transfer]) -> Bool {
+  (every sector: Int {
+    if @backlog.holds(sector) { latest(writes, sector) == @backlog.get(sector) }
+  })
+    and writes.last() is some(table)
+    and table.first == @table_start(@journal.generation + 1)
+    and any size in 0..=table.bytes.size { encoding.is_table_of(table.bytes[..size], @catalog) }
+}
+
+// The newest bytes of a file's sector, or none if it hasn't been written since the mount.
+pub spec fn Volume.newest(self, writes: [Transfer], sector: Int) -> List<u8>? {
+  if @backlog.holds(sector) { @backlog.get(sector) } else { latest(writes, sector) }
 }
 
 fn empty(layout: Layout, generation: Int) -> Volume {
@@ -330,12 +378,27 @@ pub fn Volume.commit<D: Device>(edit self, edit drive: Drive<D>, change: Change)
     fails DeviceError(_) and drive.has_failed
   }
 
+  // It harms nothing that a recovery depends on, even where a checkpoint commits the change.
+  claim (old self).is_spared(drive.writes, old drive.writes)
+    or (old self).is_switched(drive.writes, old drive.writes)
+
   entry = Entry { change }
   body = entry.encode()
 
   // If the entry doesn't fit, the checkpoint's new table commits the change instead.
   if @journal.has_room(body.size) { return @append(edit drive, entry, body) }
   if not @apply(entry) { panic("a new change has been checked") }
+  prove every sector: Int {
+    if @backlog.holds(sector) { (old @backlog).holds(sector) }
+  }
+
+  spec applied = self
+  prove every sector: Int {
+    if (old self).needs(sector) {
+      applied.needs(sector) or (sector >= @journal.start and not @backlog.holds(sector))
+    }
+  }
+
   @checkpoint(edit drive)
 }
 
@@ -370,6 +433,8 @@ fn Volume.append<D: Device>(edit self, edit drive: Drive<D>, entry: Entry, body:
     fails DeviceError(_) and drive.has_failed
   }
 
+  claim (old self).is_spared(drive.writes, old drive.writes)
+
   @journal.append(edit drive, body)
   spec before = self
   if not @apply(entry) { panic("a new change has been checked") }
@@ -391,8 +456,12 @@ pub fn Volume.patch<D: Device>(self, edit drive: Drive<D>, sector: Int, bytes: [
 pub fn Volume.write_unused<D: Device>(self, edit drive: Drive<D>, first: Int, sectors: [u8]) {
   // No file has them, and nothing older will be copied over them.
   proved require every sector in first..first + sectors.size / sector_size {
-    @catalog.space.has(block_of(sector)) and not @backlog.holds(sector)
+    @catalog.data_area.has(block_of(sector))
+      and @catalog.space.has(block_of(sector))
+      and not @backlog.holds(sector)
   }
+
+  claim @is_spared(drive.writes, old drive.writes)
 
   drive.write(first, sectors)
 }
@@ -406,7 +475,56 @@ pub fn Volume.checkpoint<D: Device>(edit self, edit drive: Drive<D>) {
     fails DeviceError(_) and drive.has_failed
   }
 
+  // Until it switches the superblock, a recovery finds all that it would have before. By then, the
+  // new generation is ready.
+  claim if succeeds or not (old self).is_spared(drive.writes, old drive.writes) {
+    (old self).is_switched(drive.writes, old drive.writes)
+      and (old self).is_prepared(drive.writes[..drive.writes.size - 1])
+  }
+
+  // Nor does it touch the blocks that a change has just freed, which the old table still names.
+  claim every sector: Int {
+    if sector >= old @journal.start and not (old @backlog).holds(sector) {
+      latest(drive.writes, sector) == latest(old drive.writes, sector)
+    }
+  }
+
+  // It changes no file. In particular, it never puts older bytes over newer ones.
+  claim identical(@catalog, old @catalog)
+  claim every sector: Int {
+    if succeeds and @catalog.is_in_use(sector) {
+      @newest(drive.writes, sector) == (old self).newest(old drive.writes, sector)
+    }
+  }
+
   @backlog.copy_home(edit drive)
+  superblock = @save_table(edit drive)
+  drive.flush()
+  prove (old self).is_spared(drive.writes, old drive.writes)
+    and (old self).is_prepared(drive.writes)
+  drive.switch(0, superblock.encode())
+  @journal = Journal(@layout, superblock.generation)
+  @table_sectors = superblock.table_size.ceil_div(sector_size)
+  @saved = proof_only(@catalog)
+  @log = proof_only([])
+}
+
+// Writes the next generation's table, without flushing, and returns the superblock that names it.
+fn Volume.save_table<D: Device>(self, edit drive: Drive<D>) -> Superblock {
+  proved require @catalog.is_sound() and not drive.has_failed
+  claim drive.has_failed == fails and if fails { fails DeviceError(_) }
+  claim drive.writes.last() is some(written)
+    and drive.writes == old drive.writes + [written]
+    and written.first == @table_start(@journal.generation + 1)
+    and written.bytes.size <= @layout.table_sectors * sector_size
+    and if succeeds {
+      result.generation == @journal.generation + 1
+        and 0 <= result.table_size <= written.bytes.size
+        and encoding.is_table_of(written.bytes[..result.table_size], @catalog)
+    } else {
+      true
+    }
+
   var table = List<u8>()
   encoding.put_table(edit table, @catalog)
   superblock = Superblock {
@@ -417,11 +535,10 @@ pub fn Volume.checkpoint<D: Device>(edit self, edit drive: Drive<D>) {
   }
 
   table.grow_to(table.size.round_up(sector_size), 0)
+  if table.size > @layout.table_sectors * sector_size {
+    panic("a slot has room for the largest table")
+  }
+
   drive.write(@layout.table_start(superblock.generation), table)
-  drive.flush()
-  drive.switch(0, superblock.encode())
-  @journal = Journal(@layout, superblock.generation)
-  @table_sectors = table.size / sector_size
-  @saved = proof_only(@catalog)
-  @log = proof_only([])
+  superblock
 }

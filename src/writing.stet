@@ -1,5 +1,5 @@
 // Plans a write, and carries the plan out.
-import ./catalog { Update, block_size, home, sectors_per_block }
+import ./catalog { Update, block_size, free_blocks_are_in_data_area, home, sectors_per_block }
 import ./choice { Method }
 import ./device { Device, DeviceError, sector_size }
 import ./drive { Drive }
@@ -135,6 +135,7 @@ fn redirect<D: Device>(edit state: Volume, edit drive: Drive<D>, change: Edit, u
   claim drive.has_failed or (state.is_intact() and drive.is_settled())
 
   span = change.span(block_size)
+  proof free_blocks_are_in_data_area(state.catalog)
   image = read_image(state, edit drive, change, span)
   var buffer = List.filled(min(span.count(), piece_sectors) * sector_size, u8(0))
   for extent in update.extents(span.end) {

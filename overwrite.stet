@@ -12,12 +12,24 @@ import ./src/device
 import ./src/drive { Drive }
 import ./src/edits { Edit, resizing, writing_at }
 import ./src/errors
+import ./src/journal
 import ./src/layout
 import ./src/memory_disk
 import ./src/report
 import ./src/safety { is_safe }
 import ./src/volume { Volume }
 import ./src/writing
+
+// Each of these has claims about where it writes, and when.
+claim never uses Drive.write except [
+  Drive.switch,
+  Volume.write_unused,
+  Volume.checkpoint,
+  journal.Journal.append,
+  volume.format,
+]
+
+claim never uses Drive.switch except [Volume.patch, Volume.checkpoint, volume.format]
 
 pub type Traffic = cost.Traffic
 
@@ -192,6 +204,11 @@ pub fn FileSystem.report(self) -> Report {
 fn FileSystem.make(edit self, change: Edit) -> Choice? fails Error | DeviceError {
   claim if succeeds and result is some(chosen) { chosen.is_cheapest_safe() }
   claim @writes.follows(old @writes, if succeeds { result } else { none })
+
+  // No other file is changed.
+  claim if succeeds {
+    @volume.keeps_others(@drive.writes, old @volume, old @drive.writes, change.name)
+  }
 
   // The methods that were compared are just the safe ones, and `:full` means that there were none.
   claim every method: Method {

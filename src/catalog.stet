@@ -88,6 +88,11 @@ pub spec fn Catalog.is_in_use(self, sector: Int) -> Bool {
   @data_area.has(block_of(sector)) and not @space.has(block_of(sector))
 }
 
+// Whether the disk's sector is in a block of this file's.
+pub spec fn Catalog.gives(self, name: Str, sector: Int) -> Bool {
+  @shape(name) is some(shape) and shape.blocks.has(block_of(sector))
+}
+
 pub spec fn block_of(sector: Int) -> Int { sector.floor_div(sectors_per_block) }
 
 // How many times the files have this block.
@@ -104,6 +109,33 @@ pub proof fn no_block_is_shared(catalog: Catalog, name: Text, at: Int, other: Te
   spec block = catalog.files[name].blocks.list[at]
   claim catalog.data_area.has(block) and not catalog.space.has(block)
   claim if catalog.files[other].blocks.list[other_at] == block { other == name and other_at == at }
+}
+
+pub proof fn sectors_have_one_owner(catalog: Catalog) {
+  require catalog.is_sound()
+  claim every name: Text {
+    every sector: Int {
+      if catalog.gives(name, sector) { catalog.is_in_use(sector) }
+    }
+  } by {
+    if catalog.files[name].blocks.list.find_where(block => block == block_of(sector)) is some(at) {
+      no_block_is_shared(catalog, name, at, name, at)
+    }
+  }
+
+  claim every name: Text {
+    every other: Text {
+      every sector: Int {
+        if catalog.gives(name, sector) and catalog.gives(other, sector) { name == other }
+      }
+    }
+  } by {
+    if catalog.files[name].blocks.list.find_where(block => block == block_of(sector)) is some(at)
+        and catalog.files[other].blocks.list.find_where(block => block == block_of(sector))
+          is some(other_at) {
+      no_block_is_shared(catalog, name, at, other, other_at)
+    }
+  }
 }
 
 pub proof fn free_blocks_are_in_data_area(catalog: Catalog) {
@@ -164,10 +196,14 @@ pub fn Catalog.apply(edit self, change: Change) -> List<Run>? {
     }
   }
 
-  // It frees no block without saying so.
+  // It frees just the blocks that it returns.
   claim if result is some(freed) {
     every block: Int {
-      if @space.has(block) { (old @space).has(block) or listed(freed).has(block) }
+      if listed(freed).has(block) {
+        @space.has(block)
+      } else if @space.has(block) {
+        (old @space).has(block)
+      }
     }
   }
 

@@ -4,7 +4,8 @@
 import crc
 import ./backlog { Backlog }
 import ./catalog {
-  Catalog, Change, File, Update, block_of, home, homes_are_in_use, index_at, sectors_per_block,
+  Catalog, Change, File, Update, block_of, home, homes_are_in_use, index_at, sectors_have_one_owner,
+  sectors_per_block,
 }
 import ./device { Device, DeviceError, sector_of, sector_size }
 import ./drive { Drive, Transfer, latest }
@@ -99,6 +100,24 @@ spec fn Volume.is_prepared(self, writes: [Transfer]) -> Bool {
 // The newest bytes of a file's sector, or none if it hasn't been written since the mount.
 pub spec fn Volume.newest(self, writes: [Transfer], sector: Int) -> List<u8>? {
   if @backlog.holds(sector) { @backlog.get(sector) } else { latest(writes, sector) }
+}
+
+// Whether every file but this one has the size, the blocks and the bytes that it had before.
+pub spec fn Volume.keeps_others(
+  self,
+  writes: [Transfer],
+  before: Volume,
+  earlier: [Transfer],
+  name: Str,
+) -> Bool {
+  every other: Text {
+    other == name
+      or (@catalog.shape(other) == before.catalog.shape(other) and every sector: Int {
+        if before.catalog.gives(other, sector) {
+          @newest(writes, sector) == before.newest(earlier, sector)
+        }
+      })
+  }
 }
 
 fn empty(layout: Layout, generation: Int) -> Volume {
@@ -231,8 +250,26 @@ fn read_table<D: Device>(edit drive: Drive<D>, superblock: Superblock) -> List<u
 fn Volume.apply(edit self, entry: Entry) -> Bool {
   claim if (old self).is_sound() and result { @is_sound() }
   claim if result { @is_after(old self, entry) }
+  claim if (old self).is_sound() and result {
+    every other: Text {
+      every sector: Int {
+        if other != entry.change.name() and (old @catalog).gives(other, sector) {
+          @backlog.get(sector) == (old @backlog).get(sector)
+        }
+      }
+    }
+  }
 
   freed = @catalog.apply(entry.change) else return false
+  proof if (old self).is_sound() { sectors_have_one_owner(@catalog) }
+  prove every other: Text {
+    every sector: Int {
+      if other != entry.change.name() and (old @catalog).gives(other, sector) {
+        @catalog.gives(other, sector)
+      }
+    }
+  }
+
   forget_blocks(edit @backlog, freed)
   if entry.sectors.is_empty() { return true }
 
@@ -244,6 +281,10 @@ fn Volume.apply(edit self, entry: Entry) -> Bool {
   }
 
   proof if @catalog.is_sound() { homes_are_in_use(@catalog, update.name) }
+  prove every sector in 0..file.blocks.count * sectors_per_block {
+    @catalog.gives(update.name, home(file.blocks.list, sector))
+  }
+
   hold_sectors(edit @backlog, file, entry.first, entry.sectors)
   true
 }
@@ -320,6 +361,8 @@ pub fn Volume.file(self, name: Str) -> read File {
 
 pub fn Volume.edit_history(edit self, name: Str, change: fn(edit History)) {
   claim if (old self).is_intact() { @is_intact() }
+  claim every other: Text { @catalog.shape(other) == (old @catalog).shape(other) }
+  claim identical(@backlog, old @backlog)
 
   change(edit @catalog.history(name))
   prove every other: Text { @catalog.shape(other) == (old @catalog).shape(other) }
@@ -378,10 +421,15 @@ pub fn Volume.commit<D: Device>(edit self, edit drive: Drive<D>, change: Change)
     fails DeviceError(_) and drive.has_failed
   }
 
+  claim if succeeds {
+    @keeps_others(drive.writes, old self, old drive.writes, change.name())
+  }
+
   // It harms nothing that a recovery depends on, even where a checkpoint commits the change.
   claim (old self).is_spared(drive.writes, old drive.writes)
     or (old self).is_switched(drive.writes, old drive.writes)
 
+  proof sectors_have_one_owner(@catalog)
   entry = Entry { change }
   body = entry.encode()
 
@@ -393,6 +441,7 @@ pub fn Volume.commit<D: Device>(edit self, edit drive: Drive<D>, change: Change)
   }
 
   spec applied = self
+  proof sectors_have_one_owner(@catalog)
   prove every sector: Int {
     if (old self).needs(sector) {
       applied.needs(sector) or (sector >= @journal.start and not @backlog.holds(sector))
@@ -417,6 +466,11 @@ pub fn Volume.commit_sectors<D: Device>(
     fails DeviceError(_) and drive.has_failed
   }
 
+  claim if succeeds {
+    @keeps_others(drive.writes, old self, old drive.writes, update.name)
+  }
+
+  proof sectors_have_one_owner(@catalog)
   if sectors.is_empty() { return @commit(edit drive, :update(update)) }
   entry = Entry { change: :update(update), first, sectors }
   body = entry.encode()
@@ -434,7 +488,11 @@ fn Volume.append<D: Device>(edit self, edit drive: Drive<D>, entry: Entry, body:
   }
 
   claim (old self).is_spared(drive.writes, old drive.writes)
+  claim if succeeds {
+    @keeps_others(drive.writes, old self, old drive.writes, entry.change.name())
+  }
 
+  proof sectors_have_one_owner(@catalog)
   @journal.append(edit drive, body)
   spec before = self
   if not @apply(entry) { panic("a new change has been checked") }
@@ -447,6 +505,7 @@ pub fn Volume.patch<D: Device>(self, edit drive: Drive<D>, sector: Int, bytes: [
   // A checkpoint or a recovery would copy the journal's older bytes over the patch.
   proved require not @backlog.holds(sector) and drive.is_settled()
   claim drive.writes == old drive.writes + [Transfer { first: sector, bytes }]
+  claim @newest(drive.writes, sector) == bytes
   claim if succeeds { drive.is_settled() } else { fails DeviceError(_) and drive.has_failed }
 
   drive.switch(sector, bytes)
@@ -462,6 +521,11 @@ pub fn Volume.write_unused<D: Device>(self, edit drive: Drive<D>, first: Int, se
   }
 
   claim @is_spared(drive.writes, old drive.writes)
+  claim every sector: Int {
+    if @catalog.is_in_use(sector) {
+      @newest(drive.writes, sector) == @newest(old drive.writes, sector)
+    }
+  }
 
   drive.write(first, sectors)
 }

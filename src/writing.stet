@@ -1,5 +1,7 @@
 // Plans a write, and carries the plan out.
-import ./catalog { Update, block_size, free_blocks_are_in_data_area, home, sectors_per_block }
+import ./catalog {
+  Update, block_size, free_blocks_are_in_data_area, home, sectors_have_one_owner, sectors_per_block,
+}
 import ./choice { Method }
 import ./device { Device, DeviceError, sector_size }
 import ./drive { Drive }
@@ -30,8 +32,10 @@ pub spec fn Plan.is_harmless(self, state: Volume, change: Edit) -> Bool {
   match self {
     :patch(sector) => state.catalog.files.get(change.name) is some(file)
       and sector == home(file.blocks.list, change.start / sector_size)
+      and state.catalog.gives(change.name, sector)
       and not state.backlog.holds(sector)
-    :journal(update) | :redirect(update) => state.catalog.space.has_all(update.fresh)
+    :journal(update) | :redirect(update) =>
+      update.name == change.name and state.catalog.space.has_all(update.fresh)
   }
 }
 
@@ -94,6 +98,9 @@ pub fn carry_out<D: Device>(edit state: Volume, edit drive: Drive<D>, change: Ed
   proved require state.is_intact() and drive.is_settled() and chosen.is_harmless(state, change)
   claim if fails { fails DeviceError(_) }
   claim drive.has_failed or (state.is_intact() and drive.is_settled())
+  claim if succeeds {
+    state.keeps_others(drive.writes, old state, old drive.writes, change.name)
+  }
 
   match chosen {
     :patch(sector) => patch(state, edit drive, change, sector)
@@ -104,9 +111,13 @@ pub fn carry_out<D: Device>(edit state: Volume, edit drive: Drive<D>, change: Ed
 
 fn patch<D: Device>(state: Volume, edit drive: Drive<D>, change: Edit, sector: Int) {
   proved require not state.backlog.holds(sector) and drive.is_settled()
+  proved require state.is_intact() and state.catalog.gives(change.name, sector)
+  claim state.keeps_others(drive.writes, state, old drive.writes, change.name)
+  claim drive.has_failed or drive.is_settled()
   claim if fails { fails DeviceError(_) }
 
   span = change.span(sector_size)
+  proof sectors_have_one_owner(state.catalog)
   var bytes = [u8(0); sector_size]
   read_image(state, edit drive, change, span).copy_to(span.first, edit bytes)
   state.patch(edit drive, sector, bytes)
@@ -118,9 +129,13 @@ fn write_to_journal<D: Device>(
   change: Edit,
   update: Update,
 ) {
+  proved require update.name == change.name
   proved require state.is_intact() and drive.is_settled()
   claim if fails { fails DeviceError(_) }
   claim drive.has_failed or (state.is_intact() and drive.is_settled())
+  claim if succeeds {
+    state.keeps_others(drive.writes, old state, old drive.writes, change.name)
+  }
 
   span = change.span(sector_size)
   var sectors = List.filled(span.count() * sector_size, u8(0))
@@ -130,16 +145,26 @@ fn write_to_journal<D: Device>(
 
 fn redirect<D: Device>(edit state: Volume, edit drive: Drive<D>, change: Edit, update: Update) {
   proved require state.is_intact() and drive.is_settled()
-  proved require state.catalog.space.has_all(update.fresh)
+  proved require update.name == change.name and state.catalog.space.has_all(update.fresh)
   claim if fails { fails DeviceError(_) }
   claim drive.has_failed or (state.is_intact() and drive.is_settled())
+  claim if succeeds {
+    state.keeps_others(drive.writes, old state, old drive.writes, change.name)
+  }
 
   span = change.span(block_size)
   proof free_blocks_are_in_data_area(state.catalog)
+  proof sectors_have_one_owner(state.catalog)
   image = read_image(state, edit drive, change, span)
   var buffer = List.filled(min(span.count(), piece_sectors) * sector_size, u8(0))
   for extent in update.extents(span.end) {
+    invariant not drive.has_failed
+      and state.keeps_others(drive.writes, state, old drive.writes, change.name)
+
     for done in 0..extent.count by piece_sectors {
+      invariant not drive.has_failed
+        and state.keeps_others(drive.writes, state, old drive.writes, change.name)
+
       edit piece = buffer[..min(extent.count - done, piece_sectors) * sector_size]
       image.copy_to(extent.in_file + done, edit piece)
       state.write_unused(edit drive, extent.on_disk + done, piece)

@@ -4,8 +4,10 @@
 // After a crash, replaying the journal rebuilds the backlog and copies it home. So these are
 // exactly the sectors that a recovery would overwrite.
 import sorted { SortedMap }
+import ./catalog { File, block_of, home, index_at, sectors_per_block }
 import ./device { Device, DeviceError, sector_of, sector_size }
 import ./drive { Drive, latest }
+import ./space { Run, has_each_block_once, listed }
 
 // `slots` says where in `bytes` each sector is. It never has more than the journal does.
 pub type Backlog { slots: SortedMap<Int, Int>, bytes: List<u8> = [] }
@@ -95,6 +97,69 @@ pub fn Backlog.forget(edit self, first: Int, count: Int) {
     }
 
     _ = @slots.remove(sector)
+  }
+}
+
+pub fn Backlog.forget_blocks(edit self, runs: [Run]) {
+  claim every sector: Int {
+    @get(sector) == if listed(runs).has(block_of(sector)) { none } else { (old self).get(sector) }
+  }
+
+  for done, run in runs {
+    invariant every sector: Int {
+      @get(sector)
+        == if listed(runs[..done]).has(block_of(sector)) { none } else { (old self).get(sector) }
+    }
+
+    @forget(run.start * sectors_per_block, run.count * sectors_per_block)
+    proof has_each_block_once(run)
+  }
+}
+
+// Puts a file's sectors from `first` onward, each at its home on the disk.
+pub fn Backlog.put_in_file(edit self, file: File, first: Int, sectors: [u8]) {
+  spec blocks = file.blocks.list
+  spec count = sectors.size / sector_size
+  claim count == 0 or (0 <= first and first + count <= blocks.size * sectors_per_block)
+  claim every sector: Int {
+    @get(sector)
+      == if index_at(blocks, first, count, sector) is some(index) {
+        sector_of(sectors, index)
+      } else {
+        (old self).get(sector)
+      }
+  }
+
+  for extent in file.extents(first, sectors.size / sector_size) {
+    invariant _rest.blocks.list == blocks
+      and 0 <= first <= _rest.at <= _rest.end
+      and _rest.end == first + count
+    invariant _rest.at == first or _rest.at <= blocks.size * sectors_per_block
+    invariant every sector: Int {
+      @get(sector)
+        == if index_at(blocks, first, _rest.at - first, sector) is some(index) {
+          sector_of(sectors, index)
+        } else {
+          (old self).get(sector)
+        }
+    }
+
+    (start, end) = extent.byte_range(first)
+    spec done = extent.in_file - first
+    prove every sector: Int {
+      index_at(blocks, first, done + extent.count, sector)
+        == if extent.on_disk <= sector < extent.on_disk + extent.count {
+          done + sector - extent.on_disk
+        } else {
+          index_at(blocks, first, done, sector)
+        }
+    } by {
+      prove if extent.on_disk <= sector < extent.on_disk + extent.count {
+        home(blocks, extent.in_file + sector - extent.on_disk) == sector
+      }
+    }
+
+    @put(extent.on_disk, sectors[start..end])
   }
 }
 

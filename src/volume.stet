@@ -1,13 +1,15 @@
 // A mounted file system's state, and the steps that keep it safe on the disk. What the disk holds
 // is always the table that the superblock names, followed by the journal's entries of that
 // generation.
+part volume_terms
+
 import crc
 import ./backlog { Backlog }
 import ./catalog {
-  Catalog, Change, File, Update, block_of, home, homes_are_in_use, index_at, sectors_have_one_owner,
+  Catalog, Change, File, Update, block_of, home, homes_are_in_use, sectors_have_one_owner,
   sectors_per_block,
 }
-import ./device { Device, DeviceError, sector_of, sector_size }
+import ./device { Device, DeviceError, sector_size }
 import ./drive { Drive, Transfer, latest }
 import ./encoding { Entry }
 import ./errors { Error }
@@ -16,7 +18,6 @@ import ./journal { Journal }
 import ./layout { Layout, Options, Superblock }
 import ./old_journal
 import ./replay { shape_after, waiting_after, waiting_after_entry }
-import ./space { Run, has_each_block_once, listed }
 
 pub type Volume {
   layout: Layout,
@@ -34,92 +35,6 @@ pub type Volume {
     and @journal.capacity == @layout.journal_sectors
   claim @journal.start + @journal.capacity <= @catalog.data_area.start * sectors_per_block
 
-pub spec fn Volume.is_intact(self) -> Bool {
-  opaque
-  @is_sound() and @is_recoverable()
-}
-
-// Nothing waits to be copied home to a free block, where it would overwrite the next redirect.
-pub spec fn Volume.is_sound(self) -> Bool {
-  @catalog.is_sound() and every sector: Int {
-    if @backlog.holds(sector) { @catalog.is_in_use(sector) }
-  }
-}
-
-// The files and the waiting sectors are just what the saved table and the journal's entries say.
-spec fn Volume.is_recoverable(self) -> Bool {
-  @log.size == @journal.bodies.size
-    and (every index, entry in @log { entry.is_encoded_as(@journal.bodies[index]) })
-    and @follows(@saved, @log)
-}
-
-spec fn Volume.follows(self, saved: Catalog, log: [Entry]) -> Bool {
-  (every name: Text { @catalog.shape(name) == shape_after(saved, log, name) })
-    and every sector: Int { @backlog.get(sector) == waiting_after(saved, log, sector) }
-}
-
-// Whether a recovery depends on what this sector of the disk holds. Those are the superblock, the
-// table that it names, the journal's entries, and each sector of a file that no entry replaces.
-spec fn Volume.needs(self, sector: Int) -> Bool {
-  sector == 0
-    or 0 <= sector - @table_start(@journal.generation) < @layout.table_sectors
-    or 0 <= sector - @journal.start < @journal.used
-    or (@catalog.is_in_use(sector) and not @backlog.holds(sector))
-}
-
-spec fn Volume.table_start(self, generation: Int) -> Int {
-  1 + generation % 2 * @layout.table_sectors
-}
-
-// Whether the writes since `before` have left alone all that a recovery depends on.
-spec fn Volume.is_spared(self, writes: [Transfer], before: [Transfer]) -> Bool {
-  every sector: Int {
-    if @needs(sector) { latest(writes, sector) == latest(before, sector) }
-  }
-}
-
-// Whether the last of the writes was the superblock's, and the others spared this volume.
-spec fn Volume.is_switched(self, writes: [Transfer], before: [Transfer]) -> Bool {
-  writes.last() is some(last)
-    and last.first == 0
-    and last.bytes.size == sector_size
-    and @is_spared(writes[..writes.size - 1], before)
-}
-
-// Whether the writes have copied home all that's waiting, and then put a table of the files in the
-// other slot.
-spec fn Volume.is_prepared(self, writes: [Transfer]) -> Bool {
-  (every sector: Int {
-    if @backlog.holds(sector) { latest(writes, sector) == @backlog.get(sector) }
-  })
-    and writes.last() is some(table)
-    and table.first == @table_start(@journal.generation + 1)
-    and any size in 0..=table.bytes.size { encoding.is_table_of(table.bytes[..size], @catalog) }
-}
-
-// The newest bytes of a file's sector, or none if it hasn't been written since the mount.
-pub spec fn Volume.newest(self, writes: [Transfer], sector: Int) -> List<u8>? {
-  if @backlog.holds(sector) { @backlog.get(sector) } else { latest(writes, sector) }
-}
-
-// Whether every file but this one has the size, the blocks and the bytes that it had before.
-pub spec fn Volume.keeps_others(
-  self,
-  writes: [Transfer],
-  before: Volume,
-  earlier: [Transfer],
-  name: Str,
-) -> Bool {
-  every other: Text {
-    other == name
-      or (@catalog.shape(other) == before.catalog.shape(other) and every sector: Int {
-        if before.catalog.gives(other, sector) {
-          @newest(writes, sector) == before.newest(earlier, sector)
-        }
-      })
-  }
-}
-
 fn empty(layout: Layout, generation: Int) -> Volume {
   catalog = Catalog(layout.data_area(), layout.max_files)
   Volume {
@@ -133,7 +48,7 @@ fn empty(layout: Layout, generation: Int) -> Volume {
 
 pub fn format<D: Device>(edit drive: Drive<D>, options: Options) -> Volume {
   proved require drive.is_settled()
-  claim if succeeds { result.is_intact() and drive.is_settled() }
+  claim if succeeds { result.is_ready(drive) }
 
   layout = Layout(drive.device.sector_count(), options)
 
@@ -148,7 +63,7 @@ pub fn format<D: Device>(edit drive: Drive<D>, options: Options) -> Volume {
 }
 
 pub fn mount<D: Device>(edit drive: Drive<D>) -> Volume {
-  claim if succeeds { result.is_intact() and drive.is_settled() }
+  claim if succeeds { result.is_ready(drive) }
 
   if drive.device.sector_count() == 0 { fail Error.not_formatted }
   drive.restart()
@@ -210,32 +125,6 @@ fn rebuild(superblock: Superblock, table: [u8], bodies: [List<u8>]) -> Volume fa
   volume
 }
 
-spec fn Volume.wrote(self, table: [u8], bodies: [List<u8>]) -> Bool {
-  encoding.is_table_of(table, @saved) and bodies == @journal.bodies
-}
-
-// Whether this is `before` with the entry applied.
-spec fn Volume.is_after(self, before: Volume, entry: Entry) -> Bool {
-  shape = before.catalog.shape(entry.change.name())
-  (every name: Text {
-    @catalog.shape(name)
-      == if name == entry.change.name() {
-        entry.change.shape_after(shape)
-      } else {
-        before.catalog.shape(name)
-      }
-  })
-    and every sector: Int {
-      @backlog.get(sector) == waiting_after_entry(entry, shape, sector, before.backlog.get(sector))
-    }
-}
-
-proof fn follows_one_more(before: Volume, after: Volume, saved: Catalog, log: [Entry]) {
-  require log.size > 0, before.follows(saved, log[..log.size - 1])
-  require after.is_after(before, log[log.size - 1])
-  claim after.follows(saved, log)
-}
-
 fn read_table<D: Device>(edit drive: Drive<D>, superblock: Superblock) -> List<u8> {
   var table = List.filled(superblock.table_size.round_up(sector_size), u8(0))
   drive.read(superblock.layout.table_start(superblock.generation), edit table)
@@ -270,7 +159,7 @@ fn Volume.apply(edit self, entry: Entry) -> Bool {
     }
   }
 
-  forget_blocks(edit @backlog, freed)
+  @backlog.forget_blocks(freed)
   if entry.sectors.is_empty() { return true }
 
   :update(update) = entry.change else return false
@@ -285,71 +174,8 @@ fn Volume.apply(edit self, entry: Entry) -> Bool {
     @catalog.gives(update.name, home(file.blocks.list, sector))
   }
 
-  hold_sectors(edit @backlog, file, entry.first, entry.sectors)
+  @backlog.put_in_file(file, entry.first, entry.sectors)
   true
-}
-
-fn forget_blocks(edit backlog: Backlog, runs: [Run]) {
-  claim every sector: Int {
-    backlog.get(sector)
-      == if listed(runs).has(block_of(sector)) { none } else { (old backlog).get(sector) }
-  }
-
-  for done, run in runs {
-    invariant every sector: Int {
-      backlog.get(sector)
-        == if listed(runs[..done]).has(block_of(sector)) { none } else { (old backlog).get(sector) }
-    }
-
-    backlog.forget(run.start * sectors_per_block, run.count * sectors_per_block)
-    proof has_each_block_once(run)
-  }
-}
-
-fn hold_sectors(edit backlog: Backlog, file: File, first: Int, sectors: [u8]) {
-  spec blocks = file.blocks.list
-  spec count = sectors.size / sector_size
-  claim count == 0 or (0 <= first and first + count <= blocks.size * sectors_per_block)
-  claim every sector: Int {
-    backlog.get(sector)
-      == if index_at(blocks, first, count, sector) is some(index) {
-        sector_of(sectors, index)
-      } else {
-        (old backlog).get(sector)
-      }
-  }
-
-  for extent in file.extents(first, sectors.size / sector_size) {
-    invariant _rest.blocks.list == blocks
-      and 0 <= first <= _rest.at <= _rest.end
-      and _rest.end == first + count
-    invariant _rest.at == first or _rest.at <= blocks.size * sectors_per_block
-    invariant every sector: Int {
-      backlog.get(sector)
-        == if index_at(blocks, first, _rest.at - first, sector) is some(index) {
-          sector_of(sectors, index)
-        } else {
-          (old backlog).get(sector)
-        }
-    }
-
-    (start, end) = extent.byte_range(first)
-    spec done = extent.in_file - first
-    prove every sector: Int {
-      index_at(blocks, first, done + extent.count, sector)
-        == if extent.on_disk <= sector < extent.on_disk + extent.count {
-          done + sector - extent.on_disk
-        } else {
-          index_at(blocks, first, done, sector)
-        }
-    } by {
-      prove if extent.on_disk <= sector < extent.on_disk + extent.count {
-        home(blocks, extent.in_file + sector - extent.on_disk) == sector
-      }
-    }
-
-    backlog.put(extent.on_disk, sectors[start..end])
-  }
 }
 
 pub fn Volume.file(self, name: Str) -> read File {
@@ -414,12 +240,8 @@ pub fn Volume.read_bytes<D: Device>(
 
 // Makes a change atomically. The caller has checked that it makes sense.
 pub fn Volume.commit<D: Device>(edit self, edit drive: Drive<D>, change: Change) {
-  proved require @is_intact() and drive.is_settled()
-  claim if succeeds {
-    @is_intact() and drive.is_settled()
-  } else {
-    fails DeviceError(_) and drive.has_failed
-  }
+  proved require @is_ready(drive)
+  claim if succeeds { @is_ready(drive) } else { fails DeviceError(_) and drive.has_failed }
 
   claim if succeeds {
     @keeps_others(drive.writes, old self, old drive.writes, change.name())
@@ -459,12 +281,8 @@ pub fn Volume.commit_sectors<D: Device>(
   first: Int,
   sectors: [u8],
 ) {
-  proved require @is_intact() and drive.is_settled()
-  claim if succeeds {
-    @is_intact() and drive.is_settled()
-  } else {
-    fails DeviceError(_) and drive.has_failed
-  }
+  proved require @is_ready(drive)
+  claim if succeeds { @is_ready(drive) } else { fails DeviceError(_) and drive.has_failed }
 
   claim if succeeds {
     @keeps_others(drive.writes, old self, old drive.writes, update.name)
@@ -480,12 +298,8 @@ pub fn Volume.commit_sectors<D: Device>(
 
 fn Volume.append<D: Device>(edit self, edit drive: Drive<D>, entry: Entry, body: [u8]) {
   proved require entry.is_encoded_as(body)
-  proved require @is_intact() and drive.is_settled()
-  claim if succeeds {
-    @is_intact() and drive.is_settled()
-  } else {
-    fails DeviceError(_) and drive.has_failed
-  }
+  proved require @is_ready(drive)
+  claim if succeeds { @is_ready(drive) } else { fails DeviceError(_) and drive.has_failed }
 
   claim (old self).is_spared(drive.writes, old drive.writes)
   claim if succeeds {
@@ -533,11 +347,7 @@ pub fn Volume.write_unused<D: Device>(self, edit drive: Drive<D>, first: Int, se
 // Copies the journaled sectors home, saves the file table, and empties the journal.
 pub fn Volume.checkpoint<D: Device>(edit self, edit drive: Drive<D>) {
   proved require @is_sound() and not drive.has_failed
-  claim if succeeds {
-    @is_intact() and drive.is_settled()
-  } else {
-    fails DeviceError(_) and drive.has_failed
-  }
+  claim if succeeds { @is_ready(drive) } else { fails DeviceError(_) and drive.has_failed }
 
   // Until it switches the superblock, a recovery finds all that it would have before. By then, the
   // new generation is ready.

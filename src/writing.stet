@@ -95,9 +95,9 @@ fn with_fresh_blocks(state: Volume, change: Edit, position: Int, count: Int) -> 
 }
 
 pub fn carry_out<D: Device>(edit state: Volume, edit drive: Drive<D>, change: Edit, chosen: Plan) {
-  proved require state.is_intact() and drive.is_settled() and chosen.is_harmless(state, change)
+  proved require state.is_ready(drive) and chosen.is_harmless(state, change)
   claim if fails { fails DeviceError(_) }
-  claim drive.has_failed or (state.is_intact() and drive.is_settled())
+  claim drive.has_failed or state.is_ready(drive)
   claim if succeeds {
     state.keeps_others(drive.writes, old state, old drive.writes, change.name)
   }
@@ -130,9 +130,9 @@ fn write_to_journal<D: Device>(
   update: Update,
 ) {
   proved require update.name == change.name
-  proved require state.is_intact() and drive.is_settled()
+  proved require state.is_ready(drive)
   claim if fails { fails DeviceError(_) }
-  claim drive.has_failed or (state.is_intact() and drive.is_settled())
+  claim drive.has_failed or state.is_ready(drive)
   claim if succeeds {
     state.keeps_others(drive.writes, old state, old drive.writes, change.name)
   }
@@ -144,10 +144,10 @@ fn write_to_journal<D: Device>(
 }
 
 fn redirect<D: Device>(edit state: Volume, edit drive: Drive<D>, change: Edit, update: Update) {
-  proved require state.is_intact() and drive.is_settled()
+  proved require state.is_ready(drive)
   proved require update.name == change.name and state.catalog.space.has_all(update.fresh)
   claim if fails { fails DeviceError(_) }
-  claim drive.has_failed or (state.is_intact() and drive.is_settled())
+  claim drive.has_failed or state.is_ready(drive)
   claim if succeeds {
     state.keeps_others(drive.writes, old state, old drive.writes, change.name)
   }

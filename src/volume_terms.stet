@@ -1,0 +1,120 @@
+// The terms of a volume's claims. None of this runs.
+part of volume
+
+// How each change finds the volume and its disk, and leaves them unless the disk fails.
+pub spec fn Volume.is_ready<D: Device>(self, drive: Drive<D>) -> Bool {
+  @is_intact() and drive.is_settled()
+}
+
+pub spec fn Volume.is_intact(self) -> Bool {
+  opaque
+  @is_sound() and @is_recoverable()
+}
+
+// Nothing waits to be copied home to a free block, where it would overwrite the next redirect.
+pub spec fn Volume.is_sound(self) -> Bool {
+  @catalog.is_sound() and every sector: Int {
+    if @backlog.holds(sector) { @catalog.is_in_use(sector) }
+  }
+}
+
+// The files and the waiting sectors are just what the saved table and the journal's entries say.
+spec fn Volume.is_recoverable(self) -> Bool {
+  @log.size == @journal.bodies.size
+    and (every index, entry in @log { entry.is_encoded_as(@journal.bodies[index]) })
+    and @follows(@saved, @log)
+}
+
+spec fn Volume.follows(self, saved: Catalog, log: [Entry]) -> Bool {
+  (every name: Text { @catalog.shape(name) == shape_after(saved, log, name) })
+    and every sector: Int { @backlog.get(sector) == waiting_after(saved, log, sector) }
+}
+
+// Whether a recovery depends on what this sector of the disk holds. Those are the superblock, the
+// table that it names, the journal's entries, and each sector of a file that no entry replaces.
+spec fn Volume.needs(self, sector: Int) -> Bool {
+  sector == 0
+    or 0 <= sector - @table_start(@journal.generation) < @layout.table_sectors
+    or 0 <= sector - @journal.start < @journal.used
+    or (@catalog.is_in_use(sector) and not @backlog.holds(sector))
+}
+
+spec fn Volume.table_start(self, generation: Int) -> Int {
+  1 + generation % 2 * @layout.table_sectors
+}
+
+// Whether the writes since `before` have left alone all that a recovery depends on.
+spec fn Volume.is_spared(self, writes: [Transfer], before: [Transfer]) -> Bool {
+  every sector: Int {
+    if @needs(sector) { latest(writes, sector) == latest(before, sector) }
+  }
+}
+
+// Whether the last of the writes was the superblock's, and the others spared this volume.
+spec fn Volume.is_switched(self, writes: [Transfer], before: [Transfer]) -> Bool {
+  writes.last() is some(last)
+    and last.first == 0
+    and last.bytes.size == sector_size
+    and @is_spared(writes[..writes.size - 1], before)
+}
+
+// Whether the writes have copied home all that's waiting, and then put a table of the files in the
+// other slot.
+spec fn Volume.is_prepared(self, writes: [Transfer]) -> Bool {
+  (every sector: Int {
+    if @backlog.holds(sector) { latest(writes, sector) == @backlog.get(sector) }
+  })
+    and writes.last() is some(table)
+    and table.first == @table_start(@journal.generation + 1)
+    and any size in 0..=table.bytes.size { encoding.is_table_of(table.bytes[..size], @catalog) }
+}
+
+// The newest bytes of a file's sector, or none if it hasn't been written since the mount.
+pub spec fn Volume.newest(self, writes: [Transfer], sector: Int) -> List<u8>? {
+  if @backlog.holds(sector) { @backlog.get(sector) } else { latest(writes, sector) }
+}
+
+// Whether every file but this one has the size, the blocks and the bytes that it had before.
+pub spec fn Volume.keeps_others(
+  self,
+  writes: [Transfer],
+  before: Volume,
+  earlier: [Transfer],
+  name: Str,
+) -> Bool {
+  every other: Text {
+    other == name
+      or (@catalog.shape(other) == before.catalog.shape(other) and every sector: Int {
+        if before.catalog.gives(other, sector) {
+          @newest(writes, sector) == before.newest(earlier, sector)
+        }
+      })
+  }
+}
+
+// Whether these are the table and the entries that this volume has written.
+spec fn Volume.wrote(self, table: [u8], bodies: [List<u8>]) -> Bool {
+  encoding.is_table_of(table, @saved) and bodies == @journal.bodies
+}
+
+// Whether this is `before` with the entry applied.
+spec fn Volume.is_after(self, before: Volume, entry: Entry) -> Bool {
+  shape = before.catalog.shape(entry.change.name())
+  (every name: Text {
+    @catalog.shape(name)
+      == if name == entry.change.name() {
+        entry.change.shape_after(shape)
+      } else {
+        before.catalog.shape(name)
+      }
+  })
+    and every sector: Int {
+      @backlog.get(sector) == waiting_after_entry(entry, shape, sector, before.backlog.get(sector))
+    }
+}
+
+proof fn follows_one_more(before: Volume, after: Volume, saved: Catalog, log: [Entry]) {
+  require log.size > 0, before.follows(saved, log[..log.size - 1])
+  require after.is_after(before, log[log.size - 1])
+  claim after.follows(saved, log)
+}

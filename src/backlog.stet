@@ -56,15 +56,6 @@ pub fn Backlog.put(edit self, first: Int, sectors: [u8]) {
   }
 
   for index in 0..sectors.size / sector_size {
-    invariant every sector: Int {
-      @get(sector)
-        == if first <= sector < first + index {
-          sector_of(sectors, sector - first)
-        } else {
-          (old self).get(sector)
-        }
-    }
-
     @put_one(first + index, sectors[index * sector_size..(index + 1) * sector_size])
   }
 }
@@ -90,7 +81,6 @@ pub fn Backlog.forget(edit self, first: Int, count: Int) {
   }
 
   while @slots.iter().at_least(first).less_than(first + count).first()?.key is some(sector) {
-    invariant @bytes == old @bytes
     invariant every key: Int {
       @slots.get(key) == (old @slots).get(key)
         or (first <= key < first + count and not @slots.has(key))

@@ -87,9 +87,6 @@ proof fn first_runs_are_listed(map: BlockMap, count: Int) {
     first_runs_are_listed(map, count - 1)
     last = entries[count - 1]
     prove last.key + last.value.count == end
-    prove last.value.blocks() == map.list[last.key..end]
-  } else {
-    prove end == 0
   }
 }
 
@@ -106,7 +103,6 @@ pub fn BlockMap.replace(edit self, position: Int, fresh: [Run]) -> List<Run> {
   for done, run in fresh {
     invariant at == position + listed(fresh[..done]).size
     invariant @list == overwritten(old @list, position, listed(fresh[..done]))
-    invariant listed(replaced) == (old @list)[position..min(at, old @count)]
 
     replaced.append(@put_run(at, run))
     at += run.count
@@ -208,7 +204,6 @@ fn cut_out(
 
     run = runs.remove(at) else panic("the runs have no gaps")
     prove (old runs).get(at) == run and stands_for(run, at, list)
-    prove every key in at + 1..at + run.count { not (old runs).has(key) }
     removed.push(run)
     at += run.count
   }

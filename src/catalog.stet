@@ -145,18 +145,6 @@ pub proof fn free_blocks_are_in_data_area(catalog: Catalog) {
   }
 }
 
-// Each of a file's sectors is in use.
-pub proof fn homes_are_in_use(catalog: Catalog, name: Text) {
-  require catalog.is_sound(), catalog.files.has(name)
-
-  spec blocks = catalog.files[name].blocks.list
-  claim every sector in 0..blocks.size * sectors_per_block {
-    catalog.is_in_use(home(blocks, sector))
-  } by {
-    no_block_is_shared(catalog, name, sector / sectors_per_block, name, 0)
-  }
-}
-
 pub fn Catalog.new(data_area: Run, max_files: Int) -> Catalog {
   claim result.is_sound() and result.files.is_empty() and result.data_area == data_area
 
@@ -338,10 +326,7 @@ pub fn Update.extents(self, end: Int) -> List<Extent> {
     and every index, extent in result { extent.is_within(@fresh[index]) }
 
   var extents = List<Extent>(), in_file = @position * sectors_per_block
-  for done, run in @fresh {
-    invariant extents.size == done
-      and every index, extent in extents { extent.is_within(@fresh[index]) }
-
+  for run in @fresh {
     count = min(run.count * sectors_per_block, end - in_file)
     extents.push(Extent { in_file, on_disk: run.start * sectors_per_block, count })
     in_file += count

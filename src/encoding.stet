@@ -185,7 +185,6 @@ pub fn put_table(edit out: List<u8>, catalog: Catalog) {
   spec rows = catalog.files.entry_list()
   spec var done = 0
   for name, file in catalog.files {
-    invariant 0 <= done <= rows.size and identical(_rest.entry_list(), rows[done..])
     invariant out == old out + rows[..done].flat_map(row_bytes)
     invariant every row in rows[..done] { can_encode_runs(row.value.blocks.run_list()) }
 
@@ -230,7 +229,6 @@ pub fn load_table(edit catalog: Catalog, table: [u8]) fails Error {
     }
 
     spec rest = input.rest
-    spec before = catalog
     prove every saved: Catalog {
       rows = saved.files.entry_list()
       if is_table_of(table, saved) {
@@ -243,15 +241,6 @@ pub fn load_table(edit catalog: Catalog, table: [u8]) fails Error {
     }
 
     load_file(edit catalog, edit input) catch _ { fail :damaged }
-    prove every saved: Catalog {
-      rows = saved.files.entry_list()
-      if is_table_of(table, saved) {
-        rest == row_bytes(rows[done]) + input.rest and every name: Text {
-          catalog.shape(name)
-            == if name == rows[done].key { saved.shape(name) } else { before.shape(name) }
-        }
-      }
-    }
 
     spec done += 1
   }
@@ -288,8 +277,6 @@ fn number_size(number: Int) -> Int {
 
   var size = 1, rest = u64(number)
   while rest >= 128 {
-    invariant size + number_bytes(rest).size == number_bytes(number).size + 1
-
     rest /= 128
     size += 1
   }
@@ -321,7 +308,6 @@ fn put_runs(edit out: List<u8>, runs: [Run]) {
 
   put_number(edit out, runs.size)
   for done, run in runs {
-    invariant can_encode_runs(runs[..done])
     invariant out == old out + number_bytes(runs.size) + runs[..done].flat_map(run_bytes)
 
     put_number(edit out, run.start)

@@ -102,16 +102,11 @@ pub proof fn entry_is_whole_or_absent(
   // The next entry then starts from the same conditions as this one did.
   claim if is_saved { has_written(crashed, generation, bodies + [body]) }
 
-  prove every index, earlier in bodies {
-    sectors_used(bodies[..index]) + length(earlier.size) <= start
-  }
-
   prove has_entries(crashed, generation, bodies)
   if is_saved {
-    prove has_entry(crashed, start, generation, body)
     prove has_written(crashed, generation, bodies + [body])
-    prove has_only(crashed, generation, bodies + [body])
   } else {
+    // A sector that wasn't saved lacks this generation's stamp. No checksum comes into it.
     prove not is_whole(crashed, start, generation)
     prove has_only(crashed, generation, bodies)
   }

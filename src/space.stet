@@ -23,7 +23,6 @@ pub proof fn has_each_block_once(run: Run) {
   if run.count > 0 {
     shorter = Run { start: run.start, count: run.count - 1 }
     has_each_block_once(shorter)
-    prove run.blocks() == shorter.blocks() + [run.start + shorter.count]
   }
 }
 
@@ -129,12 +128,7 @@ pub fn FreeSpace.occupy_all(edit self, runs: [Run]) -> Bool {
     }
   }
 
-  for done, run in runs {
-    invariant every earlier in runs[..done] { earlier.is_proper() }
-    invariant every block: Int {
-      Int(@has(block)) + listed(runs[..done]).count_of(block) == Int((old self).has(block))
-    }
-
+  for run in runs {
     if run.count <= 0 or not @occupy(run) { return false }
     proof has_each_block_once(run)
   }
@@ -147,11 +141,7 @@ pub fn FreeSpace.release_all(edit self, runs: [Run]) {
     @has(block) == ((old self).has(block) or listed(runs).count_of(block) > 0)
   }
 
-  for done, run in runs {
-    invariant every block: Int {
-      @has(block) == ((old self).has(block) or listed(runs[..done]).count_of(block) > 0)
-    }
-
+  for run in runs {
     @release(run)
     proof has_each_block_once(run)
   }

@@ -6,8 +6,7 @@ part volume_terms
 import crc
 import ./backlog { Backlog }
 import ./catalog {
-  Catalog, Change, File, Update, block_of, home, homes_are_in_use, sectors_have_one_owner,
-  sectors_per_block,
+  Catalog, Change, File, Update, block_of, home, sectors_have_one_owner, sectors_per_block,
 }
 import ./device { Device, DeviceError, sector_size }
 import ./drive { Drive, Transfer, latest }
@@ -102,7 +101,6 @@ fn rebuild(superblock: Superblock, table: [u8], bodies: [List<u8>]) -> Volume fa
   var volume = empty(superblock.layout, superblock.generation)
   encoding.load_table(edit volume.catalog, table)
   for done, body in bodies {
-    invariant volume.is_sound()
     invariant every running: Volume {
       if running.is_recoverable() and running.wrote(table, bodies) {
         volume.follows(running.saved, running.log[..done])
@@ -110,16 +108,7 @@ fn rebuild(superblock: Superblock, table: [u8], bodies: [List<u8>]) -> Volume fa
     }
 
     entry = Entry.decode(body) catch _ { fail :damaged }
-    spec before = volume
     if not volume.apply(entry) { fail :damaged }
-    prove every running: Volume {
-      if running.is_recoverable() and running.wrote(table, bodies) {
-        volume.follows(running.saved, running.log[..done + 1])
-      }
-    } by {
-      prove running.log[done] == entry
-      follows_one_more(before, volume, running.saved, running.log[..done + 1])
-    }
   }
 
   volume
@@ -151,13 +140,6 @@ fn Volume.apply(edit self, entry: Entry) -> Bool {
 
   freed = @catalog.apply(entry.change) else return false
   proof if (old self).is_sound() { sectors_have_one_owner(@catalog) }
-  prove every other: Text {
-    every sector: Int {
-      if other != entry.change.name() and (old @catalog).gives(other, sector) {
-        @catalog.gives(other, sector)
-      }
-    }
-  }
 
   @backlog.forget_blocks(freed)
   if entry.sectors.is_empty() { return true }
@@ -169,7 +151,6 @@ fn Volume.apply(edit self, entry: Entry) -> Bool {
     return false
   }
 
-  proof if @catalog.is_sound() { homes_are_in_use(@catalog, update.name) }
   prove every sector in 0..file.blocks.count * sectors_per_block {
     @catalog.gives(update.name, home(file.blocks.list, sector))
   }
@@ -191,8 +172,6 @@ pub fn Volume.edit_history(edit self, name: Str, change: fn(edit History)) {
   claim identical(@backlog, old @backlog)
 
   change(edit @catalog.history(name))
-  prove every other: Text { @catalog.shape(other) == (old @catalog).shape(other) }
-  prove if (old self).is_sound() { @is_sound() }
 }
 
 // Reads whole sectors of a file, from `first` onward.
@@ -251,7 +230,6 @@ pub fn Volume.commit<D: Device>(edit self, edit drive: Drive<D>, change: Change)
   claim (old self).is_spared(drive.writes, old drive.writes)
     or (old self).is_switched(drive.writes, old drive.writes)
 
-  proof sectors_have_one_owner(@catalog)
   entry = Entry { change }
   body = entry.encode()
 

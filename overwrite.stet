@@ -97,7 +97,7 @@ pub fn mount<D: Device>(take disk: D, prices: Prices) -> FileSystem<D> fails Err
 
 // Mounts the same disk again, after it has failed.
 pub fn FileSystem.recover(edit self) fails Error | DeviceError {
-  // If it fails, so does every call until it has succeeded.
+  // If it fails, the file system stays stopped.
   claim if fails { @drive.has_failed }
 
   @volume = volume.mount(edit @drive) catch error {
@@ -205,7 +205,8 @@ fn FileSystem.make(edit self, change: Edit) -> Choice? fails Error | DeviceError
   claim if succeeds and result is some(chosen) { chosen.is_cheapest_safe() }
   claim @writes.follows(old @writes, if succeeds { result } else { none })
 
-  // No other file is changed.
+  // The file has its new size, and no other file is changed.
+  claim if succeeds { @volume.catalog.shape(change.name)?.size == change.size }
   claim if succeeds {
     @volume.keeps_others(@drive.writes, old @volume, old @drive.writes, change.name)
   }

@@ -46,6 +46,7 @@ pub fn Backlog.count_in(self, first: Int, count: Int) -> Int {
 
 // Newer bytes replace older ones.
 pub fn Backlog.put(edit self, first: Int, sectors: [u8]) {
+  claim every sector in first..first + sectors.size / sector_size { @holds(sector) }
   claim every sector: Int {
     @get(sector)
       == if first <= sector < first + sectors.size / sector_size {
@@ -111,6 +112,7 @@ pub fn Backlog.put_in_file(edit self, file: File, first: Int, sectors: [u8]) {
   spec blocks = file.blocks.list
   spec count = sectors.size / sector_size
   claim count == 0 or (0 <= first and first + count <= blocks.size * sectors_per_block)
+  claim every at in first..first + count { @holds(home(blocks, at)) }
   claim every sector: Int {
     @get(sector)
       == if index_at(blocks, first, count, sector) is some(index) {
@@ -124,6 +126,7 @@ pub fn Backlog.put_in_file(edit self, file: File, first: Int, sectors: [u8]) {
     invariant _rest.blocks.list == blocks
       and 0 <= first <= _rest.at <= _rest.end
       and _rest.end == first + count
+    invariant every at in first.._rest.at { @holds(home(blocks, at)) }
     invariant _rest.at == first or _rest.at <= blocks.size * sectors_per_block
     invariant every sector: Int {
       @get(sector)

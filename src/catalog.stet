@@ -138,6 +138,19 @@ pub proof fn sectors_have_one_owner(catalog: Catalog) {
   }
 }
 
+pub proof fn homes_are_distinct(catalog: Catalog, name: Text) {
+  require catalog.is_sound(), catalog.files.has(name)
+
+  spec blocks = catalog.files[name].blocks.list
+  claim every a in 0..blocks.size * sectors_per_block {
+    every b in 0..blocks.size * sectors_per_block {
+      if home(blocks, a) == home(blocks, b) { a == b }
+    }
+  } by {
+    no_block_is_shared(catalog, name, a / sectors_per_block, name, b / sectors_per_block)
+  }
+}
+
 pub proof fn free_blocks_are_in_data_area(catalog: Catalog) {
   require catalog.is_sound()
   claim every block: Int {

@@ -27,7 +27,10 @@ pub data Choice { method: Method, estimates: Estimates }
 // Whether the method is safe, and no safe method costs less.
 pub spec fn Choice.is_cheapest_safe(self) -> Bool {
   @estimates.of(@method) is some(chosen) and every other: Method {
-    if @estimates.of(other) is some(rival) { chosen.total() <= rival.total() }
+    if @estimates.of(other) is some(rival) {
+      chosen.now + chosen.later + chosen.fragmentation
+        <= rival.now + rival.later + rival.fragmentation
+    }
   }
 }
 

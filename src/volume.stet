@@ -6,9 +6,10 @@ part volume_terms
 import crc
 import ./backlog { Backlog }
 import ./catalog {
-  Catalog, Change, File, Update, block_of, home, sectors_have_one_owner, sectors_per_block,
+  Catalog, Change, File, Update, block_of, home, homes_are_distinct, index_at,
+  sectors_have_one_owner, sectors_per_block,
 }
-import ./device { Device, DeviceError, sector_size }
+import ./device { Device, DeviceError, sector_of, sector_size }
 import ./drive { Drive, Transfer, latest }
 import ./encoding { Entry }
 import ./errors { Error }
@@ -129,6 +130,10 @@ fn Volume.apply(edit self, entry: Entry) -> Bool {
   claim if (old self).is_sound() and result { @is_sound() }
   claim if result { @is_after(old self, entry) }
   claim if (old self).is_sound() and result {
+    @has_waiting(entry.change.name(), entry.first, entry.sectors)
+  }
+
+  claim if (old self).is_sound() and result {
     every other: Text {
       every sector: Int {
         if other != entry.change.name() and (old @catalog).gives(other, sector) {
@@ -155,7 +160,16 @@ fn Volume.apply(edit self, entry: Entry) -> Bool {
     @catalog.gives(update.name, home(file.blocks.list, sector))
   }
 
+  proof if @catalog.is_sound() { homes_are_distinct(@catalog, update.name) }
   @backlog.put_in_file(file, entry.first, entry.sectors)
+  spec count = entry.sectors.size / sector_size
+  prove if @catalog.is_sound() {
+    every index in 0..count {
+      index_at(file.blocks.list, entry.first, count, home(file.blocks.list, entry.first + index))
+        == index
+    }
+  }
+
   true
 }
 
@@ -226,6 +240,8 @@ pub fn Volume.commit<D: Device>(edit self, edit drive: Drive<D>, change: Change)
     @keeps_others(drive.writes, old self, old drive.writes, change.name())
   }
 
+  claim if succeeds { @has_made(change, old self) }
+
   // It harms nothing that a recovery depends on, even where a checkpoint commits the change.
   claim (old self).is_spared(drive.writes, old drive.writes)
     or (old self).is_switched(drive.writes, old drive.writes)
@@ -266,6 +282,10 @@ pub fn Volume.commit_sectors<D: Device>(
     @keeps_others(drive.writes, old self, old drive.writes, update.name)
   }
 
+  claim if succeeds {
+    @has_made(:update(update), old self) and @has_waiting(update.name, first, sectors)
+  }
+
   proof sectors_have_one_owner(@catalog)
   if sectors.is_empty() { return @commit(edit drive, :update(update)) }
   entry = Entry { change: :update(update), first, sectors }
@@ -280,6 +300,11 @@ fn Volume.append<D: Device>(edit self, edit drive: Drive<D>, entry: Entry, body:
   claim if succeeds { @is_ready(drive) } else { fails DeviceError(_) and drive.has_failed }
 
   claim (old self).is_spared(drive.writes, old drive.writes)
+  claim if succeeds {
+    @has_made(entry.change, old self)
+      and @has_waiting(entry.change.name(), entry.first, entry.sectors)
+  }
+
   claim if succeeds {
     @keeps_others(drive.writes, old self, old drive.writes, entry.change.name())
   }

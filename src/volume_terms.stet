@@ -74,6 +74,19 @@ pub spec fn Volume.newest(self, writes: [Transfer], sector: Int) -> List<u8>? {
   if @backlog.holds(sector) { @backlog.get(sector) } else { latest(writes, sector) }
 }
 
+// Whether the file that the change names now has the size and the blocks that it should.
+spec fn Volume.has_made(self, change: Change, before: Volume) -> Bool {
+  @catalog.shape(change.name()) == change.shape_after(before.catalog.shape(change.name()))
+}
+
+// Whether these are the bytes that wait for the file's sectors from `first` onward.
+spec fn Volume.has_waiting(self, name: Str, first: Int, sectors: [u8]) -> Bool {
+  blocks = @catalog.shape(name)?.blocks else []
+  every index in 0..sectors.size / sector_size {
+    @backlog.get(home(blocks, first + index)) == sector_of(sectors, index)
+  }
+}
+
 // Whether every file but this one has the size, the blocks and the bytes that it had before.
 pub spec fn Volume.keeps_others(
   self,

@@ -32,10 +32,12 @@ pub spec fn Plan.is_harmless(self, state: Volume, change: Edit) -> Bool {
   match self {
     :patch(sector) => state.catalog.files.get(change.name) is some(file)
       and sector == home(file.blocks.list, change.start / sector_size)
+      and change.size == file.size
       and state.catalog.gives(change.name, sector)
       and not state.backlog.holds(sector)
-    :journal(update) | :redirect(update) =>
-      update.name == change.name and state.catalog.space.has_all(update.fresh)
+    :journal(update) | :redirect(update) => update.name == change.name
+      and update.size == change.size
+      and state.catalog.space.has_all(update.fresh)
   }
 }
 
@@ -100,6 +102,7 @@ pub fn carry_out<D: Device>(edit state: Volume, edit drive: Drive<D>, change: Ed
   claim drive.has_failed or state.is_ready(drive)
   claim if succeeds {
     state.keeps_others(drive.writes, old state, old drive.writes, change.name)
+      and state.catalog.shape(change.name)?.size == change.size
   }
 
   match chosen {
@@ -129,12 +132,13 @@ fn write_to_journal<D: Device>(
   change: Edit,
   update: Update,
 ) {
-  proved require update.name == change.name
+  proved require update.name == change.name and update.size == change.size
   proved require state.is_ready(drive)
   claim if fails { fails DeviceError(_) }
   claim drive.has_failed or state.is_ready(drive)
   claim if succeeds {
     state.keeps_others(drive.writes, old state, old drive.writes, change.name)
+      and state.catalog.shape(change.name)?.size == change.size
   }
 
   span = change.span(sector_size)
@@ -145,11 +149,14 @@ fn write_to_journal<D: Device>(
 
 fn redirect<D: Device>(edit state: Volume, edit drive: Drive<D>, change: Edit, update: Update) {
   proved require state.is_ready(drive)
-  proved require update.name == change.name and state.catalog.space.has_all(update.fresh)
+  proved require update.name == change.name
+    and update.size == change.size
+    and state.catalog.space.has_all(update.fresh)
   claim if fails { fails DeviceError(_) }
   claim drive.has_failed or state.is_ready(drive)
   claim if succeeds {
     state.keeps_others(drive.writes, old state, old drive.writes, change.name)
+      and state.catalog.shape(change.name)?.size == change.size
   }
 
   span = change.span(block_size)

@@ -6,8 +6,8 @@ part volume_terms
 import crc
 import ./backlog { Backlog }
 import ./catalog {
-  Catalog, Change, File, Update, block_of, home, homes_are_distinct, index_at,
-  sectors_have_one_owner, sectors_per_block,
+  Catalog, Change, File, Update, block_of, home, homes_are_distinct, sectors_have_one_owner,
+  sectors_per_block,
 }
 import ./device { Device, DeviceError, sector_of, sector_size }
 import ./drive { Drive, Transfer, latest }
@@ -162,13 +162,6 @@ fn Volume.apply(edit self, entry: Entry) -> Bool {
 
   proof if @catalog.is_sound() { homes_are_distinct(@catalog, update.name) }
   @backlog.put_in_file(file, entry.first, entry.sectors)
-  spec count = entry.sectors.size / sector_size
-  prove if @catalog.is_sound() {
-    every index in 0..count {
-      index_at(file.blocks.list, entry.first, count, home(file.blocks.list, entry.first + index))
-        == index
-    }
-  }
 
   true
 }

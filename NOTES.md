@@ -14,11 +14,13 @@
 3. An older journaled write never overrides a newer one made another way.
 4. The method chosen has the lowest estimated cost among those that are safe.
 5. The report tells the truth: it counts each write's method, and all that the disk was asked to do.
-6. A write that's refused changes nothing.
+6. A write that's refused changes nothing, and it's refused as `:full` only if no method is safe.
+7. Each data block is either free or belongs to one file, and a redirect writes only to free ones.
 
 ## Other rules that a user would notice
 - Files are in one flat folder. A name is any text of 1 to 255 bytes.
 - A write of no bytes, or a `resize` to the same size, does nothing and isn't counted.
+- A write that fails with a `DeviceError` isn't counted, even if it turns out to have taken effect.
 - A gap past a file's end is filled with real zeros, which take space.
 - A write that's too large for the journal needs free space for all of its blocks, even the ones that
   it overwrites. If no method is safe, it fails with `:full`.

@@ -4,6 +4,7 @@
 
 pub module
 
+import ./src/backlog
 import ./src/catalog
 import ./src/choice
 import ./src/cost
@@ -24,7 +25,8 @@ import ./src/writing
 claim never uses Drive.write except [
   Drive.switch,
   Volume.write_unused,
-  Volume.checkpoint,
+  Volume.save_table,
+  backlog.Backlog.copy_home,
   journal.Journal.append,
   volume.format,
 ]

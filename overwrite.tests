@@ -234,6 +234,19 @@ test "journaling a sector again adds nothing to copy home" {
   expect first.later > 8ms and (try again.estimates.journal).later < 1ms
 }
 
+test "a sheet that's saved again and again isn't journaled for good, at twice the transfers" {
+  var files = format(MemoryDisk(12 << 20), hard_disk, Options { journal_size: 1 << 20 })
+  files.create("a")
+  files.resize("a", 2 << 20)
+  for _ in 0..3 { _ = files.read("a") }
+
+  // It's journaled while those reads count. Two of these don't fit in the journal together.
+  sheet = pattern(900_000, 1)
+  expect files.write("a", 1 << 19, sheet)?.method == :journal
+  for _ in 0..10 { files.write("a", 1 << 19, sheet) }
+  expect files.write("a", 1 << 19, sheet)?.method == :redirect
+}
+
 test "a file that's often read through is kept in one piece, even after a mount" {
   is_read = each(false, true)
   var files = roomy(hard_disk)

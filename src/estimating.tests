@@ -38,3 +38,44 @@ test "each method's transfers cost just what was estimated, and so do its seams"
     }
   }
 }
+
+fn cost_of_copying_home(state: Volume) -> Duration {
+  var backlog = copy state.backlog, drive = Drive.new(MemoryDisk(256 << 10))
+  backlog.copy_home(edit drive)
+  prices.of(drive.meter.traffic)
+}
+
+// What a checkpoint costs if it comes just after the reads for this write.
+fn cost_of_checkpoint(take state: Volume, take drive: Drive<MemoryDisk>, change: Edit) -> Duration {
+  for edge in change.edges(change.span(sector_size)) {
+    var sectors = List.filled(edge.count() * sector_size, u8(0))
+    state.read_sectors(edit drive, state.file(change.name), edge.first, edit sectors)
+  }
+
+  before = prices.of(drive.meter.traffic)
+  state.checkpoint(edit drive)
+  prices.of(drive.meter.traffic) - before
+}
+
+test "a journaled write's estimate has all of its own work, however full the journal" (seed: u32) {
+  var rng = random.new(seed), drive = Drive.new(MemoryDisk(256 << 10))
+  var state = volume.format(edit drive, Options { journal_size: 16 << 10 })
+  state.commit(edit drive, :create("a"))
+
+  for _ in 0..30 {
+    bytes = List.filled(1 + rng.below([40, 1000, 15_000][rng.below(3)]), u8(1))
+    change = writing_at("a", state.file("a").size, rng.below(15_000), bytes)
+    plan = writing.plan(state, change, :journal) else continue
+    expected = estimate(state, drive.meter, prices, change, plan)
+
+    spent = prices.of(drive.meter.traffic)
+    generation = copy state.journal.generation
+    var checkpoint = cost_of_checkpoint(state, drive, change), owed = cost_of_copying_home(state)
+    writing.carry_out(edit state, edit drive, change, plan)
+
+    // A checkpoint that makes room for the entry is the earlier entries' work, and finishes it.
+    if state.journal.generation == generation { checkpoint = 0s } else { owed = 0s }
+    expect expected.now == prices.of(drive.meter.traffic) - spent - checkpoint
+    expect expected.later >= cost_of_copying_home(state) - owed
+  }
+}

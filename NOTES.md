@@ -26,7 +26,7 @@
   it overwrites. If no method is safe, it fails with `:full`.
 - Equal estimates go to patching first, then journaling, then redirecting.
 - A checkpoint's cost is shared among the entries that filled the journal, so the write that sets one
-  off costs more than its own estimate.
+  off costs more than its own estimate. That write gets no credit for sectors that were already waiting.
 - Each write is judged alone. Estimates give no credit for the reads that are served from memory
   while journaled sectors wait, so a fixed method can come out ahead on some workloads.
 - Reading a file through counts as one pass, and a new seam is expected to cost a seek for each pass.

@@ -1,4 +1,5 @@
 // Works out what a plan would cost, by rehearsing its transfers on a meter.
+import ./backlog { Backlog }
 import ./catalog { Extent, File, Update, block_size }
 import ./choice { Estimate }
 import ./cost { Meter, Prices, Traffic }
@@ -32,10 +33,19 @@ fn Rehearsal.patch(edit self, sector: Int) -> Estimate {
 fn Rehearsal.journal(edit self, update: Update) -> Estimate {
   span = @change.span(sector_size)
   @read_edges(span)
-  checkpoint = @append_entry(encoding.entry_size(update, span.first, span.count()))
+  body_size = encoding.entry_size(update, span.first, span.count())
+  checkpoint = @append_entry(body_size)
+
+  // An entry that has no room comes after a checkpoint, which leaves nothing waiting.
+  copying = if @state.journal.has_room(body_size) {
+    @copying_home(span, update, @state.backlog)
+  } else {
+    @copying_home(span, update, Backlog())
+  }
+
   Estimate {
     now: @prices.of(@meter.traffic),
-    later: checkpoint + @copying_home(span, update),
+    later: checkpoint + copying,
     fragmentation: @fragmentation(update),
   }
 }
@@ -68,25 +78,26 @@ fn Rehearsal.read_edges(edit self, span: Span) {
 }
 
 // Returns the entry's share of a checkpoint, which is its share of the journal. The write that
-// happens to fill the journal pays no more than the others, or every write would avoid being it.
+// happens to fill the journal has no larger share, or every write would avoid being it.
 fn Rehearsal.append_entry(edit self, body_size: Int) -> Duration {
   sectors_written = @state.table_sectors + 1
   checkpoint = @prices.of(Traffic { seeks: 2, sectors_written, flushes: 2 })
   sectors = journal.sectors_for(body_size)
   if sectors > @state.journal.capacity { return checkpoint }
-  @meter.write(@state.journal.next_sector(), sectors)
+  has_room = @state.journal.has_room(body_size)
+  @meter.write(if has_room { @state.journal.next_sector() } else { @state.journal.start }, sectors)
   @meter.flush()
   checkpoint * sectors / @state.journal.capacity
 }
 
 // A sector that's already waiting to be copied home costs nothing more, and one that's next to such
 // a sector needs no seek.
-fn Rehearsal.copying_home(self, span: Span, update: Update) -> Duration {
+fn Rehearsal.copying_home(self, span: Span, update: Update, waiting: Backlog) -> Duration {
   var traffic = Traffic {}, head: Int? = none
   for extent in @homes(span, update) {
-    is_apart = @state.backlog.count_in(extent.on_disk - 1, extent.count + 2) == 0
+    is_apart = waiting.count_in(extent.on_disk - 1, extent.count + 2) == 0
     traffic.seeks += Int(is_apart and head != extent.on_disk)
-    traffic.sectors_written += extent.count - @state.backlog.count_in(extent.on_disk, extent.count)
+    traffic.sectors_written += extent.count - waiting.count_in(extent.on_disk, extent.count)
     head = extent.on_disk + extent.count
   }
 

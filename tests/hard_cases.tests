@@ -138,3 +138,34 @@ test "a torn write isn't taken for whole because the file's records have their o
   var mounted = overwrite.mount(crashed, hard_disk)
   expect mounted.read("a", 0, 1024) == page_of_records(if saved == 7 { 3 } else { 2 })
 }
+
+// Changes one bit of these bytes, wherever they are on the disk.
+fn spoil(edit disk: MemoryDisk, bytes: [u8]) {
+  var sector = [u8(0); 512]
+  for number in 0..disk.sector_count() {
+    disk.read(number, edit sector)
+    at = sector.find_bytes(bytes) else continue
+    sector[at] ^= 1
+    disk.write(number, sector)
+  }
+}
+
+test "damage to the last write that returned isn't taken for a crash, even if one came next" {
+  var files = overwrite.format(MemoryDisk(256 << 10), hard_disk)
+  files.create("a")
+  files.replace("a", "due")
+  var disk = files.into_disk()
+
+  // This lets through a mount's 6 steps, an entry's 3, and the first sector of another.
+  disk.fail_after(6 + 3 + 1)
+  files = overwrite.mount(disk, hard_disk)
+  expect files.replace("a", "paid in full")?.method == :journal
+  if each(false, true) {
+    expect files.replace("a", "refunded") fails DeviceError { .. }
+  }
+
+  disk = files.into_disk()
+  disk.cut_power(_ => true)
+  spoil(edit disk, "paid in full")
+  expect overwrite.mount(disk, hard_disk) fails Error.damaged
+}

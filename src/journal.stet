@@ -96,6 +96,9 @@ fn entries_in(area: [u8], generation: Size) -> List<List<u8>> fails Error {
     if has_only(area, generation, bodies) { succeeds and result == bodies }
   }
 
+  // It never leaves out an entry that the stamps show was saved, whatever damage it has.
+  claim if succeeds { is_torn_at_most(area, sectors_used(result), generation) }
+
   var found = List<List<u8>>(), at = 0
   while entry_at(area, at, generation) is some(body) {
     decreases area.size / sector_size - at

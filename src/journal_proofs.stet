@@ -52,6 +52,14 @@ spec fn is_whole(area: [u8], at: Int, generation: Int) -> Bool {
     }
 }
 
+// Whether all that's there from the sector `at` onward could be pieces of one entry. Each entry is
+// flushed before the next is begun, so that's the most that a crash can leave.
+spec fn is_torn_at_most(area: [u8], at: Int, generation: Int) -> Bool {
+  not is_whole(area, at, generation) and every later in at + 1..area.size / sector_size {
+    not is_stamped(area, later, 0, generation)
+  }
+}
+
 spec fn has_entries(area: [u8], generation: Size, bodies: [List<u8>]) -> Bool {
   every index, body in bodies {
     has_entry(area, sectors_used(bodies[..index]), generation, body)

@@ -32,7 +32,8 @@
 - Reading a file through counts as one pass, and a new seam is expected to cost a seek for each pass.
   Overwriting all of a file halves its passes, and a crash forgets those since the last checkpoint.
 - A mount always writes to the disk. The report starts again from it, but not from `recover`.
-- Damage to the superblock, the file table or the journal fails the mount, except in the journal's
-  last entry, which looks like a crash and is dropped. The contents of files have no checksums.
+- Damage to the superblock, the file table or the journal fails the mount. The exception is damage that
+  looks just like a crash: a lost stamp or a raised size in the journal's last entry, or the lost stamps
+  of several at its end. Those entries are dropped. The contents of files have no checksums.
 - A disk of the first format (`3WAYSFS1`) is upgraded by its next mount, and older code then refuses it.
 - A crash during `format` can leave a disk that's not formatted.

@@ -105,7 +105,9 @@ fn entries_in(area: [u8], generation: Size) -> List<List<u8>> fails Error {
     invariant at >= 0 and at == sectors_used(found)
     invariant every bodies: List<List<u8>> {
       if has_only(area, generation, bodies) {
-        found.size <= bodies.size and found == bodies[..found.size]
+        found.size <= bodies.size
+          and found == bodies[..found.size]
+          and (found.size == bodies.size or has_entry(area, at, generation, bodies[found.size]))
       }
     }
 
@@ -113,14 +115,14 @@ fn entries_in(area: [u8], generation: Size) -> List<List<u8>> fails Error {
     found.push(body)
   }
 
-  // Each entry is flushed before the next is begun, so a crash can only tear the last. Stopping
-  // quietly at a bad one in the middle would lose the writes after it.
+  // Each entry is flushed before the next is begun, so a crash can only tear the last. If even a
+  // piece of another comes after it, this one was saved, and leaving it out would lose a write.
   prove every bodies: List<List<u8>> {
     if has_only(area, generation, bodies) { found == bodies }
   }
 
   for later in at + 1..area.size / sector_size {
-    if entry_at(area, later, generation) is not none { fail :damaged }
+    if stamped_sector(area, later, 0, generation) is not none { fail :damaged }
   }
 
   found
@@ -155,11 +157,12 @@ fn put_part(edit out: List<u8>, generation: Size, body: [u8], index: Size) {
   out.grow_to(end, 0)
 }
 
-fn entry_at(area: [u8], at: Int, generation: Size) -> List<u8>? {
+// Returns none if no entry starts there, or it's torn.
+fn entry_at(area: [u8], at: Int, generation: Size) -> List<u8>? fails Error {
   require at >= 0
-  claim if result is not none { is_whole(area, at, generation) }
+  claim is_whole(area, at, generation) == (fails or result is not none)
   claim every body: List<u8> {
-    if has_entry(area, at, generation, body) { result == body }
+    if has_entry(area, at, generation, body) { succeeds and result == body }
   }
 
   head = try stamped_sector(area, at, 0, generation)
@@ -177,7 +180,8 @@ fn entry_at(area: [u8], at: Int, generation: Size) -> List<u8>? {
     found.extend(sector[start..start + body_before(index + 1, size) - found.size])
   }
 
-  if head.load_le64(checksum_at) == checksum(generation, found) { found } else { none }
+  if head.load_le64(checksum_at) != checksum(generation, found) { fail :damaged }
+  found
 }
 
 // Returns one sector of the entry that starts at the sector `at`, if this generation wrote it.

@@ -66,12 +66,9 @@ spec fn has_entries(area: [u8], generation: Size, bodies: [List<u8>]) -> Bool {
   }
 }
 
-// Whether the area starts with these entries, and has no other that's whole.
+// Whether the area starts with these entries, and has no more after them than a torn one.
 spec fn has_only(area: [u8], generation: Size, bodies: [List<u8>]) -> Bool {
-  has_entries(area, generation, bodies)
-    and every at in sectors_used(bodies)..area.size / sector_size {
-      not is_whole(area, at, generation)
-    }
+  has_entries(area, generation, bodies) and is_torn_at_most(area, sectors_used(bodies), generation)
 }
 
 // Whether the generation has written these entries, and none of the sectors after them.

@@ -278,6 +278,12 @@ test "rewriting a file makes its old reads count for less" {
   expect files.volume.file("a").history.passes == 0.5
 }
 
+test "so does replacing it with something shorter" {
+  var files = roomy(hard_disk)
+  files.replace("a", files.read("a")[..1 << 16])
+  expect files.volume.file("a").history.passes == 0.5
+}
+
 test "the report counts each method, and prices all of the traffic" {
   var files = format(MemoryDisk(256 << 10), Prices { seek: 1s, mebibyte: 2048ms, flush: 100ms })
   files.create("a")

@@ -284,6 +284,22 @@ test "so does replacing it with something shorter" {
   expect files.volume.file("a").history.passes == 0.5
 }
 
+test "any write fades the history by the share of the old bytes that are gone" (a: u16, b: u16) {
+  var files = small()
+  files.create("a")
+  files.replace("a", List.filled(1 << 15, u8(1)))
+  _ = files.read("a")
+  _ = match each(0..3) {
+    0 => files.write("a", a, List.filled(b, u8(2)))
+    1 => files.replace("a", List.filled(a, u8(2)))
+    else => files.resize("a", a)
+  }
+
+  passes = copy files.volume.file("a").history.passes
+  kept = files.read("a").count(byte => byte == 1)
+  expect passes == 0.5 + 0.5 * F64(kept) / F64(1 << 15)
+}
+
 test "the report counts each method, and prices all of the traffic" {
   var files = format(MemoryDisk(256 << 10), Prices { seek: 1s, mebibyte: 2048ms, flush: 100ms })
   files.create("a")

@@ -30,7 +30,8 @@
 - Each write is judged alone. Estimates give no credit for the reads that are served from memory
   while journaled sectors wait, so a fixed method can come out ahead on some workloads.
 - Reading a file through counts as one pass, and a new seam is expected to cost a seek for each pass.
-  Overwriting all of a file halves its passes, and a crash forgets those since the last checkpoint.
+  Overwriting or cutting off all of a file halves its passes. A mount or a `recover` forgets those since
+  the last checkpoint.
 - A mount always writes to the disk. The report starts again from it, but not from `recover`.
 - Damage to the superblock, the file table or the journal fails the mount. The exception is damage that
   looks just like a crash: a lost stamp or a raised size in the journal's last entry, or the lost stamps

@@ -228,8 +228,9 @@ fn FileSystem.make(edit self, change: Edit) -> Choice? fails Error | DeviceError
   (chosen, plan) = deciding.decide(@volume, @drive.meter, @prices, change) else fail Error.full
   writing.carry_out(edit @volume, edit @drive, change, plan)
 
-  overwritten = min(change.end(), old_size) - change.start
-  @volume.edit_history(change.name, (edit history) => history.note_overwrite(overwritten, old_size))
+  // The old bytes that are gone were either overwritten or cut off.
+  gone = min(change.end(), old_size) - change.start + max(old_size - change.size, 0)
+  @volume.edit_history(change.name, (edit history) => history.note_overwrite(gone, old_size))
   @writes.add(chosen.method)
   chosen
 }

@@ -20,6 +20,15 @@ pub data Traffic {
 }
 
 pub fn Prices.of(self, traffic: Traffic) -> Duration {
+  // It's the true total, rounded down to a microsecond, if a Duration can hold that.
+  spec bytes = (traffic.sectors_read + traffic.sectors_written) * 512
+  spec total = @seek.micros() * traffic.seeks
+    + @mebibyte.micros() * bytes / (1 << 20)
+    + @flush.micros() * traffic.flushes
+  claim if traffic.seeks >= 0 and bytes >= 0 and traffic.flushes >= 0 {
+    result.micros() == min(total, 1 << 60)
+  }
+
   sectors = traffic.sectors_read + traffic.sectors_written
   @seek * traffic.seeks + @mebibyte * sectors / sectors_per_mebibyte + @flush * traffic.flushes
 }

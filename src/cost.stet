@@ -30,7 +30,17 @@ pub fn Prices.of(self, traffic: Traffic) -> Duration {
   }
 
   sectors = traffic.sectors_read + traffic.sectors_written
-  @seek * traffic.seeks + @mebibyte * sectors / sectors_per_mebibyte + @flush * traffic.flushes
+  transfers = scaled(@mebibyte, sectors, sectors_per_mebibyte)
+  @seek * traffic.seeks + transfers + @flush * traffic.flushes
+}
+
+// Returns `cost * count / unit`. Only the result stops at the ends of a Duration's range, where
+// with those operators the product would too.
+pub fn scaled(cost: Duration, count: Int, unit: Int) -> Duration {
+  require unit > 0
+
+  micros = i128(cost.micros()) * i128(count) / i128(unit)
+  Int(micros.clamp(-(1 << 60), 1 << 60)) * 1us
 }
 
 // Follows the disk's head. The same type counts real transfers and rehearses planned ones, so

@@ -2,7 +2,7 @@
 import ./backlog { Backlog }
 import ./catalog { Extent, File, Update, block_size }
 import ./choice { Estimate }
-import ./cost { Meter, Prices, Traffic }
+import ./cost { Meter, Prices, Traffic, scaled }
 import ./device { sector_size }
 import ./edits { Edit, Span }
 import ./encoding
@@ -87,7 +87,7 @@ fn Rehearsal.append_entry(edit self, body_size: Int) -> Duration {
   has_room = @state.journal.has_room(body_size)
   @meter.write(if has_room { @state.journal.next_sector() } else { @state.journal.start }, sectors)
   @meter.flush()
-  checkpoint * sectors / @state.journal.capacity
+  scaled(checkpoint, sectors, @state.journal.capacity)
 }
 
 // A sector that's already waiting to be copied home costs nothing more, and one that's next to such

@@ -169,3 +169,39 @@ test "damage to the last write that returned isn't taken for a crash, even if on
   spoil(edit disk, "paid in full")
   expect overwrite.mount(disk, hard_disk) fails Error.damaged
 }
+
+// Sets one of the superblock's five numbers, and makes its checksum right again.
+fn forge(edit disk: MemoryDisk, field: Int, number: u64) {
+  var sector = [u8(0); 512]
+  disk.read(0, edit sector)
+  sector[8 + 8 * field..16 + 8 * field].copy_from(number.le_bytes())
+  checksum = crc.crc64(0, sector[..504])
+  sector[504..].copy_from(checksum.le_bytes())
+  disk.write(0, sector)
+}
+
+test "a superblock whose generation can't be counted on from is damaged" {
+  var disk = overwrite.format(MemoryDisk(256 << 10), hard_disk).into_disk()
+  forge(edit disk, 3, 1 << 56)
+  expect overwrite.mount(disk, hard_disk) fails Error.damaged
+}
+
+// It's as large as a disk can say it is, and keeps nothing.
+type Bottomless {}
+
+Bottomless is Device {
+  fn sector_count(self) -> Size { 1 << 56 }
+
+  fn read(edit self, _sector: Size, edit into: [u8]) fails DeviceError { into.fill(0) }
+
+  fn write(edit self, _sector: Size, _bytes: [u8]) fails DeviceError {}
+
+  fn flush(edit self) fails DeviceError {}
+}
+
+test "the largest disk can be formatted, and used for nearly as many bytes as a Size can count" {
+  var files = overwrite.format(Bottomless {}, hard_disk)
+  files.create("a")
+  files.write("a", 5000, "end")
+  expect files.free_space() > (1 << 56) / 100 * 98
+}

@@ -21,6 +21,8 @@ pub type Layout {
 }
 
 pub fn Layout.new(sector_count: Size, options: Options) -> Layout fails Error {
+  claim never panics
+
   disk_size = sector_count * sector_size
   max_files = options.max_files else max(disk_size / (64 << 10), 16)
   journal_size = options.journal_size else (disk_size / 64).clamp(16 << 10, 8 << 20)
@@ -81,6 +83,8 @@ pub fn Superblock.encode(self) -> List<u8> {
 }
 
 pub fn Superblock.decode(sector: [u8; sector_size], sector_count: Size) -> Superblock fails Error {
+  claim never panics
+
   is_version_1 = sector.starts_with(version_1_magic)
   if not is_version_1 and not sector.starts_with(magic) { fail :not_formatted }
   if sector.load_le64(checksum_at) != crc.crc64(0, sector[..checksum_at]) { fail :damaged }

@@ -186,6 +186,18 @@ test "a superblock whose generation can't be counted on from is damaged" {
   expect overwrite.mount(disk, hard_disk) fails Error.damaged
 }
 
+test "whatever numbers a superblock has, the mount is refused or the disk works" {
+  field = each(0..5)
+  powers = List.filled_by(64, bit => u64(1) << bit)
+  for number in powers + powers.map(power => power - 1) {
+    var disk = overwrite.format(MemoryDisk(128 << 10), hard_disk).into_disk()
+    forge(edit disk, field, number)
+    var files = overwrite.mount(disk, hard_disk) catch Error(:damaged) { continue }
+    for _ in 0..3 { files.checkpoint() }
+    expect files.names() == [] and files.free_space() <= 128 << 10
+  }
+}
+
 // It's as large as a disk can say it is, and keeps nothing.
 type Bottomless {}
 

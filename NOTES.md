@@ -37,4 +37,5 @@
   looks just like a crash: a lost stamp or a raised size in the journal's last entry, or the lost stamps
   of several at its end. Those entries are dropped. The contents of files have no checksums.
 - A disk of the first format (`3WAYSFS1`) is upgraded by its next mount, and older code then refuses it.
+- Only the first 64 PiB of a disk is used, since a `Size` can't count more bytes.
 - A crash during `format` can leave a disk that's not formatted.

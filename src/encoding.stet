@@ -267,13 +267,18 @@ fn load_file(edit catalog: Catalog, edit input: Cursor) {
 
 // The size of a table with the longest names, in which every block is a run of its own. A longer
 // run never takes more bytes for each of its blocks.
-pub fn max_table_size(max_files: Int, block_count: Int) -> Int {
+pub fn max_table_size(max_files: Size, block_count: Size) -> Int {
+  require max_files <= 1 << 48
+  claim never panics
+
   per_file = number_size(max_name_size) + max_name_size + 2 * leb128.max_size + 8
   max_files * per_file + block_count * (number_size(block_count) + 1)
 }
 
 fn number_size(number: Int) -> Int {
+  require number >= 0
   claim result == number_bytes(number).size
+  claim 1 <= result <= leb128.max_size
 
   var size = 1, rest = u64(number)
   while rest >= 128 {

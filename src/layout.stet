@@ -7,6 +7,13 @@ import ./encoding
 import ./errors { Error }
 import ./space { Run }
 
+// A Size counts the bytes of this many sectors at most, so any more go unused.
+const max_sectors = (1 << 56) / sector_size
+
+// A million checkpoints a second would take over 1,000 years to get here, and as long again to get
+// from here to the largest Size.
+const max_generation = 1 << 55
+
 // The sizes that are fixed when a disk is formatted.
 // - `max_files`: by default, one for each 64 KiB of the disk, and at least 16.
 // - `journal_size`: in bytes. By default it's 1/64 of the disk, from 16 KiB to 8 MiB. A write that
@@ -23,10 +30,11 @@ pub type Layout {
 pub fn Layout.new(sector_count: Size, options: Options) -> Layout fails Error {
   claim never panics
 
-  disk_size = sector_count * sector_size
+  usable = min(sector_count, max_sectors)
+  disk_size = usable * sector_size
   max_files = options.max_files else max(disk_size / (64 << 10), 16)
   journal_size = options.journal_size else (disk_size / 64).clamp(16 << 10, 8 << 20)
-  block_count = sector_count / sectors_per_block
+  block_count = usable / sectors_per_block
   checked(block_count, max_files, journal_size.ceil_div(sector_size)) else fail :too_small
 }
 
@@ -90,11 +98,12 @@ pub fn Superblock.decode(sector: [u8; sector_size], sector_count: Size) -> Super
   if sector.load_le64(checksum_at) != crc.crc64(0, sector[..checksum_at]) { fail :damaged }
 
   block_count = number_at(sector, 8)
-  if block_count > sector_count / sectors_per_block { fail :damaged }
+  if block_count > min(sector_count, max_sectors) / sectors_per_block { fail :damaged }
   layout = checked(block_count, number_at(sector, 16), number_at(sector, 24)) else fail :damaged
   table_size = number_at(sector, 40)
   if table_size > layout.table_sectors * sector_size { fail :damaged }
   generation = number_at(sector, 32)
+  if generation > max_generation { fail :damaged }
   Superblock { layout, generation, table_size, table_checksum: sector.load_le64(48), is_version_1 }
 }
 

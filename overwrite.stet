@@ -109,7 +109,7 @@ pub fn FileSystem.recover(edit self) fails Error | DeviceError {
 }
 
 // Gives the disk back just as it is, which is what a crash would do.
-pub fn FileSystem.into_disk(take self) -> D { take @drive.device }
+pub fn FileSystem.into_disk(take self) -> D { (take @drive).into_device() }
 
 // Makes an empty file.
 pub fn FileSystem.create(edit self, name: Str) fails Error | DeviceError {

@@ -1,4 +1,5 @@
 import random
+import ./src/drive { disk_of }
 
 type Simulated = FileSystem<MemoryDisk>
 
@@ -51,10 +52,10 @@ test "damage to the file table is reported" {
 
 test "after the disk fails, calls are refused until a recovery succeeds" {
   var files = small()
-  files.drive.device.fail_after(1)
+  disk_of(edit files.drive).fail_after(1)
   expect files.create("a") fails DeviceError { .. }
   expect files.recover() fails DeviceError { .. }
-  files.drive.device.repair()
+  disk_of(edit files.drive).repair()
   expect files.names() fails :needs_recovery
   expect files.create("b") fails Error.needs_recovery
 
@@ -359,7 +360,7 @@ test "on a mixed day, choosing costs less than always journaling or always redir
 test "a recovery that finds damage doesn't let calls carry on from what's in memory" {
   var files = small()
   files.create("a")
-  files.drive.device.write(0, [u8(0); sector_size])
+  disk_of(edit files.drive).write(0, [u8(0); sector_size])
   expect files.recover() fails Error.not_formatted
   expect files.create("b") fails Error.needs_recovery
 }
@@ -374,10 +375,10 @@ test "the report carries on through a recovery, and starts again at a mount" {
 
   // The write that the disk fails isn't counted, and nor does a failed recovery lose anything.
   if each(false, true) {
-    files.drive.device.fail_after(0)
+    disk_of(edit files.drive).fail_after(0)
     expect files.write("a", 0, "x") fails DeviceError { .. }
     expect files.recover() fails DeviceError { .. }
-    files.drive.device.repair()
+    disk_of(edit files.drive).repair()
   }
 
   before = files.report()

@@ -4,7 +4,8 @@ import ./device { Device, DeviceError, sector_of, sector_size }
 import ./errors { Error }
 
 pub type Drive<D: Device> {
-  pub device: D,
+  // Other modules can't change it, so no transfer escapes the meter or the claims about `writes`.
+  pub readonly device: D,
   pub readonly meter: Meter,
 
   // After a write or a flush has failed, nobody knows what the disk holds. Carrying on could reuse
@@ -33,6 +34,8 @@ pub spec fn latest(writes: [Transfer], sector: Int) -> List<u8>? {
 pub spec fn Drive.is_settled(self) -> Bool { not @has_failed and not @has_unflushed }
 
 pub fn Drive.new(take device: D) -> Drive<D> { Drive { device, meter: Meter() } }
+
+pub fn Drive.into_device(take self) -> D { take @device }
 
 pub fn Drive.read(edit self, sector: Int, edit into: [u8]) fails DeviceError | Error {
   require into.size % sector_size == 0

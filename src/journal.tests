@@ -1,3 +1,4 @@
+import ./drive { disk_of }
 import ./layout { Options }
 import ./memory_disk { MemoryDisk }
 
@@ -12,7 +13,7 @@ test "entries of every size around a sector's end read back" {
   bodies = [1, 486, 487, 488, 990, 991, 3000].map(body_of)
   for body in bodies { journal.append(edit drive, body) }
   expect journal.used == 1 + 1 + 1 + 2 + 2 + 3 + 6
-  drive.device.cut_power(_ => false)
+  disk_of(edit drive).cut_power(_ => false)
   expect journal.read_entries(edit drive) == bodies
   expect journal_of(2).read_entries(edit drive) == []
 }
@@ -29,9 +30,9 @@ test "an entry counts only if all of its sectors were saved" {
   saved = each(0..8)
   var drive = new_drive(), journal = journal_of(1)
   journal.append(edit drive, "first")
-  drive.device.fail_after(3)
+  disk_of(edit drive).fail_after(3)
   expect journal.append(edit drive, body_of(1200)) fails DeviceError { .. }
-  drive.device.cut_power(index => ((saved >> index) & 1) == 1)
+  disk_of(edit drive).cut_power(index => ((saved >> index) & 1) == 1)
   drive.restart()
   expect journal.read_entries(edit drive).size == if saved == 7 { 2 } else { 1 }
 }

@@ -1,5 +1,6 @@
 import ./catalog { block_size }
 import ./device { DeviceError }
+import ./drive { disk_of }
 import ./memory_disk { MemoryDisk }
 import ./space { Run }
 
@@ -16,9 +17,9 @@ test "a crash in a format leaves the old file system, the new one, or none" {
   limit = each(0..38)
   parity = each(0, 1)
   var drive = with_one_file().0
-  drive.device.fail_after(limit)
+  disk_of(edit drive).fail_after(limit)
   _ = format(edit drive, Options { max_files: 5 }) catch DeviceError(_) {}
-  drive.device.cut_power(index => index % 2 == parity)
+  disk_of(edit drive).cut_power(index => index % 2 == parity)
   state = mount(edit drive) catch error {
     expect error is Error(:not_formatted)
     return

@@ -1,5 +1,6 @@
 // Crashes each method at every step, whether or not it would have been the cheapest.
 import ./device { DeviceError }
+import ./drive { disk_of }
 import ./edits { resizing, writing_at }
 import ./layout { Options }
 import ./memory_disk { MemoryDisk }
@@ -85,7 +86,7 @@ fn expect_atomic(disk: MemoryDisk, before: Files, wanted: Files) {
 fn expect_atomic_recovery(disk: MemoryDisk, before: Files, wanted: Files) {
   for limit in 0..1000 {
     var drive = Drive.new(disk)
-    drive.device.fail_after(limit)
+    disk_of(edit drive).fail_after(limit)
     state = volume.mount(edit drive) catch DeviceError(_) {
       for parity in 0..2 {
         found = files_after_cut(drive.device, index => index % 2 == parity)
@@ -114,7 +115,7 @@ fn crash_everywhere<E>(
     wanted = after(files, action, seed) else continue
     for limit in 0..1000 {
       var trial = copy machine
-      trial.drive.device.fail_after(limit)
+      disk_of(edit trial.drive).fail_after(limit)
       _ = trial.run(action, method, seed) catch DeviceError(_) {
         on_crash(trial.drive.device, files, wanted)
         continue
@@ -185,15 +186,15 @@ test "a torn entry isn't completed by a later one that ends the same way" {
   machine = boot(machine.drive.device)
 
   // Only the first of the entry's two sectors is saved.
-  machine.drive.device.fail_after(2)
+  disk_of(edit machine.drive).fail_after(2)
   expect machine.run(:write(:a, 0, 10), :journal, 2) fails DeviceError { .. }
-  machine.drive.device.cut_power(index => index == 0)
+  disk_of(edit machine.drive).cut_power(index => index == 0)
   machine = boot(machine.drive.device)
   expect machine.run(:write(:a, 0, 10), :patch, 3)
   patched = machine.files()
 
   // Only the second sector of this one is, and it's what the first entry lacked.
-  machine.drive.device.fail_after(2)
+  disk_of(edit machine.drive).fail_after(2)
   expect machine.run(:write(:a, 0, 10), :journal, 4) fails DeviceError { .. }
   expect files_after_cut(machine.drive.device, index => index == 1) == patched
 }

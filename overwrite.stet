@@ -76,6 +76,9 @@ pub unique type FileSystem<D: Device> {
     if fails Error(_) { identical(self, old self) }
   }
 
+  // A call commits once at most, so no crash can come between two parts of it.
+  claim every method except [recover] { @volume.commits.count <= old @volume.commits.count + 1 }
+
   // Only a write changes the report's counts of writes. In particular, `recover` doesn't.
   claim every method except [write, replace, resize, make] { @writes == old @writes }
 

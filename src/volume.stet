@@ -29,6 +29,9 @@ pub type Volume {
   // The catalog that the last checkpoint saved, and what the journal's entries have said since.
   saved: ProofOnly<Catalog>,
   log: ProofOnly<List<Entry>> = proof_only([]),
+
+  // How many changes and patches have been made, each of which a crash keeps or loses by itself.
+  pub readonly commits: ProofOnly<Commits> = proof_only(Commits { count: 0 }),
 }
   // The superblock, the two tables, the journal and the data blocks don't overlap.
   claim @journal.start == 1 + 2 * @layout.table_sectors
@@ -129,6 +132,7 @@ fn read_table<D: Device>(edit drive: Drive<D>, superblock: Superblock) -> List<u
 fn Volume.apply(edit self, entry: Entry) -> Bool {
   claim if (old self).is_sound() and result { @is_sound() }
   claim if result { @is_after(old self, entry) }
+  claim @commits.count == old @commits.count + 1
   claim if (old self).is_sound() and result {
     @has_waiting(entry.change.name(), entry.first, entry.sectors)
   }
@@ -143,6 +147,7 @@ fn Volume.apply(edit self, entry: Entry) -> Bool {
     }
   }
 
+  @commits = proof_only(@commits.next())
   freed = @catalog.apply(entry.change) else return false
   proof if (old self).is_sound() { sectors_have_one_owner(@catalog) }
 
@@ -234,6 +239,7 @@ pub fn Volume.commit<D: Device>(edit self, edit drive: Drive<D>, change: Change)
   }
 
   claim if succeeds { @has_made(change, old self) }
+  claim @commits.count <= old @commits.count + 1
 
   // It harms nothing that a recovery depends on, even where a checkpoint commits the change.
   claim (old self).is_spared(drive.writes, old drive.writes)
@@ -279,6 +285,8 @@ pub fn Volume.commit_sectors<D: Device>(
     @has_made(:update(update), old self) and @has_waiting(update.name, first, sectors)
   }
 
+  claim @commits.count <= old @commits.count + 1
+
   proof sectors_have_one_owner(@catalog)
   if sectors.is_empty() { return @commit(edit drive, :update(update)) }
   entry = Entry { change: :update(update), first, sectors }
@@ -293,6 +301,7 @@ fn Volume.append<D: Device>(edit self, edit drive: Drive<D>, entry: Entry, body:
   claim if succeeds { @is_ready(drive) } else { fails DeviceError(_) and drive.has_failed }
 
   claim (old self).is_spared(drive.writes, old drive.writes)
+  claim @commits.count <= old @commits.count + 1
   claim if succeeds {
     @has_made(entry.change, old self)
       and @has_waiting(entry.change.name(), entry.first, entry.sectors)
@@ -311,13 +320,21 @@ fn Volume.append<D: Device>(edit self, edit drive: Drive<D>, entry: Entry, body:
 }
 
 // Overwrites one sector where it lies, which the disk does atomically.
-pub fn Volume.patch<D: Device>(self, edit drive: Drive<D>, sector: Int, bytes: [u8; sector_size]) {
+pub fn Volume.patch<D: Device>(
+  edit self,
+  edit drive: Drive<D>,
+  sector: Int,
+  bytes: [u8; sector_size],
+) {
   // A checkpoint or a recovery would copy the journal's older bytes over the patch.
   proved require not @backlog.holds(sector) and drive.is_settled()
   claim drive.writes == old drive.writes + [Transfer { first: sector, bytes }]
   claim @newest(drive.writes, sector) == bytes
+  claim identical(self, Volume { ..old self, commits: proof_only((old @commits).next()) })
+  claim if (old self).is_intact() { @is_intact() }
   claim if succeeds { drive.is_settled() } else { fails DeviceError(_) and drive.has_failed }
 
+  @commits = proof_only(@commits.next())
   drive.switch(sector, bytes)
 }
 

@@ -1,6 +1,10 @@
 // The terms of a volume's claims. None of this runs.
 part of volume
 
+pub spec data Commits { count: Int }
+
+spec fn Commits.next(self) -> Commits { Commits { count: @count + 1 } }
+
 // How each change finds the volume and its disk, and leaves them unless the disk fails.
 pub spec fn Volume.is_ready<D: Device>(self, drive: Drive<D>) -> Bool {
   @is_intact() and drive.is_settled()

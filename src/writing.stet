@@ -100,23 +100,25 @@ pub fn carry_out<D: Device>(edit state: Volume, edit drive: Drive<D>, change: Ed
   proved require state.is_ready(drive) and chosen.is_harmless(state, change)
   claim if fails { fails DeviceError(_) }
   claim drive.has_failed or state.is_ready(drive)
+  claim state.commits.count <= old state.commits.count + 1
   claim if succeeds {
     state.keeps_others(drive.writes, old state, old drive.writes, change.name)
       and state.catalog.shape(change.name)?.size == change.size
   }
 
   match chosen {
-    :patch(sector) => patch(state, edit drive, change, sector)
+    :patch(sector) => patch(edit state, edit drive, change, sector)
     :journal(update) => write_to_journal(edit state, edit drive, change, update)
     :redirect(update) => redirect(edit state, edit drive, change, update)
   }
 }
 
-fn patch<D: Device>(state: Volume, edit drive: Drive<D>, change: Edit, sector: Int) {
+fn patch<D: Device>(edit state: Volume, edit drive: Drive<D>, change: Edit, sector: Int) {
   proved require not state.backlog.holds(sector) and drive.is_settled()
   proved require state.is_intact() and state.catalog.gives(change.name, sector)
-  claim state.keeps_others(drive.writes, state, old drive.writes, change.name)
-  claim drive.has_failed or drive.is_settled()
+  claim state.keeps_others(drive.writes, old state, old drive.writes, change.name)
+  claim drive.has_failed or state.is_ready(drive)
+  claim state.commits.count <= old state.commits.count + 1
   claim if fails { fails DeviceError(_) }
 
   span = change.span(sector_size)
@@ -136,6 +138,7 @@ fn write_to_journal<D: Device>(
   proved require state.is_ready(drive)
   claim if fails { fails DeviceError(_) }
   claim drive.has_failed or state.is_ready(drive)
+  claim state.commits.count <= old state.commits.count + 1
   claim if succeeds {
     state.keeps_others(drive.writes, old state, old drive.writes, change.name)
       and state.catalog.shape(change.name)?.size == change.size
@@ -154,6 +157,7 @@ fn redirect<D: Device>(edit state: Volume, edit drive: Drive<D>, change: Edit, u
     and state.catalog.space.has_all(update.fresh)
   claim if fails { fails DeviceError(_) }
   claim drive.has_failed or state.is_ready(drive)
+  claim state.commits.count <= old state.commits.count + 1
   claim if succeeds {
     state.keeps_others(drive.writes, old state, old drive.writes, change.name)
       and state.catalog.shape(change.name)?.size == change.size

@@ -116,12 +116,22 @@ pub fn FileSystem.into_disk(take self) -> D { (take @drive).into_device() }
 
 // Makes an empty file.
 pub fn FileSystem.create(edit self, name: Str) fails Error | DeviceError {
+  claim if succeeds { @volume.catalog.shape(name)?.size == 0 }
+  claim if succeeds {
+    @volume.keeps_others(@drive.writes, old @volume, old @drive.writes, name)
+  }
+
   @drive.check_working()
   @volume.catalog.check_can_create(name)
   @volume.commit(edit @drive, :create(name))
 }
 
 pub fn FileSystem.remove(edit self, name: Str) fails Error | DeviceError {
+  claim if succeeds { @volume.catalog.shape(name) is none }
+  claim if succeeds {
+    @volume.keeps_others(@drive.writes, old @volume, old @drive.writes, name)
+  }
+
   _ = @size(name)
   @volume.commit(edit @drive, :remove(name))
 }
@@ -202,6 +212,9 @@ pub fn FileSystem.checkpoint(edit self) fails Error | DeviceError {
 
 // Says what has been chosen and spent, starting with the call of `format` or `mount`.
 pub fn FileSystem.report(self) -> Report {
+  claim result.writes == @writes and result.traffic == @drive.meter.traffic
+  claim result.cost == @prices.of(result.traffic)
+
   traffic = @drive.meter.traffic
   Report { writes: @writes, traffic, cost: @prices.of(traffic) }
 }

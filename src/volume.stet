@@ -52,6 +52,7 @@ fn empty(layout: Layout, generation: Int) -> Volume {
 pub fn format<D: Device>(edit drive: Drive<D>, options: Options) -> Volume {
   proved require drive.is_settled()
   claim if succeeds { result.is_ready(drive) }
+  claim if fails Error(_) { drive.writes == old drive.writes }
 
   layout = Layout(drive.device.sector_count(), options)
 
@@ -67,6 +68,7 @@ pub fn format<D: Device>(edit drive: Drive<D>, options: Options) -> Volume {
 
 pub fn mount<D: Device>(edit drive: Drive<D>) -> Volume {
   claim if succeeds { result.is_ready(drive) }
+  claim if fails Error(_) { drive.writes == old drive.writes }
 
   if drive.device.sector_count() == 0 { fail Error.not_formatted }
   drive.restart()

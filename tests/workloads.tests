@@ -1,6 +1,7 @@
 // Long random workloads, through the calls that a user has.
 import overwrite {
   Choice, Device, DeviceError, Error, FileSystem, MemoryDisk, Options, Prices, Tally, Traffic,
+  hard_disk,
 }
 import random
 import ../src/model { Action, Files, Name, Room, Safe, after, pattern, write_of }
@@ -47,7 +48,7 @@ fn random_action(edit rng: random.Rng) -> Action {
   }
 }
 
-fn run(edit system: FileSystem<Spy>, action: Action, seed: Int) -> Choice? {
+fn run<D: Device>(edit system: FileSystem<D>, action: Action, seed: Int) -> Choice? {
   match action {
     :create(file) => system.create(file.name)
     :remove(file) => system.remove(file.name)
@@ -60,7 +61,7 @@ fn run(edit system: FileSystem<Spy>, action: Action, seed: Int) -> Choice? {
   none
 }
 
-fn contents(edit system: FileSystem<Spy>) -> Files {
+fn contents<D: Device>(edit system: FileSystem<D>) -> Files {
   var files = Files()
   for name in system.names() { files[name] = system.read(name) }
   files
@@ -177,4 +178,76 @@ test "through any prices, failures and crashes, the files match a plain model" (
     disk = spy.disk
     if rng.below(4) > 0 { disk.cut_power(_ => rng.below(2) == 0) }
   }
+}
+
+// Any call fails now and then, and the next may work. A write that fails has saved some of its
+// sectors, or all of them.
+type Flaky { disk: MemoryDisk, rng: random.Rng }
+
+fn Flaky.fails_now(edit self) -> Bool { @rng.below(40) == 0 }
+
+Flaky is Device {
+  fn sector_count(self) -> Size { @disk.sector_count() }
+
+  fn read(edit self, sector: Size, edit into: [u8]) fails DeviceError {
+    if not @fails_now() { return @disk.read(sector, edit into) }
+    into.fill(0xee)
+    fail DeviceError { reason: "read" }
+  }
+
+  fn write(edit self, sector: Size, bytes: [u8]) fails DeviceError {
+    if not @fails_now() { return @disk.write(sector, bytes) }
+    for index in 0..bytes.size / 512 {
+      if @rng.below(3) > 0 {
+        @disk.write(sector + index, bytes[index * 512..(index + 1) * 512])
+      }
+    }
+
+    fail DeviceError { reason: "write" }
+  }
+
+  fn flush(edit self) fails DeviceError {
+    if @fails_now() { fail DeviceError { reason: "flush" } }
+    @disk.flush()
+  }
+}
+
+fn until_it_works<T: Owned>(work: fn() -> T fails Error | DeviceError) -> T {
+  for _ in 0..1000 {
+    return work() catch DeviceError(_) { continue }
+  }
+
+  panic("it never worked")
+}
+
+test "a file system carries on through failed reads, writes, flushes and recoveries" (seed: u32) {
+  var rng = random.new(seed), files = Files()
+  options = Options { max_files: 3, journal_size: 512 * rng.below(40) }
+  disk = overwrite.format(MemoryDisk(256 << 10), hard_disk, options).into_disk()
+  var system = until_it_works(
+    () => overwrite.mount(Flaky { disk, rng: random.new(rng.below(1 << 32)) }, hard_disk)
+  )
+
+  for step in 0..200 {
+    action = random_action(edit rng)
+    wanted = after(files, action, step) else continue
+    var allowed = [wanted, wanted]
+    _ = run(edit system, action, step) catch DeviceError(error) {
+      // A failed read changes nothing, and needs no recovery.
+      if error.reason == "read" {
+        allowed = [files, files]
+      } else {
+        allowed = [files, wanted]
+        until_it_works(() => system.recover())
+      }
+    }
+
+    files = until_it_works(() => contents(edit system))
+    expect allowed.has(files)
+  }
+
+  var crashed = system.into_disk().disk
+  crashed.cut_power(_ => false)
+  var mounted = overwrite.mount(crashed, hard_disk)
+  expect contents(edit mounted) == files
 }

@@ -7,6 +7,16 @@
   which is why redirecting can fragment a file.
 - **What can the disk be trusted to do?** Here it writes each 512-byte sector whole or not at all,
   and keeps what was flushed. A crash may keep any of the sectors written since, in any order.
+- **Should an estimate expect a sector to be edited again?** Here each write is judged alone. So on a
+  hard disk, 1,000 edits of one row are all patched and cost 20 s, where journaling them would cost 4 s.
+  The alternative is to keep a history of writes as well as reads.
+- **Should the report count a write that failed but took effect?** Here it doesn't, since the caller was
+  told that it failed. The alternative is a fourth count, of writes whose outcome wasn't known.
+- **Should a damaged disk still open?** Here the mount fails rather than lose a write quietly, and there's
+  no way to salvage the rest. Damage to the superblock's first 8 bytes reads as `:not_formatted`, so a
+  program that formats on that error would erase the disk.
+- **Should a failed `format` or `mount` give the disk back?** Here it's dropped, so a caller who wants to
+  try again has to open it again. The alternative is to return it with the failure.
 
 ## Rules that must always hold
 1. After a crash, each write is entirely there or entirely absent, whichever method was used.

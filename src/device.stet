@@ -13,6 +13,9 @@ DeviceError is Shown {
 // A crash has to leave each sector with either what it held at the last flush or something that was
 // written to it since, and never a mixture. Nothing is assumed about the order in which sectors are
 // saved between two flushes.
+//
+// A flush that succeeds has to save all that a read would return, even after a flush that failed.
+// A second sync of an operating system's file may not, so such a Device has to write it again.
 pub trait Device: Owned {
   sector_count(self) -> Size
 

@@ -170,6 +170,31 @@ test "damage to the last write that returned isn't taken for a crash, even if on
   expect overwrite.mount(disk, hard_disk) fails Error.damaged
 }
 
+test "a disk whose first 8 bytes are damaged isn't called unformatted, and still has its files" {
+  var files = overwrite.format(MemoryDisk(1 << 20), hard_disk)
+  files.create("a")
+  files.replace("a", pattern(20_000, 1))
+  var disk = files.into_disk(), intact = [u8(0); 512]
+  disk.read(0, edit intact)
+
+  for bit in 0..=64 {
+    var sector = copy intact
+    if bit < 64 { sector[bit / 8] ^= u8(1) << (bit % 8) } else { sector[..8].fill(0) }
+    disk.write(0, sector)
+    expect overwrite.mount(disk, hard_disk) fails Error.damaged
+  }
+
+  disk.write(0, intact)
+  var mounted = overwrite.mount(disk, hard_disk)
+  expect mounted.read("a") == pattern(20_000, 1)
+}
+
+test "a disk of zeros, or of some other byte, isn't formatted" {
+  var disk = MemoryDisk(1 << 20)
+  disk.write(0, List.filled(1 << 20, each(u8(0), u8('x'), u8(255))))
+  expect overwrite.mount(disk, hard_disk) fails Error.not_formatted
+}
+
 // Sets one of the superblock's five numbers, and makes its checksum right again.
 fn forge(edit disk: MemoryDisk, field: Int, number: u64) {
   var sector = [u8(0); 512]

@@ -105,6 +105,9 @@ pub fn FileSystem.recover(edit self) fails Error | DeviceError {
   // If it fails, the file system stays stopped.
   claim if fails { @drive.has_failed }
 
+  // If it refuses the disk, it has written nothing to it.
+  claim if fails Error(_) { @drive.writes == old @drive.writes }
+
   @volume = volume.mount(edit @drive) catch error {
     @drive.stop()
     fail error

@@ -365,6 +365,28 @@ test "a recovery that finds damage doesn't let calls carry on from what's in mem
   expect files.create("b") fails Error.needs_recovery
 }
 
+const version_1_disk: [u8] = embed "tests/version_1.disk"
+
+test "any other first 8 bytes are damage, on which nothing is written" (start: [u8; 8]) {
+  var files = small(), sector = [u8(0); sector_size]
+  files.create("a")
+  if each(false, true) { disk_of(edit files.drive).write(0, version_1_disk) }
+  disk_of(edit files.drive).read(0, edit sector)
+
+  // The other version's name is damage too.
+  other = if sector.starts_with("3WAYSFS1") { "3WAYSFS2" } else { "3WAYSFS1" }
+  wrong = each(copy start[..], copy other.bytes)
+  if sector.starts_with(wrong) { return }
+  sector[..8].copy_from(wrong)
+  disk_of(edit files.drive).write(0, sector)
+
+  // This lets through the flush that each of them starts with, and would fail any write.
+  disk_of(edit files.drive).fail_after(1)
+  expect mount(files.drive.device, hard_disk) fails Error.damaged
+  expect files.recover() fails Error.damaged
+  expect files.names() fails :needs_recovery
+}
+
 test "the report carries on through a recovery, and starts again at a mount" {
   var files = small()
   files.create("a")

@@ -72,7 +72,16 @@ const magic = "3WAYSFS2"
 const version_1_magic = "3WAYSFS1"
 const checksum_at = sector_size - 8
 
+// Whether this is a superblock of either version, with the checksum that it was written with.
+spec fn is_intact(sector: [u8]) -> Bool {
+  sector.size == sector_size
+    and (sector[..8] == magic.bytes or sector[..8] == version_1_magic.bytes)
+    and sector.load_le64(checksum_at) == crc.crc64_of(0, sector[..checksum_at])
+}
+
 pub fn Superblock.encode(self) -> List<u8> {
+  claim is_intact(result)
+
   var sector = copy (if @is_version_1 { version_1_magic } else { magic }).bytes
   for number in [
     @layout.block_count,
@@ -92,6 +101,27 @@ pub fn Superblock.encode(self) -> List<u8> {
 
 pub fn Superblock.decode(sector: [u8; sector_size], sector_count: Size) -> Superblock fails Error {
   claim never panics
+
+  // A caller may erase a disk that's said to be unformatted, so one wrong byte never causes that.
+  claim every written: List<u8> {
+    every at in 0..sector_size {
+      if is_intact(written) and sector[..] == written.with_item_at(at, sector[at]) {
+        never fails :not_formatted
+      }
+    }
+  }
+
+  // Whatever has happened to the first 8 bytes, it's damage if the rest is intact.
+  claim every written: List<u8> {
+    if is_intact(written) and sector[8..] == written[8..] and sector[..] != written {
+      fails :damaged
+    }
+  }
+
+  // A sector is foreign just if it has neither a superblock's first 8 bytes nor the rest of one.
+  claim (fails :not_formatted) == every known in [magic.bytes, version_1_magic.bytes] {
+    sector[..8] != known and not is_intact(known + sector[8..])
+  }
 
   is_version_1 = sector.starts_with(version_1_magic)
   if not is_version_1 and not sector.starts_with(magic) { fail :not_formatted }

@@ -32,14 +32,11 @@ test "a superblock reads back, unless the disk has shrunk" {
   expect Superblock.decode(sector_of(sample()), 2047) fails :damaged
 }
 
-test "a change to any byte of a superblock is noticed" {
-  for at in 0..sector_size {
-    var sector = sector_of(sample())
-    sector[at] ^= 1
-    if at < magic.size {
-      expect Superblock.decode(sector, 2048) fails :not_formatted
-    } else {
-      expect Superblock.decode(sector, 2048) fails :damaged
-    }
+test "a change to any bit of a superblock, of either version, is damage" {
+  intact = sector_of(Superblock { ..sample(), is_version_1: each(false, true) })
+  for bit in 0..sector_size * 8 {
+    var sector = copy intact
+    sector[bit / 8] ^= u8(1) << (bit % 8)
+    expect Superblock.decode(sector, 2048) fails :damaged
   }
 }

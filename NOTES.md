@@ -13,8 +13,7 @@
 - **Should the report count a write that failed but took effect?** Here it doesn't, since the caller was
   told that it failed. The alternative is a fourth count, of writes whose outcome wasn't known.
 - **Should a damaged disk still open?** Here the mount fails rather than lose a write quietly, and there's
-  no way to salvage the rest. Damage to the superblock's first 8 bytes reads as `:not_formatted`, so a
-  program that formats on that error would erase the disk.
+  no way to salvage the rest.
 - **Should a failed `format` or `mount` give the disk back?** Here it's dropped, so a caller who wants to
   try again has to open it again. The alternative is to return it with the failure.
 
@@ -26,6 +25,7 @@
 5. The report tells the truth: it counts each write's method, and all that the disk was asked to do.
 6. A write that's refused changes nothing, and it's refused as `:full` only if no method is safe.
 7. Each data block is either free or belongs to one file, and a redirect writes only to free ones.
+8. Damage to one bit of the superblock never makes a disk look unformatted.
 
 ## Other rules that a user would notice
 - Files are in one flat folder. A name is any text of 1 to 255 bytes.

@@ -123,9 +123,19 @@ pub fn Superblock.decode(sector: [u8; sector_size], sector_count: Size) -> Super
     sector[..8] != known and not is_intact(known + sector[8..])
   }
 
+  // The two magics differ in one byte, so a checksum never fits both.
+  spec rest = sector[8..checksum_at]
+  proof crc.crc64_shows_change(0, magic.bytes + rest, 7, '1')
+  prove (magic.bytes + rest).with_item_at(7, '1') == version_1_magic.bytes + rest
+
   is_version_1 = sector.starts_with(version_1_magic)
-  if not is_version_1 and not sector.starts_with(magic) { fail :not_formatted }
-  if sector.load_le64(checksum_at) != crc.crc64(0, sector[..checksum_at]) { fail :damaged }
+  if not is_version_1 and not sector.starts_with(magic) {
+    // The checksum covers the magic, so it still tells a superblock that has lost only that.
+    if checks_out(magic, sector) or checks_out(version_1_magic, sector) { fail :damaged }
+    fail :not_formatted
+  }
+
+  if not checks_out(sector[..8], sector) { fail :damaged }
 
   block_count = number_at(sector, 8)
   if block_count > min(sector_count, max_sectors) / sectors_per_block { fail :damaged }
@@ -135,6 +145,11 @@ pub fn Superblock.decode(sector: [u8; sector_size], sector_count: Size) -> Super
   generation = number_at(sector, 32)
   if generation > max_generation { fail :damaged }
   Superblock { layout, generation, table_size, table_checksum: sector.load_le64(48), is_version_1 }
+}
+
+// Whether the sector's checksum is right if these are taken for its first 8 bytes.
+fn checks_out(start: [u8], sector: [u8; sector_size]) -> Bool {
+  sector.load_le64(checksum_at) == crc.crc64(0, concat([start, sector[8..checksum_at]]))
 }
 
 fn number_at(sector: [u8], at: Int) -> Size fails Error {

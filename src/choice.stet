@@ -4,7 +4,8 @@ pub type Method = patch | journal | redirect
 
 // What a write is expected to cost by one method.
 // - `now`: the transfers that are made before the write returns.
-// - `later`: the work that it leaves for the next checkpoint.
+// - `later`: the work that it leaves for the next checkpoint. For a patch, it's a seek for each of
+//   the last 1,024 patches that went to the same sector.
 // - `fragmentation`: the seeks that it adds to future reads. It's negative if it saves some.
 pub data Estimate { now: Duration, later: Duration = 0s, fragmentation: Duration = 0s }
 

@@ -23,11 +23,16 @@ pub fn estimate(state: Volume, meter: Meter, prices: Prices, change: Edit, plan:
   }
 }
 
+// A sector that has been patched lately is likely to be edited again. Each of those patches counts
+// as a seek that a later edit would be spared if the sector were waiting in memory.
 fn Rehearsal.patch(edit self, sector: Int) -> Estimate {
   @read_edges(@change.span(sector_size))
   @meter.write(sector, 1)
   @meter.flush()
-  Estimate { now: @prices.of(@meter.traffic) }
+  Estimate {
+    now: @prices.of(@meter.traffic),
+    later: @prices.seek * @state.patches.count_at(sector),
+  }
 }
 
 fn Rehearsal.journal(edit self, update: Update) -> Estimate {

@@ -17,6 +17,7 @@ import ./history { History }
 import ./journal { Journal }
 import ./layout { Layout, Options, Superblock }
 import ./old_journal
+import ./recent_patches { RecentPatches }
 import ./replay { shape_after, waiting_after, waiting_after_entry }
 
 pub type Volume {
@@ -25,6 +26,7 @@ pub type Volume {
   pub readonly journal: Journal,
   pub readonly backlog: Backlog,
   pub readonly table_sectors: Int = 0,  // As of the last checkpoint.
+  pub readonly patches: RecentPatches,  // Since the mount. They're never saved.
 
   // The catalog that the last checkpoint saved, and what the journal's entries have said since.
   saved: ProofOnly<Catalog>,
@@ -45,6 +47,7 @@ fn empty(layout: Layout, generation: Int) -> Volume {
     catalog,
     journal: Journal(layout, generation),
     backlog: Backlog(),
+    patches: RecentPatches(),
     saved: proof_only(catalog),
   }
 }
@@ -332,12 +335,18 @@ pub fn Volume.patch<D: Device>(
   proved require not @backlog.holds(sector) and drive.is_settled()
   claim drive.writes == old drive.writes + [Transfer { first: sector, bytes }]
   claim @newest(drive.writes, sector) == bytes
-  claim identical(self, Volume { ..old self, commits: proof_only((old @commits).next()) })
+  claim identical(self, Volume {
+    ..old self,
+    patches: @patches,
+    commits: proof_only((old @commits).next()),
+  })
+
   claim if (old self).is_intact() { @is_intact() }
   claim if succeeds { drive.is_settled() } else { fails DeviceError(_) and drive.has_failed }
 
   @commits = proof_only(@commits.next())
   drive.switch(sector, bytes)
+  @patches.note(sector)
 }
 
 // Writes whole sectors for a redirect, without flushing.

@@ -82,6 +82,11 @@ pub unique type FileSystem<D: Device> {
   // Only a write changes the report's counts of writes. In particular, `recover` doesn't.
   claim every method except [write, replace, resize, make] { @writes == old @writes }
 
+  // Only a write or a recovery changes which patches are remembered. A checkpoint doesn't.
+  claim every method except [write, replace, resize, make, recover] {
+    @volume.patches.list() == (old @volume).patches.list()
+  }
+
 // Erases the disk, and starts an empty file system on it.
 pub fn format<D: Device>(
   take disk: D,
@@ -95,6 +100,8 @@ pub fn format<D: Device>(
 
 // Opens the file system that's on the disk, and recovers it if it had crashed.
 pub fn mount<D: Device>(take disk: D, prices: Prices) -> FileSystem<D> fails Error | DeviceError {
+  claim if succeeds { result.volume.patches.list() == [] }
+
   var drive = Drive.new(disk)
   mounted = volume.mount(edit drive)
   FileSystem { drive, volume: mounted, prices }
@@ -107,6 +114,7 @@ pub fn FileSystem.recover(edit self) fails Error | DeviceError {
 
   // If it refuses the disk, it has written nothing to it.
   claim if fails Error(_) { @drive.writes == old @drive.writes }
+  claim if succeeds { @volume.patches.list() == [] }
 
   @volume = volume.mount(edit @drive) catch error {
     @drive.stop()
@@ -240,6 +248,21 @@ fn FileSystem.make(edit self, change: Edit) -> Choice? fails Error | DeviceError
     } else if succeeds and result is some(chosen) {
       is_it_safe == (chosen.estimates.of(method) is not none)
     }
+  }
+
+  // A patch is charged a seek for each remembered one of the same sector, and only a patch that
+  // succeeds is remembered.
+  spec recent = old @volume.patches
+  spec blocks = (old @volume).catalog.shape(change.name)?.blocks else []
+  spec sector = catalog.home(blocks, change.start / sector_size)
+  claim if succeeds and result is some(chosen) and chosen.estimates.patch is some(patch) {
+    patch.later == @prices.seek * recent.list().count(other => other == sector)
+  }
+
+  claim if succeeds and result?.method == :patch {
+    @volume.patches.follows(recent, sector)
+  } else {
+    @volume.patches.list() == recent.list()
   }
 
   old_size = @size(change.name)

@@ -14,6 +14,10 @@ type Rehearsal { state: read Volume, file: read File, change: Edit, prices: Pric
 
 // `meter` is the drive's, which knows where the head is.
 pub fn estimate(state: Volume, meter: Meter, prices: Prices, change: Edit, plan: Plan) -> Estimate {
+  claim if plan is :patch(sector) {
+    result.later == prices.seek * state.patches.list().count(other => other == sector)
+  }
+
   file = state.file(change.name)
   var rehearsal = Rehearsal { state, file, change, prices, meter: meter.rehearsal() }
   match plan {

@@ -14,6 +14,11 @@ pub type RecentPatches { sectors: Deque<Int> = Deque(), counts: Map<Int, Int> = 
 
 pub spec fn RecentPatches.list(self) -> List<Int> { @sectors.items() }
 
+// Whether these are the last 1,024 after one more patch.
+pub spec fn RecentPatches.follows(self, before: RecentPatches, sector: Int) -> Bool {
+  @list() == (before.list() + [sector]).last_items(1024)
+}
+
 pub fn RecentPatches.new() -> RecentPatches {
   claim result.list() == []
 
@@ -27,11 +32,19 @@ pub fn RecentPatches.count_at(self, sector: Int) -> Int {
 }
 
 pub fn RecentPatches.note(edit self, sector: Int) {
-  claim @list() == ((old self).list() + [sector]).last_items(1024)
+  claim @follows(old self, sector)
 
   @sectors.push_back(sector)
   @counts.increment(sector)
+  spec all = @sectors.items()
   if @sectors.size > remembered and @sectors.pop_front() is some(oldest) {
+    prove every kept: Int {
+      all.count(other => other == kept)
+        == Int(oldest == kept) + @sectors.items().count(other => other == kept)
+    } by {
+      count_join([oldest], @sectors.items(), other => other == kept)
+    }
+
     @counts[oldest] -= 1
     if @counts[oldest] == 0 { @counts.swap_remove(oldest) }
   }

@@ -70,7 +70,7 @@ pub fn format<D: Device>(edit drive: Drive<D>, options: Options) -> Volume {
 }
 
 pub fn mount<D: Device>(edit drive: Drive<D>) -> Volume {
-  claim if succeeds { result.is_ready(drive) }
+  claim if succeeds { result.is_ready(drive) and result.patches.list() == [] }
   claim if fails Error(_) { drive.writes == old drive.writes }
 
   if drive.device.sector_count() == 0 { fail Error.not_formatted }
@@ -96,7 +96,7 @@ pub fn mount<D: Device>(edit drive: Drive<D>) -> Volume {
 }
 
 fn rebuild(superblock: Superblock, table: [u8], bodies: [List<u8>]) -> Volume fails Error {
-  claim if succeeds { result.is_sound() }
+  claim if succeeds { result.is_sound() and result.patches.list() == [] }
 
   // Given the table and the entries that a system wrote, it has that system's files, and replays
   // just the sectors that were waiting in that system's memory.

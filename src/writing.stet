@@ -106,6 +106,12 @@ pub fn carry_out<D: Device>(edit state: Volume, edit drive: Drive<D>, change: Ed
       and state.catalog.shape(change.name)?.size == change.size
   }
 
+  claim if succeeds and chosen is :patch(sector) {
+    state.patches.follows(old state.patches, sector)
+  } else {
+    state.patches.list() == (old state.patches).list()
+  }
+
   match chosen {
     :patch(sector) => patch(edit state, edit drive, change, sector)
     :journal(update) => write_to_journal(edit state, edit drive, change, update)

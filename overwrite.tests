@@ -1,5 +1,6 @@
 import random
 import ./src/drive { disk_of }
+import ./src/model { later_for_patch }
 
 type Simulated = FileSystem<MemoryDisk>
 
@@ -233,6 +234,40 @@ test "journaling a sector again adds nothing to copy home" {
   again = try files.write("a", 600, pattern(20, 2))
   expect again.method == :journal and again.estimates.patch is none
   expect first.later > 8ms and (try again.estimates.journal).later < 1ms
+}
+
+test "a patch pays for the earlier ones of its disk sector, whatever came between" (seed: u32) {
+  var rng = random.new(seed), patched = List<Int>()
+  prices = Prices { seek: rng.below(9) * 1ms, mebibyte: 7ms, flush: rng.below(5) * 1ms }
+  var files = format(MemoryDisk(256 << 10), prices, Options { journal_size: 512 * rng.below(40) })
+  for name in ["a", "b"] {
+    files.create(name)
+    files.resize(name, 2 * block_size)
+  }
+
+  for _ in 0..200 {
+    name = ["a", "b"][rng.below(2)]
+    match rng.below(40) {
+      0 => {
+        files.recover()
+        patched.clear()
+      }
+      1..=4 => files.checkpoint()
+
+      // These move a file, so its old sectors may go to the other one.
+      5 | 6 => files.write_by(:redirect, name, 0, pattern(2 * block_size, 1))
+      else => {
+        offset = 2000 * rng.below(4)
+        sector = files.volume.file(name).on_disk(offset / sector_size)
+        chosen = try files.write(name, offset, pattern(40, 2))
+        if chosen.estimates.patch is some(patch) {
+          expect patch.later == later_for_patch(patched, sector, prices.seek)
+        }
+
+        if chosen.method == :patch { patched.push(sector) }
+      }
+    }
+  }
 }
 
 test "a sheet that's saved again and again isn't journaled for good, at twice the transfers" {

@@ -110,3 +110,8 @@ pub fn Room.note_redirected(edit self, write: Write) {
 pub fn Room.keep_within(edit self, files: Files) {
   @journaled.retain(((name, sector)) => sector / 8 * 4096 < (files.get(name)?.size else 0))
 }
+
+// A patch's `later`, given the sectors of the disk that all the patches since the mount went to.
+pub fn later_for_patch(patched: [Int], sector: Int, seek: Duration) -> Duration {
+  seek * patched.last_items(1024).count(earlier => earlier == sector)
+}

@@ -77,6 +77,14 @@ test "an unreadable sector fails only the calls that need it, and can be overwri
   expect files.read("a") == concat([pattern(512, 3), pattern(30_000, 1)[509..]])
 }
 
+test "a patch that fails isn't remembered" {
+  var files = overwrite.format(Scratched { disk: MemoryDisk(256 << 10) }, hard_disk)
+  files.create("a")
+  files.replace("a", concat(["bad", pattern(30_000, 1)]))
+  expect files.write("a", 100, "edit") fails DeviceError { reason: "scratch" }
+  expect files.write("a", 0, pattern(512, 2))?.estimates.patch?.later == 0s
+}
+
 // It has one file, of whole blocks, and a journal of 8 sectors.
 fn nearly_full(free_blocks: Int) -> FileSystem<MemoryDisk> {
   var files = overwrite.format(MemoryDisk(256 << 10), hard_disk, Options { journal_size: 4096 })

@@ -1,5 +1,5 @@
 // Rows that are edited again and again, at a hard disk's prices.
-import overwrite { Choice, FileSystem, MemoryDisk, Method, Tally, hard_disk }
+import overwrite { DeviceError, FileSystem, MemoryDisk, Method, Tally, hard_disk }
 import ../src/model { pattern }
 
 type Simulated = FileSystem<MemoryDisk>
@@ -50,4 +50,56 @@ test "ten rows that are edited in turn are each patched twice" {
   files.checkpoint()
   expect files.report().writes == Tally { ..before.writes, patched: 20, journaled: 2980 }
   expect files.report().cost - before.cost < 13s
+}
+
+// Each version of the file differs from the others in all of one row's bytes, and in no others.
+fn version(number: Int) -> List<u8> {
+  var bytes = pattern(20_000, 0)
+  bytes[2000..2040].copy_from(pattern(40, number))
+  bytes
+}
+
+// Edits the row 40 times, unless the disk fails. `returned` counts the edits that have returned.
+fn edit_often(edit files: Simulated, edit returned: Int) {
+  for number in 1..=40 {
+    // The journal fills by itself before this checkpoint. After the recovery, the row is patched
+    // again where older journaled bytes have been.
+    if number == 25 { files.checkpoint() }
+    if number == 30 { files.recover() }
+    files.write("db", 2000, version(number)[2000..2040])
+    returned = number
+  }
+}
+
+test "after a crash at any step, a patched and journaled row has its last edit, or the next" {
+  var start = overwrite.format(MemoryDisk(128 << 10), hard_disk)
+  start.create("db")
+  start.replace("db", version(0))
+  start.checkpoint()
+  saved = start.into_disk()
+
+  // A mount takes the first 5 steps.
+  for limit in 5..1000 {
+    var disk = copy saved, returned = 0
+    disk.fail_after(limit)
+    var files = overwrite.mount(disk, hard_disk)
+    edit_often(edit files, edit returned) catch DeviceError(_) {}
+    writes = files.report().writes
+    disk = files.into_disk()
+
+    for subset in 0..1 << disk.unflushed_count() {
+      var crashed = copy disk
+      crashed.cut_power(index => ((subset >> index) & 1) == 1)
+      var mounted = overwrite.mount(crashed, hard_disk)
+      found = mounted.read("db")
+      expect found == version(returned) or (returned < 40 and found == version(returned + 1))
+    }
+
+    if returned == 40 {
+      expect writes == Tally { patched: 4, journaled: 36 }
+      return
+    }
+  }
+
+  panic("the edits never ended")
 }

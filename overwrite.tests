@@ -299,6 +299,35 @@ test "a file that's often read through is kept in one piece, even after a mount"
   expect chosen.method == if is_read { :journal } else { :redirect }
 }
 
+test "a file that's read a page at a time is kept in one piece too" {
+  page = each(4096, 1 << 20)
+  var files = format(MemoryDisk(16 << 20), hard_disk)
+  files.create("a")
+  files.replace("a", List.filled(1 << 20, u8(1)))
+  files.checkpoint()
+  for _ in 0..3 {
+    for offset in 0..1 << 20 by page { _ = files.read("a", offset, page) }
+  }
+
+  chosen = try files.write("a", 409_600, pattern(204_800, 2))
+  expect chosen.estimates.redirect?.fragmentation == 48ms and chosen.method == :journal
+}
+
+test "reading a file through is one pass, however it's split into calls" (counts: List<u16>) {
+  var files = small(), offset = 0
+  files.create("a")
+
+  // Its blocks have 32 boundaries between them, so their shares of a pass add up exactly.
+  files.resize("a", 33 * block_size - 100)
+  for count in counts {
+    var piece = List.filled(count, u8(0))
+    offset += files.read_into("a", offset, edit piece)
+  }
+
+  _ = files.read("a", offset)
+  expect files.volume.file("a").history.passes == 1.0
+}
+
 test "a small write is redirected if that mends the seams of a file that's often read" {
   var files = roomy(hard_disk)
   files.write_by(:redirect, "a", 8192, pattern(4096, 1))

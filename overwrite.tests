@@ -223,6 +223,21 @@ test "the estimates for a tiny edit are what a hand calculation gives" {
   }
 }
 
+test "with no journal, an estimate has its write's checkpoint, whatever the table's size" {
+  others = each(100, 0, 10, 250)
+  var files = format(MemoryDisk(16 << 20), hard_disk, Options { journal_size: 0 })
+  for number in 0..others { files.create(number.zero_pad(200)) }
+  files.create("d")
+  files.replace("d", List.filled(1 << 20, u8(1)))
+
+  before = files.report().cost
+  chosen = try files.write("d", 0, pattern(4096, 2))
+  added = files.report().cost - before
+  expect chosen.method == :redirect
+  expect ((try chosen.estimates.redirect).total() - added).micros().abs() < 10
+  if others == 100 { expect 36_165us <= added < 36_175us }
+}
+
 test "the prices decide: where only transfers cost anything, even a page is redirected" {
   var files = roomy(Prices { seek: 0s, mebibyte: 2048ms, flush: 0s })
   expect files.write("a", 8192, pattern(4096, 1))?.method == :redirect

@@ -149,6 +149,10 @@ pub fn FileSystem.remove(edit self, name: Str) fails Error | DeviceError {
 
 // Lists the files, in order of name.
 pub fn FileSystem.names(self) -> List<Text> fails Error {
+  claim if succeeds {
+    result.is_sorted() and is_permutation(result, @volume.catalog.files.keys())
+  }
+
   @drive.check_working()
   @volume.catalog.files.keys().sorted()
 }

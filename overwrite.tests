@@ -24,6 +24,13 @@ test "files that were created and removed stay so, through many checkpoints" {
   expect after_power_cut(files).names() == ["file 98", "file 99"]
 }
 
+test "names are listed in order, not as they were created" {
+  var files = small()
+  for name in ["c", "a", "b"] { files.create(name) }
+  expect files.names() == ["a", "b", "c"]
+  expect after_power_cut(files).names() == ["a", "b", "c"]
+}
+
 test "a name is refused if it's taken, and missing if it isn't" {
   var files = small()
   files.create("a")

@@ -41,8 +41,6 @@ pub fn RecentPatches.note(edit self, sector: Int) {
     prove every kept: Int {
       all.count(other => other == kept)
         == Int(oldest == kept) + @sectors.items().count(other => other == kept)
-    } by {
-      count_join([oldest], @sectors.items(), other => other == kept)
     }
 
     @counts[oldest] -= 1

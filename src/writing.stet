@@ -179,9 +179,6 @@ fn redirect<D: Device>(edit state: Volume, edit drive: Drive<D>, change: Edit, u
       and state.keeps_others(drive.writes, state, old drive.writes, change.name)
 
     for done in 0..extent.count by piece_sectors {
-      invariant not drive.has_failed
-        and state.keeps_others(drive.writes, state, old drive.writes, change.name)
-
       edit piece = buffer[..min(extent.count - done, piece_sectors) * sector_size]
       image.copy_to(extent.in_file + done, edit piece)
       state.write_unused(edit drive, extent.on_disk + done, piece)

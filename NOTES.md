@@ -1,19 +1,26 @@
 # Notes
 
 ## Open questions about the spec
-None.
+- "Histories fade as for any overwrite." A batch is taken to be one overwrite, of the old bytes that are
+  gone when it ends. So replacing a file three times in one batch halves its passes once, not three times.
 
 ## Rules that must always hold
 1. After a crash, each write is entirely there or entirely absent, whichever method was used.
 2. A write that has returned is never lost, and no other file is changed by it.
-3. An older journaled write never overrides a newer one made another way.
-4. The method chosen has the lowest estimated cost among those that are safe.
+3. An older journaled write never overrides a newer one, however that was made, and whether either was in
+   a batch or not.
+4. The method chosen, for a write or for a whole batch, has the lowest estimated cost among those that
+   are safe.
 5. The report tells the truth: it counts each write's method, and all that the disk was asked to do.
-6. A write that's refused changes nothing, and it's refused as `:full` only if no method is safe.
+6. A write or a batch that's refused changes nothing, and it's refused as `:full` only if no method is safe.
 7. Each data block is either free or belongs to one file, and a redirect writes only to free ones.
 8. Damage to one bit of the superblock never makes a disk look unformatted.
 9. After a crash, a row that has been both patched and journaled holds its last edit that returned, or
    else the whole of the one in progress.
+10. After a crash, a batch is entirely there or entirely absent, in every file that it names, and it's
+    there if it returned.
+11. A batch leaves the files as its steps would one at a time. A batch of one step also has that step's
+    result, estimates and traffic.
 
 ## Other rules that a user would notice
 - Files are in one flat folder. A name is any text of 1 to 255 bytes.
@@ -22,6 +29,16 @@ None.
 - A gap past a file's end is filled with real zeros, which take space.
 - A write that's too large for the journal needs free space for all of its blocks, even the ones that
   it overwrites. If no method is safe, it fails with `:full`.
+- A batch fails with the error of its first step that would be refused for a name or for the number of
+  files. Space is judged after that, for the whole batch, and the blocks that it frees don't count.
+- A batch is judged by what it leaves, and not by the order of its steps. A file that it removes and
+  creates again is a new one, of size 0 and with no history. One that it creates and removes is ignored.
+- A batch counts as one write, and if it's patched, as one patch. One that leaves no byte written and no
+  size changed returns no choice and isn't counted. If it also leaves no file created or removed, it
+  doesn't touch the disk.
+- A batch's journal entry holds its file's name again for each separate stretch of sectors or blocks.
+- Each stretch that needs blocks gets those that follow on in its file, if they're free. The other
+  stretches of a batch share as few runs as possible, so a scattered disk can give one of them a seam.
 - A cost is the seeks, sectors and flushes that were counted, at the caller's prices. No clock is read.
 - A redirect moves only the blocks that the write touches, which is why it can fragment a file.
 - Equal estimates go to patching first, then journaling, then redirecting.
@@ -42,5 +59,7 @@ None.
 - There's no way to salvage a damaged disk.
 - A `format` or a `mount` that fails doesn't give the disk back, so to try again, open it again.
 - A disk of the first format (`3WAYSFS1`) is upgraded by its next mount, and older code then refuses it.
+- Code from before batches says `:damaged`, and writes nothing, if the journal has an entry for several
+  changes. After a checkpoint or a mount by this code, it can read the disk again.
 - Only the first 64 PiB of a disk is used, since a `Size` can't count more bytes.
 - A crash during `format` can leave a disk that's not formatted.

@@ -1,11 +1,11 @@
 // Rows that are edited again and again, at a hard disk's prices.
-import overwrite { DeviceError, FileSystem, MemoryDisk, Method, Tally, hard_disk }
+import overwrite { DeviceError, FileSystem, MemoryDisk, Method, Options, Tally, hard_disk }
 import ../src/model { pattern }
 
 type Simulated = FileSystem<MemoryDisk>
 
-fn database() -> Simulated {
-  var files = overwrite.format(MemoryDisk(256 << 20), hard_disk)
+fn database(options: Options = Options {}) -> Simulated {
+  var files = overwrite.format(MemoryDisk(256 << 20), hard_disk, options)
   files.create("db")
   files.replace("db", List.filled(32 << 20, u8(1)))
   files.checkpoint()
@@ -50,6 +50,15 @@ test "ten rows that are edited in turn are each patched twice" {
   files.checkpoint()
   expect files.report().writes == Tally { ..before.writes, patched: 20, journaled: 2980 }
   expect files.report().cost - before.cost < 13s
+}
+
+test "a journal of 2,560 bytes is too small for a row's edits, and one of 3,072 isn't" {
+  (journal_size, method, cost) = each((2560, Method.redirect, 34s), (3072, Method.journal, 17s))
+  var files = database(Options { journal_size }), count = 0
+  before = files.report().cost
+  for _ in 0..1000 { count += Int(edit_row(edit files, 2000).0 == method) }
+  files.checkpoint()
+  expect count > 990 and cost - 0.5s < files.report().cost - before < cost + 0.5s
 }
 
 // Each version of the file differs from the others in all of one row's bytes, and in no others.

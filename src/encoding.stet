@@ -100,9 +100,9 @@ fn read_update(edit input: Cursor) -> Update {
 
 // What the journal keeps: a change, and for a journaled write, new contents for the file's sectors
 // from `first` onward.
-pub data Entry { change: Change, first: Int = 0, sectors: [u8] = "" }
+pub data Record { change: Change, first: Int = 0, sectors: [u8] = "" }
 
-pub spec fn Entry.is_encoded_as(self, body: [u8]) -> Bool {
+pub spec fn Record.is_encoded_as(self, body: [u8]) -> Bool {
   can_encode(@change)
     and if @sectors.is_empty() {
       @first == 0 and body == change_bytes(@change)
@@ -111,7 +111,7 @@ pub spec fn Entry.is_encoded_as(self, body: [u8]) -> Bool {
     }
 }
 
-pub fn Entry.encode(self) -> List<u8> {
+pub fn Record.encode(self) -> List<u8> {
   require @first == 0 or not @sectors.is_empty()
   claim @is_encoded_as(result)
 
@@ -125,26 +125,26 @@ pub fn Entry.encode(self) -> List<u8> {
   body
 }
 
-pub fn Entry.decode(body: [u8]) -> Entry fails Error | cursor.Error {
-  claim every entry: Entry {
-    if succeeds and entry.is_encoded_as(body) { result == entry }
+pub fn Record.decode(body: [u8]) -> Record fails Error | cursor.Error {
+  claim every record: Record {
+    if succeeds and record.is_encoded_as(body) { result == record }
   }
 
   var input = cursor.new(body)
   change = read_change(edit input)
-  if input.is_at_end() { return Entry { change } }
+  if input.is_at_end() { return Record { change } }
   first = read_number(edit input)
-  Entry { change, first, sectors: input.rest }
+  Record { change, first, sectors: input.rest }
 }
 
-pub spec fn size_of_entry(update: Update, first: Int, sector_count: Int) -> Int {
+pub spec fn size_of_record(update: Update, first: Int, sector_count: Int) -> Int {
   change_bytes(:update(update)).size
     + if sector_count == 0 { 0 } else { number_bytes(first).size + sector_count * sector_size }
 }
 
-// The size of the journal's entry for an update that comes with this many sectors, or with none.
-pub fn entry_size(update: Update, first: Int, sector_count: Int) -> Int {
-  claim result == size_of_entry(update, first, sector_count)
+// The size of the record for an update that comes with this many sectors, or with none.
+pub fn record_size(update: Update, first: Int, sector_count: Int) -> Int {
+  claim result == size_of_record(update, first, sector_count)
 
   name = number_size(update.name.size) + update.name.size
   sectors = if sector_count == 0 { 0 } else { number_size(first) + sector_count * sector_size }

@@ -11,13 +11,14 @@ test "a change reads back as it was written" (name: Text, size: Size, runs: List
   }
 }
 
-test "an entry's size is known beforehand" (name: Text, size: Size, runs: List<(Size, Size)>) {
+test "a record's size is known beforehand" (name: Text, size: Size, runs: List<(Size, Size)>) {
   fresh = runs.map(((start, count)) => Run { start, count })
   update = Update { name, size, position: size / 2, fresh }
-  alone = Entry { change: :update(update) }.encode()
-  with_sectors = Entry { change: :update(update), first: size / 3, sectors: [u8(0); 1024] }.encode()
-  expect entry_size(update, size / 3, 0) == alone.size
-  expect entry_size(update, size / 3, 2) == with_sectors.size
+  alone = Record { change: :update(update) }.encode()
+  with_sectors =
+    Record { change: :update(update), first: size / 3, sectors: [u8(0); 1024] }.encode()
+  expect record_size(update, size / 3, 0) == alone.size
+  expect record_size(update, size / 3, 2) == with_sectors.size
 }
 
 const data_area = Run { start: 100, count: 200 }

@@ -42,7 +42,7 @@ fn Rehearsal.patch(edit self, sector: Int) -> Estimate {
 fn Rehearsal.journal(edit self, update: Update) -> Estimate {
   span = @change.span(sector_size)
   @read_edges(span)
-  body_size = encoding.entry_size(update, span.first, span.count())
+  body_size = encoding.record_size(update, span.first, span.count())
   checkpoint = @append_entry(body_size)
 
   // An entry that has no room comes after a checkpoint, which leaves nothing waiting.
@@ -64,7 +64,7 @@ fn Rehearsal.redirect(edit self, update: Update) -> Estimate {
   @read_edges(span)
   for extent in update.extents(span.end) { @meter.write(extent.on_disk, extent.count) }
   @meter.flush()
-  checkpoint = @append_entry(encoding.entry_size(update, 0, 0))
+  checkpoint = @append_entry(encoding.record_size(update, 0, 0))
   Estimate {
     now: @prices.of(@meter.traffic),
     later: checkpoint,

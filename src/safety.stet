@@ -42,6 +42,6 @@ spec fn entry_fits(state: Volume, file: File, change: Edit) -> Bool {
     update = Update { ..update, position: had, fresh }
   }
 
-  size = encoding.size_of_entry(update, change.start / sector_size, touched(change, sector_size))
+  size = encoding.size_of_record(update, change.start / sector_size, touched(change, sector_size))
   journal.could_hold(state.journal.capacity, size)
 }

@@ -11,14 +11,14 @@ import ./catalog {
 }
 import ./device { Device, DeviceError, sector_of, sector_size }
 import ./drive { Drive, Transfer, latest }
-import ./encoding { Entry }
+import ./encoding { Record }
 import ./errors { Error }
 import ./history { History }
 import ./journal { Journal }
 import ./layout { Layout, Options, Superblock }
 import ./old_journal
 import ./recent_patches { RecentPatches }
-import ./replay { shape_after, waiting_after, waiting_after_entry }
+import ./replay { shape_after, waiting_after, waiting_after_record }
 
 pub type Volume {
   layout: Layout,
@@ -30,7 +30,7 @@ pub type Volume {
 
   // The catalog that the last checkpoint saved, and what the journal's entries have said since.
   saved: ProofOnly<Catalog>,
-  log: ProofOnly<List<Entry>> = proof_only([]),
+  log: ProofOnly<List<Record>> = proof_only([]),
 
   // How many changes and patches have been made, each of which a crash keeps or loses by itself.
   pub readonly commits: ProofOnly<Commits> = proof_only(Commits { count: 0 }),
@@ -116,8 +116,8 @@ fn rebuild(superblock: Superblock, table: [u8], bodies: [List<u8>]) -> Volume fa
       }
     }
 
-    entry = Entry.decode(body) catch _ { fail :damaged }
-    if not volume.apply(entry) { fail :damaged }
+    record = Record.decode(body) catch _ { fail :damaged }
+    if not volume.apply(record) { fail :damaged }
   }
 
   volume
@@ -131,21 +131,21 @@ fn read_table<D: Device>(edit drive: Drive<D>, superblock: Superblock) -> List<u
   table
 }
 
-// A new entry and a replayed one both come through here. So a recovery forgets the journaled
-// sectors of a freed block just where the running system did. Returns false if the entry makes no
+// A new record and a replayed one both come through here. So a recovery forgets the journaled
+// sectors of a freed block just where the running system did. Returns false if the record makes no
 // sense.
-fn Volume.apply(edit self, entry: Entry) -> Bool {
+fn Volume.apply(edit self, record: Record) -> Bool {
   claim if (old self).is_sound() and result { @is_sound() }
-  claim if result { @is_after(old self, entry) }
+  claim if result { @is_after(old self, record) }
   claim @commits.count == old @commits.count + 1
   claim if (old self).is_sound() and result {
-    @has_waiting(entry.change.name(), entry.first, entry.sectors)
+    @has_waiting(record.change.name(), record.first, record.sectors)
   }
 
   claim if (old self).is_sound() and result {
     every other: Text {
       every sector: Int {
-        if other != entry.change.name() and (old @catalog).gives(other, sector) {
+        if other != record.change.name() and (old @catalog).gives(other, sector) {
           @backlog.get(sector) == (old @backlog).get(sector)
         }
       }
@@ -153,16 +153,16 @@ fn Volume.apply(edit self, entry: Entry) -> Bool {
   }
 
   @commits = proof_only(@commits.next())
-  freed = @catalog.apply(entry.change) else return false
+  freed = @catalog.apply(record.change) else return false
   proof if (old self).is_sound() { sectors_have_one_owner(@catalog) }
 
   @backlog.forget_blocks(freed)
-  if entry.sectors.is_empty() { return true }
+  if record.sectors.is_empty() { return true }
 
-  :update(update) = entry.change else return false
+  :update(update) = record.change else return false
   file = @catalog.files.get(update.name) else panic("the file was just updated")
-  room = file.blocks.count * sectors_per_block - entry.first
-  if entry.sectors.size % sector_size != 0 or entry.sectors.size / sector_size > room {
+  room = file.blocks.count * sectors_per_block - record.first
+  if record.sectors.size % sector_size != 0 or record.sectors.size / sector_size > room {
     return false
   }
 
@@ -171,7 +171,7 @@ fn Volume.apply(edit self, entry: Entry) -> Bool {
   }
 
   proof if @catalog.is_sound() { homes_are_distinct(@catalog, update.name) }
-  @backlog.put_in_file(file, entry.first, entry.sectors)
+  @backlog.put_in_file(file, record.first, record.sectors)
 
   true
 }
@@ -250,12 +250,12 @@ pub fn Volume.commit<D: Device>(edit self, edit drive: Drive<D>, change: Change)
   claim (old self).is_spared(drive.writes, old drive.writes)
     or (old self).is_switched(drive.writes, old drive.writes)
 
-  entry = Entry { change }
-  body = entry.encode()
+  record = Record { change }
+  body = record.encode()
 
   // If the entry doesn't fit, the checkpoint's new table commits the change instead.
-  if @journal.has_room(body.size) { return @append(edit drive, entry, body) }
-  if not @apply(entry) { panic("a new change has been checked") }
+  if @journal.has_room(body.size) { return @append(edit drive, record, body) }
+  if not @apply(record) { panic("a new change has been checked") }
   prove every sector: Int {
     if @backlog.holds(sector) { (old @backlog).holds(sector) }
   }
@@ -294,33 +294,33 @@ pub fn Volume.commit_sectors<D: Device>(
 
   proof sectors_have_one_owner(@catalog)
   if sectors.is_empty() { return @commit(edit drive, :update(update)) }
-  entry = Entry { change: :update(update), first, sectors }
-  body = entry.encode()
+  record = Record { change: :update(update), first, sectors }
+  body = record.encode()
   if not @journal.has_room(body.size) { @checkpoint(edit drive) }
-  @append(edit drive, entry, body)
+  @append(edit drive, record, body)
 }
 
-fn Volume.append<D: Device>(edit self, edit drive: Drive<D>, entry: Entry, body: [u8]) {
-  proved require entry.is_encoded_as(body)
+fn Volume.append<D: Device>(edit self, edit drive: Drive<D>, record: Record, body: [u8]) {
+  proved require record.is_encoded_as(body)
   proved require @is_ready(drive)
   claim if succeeds { @is_ready(drive) } else { fails DeviceError(_) and drive.has_failed }
 
   claim (old self).is_spared(drive.writes, old drive.writes)
   claim @commits.count <= old @commits.count + 1
   claim if succeeds {
-    @has_made(entry.change, old self)
-      and @has_waiting(entry.change.name(), entry.first, entry.sectors)
+    @has_made(record.change, old self)
+      and @has_waiting(record.change.name(), record.first, record.sectors)
   }
 
   claim if succeeds {
-    @keeps_others(drive.writes, old self, old drive.writes, entry.change.name())
+    @keeps_others(drive.writes, old self, old drive.writes, record.change.name())
   }
 
   proof sectors_have_one_owner(@catalog)
   @journal.append(edit drive, body)
   spec before = self
-  if not @apply(entry) { panic("a new change has been checked") }
-  @log = proof_only(@log + [entry])
+  if not @apply(record) { panic("a new change has been checked") }
+  @log = proof_only(@log + [record])
   proof follows_one_more(before, self, @saved, @log)
 }
 

@@ -34,7 +34,7 @@ test "an entry whose sectors are partial or outside its file is damage" {
   change = Change.update(Update { name: "a", size: block_size })
   state.journal.append(
     edit drive,
-    Entry { change, first, sectors: List.filled(size, u8(1)) }.encode(),
+    Record { change, first, sectors: List.filled(size, u8(1)) }.encode(),
   )
   expect mount(edit drive) fails Error.damaged
 }

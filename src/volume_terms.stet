@@ -25,11 +25,11 @@ pub spec fn Volume.is_sound(self) -> Bool {
 // The files and the waiting sectors are just what the saved table and the journal's entries say.
 spec fn Volume.is_recoverable(self) -> Bool {
   @log.size == @journal.bodies.size
-    and (every index, entry in @log { entry.is_encoded_as(@journal.bodies[index]) })
+    and (every index, record in @log { record.is_encoded_as(@journal.bodies[index]) })
     and @follows(@saved, @log)
 }
 
-spec fn Volume.follows(self, saved: Catalog, log: [Entry]) -> Bool {
+spec fn Volume.follows(self, saved: Catalog, log: [Record]) -> Bool {
   (every name: Text { @catalog.shape(name) == shape_after(saved, log, name) })
     and every sector: Int { @backlog.get(sector) == waiting_after(saved, log, sector) }
 }
@@ -114,23 +114,24 @@ spec fn Volume.wrote(self, table: [u8], bodies: [List<u8>]) -> Bool {
   encoding.is_table_of(table, @saved) and bodies == @journal.bodies
 }
 
-// Whether this is `before` with the entry applied.
-spec fn Volume.is_after(self, before: Volume, entry: Entry) -> Bool {
-  shape = before.catalog.shape(entry.change.name())
+// Whether this is `before` with the record applied.
+spec fn Volume.is_after(self, before: Volume, record: Record) -> Bool {
+  shape = before.catalog.shape(record.change.name())
   (every name: Text {
     @catalog.shape(name)
-      == if name == entry.change.name() {
-        entry.change.shape_after(shape)
+      == if name == record.change.name() {
+        record.change.shape_after(shape)
       } else {
         before.catalog.shape(name)
       }
   })
     and every sector: Int {
-      @backlog.get(sector) == waiting_after_entry(entry, shape, sector, before.backlog.get(sector))
+      @backlog.get(sector)
+        == waiting_after_record(record, shape, sector, before.backlog.get(sector))
     }
 }
 
-proof fn follows_one_more(before: Volume, after: Volume, saved: Catalog, log: [Entry]) {
+proof fn follows_one_more(before: Volume, after: Volume, saved: Catalog, log: [Record]) {
   require log.size > 0, before.follows(saved, log[..log.size - 1])
   require after.is_after(before, log[log.size - 1])
   claim after.follows(saved, log)

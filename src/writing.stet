@@ -74,7 +74,7 @@ fn plan_journal(state: Volume, change: Edit) -> Update? {
   needed = change.size.ceil_div(block_size)
   update = try with_fresh_blocks(state, change, had, max(needed - had, 0))
   span = change.span(sector_size)
-  entry_sectors = journal.sectors_for(encoding.entry_size(update, span.first, span.count()))
+  entry_sectors = journal.sectors_for(encoding.record_size(update, span.first, span.count()))
   if entry_sectors <= state.journal.capacity { update } else { none }
 }
 

@@ -12,6 +12,7 @@ import ./src/deciding
 import ./src/device
 import ./src/drive { Drive }
 import ./src/edits { Edit, resizing, writing_at }
+import ./src/encoding { Record }
 import ./src/errors
 import ./src/journal
 import ./src/layout
@@ -129,22 +130,22 @@ pub fn FileSystem.into_disk(take self) -> D { (take @drive).into_device() }
 pub fn FileSystem.create(edit self, name: Str) fails Error | DeviceError {
   claim if succeeds { @volume.catalog.shape(name)?.size == 0 }
   claim if succeeds {
-    @volume.keeps_others(@drive.writes, old @volume, old @drive.writes, name)
+    @volume.keeps_others(@drive.writes, old @volume, old @drive.writes, [name])
   }
 
   @drive.check_working()
   @volume.catalog.check_can_create(name)
-  @volume.commit(edit @drive, :create(name))
+  @volume.commit(edit @drive, [Record { change: :create(name) }])
 }
 
 pub fn FileSystem.remove(edit self, name: Str) fails Error | DeviceError {
   claim if succeeds { @volume.catalog.shape(name) is none }
   claim if succeeds {
-    @volume.keeps_others(@drive.writes, old @volume, old @drive.writes, name)
+    @volume.keeps_others(@drive.writes, old @volume, old @drive.writes, [name])
   }
 
   _ = @size(name)
-  @volume.commit(edit @drive, :remove(name))
+  @volume.commit(edit @drive, [Record { change: :remove(name) }])
 }
 
 // Lists the files, in order of name.
@@ -241,7 +242,7 @@ fn FileSystem.make(edit self, change: Edit) -> Choice? fails Error | DeviceError
   // The file has its new size, and no other file is changed.
   claim if succeeds { @volume.catalog.shape(change.name)?.size == change.size }
   claim if succeeds {
-    @volume.keeps_others(@drive.writes, old @volume, old @drive.writes, change.name)
+    @volume.keeps_others(@drive.writes, old @volume, old @drive.writes, [change.name])
   }
 
   // The methods that were compared are just the safe ones, and `:full` means that there were none.

@@ -10,6 +10,7 @@ import ./space { Run }
 const create_tag: u8 = 1
 const remove_tag: u8 = 2
 const update_tag: u8 = 3
+const several_tag: u8 = 4
 
 spec fn number_bytes(number: Int) -> List<u8> { leb128.encoding(max(number, 0)) }
 
@@ -102,18 +103,19 @@ fn read_update(edit input: Cursor) -> Update {
 // from `first` onward.
 pub data Record { change: Change, first: Int = 0, sectors: [u8] = "" }
 
-pub spec fn Record.is_encoded_as(self, body: [u8]) -> Bool {
-  can_encode(@change)
-    and if @sectors.is_empty() {
-      @first == 0 and body == change_bytes(@change)
-    } else {
-      @first >= 0 and body == change_bytes(@change) + number_bytes(@first) + @sectors
-    }
+spec fn can_encode_record(record: Record) -> Bool {
+  can_encode(record.change)
+    and if record.sectors.is_empty() { record.first == 0 } else { record.first >= 0 }
 }
 
-pub fn Record.encode(self) -> List<u8> {
+spec fn record_bytes(record: Record) -> List<u8> {
+  if record.sectors.is_empty() { return change_bytes(record.change) }
+  change_bytes(record.change) + number_bytes(record.first) + record.sectors
+}
+
+fn Record.encode(self) -> List<u8> {
   require @first == 0 or not @sectors.is_empty()
-  claim @is_encoded_as(result)
+  claim can_encode_record(self) and result == record_bytes(self)
 
   var body = List<u8>()
   put_change(edit body, @change)
@@ -125,9 +127,9 @@ pub fn Record.encode(self) -> List<u8> {
   body
 }
 
-pub fn Record.decode(body: [u8]) -> Record fails Error | cursor.Error {
+fn Record.decode(body: [u8]) -> Record fails Error | cursor.Error {
   claim every record: Record {
-    if succeeds and record.is_encoded_as(body) { result == record }
+    if succeeds and can_encode_record(record) and body == record_bytes(record) { result == record }
   }
 
   var input = cursor.new(body)
@@ -135,6 +137,42 @@ pub fn Record.decode(body: [u8]) -> Record fails Error | cursor.Error {
   if input.is_at_end() { return Record { change } }
   first = read_number(edit input)
   Record { change, first, sectors: input.rest }
+}
+
+// An entry's body is one record, or else a tag and then each of several, after its size.
+pub spec fn is_body_of(body: [u8], records: [Record]) -> Bool {
+  (every record in records { can_encode_record(record) })
+    and body
+      == if records.size == 1 {
+        record_bytes(records[0])
+      } else {
+        [several_tag] + records.flat_map(sized_record_bytes)
+      }
+}
+
+spec fn sized_record_bytes(record: Record) -> List<u8> {
+  opaque
+  number_bytes(record_bytes(record).size) + record_bytes(record)
+}
+
+pub fn encode_entry(records: [Record]) -> List<u8> {
+  claim is_body_of(result, records)
+
+  if records is [record] { return record.encode() }
+  var body: List<u8> = [several_tag]
+  for record in records { cursor.put_length_prefixed(edit body, record.encode()) }
+  body
+}
+
+pub fn decode_entry(body: [u8]) -> List<Record> fails Error | cursor.Error {
+  claim every records: List<Record> {
+    if succeeds and is_body_of(body, records) { result == records }
+  }
+
+  if body.first() != several_tag { return [Record.decode(body)] }
+  var input = cursor.new(body[1..]), found = List<Record>()
+  while not input.is_at_end() { found.push(Record.decode(input.length_prefixed())) }
+  found
 }
 
 pub spec fn size_of_record(update: Update, first: Int, sector_count: Int) -> Int {

@@ -21,6 +21,17 @@ test "a record's size is known beforehand" (name: Text, size: Size, runs: List<(
   expect record_size(update, size / 3, 2) == with_sectors.size
 }
 
+test "an entry reads back, with any number of records" (rows: List<(Text, Size, List<u8>)>) {
+  var records = List<Record>()
+  for (name, first, sectors) in rows {
+    change = Change.update(Update { name, size: first })
+    records.push(Record { change, first: if sectors.is_empty() { 0 } else { first }, sectors })
+  }
+
+  body = encode_entry(records)
+  expect decode_entry(body) == records
+}
+
 const data_area = Run { start: 100, count: 200 }
 
 test "the largest table reads back, and fits the room that's kept for it" {

@@ -2,6 +2,7 @@ import random
 import ./choice { Method }
 import ./drive { Drive }
 import ./edits { writing_at }
+import ./encoding { Record }
 import ./history { History }
 import ./layout { Options }
 import ./memory_disk { MemoryDisk }
@@ -14,7 +15,7 @@ const prices = Prices { seek: 1s, mebibyte: 2048us, flush: 3ms }
 test "each method's transfers cost just what was estimated, and so do its seams" (seed: u32) {
   var rng = random.new(seed), drive = Drive.new(MemoryDisk(1 << 20))
   var state = volume.format(edit drive, Options { journal_size: 64 << 10 })
-  for name in ["a", "b"] { state.commit(edit drive, :create(name)) }
+  for name in ["a", "b"] { state.commit(edit drive, [Record { change: :create(name) }]) }
 
   for _ in 0..100 {
     name = ["a", "b"][rng.below(2)]
@@ -60,7 +61,7 @@ fn cost_of_checkpoint(take state: Volume, take drive: Drive<MemoryDisk>, change:
 test "a journaled write's estimate has all of its own work, however full the journal" (seed: u32) {
   var rng = random.new(seed), drive = Drive.new(MemoryDisk(256 << 10))
   var state = volume.format(edit drive, Options { journal_size: 16 << 10 })
-  state.commit(edit drive, :create("a"))
+  state.commit(edit drive, [Record { change: :create("a") }])
 
   for _ in 0..30 {
     bytes = List.filled(1 + rng.below([40, 1000, 15_000][rng.below(3)]), u8(1))

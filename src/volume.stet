@@ -6,7 +6,7 @@ part volume_terms
 import crc
 import ./backlog { Backlog }
 import ./catalog {
-  Catalog, Change, File, Update, block_of, home, homes_are_distinct, sectors_have_one_owner,
+  Catalog, File, Update, block_of, home, homes_are_distinct, sectors_have_one_owner,
   sectors_per_block,
 }
 import ./device { Device, DeviceError, sector_of, sector_size }
@@ -30,9 +30,9 @@ pub type Volume {
 
   // The catalog that the last checkpoint saved, and what the journal's entries have said since.
   saved: ProofOnly<Catalog>,
-  log: ProofOnly<List<Record>> = proof_only([]),
+  log: ProofOnly<List<List<Record>>> = proof_only([]),
 
-  // How many changes and patches have been made, each of which a crash keeps or loses by itself.
+  // How many entries and patches have been made, each of which a crash keeps or loses by itself.
   pub readonly commits: ProofOnly<Commits> = proof_only(Commits { count: 0 }),
 }
   // The superblock, the two tables, the journal and the data blocks don't overlap.
@@ -112,12 +112,12 @@ fn rebuild(superblock: Superblock, table: [u8], bodies: [List<u8>]) -> Volume fa
   for done, body in bodies {
     invariant every running: Volume {
       if running.is_recoverable() and running.wrote(table, bodies) {
-        volume.follows(running.saved, running.log[..done])
+        volume.follows(running.saved, joined(running.log[..done]))
       }
     }
 
-    record = Record.decode(body) catch _ { fail :damaged }
-    if not volume.apply(record) { fail :damaged }
+    records = encoding.decode_entry(body) catch _ { fail :damaged }
+    if not volume.apply_all(records) { fail :damaged }
   }
 
   volume
@@ -131,16 +131,25 @@ fn read_table<D: Device>(edit drive: Drive<D>, superblock: Superblock) -> List<u
   table
 }
 
-// A new record and a replayed one both come through here. So a recovery forgets the journaled
-// sectors of a freed block just where the running system did. Returns false if the record makes no
+// A new entry and a replayed one both come through here. So a recovery forgets the journaled
+// sectors of a freed block just where the running system did. Returns false if the entry makes no
 // sense.
+fn Volume.apply_all(edit self, records: [Record]) -> Bool {
+  claim if (old self).is_sound() and result { @is_sound() }
+  claim @commits.count == old @commits.count + 1
+
+  @commits = proof_only(@commits.next())
+  for record in records {
+    if not @apply(record) { return false }
+  }
+
+  true
+}
+
 fn Volume.apply(edit self, record: Record) -> Bool {
   claim if (old self).is_sound() and result { @is_sound() }
   claim if result { @is_after(old self, record) }
-  claim @commits.count == old @commits.count + 1
-  claim if (old self).is_sound() and result {
-    @has_waiting(record.change.name(), record.first, record.sectors)
-  }
+  claim if (old self).is_sound() and result { @has_waiting(record) }
 
   claim if (old self).is_sound() and result {
     every other: Text {
@@ -152,7 +161,6 @@ fn Volume.apply(edit self, record: Record) -> Bool {
     }
   }
 
-  @commits = proof_only(@commits.next())
   freed = @catalog.apply(record.change) else return false
   proof if (old self).is_sound() { sectors_have_one_owner(@catalog) }
 
@@ -234,28 +242,27 @@ pub fn Volume.read_bytes<D: Device>(
   }
 }
 
-// Makes a change atomically. The caller has checked that it makes sense.
-pub fn Volume.commit<D: Device>(edit self, edit drive: Drive<D>, change: Change) {
-  proved require @is_ready(drive)
+// Makes some changes atomically, in order. The caller has checked that they make sense.
+pub fn Volume.commit<D: Device>(edit self, edit drive: Drive<D>, records: [Record]) {
+  proved require @is_ready(drive) and every record in records { record.sectors.is_empty() }
   claim if succeeds { @is_ready(drive) } else { fails DeviceError(_) and drive.has_failed }
 
   claim if succeeds {
-    @keeps_others(drive.writes, old self, old drive.writes, change.name())
+    @keeps_others(drive.writes, old self, old drive.writes, names_in(records))
   }
 
-  claim if succeeds { @has_made(change, old self) }
+  claim if succeeds { @has_made(records, old self) }
   claim @commits.count <= old @commits.count + 1
 
-  // It harms nothing that a recovery depends on, even where a checkpoint commits the change.
+  // It harms nothing that a recovery depends on, even where a checkpoint commits the changes.
   claim (old self).is_spared(drive.writes, old drive.writes)
     or (old self).is_switched(drive.writes, old drive.writes)
 
-  record = Record { change }
-  body = record.encode()
+  body = encoding.encode_entry(records)
 
-  // If the entry doesn't fit, the checkpoint's new table commits the change instead.
-  if @journal.has_room(body.size) { return @append(edit drive, record, body) }
-  if not @apply(record) { panic("a new change has been checked") }
+  // If the entry doesn't fit, the checkpoint's new table commits the changes instead.
+  if @journal.has_room(body.size) { return @append(edit drive, records, body) }
+  if not @apply_all(records) { panic("a new change has been checked") }
   prove every sector: Int {
     if @backlog.holds(sector) { (old @backlog).holds(sector) }
   }
@@ -271,57 +278,41 @@ pub fn Volume.commit<D: Device>(edit self, edit drive: Drive<D>, change: Change)
   @checkpoint(edit drive)
 }
 
-// Makes an update atomically, along with new contents for the file's sectors from `first` onward.
-pub fn Volume.commit_sectors<D: Device>(
-  edit self,
-  edit drive: Drive<D>,
-  update: Update,
-  first: Int,
-  sectors: [u8],
-) {
+// Makes some changes atomically, along with the new contents of their sectors.
+pub fn Volume.commit_sectors<D: Device>(edit self, edit drive: Drive<D>, records: [Record]) {
   proved require @is_ready(drive)
   claim if succeeds { @is_ready(drive) } else { fails DeviceError(_) and drive.has_failed }
 
   claim if succeeds {
-    @keeps_others(drive.writes, old self, old drive.writes, update.name)
+    @keeps_others(drive.writes, old self, old drive.writes, names_in(records))
   }
 
-  claim if succeeds {
-    @has_made(:update(update), old self) and @has_waiting(update.name, first, sectors)
-  }
-
+  claim if succeeds { @has_made(records, old self) and @has_all_waiting(records) }
   claim @commits.count <= old @commits.count + 1
 
   proof sectors_have_one_owner(@catalog)
-  if sectors.is_empty() { return @commit(edit drive, :update(update)) }
-  record = Record { change: :update(update), first, sectors }
-  body = record.encode()
+  if records.all(record => record.sectors.is_empty()) { return @commit(edit drive, records) }
+  body = encoding.encode_entry(records)
   if not @journal.has_room(body.size) { @checkpoint(edit drive) }
-  @append(edit drive, record, body)
+  @append(edit drive, records, body)
 }
 
-fn Volume.append<D: Device>(edit self, edit drive: Drive<D>, record: Record, body: [u8]) {
-  proved require record.is_encoded_as(body)
+fn Volume.append<D: Device>(edit self, edit drive: Drive<D>, records: [Record], body: [u8]) {
+  proved require encoding.is_body_of(body, records)
   proved require @is_ready(drive)
   claim if succeeds { @is_ready(drive) } else { fails DeviceError(_) and drive.has_failed }
 
   claim (old self).is_spared(drive.writes, old drive.writes)
   claim @commits.count <= old @commits.count + 1
+  claim if succeeds { @has_made(records, old self) and @has_all_waiting(records) }
   claim if succeeds {
-    @has_made(record.change, old self)
-      and @has_waiting(record.change.name(), record.first, record.sectors)
-  }
-
-  claim if succeeds {
-    @keeps_others(drive.writes, old self, old drive.writes, record.change.name())
+    @keeps_others(drive.writes, old self, old drive.writes, names_in(records))
   }
 
   proof sectors_have_one_owner(@catalog)
   @journal.append(edit drive, body)
-  spec before = self
-  if not @apply(record) { panic("a new change has been checked") }
-  @log = proof_only(@log + [record])
-  proof follows_one_more(before, self, @saved, @log)
+  if not @apply_all(records) { panic("a new change has been checked") }
+  @log = proof_only(@log + [records])
 }
 
 // Overwrites one sector where it lies, which the disk does atomically.

@@ -25,9 +25,11 @@ pub spec fn Volume.is_sound(self) -> Bool {
 // The files and the waiting sectors are just what the saved table and the journal's entries say.
 spec fn Volume.is_recoverable(self) -> Bool {
   @log.size == @journal.bodies.size
-    and (every index, record in @log { record.is_encoded_as(@journal.bodies[index]) })
-    and @follows(@saved, @log)
+    and (every index, records in @log { encoding.is_body_of(@journal.bodies[index], records) })
+    and @follows(@saved, joined(@log))
 }
+
+spec fn joined(entries: [List<Record>]) -> List<Record> { entries.flat_map(records => records) }
 
 spec fn Volume.follows(self, saved: Catalog, log: [Record]) -> Bool {
   (every name: Text { @catalog.shape(name) == shape_after(saved, log, name) })
@@ -78,29 +80,40 @@ pub spec fn Volume.newest(self, writes: [Transfer], sector: Int) -> List<u8>? {
   if @backlog.holds(sector) { @backlog.get(sector) } else { latest(writes, sector) }
 }
 
-// Whether the file that the change names now has the size and the blocks that it should.
-spec fn Volume.has_made(self, change: Change, before: Volume) -> Bool {
-  @catalog.shape(change.name()) == change.shape_after(before.catalog.shape(change.name()))
-}
-
-// Whether these are the bytes that wait for the file's sectors from `first` onward.
-spec fn Volume.has_waiting(self, name: Str, first: Int, sectors: [u8]) -> Bool {
-  blocks = @catalog.shape(name)?.blocks else []
-  every index in 0..sectors.size / sector_size {
-    @backlog.get(home(blocks, first + index)) == sector_of(sectors, index)
+// Whether each file now has the size and the blocks that the records give it.
+pub spec fn Volume.has_made(self, records: [Record], before: Volume) -> Bool {
+  every name: Text {
+    @catalog.shape(name) == shape_after(before.catalog, records, name)
   }
 }
 
-// Whether every file but this one has the size, the blocks and the bytes that it had before.
+// Whether the record's bytes are the ones that wait for those sectors of its file.
+spec fn Volume.has_waiting(self, record: Record) -> Bool {
+  blocks = @catalog.shape(record.change.name())?.blocks else []
+  every index in 0..record.sectors.size / sector_size {
+    @backlog.get(home(blocks, record.first + index)) == sector_of(record.sectors, index)
+  }
+}
+
+// Whether that's so of each record that's the last one for its file.
+spec fn Volume.has_all_waiting(self, records: [Record]) -> Bool {
+  every index, record in records {
+    names_in(records[index + 1..]).has(record.change.name()) or @has_waiting(record)
+  }
+}
+
+pub spec fn names_in(records: [Record]) -> List<Str> { records.map(record => record.change.name()) }
+
+// Whether every file but these has the size, the blocks and the bytes that it had before.
 pub spec fn Volume.keeps_others(
   self,
   writes: [Transfer],
   before: Volume,
   earlier: [Transfer],
-  name: Str,
+  names: [Str],
 ) -> Bool {
   every other: Text {
-    other == name
+    names.has(other)
       or (@catalog.shape(other) == before.catalog.shape(other) and every sector: Int {
         if before.catalog.gives(other, sector) {
           @newest(writes, sector) == before.newest(earlier, sector)

@@ -6,7 +6,7 @@ import ./choice { Method }
 import ./device { Device, DeviceError, sector_size }
 import ./drive { Drive }
 import ./edits { Edit, Image, Span }
-import ./encoding
+import ./encoding { Record }
 import ./journal
 import ./safety { is_safe }
 import ./volume { Volume }
@@ -102,7 +102,7 @@ pub fn carry_out<D: Device>(edit state: Volume, edit drive: Drive<D>, change: Ed
   claim drive.has_failed or state.is_ready(drive)
   claim state.commits.count <= old state.commits.count + 1
   claim if succeeds {
-    state.keeps_others(drive.writes, old state, old drive.writes, change.name)
+    state.keeps_others(drive.writes, old state, old drive.writes, [change.name])
       and state.catalog.shape(change.name)?.size == change.size
   }
 
@@ -122,7 +122,7 @@ pub fn carry_out<D: Device>(edit state: Volume, edit drive: Drive<D>, change: Ed
 fn patch<D: Device>(edit state: Volume, edit drive: Drive<D>, change: Edit, sector: Int) {
   proved require not state.backlog.holds(sector) and drive.is_settled()
   proved require state.is_intact() and state.catalog.gives(change.name, sector)
-  claim state.keeps_others(drive.writes, old state, old drive.writes, change.name)
+  claim state.keeps_others(drive.writes, old state, old drive.writes, [change.name])
   claim drive.has_failed or state.is_ready(drive)
   claim state.commits.count <= old state.commits.count + 1
   claim if fails { fails DeviceError(_) }
@@ -146,14 +146,15 @@ fn write_to_journal<D: Device>(
   claim drive.has_failed or state.is_ready(drive)
   claim state.commits.count <= old state.commits.count + 1
   claim if succeeds {
-    state.keeps_others(drive.writes, old state, old drive.writes, change.name)
+    state.keeps_others(drive.writes, old state, old drive.writes, [change.name])
       and state.catalog.shape(change.name)?.size == change.size
   }
 
   span = change.span(sector_size)
   var sectors = List.filled(span.count() * sector_size, u8(0))
   read_image(state, edit drive, change, span).copy_to(span.first, edit sectors)
-  state.commit_sectors(edit drive, update, span.first, sectors)
+  first = if sectors.is_empty() { 0 } else { span.first }
+  state.commit_sectors(edit drive, [Record { change: :update(update), first, sectors }])
 }
 
 fn redirect<D: Device>(edit state: Volume, edit drive: Drive<D>, change: Edit, update: Update) {
@@ -165,7 +166,7 @@ fn redirect<D: Device>(edit state: Volume, edit drive: Drive<D>, change: Edit, u
   claim drive.has_failed or state.is_ready(drive)
   claim state.commits.count <= old state.commits.count + 1
   claim if succeeds {
-    state.keeps_others(drive.writes, old state, old drive.writes, change.name)
+    state.keeps_others(drive.writes, old state, old drive.writes, [change.name])
       and state.catalog.shape(change.name)?.size == change.size
   }
 
@@ -176,7 +177,7 @@ fn redirect<D: Device>(edit state: Volume, edit drive: Drive<D>, change: Edit, u
   var buffer = List.filled(min(span.count(), piece_sectors) * sector_size, u8(0))
   for extent in update.extents(span.end) {
     invariant not drive.has_failed
-      and state.keeps_others(drive.writes, state, old drive.writes, change.name)
+      and state.keeps_others(drive.writes, state, old drive.writes, [change.name])
 
     for done in 0..extent.count by piece_sectors {
       edit piece = buffer[..min(extent.count - done, piece_sectors) * sector_size]
@@ -187,7 +188,7 @@ fn redirect<D: Device>(edit state: Volume, edit drive: Drive<D>, change: Edit, u
 
   // The blocks have to be on the disk before anything there refers to them.
   drive.flush()
-  state.commit(edit drive, :update(update))
+  state.commit(edit drive, [Record { change: :update(update) }])
 }
 
 fn read_image<D: Device>(state: Volume, edit drive: Drive<D>, change: Edit, span: Span) -> Image {

@@ -19,8 +19,8 @@ fn new_machine() -> Machine {
 // Returns false, having done nothing, if the method isn't safe.
 fn Machine.run(edit self, action: Action, method: Method, seed: Int) -> Bool {
   match action {
-    :create(file) => @state.commit(edit @drive, :create(file.name))
-    :remove(file) => @state.commit(edit @drive, :remove(file.name))
+    :create(file) => @state.commit(edit @drive, [Record { change: :create(file.name) }])
+    :remove(file) => @state.commit(edit @drive, [Record { change: :remove(file.name) }])
     :checkpoint => @state.checkpoint(edit @drive)
     :write(file, offset, count) => {
       bytes = pattern(count, seed)

@@ -71,9 +71,7 @@ pub fn FreeSpace.find(self, count: Int, preferred: Int?) -> List<Run>? {
 
   if count > @total { return none }
   if count == 0 { return [] }
-  if preferred is some(start) and @by_start.get(start) is some(room) and room >= count {
-    return [Run { start, count }]
-  }
+  if preferred is some(start) and @has_room_at(start, count) { return [Run { start, count }] }
 
   if @by_count.iter().at_least((count, 0)).first() is some(fit) {
     return [Run { start: fit.key.1, count }]
@@ -93,6 +91,64 @@ pub fn FreeSpace.find(self, count: Int, preferred: Int?) -> List<Run>? {
     if left <= 0 { break }
   }
 
+  runs
+}
+
+fn FreeSpace.has_room_at(self, start: Int, count: Int) -> Bool {
+  @by_start.get(start) is some(room) and room >= count
+}
+
+// The arguments for one `find`.
+pub data Need { count: Int, preferred: Int? = none } where count >= 0
+
+// Proposes different free blocks for each need, without taking them.
+pub fn FreeSpace.find_each(self, needs: [Need]) -> List<List<Run>>? {
+  claim (result is none) == (needs.sum(need => need.count) > @total)
+  claim if result is some(found) {
+    found.size == needs.size and every index, runs in found {
+      runs.sum(run => run.count) == needs[index].count and @has_all(runs)
+    }
+  }
+
+  if needs is [only] { return [try @find(only.count, only.preferred)] }
+  var pool = try @pool_for(needs), found = List.filled(needs.size, List<Run>())
+
+  // The needs that can start where they prefer go first, so that no other takes those blocks.
+  for is_first_round in [true, false] {
+    for index, need in needs {
+      fits = need.preferred is some(start) and @has_room_at(start, need.count)
+      if fits == is_first_round { found[index] = pool.take_for(need) }
+    }
+  }
+
+  found
+}
+
+// Copies just the runs that the needs prefer, and as few others as will hold them all, since a
+// copy of every run would make each batch slow on a scattered disk.
+fn FreeSpace.pool_for(self, needs: [Need]) -> FreeSpace? {
+  claim (result is none) == (needs.sum(need => need.count) > @total)
+
+  var count = 0
+  for need in needs {
+    if need.count > @total - count { return none }
+    count += need.count
+  }
+
+  var pool = FreeSpace(Run { start: 0, count: 0 })
+  starts = (try @find(count, none)).map(run => run.start) + needs.filter_map(need => need.preferred)
+  for start in starts {
+    if @by_start.get(start) is some(room) and not pool.by_start.has(start) {
+      pool.release(Run { start, count: room })
+    }
+  }
+
+  pool
+}
+
+fn FreeSpace.take_for(edit self, need: Need) -> List<Run> {
+  runs = @find(need.count, need.preferred) else panic("the pool has room for every need")
+  if not @occupy_all(runs) { panic("the blocks that are found are free") }
   runs
 }
 

@@ -52,3 +52,39 @@ test "it agrees with a list of flags" (steps: List<Step>) {
     expect space.by_count.size == space.by_start.size
   }
 }
+
+// Its free runs start at 0, 200, 400 and so on.
+fn with_runs(counts: [Int]) -> FreeSpace {
+  var space = FreeSpace(Run { start: 0, count: 0 })
+  for index, count in counts { space.release(Run { start: 200 * index, count }) }
+  space
+}
+
+fn starts_for(counts: List<Int>, needs: List<Need>) -> List<List<Int>>? {
+  (try with_runs(counts).find_each(needs)).map(runs => runs.map(run => run.start))
+}
+
+test "needs lie side by side if one run holds them all, and otherwise each is kept whole" {
+  expect starts_for([1, 1, 9], [Need { count: 1 }, Need { count: 1 }]) == [[400], [401]]
+  expect starts_for([100, 100, 100], List.filled(3, Need { count: 70 })) == [[0], [200], [400]]
+}
+
+test "no other need takes the blocks that one prefers" {
+  expect starts_for([9], [Need { count: 2 }, Need { count: 3, preferred: 0 }]) == [[3], [0]]
+}
+
+test "needs too large to add up are refused" {
+  expect starts_for([9], List.filled(3, Need { count: 1 << 62 })) is none
+}
+
+type Count = Int where 0 <= it <= 12
+
+test "each need gets free blocks of its own" (counts: List<Count>, wishes: List<(Count, Count)>) {
+  var space = with_runs(counts.filter(count => count > 0))
+  needs = wishes.map(((count, run)) => Need { count, preferred: 100 * run })
+  found = space.find_each(needs)
+  expect (found is none) == (needs.sum(need => need.count) > space.total)
+  for index, runs in found else [] {
+    expect runs.sum(run => run.count) == needs[index].count and space.occupy_all(runs)
+  }
+}

@@ -11,7 +11,7 @@ import ./src/cost
 import ./src/deciding
 import ./src/device
 import ./src/drive { Drive }
-import ./src/edits { Edit, resizing, writing_at }
+import ./src/edits { Edit, replacing, resizing, writing_at }
 import ./src/encoding { Record }
 import ./src/errors
 import ./src/journal
@@ -207,7 +207,7 @@ pub fn FileSystem.replace(edit self, name: Str, bytes: [u8]) -> ignorable Choice
   claim if succeeds and result is some(chosen) { chosen.is_cheapest_safe() }
   claim @writes.follows(old @writes, if succeeds { result } else { none })
 
-  @make(Edit { name, start: 0, bytes, size: bytes.size })
+  @make(replacing(name, @size(name), bytes))
 }
 
 // Cuts the file short, or lengthens it with zeros, in one atomic write.
@@ -259,7 +259,7 @@ fn FileSystem.make(edit self, change: Edit) -> Choice? fails Error | DeviceError
   // succeeds is remembered.
   spec recent = old @volume.patches
   spec blocks = (old @volume).catalog.shape(change.name)?.blocks else []
-  spec sector = catalog.home(blocks, change.start / sector_size)
+  spec sector = catalog.home(blocks, (change.pieces.first()?.start else 0) / sector_size)
   claim if succeeds and result is some(chosen) and chosen.estimates.patch is some(patch) {
     patch.later == @prices.seek * recent.list().count(other => other == sector)
   }
@@ -270,14 +270,14 @@ fn FileSystem.make(edit self, change: Edit) -> Choice? fails Error | DeviceError
     @volume.patches.list() == recent.list()
   }
 
-  old_size = @size(change.name)
-  if change.size == old_size and change.end() == change.start { return none }
+  _ = @size(change.name)
+  if change.does_nothing() { return none }
   (chosen, plan) = deciding.decide(@volume, @drive.meter, @prices, change) else fail Error.full
   writing.carry_out(edit @volume, edit @drive, change, plan)
-
-  // The old bytes that are gone were either overwritten or cut off.
-  gone = min(change.end(), old_size) - change.start + max(old_size - change.size, 0)
-  @volume.edit_history(change.name, (edit history) => history.note_overwrite(gone, old_size))
+  @volume.edit_history(
+    change.name,
+    (edit history) => history.note_overwrite(change.gone(), change.old_size),
+  )
   @writes.add(chosen.method)
   chosen
 }

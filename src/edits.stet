@@ -1,24 +1,50 @@
-// Widens a write of any bytes into the whole sectors that a disk can take.
+// Says what a write does to a file, and widens that into the whole sectors that a disk can take.
 import ./device { sector_size }
 
-// Puts `zeros` zeros and then `bytes` at `start`, and leaves the file with `size` bytes. `start` is
-// never past the file's old end.
-pub data Edit { name: Str, start: Int, zeros: Int = 0, bytes: [u8], size: Int }
-  where start >= 0, zeros >= 0, start + zeros + bytes.size <= size
+// Puts `zeros` zeros and then `bytes` at `start`.
+pub data Piece { start: Int, zeros: Int = 0, bytes: [u8] = "" } where start >= 0, zeros >= 0
+
+pub fn Piece.end(self) -> Int { @start + @zeros + @bytes.size }
+
+// Writes the pieces, and leaves the file with `size` bytes. They supply every byte past `old_size`.
+pub data Edit { name: Str, old_size: Int, size: Int, pieces: List<Piece> }
+  where every piece in pieces { piece.start < piece.end() <= size },
+    every index in 1..pieces.size { pieces[index - 1].end() <= pieces[index].start }
+
+fn Edit.new(name: Str, old_size: Int, size: Int, piece: Piece) -> Edit {
+  Edit { name, old_size, size, pieces: if piece.start < piece.end() { [piece] } else { [] } }
+}
 
 pub fn writing_at(name: Str, old_size: Int, offset: Int, bytes: [u8]) -> Edit {
   // As elsewhere, writing nothing past a file's end doesn't lengthen it.
   if bytes.is_empty() { return resizing(name, old_size, old_size) }
   start = min(offset, old_size)
-  Edit { name, start, zeros: offset - start, bytes, size: max(old_size, offset + bytes.size) }
+  size = max(old_size, offset + bytes.size)
+  Edit(name, old_size, size, Piece { start, zeros: offset - start, bytes })
+}
+
+pub fn replacing(name: Str, old_size: Int, bytes: [u8]) -> Edit {
+  Edit(name, old_size, bytes.size, Piece { start: 0, bytes })
 }
 
 pub fn resizing(name: Str, old_size: Int, size: Int) -> Edit {
   start = min(size, old_size)
-  Edit { name, start, zeros: size - start, bytes: "", size }
+  Edit(name, old_size, size, Piece { start, zeros: size - start })
 }
 
-pub fn Edit.end(self) -> Int { @start + @zeros + @bytes.size }
+pub fn Edit.does_nothing(self) -> Bool { @pieces.is_empty() and @size == @old_size }
+
+// How many of the file's old bytes are overwritten or cut off.
+pub fn Edit.gone(self) -> Int {
+  overwritten = @pieces.sum(piece => min(piece.end(), @old_size) - min(piece.start, @old_size))
+  overwritten + max(@old_size - @size, 0)
+}
+
+// The pieces that have any bytes from `start` up to `end`.
+fn Edit.pieces_in(self, start: Int, end: Int) -> [Piece] {
+  rest = @pieces[@pieces.partition_point(piece => piece.end() <= start)..]
+  rest[..rest.partition_point(piece => piece.start < end)]
+}
 
 // The sectors of a file from `first` up to `end`.
 pub data Span { first: Int, end: Int }
@@ -30,52 +56,79 @@ pub fn covering(start: Int, end: Int) -> Span {
   Span { first, end: if start < end { end.ceil_div(sector_size) } else { first } }
 }
 
-// The sectors to write if the file is only written in units of this many bytes. Those past the
-// file's end are left out.
-pub fn Edit.span(self, unit: Int) -> Span {
-  if @end() == @start { return covering(@start, @start) }
-  covering(@start - @start % unit, min(@end().round_up(unit), @size))
+// The separate stretches of sectors to write, if the file is only written in units of this many
+// bytes. Those past the file's end are left out. An edit with no pieces has one empty span.
+pub fn Edit.spans(self, unit: Int) -> List<Span> {
+  if @pieces.is_empty() { return [Span { first: 0, end: 0 }] }
+  var spans = List<Span>()
+  for piece in @pieces {
+    span = covering(piece.start - piece.start % unit, min(piece.end().round_up(unit), @size))
+    if edit spans.last() is some(last) and span.first <= last.end {
+      last.end = span.end
+    } else {
+      spans.push(span)
+    }
+  }
+
+  spans
 }
 
 // Up to this many sectors are read in one go, since that costs less than a seek between their ends.
 const short_span = 8
 
 // The sectors that have to be read before `span` is written, since the edit keeps some of their
-// bytes. Either of the two may be empty.
-pub fn Edit.edges(self, span: Span) -> [Span; 2] {
-  nothing = Span { first: span.first, end: span.first }
-  if span.count() == 0 { return [nothing, nothing] }
-  head = covering(span.first * sector_size, @start)
-  tail = covering(@end(), min(span.end * sector_size, @size))
-  if head.count() > 0 and tail.count() > 0 and span.count() <= short_span {
-    [span, nothing]
+// bytes.
+pub fn Edit.edges(self, span: Span) -> List<Span> {
+  var edges = List<Span>(), at = span.first * sector_size
+  end = min(span.end * sector_size, @size)
+  for piece in @pieces_in(at, end) {
+    add_edge(edit edges, covering(at, piece.start))
+    at = piece.end()
+  }
+
+  add_edge(edit edges, covering(at, end))
+  edges
+}
+
+fn add_edge(edit edges: List<Span>, edge: Span) {
+  if edge.count() == 0 { return }
+  if edit edges.last() is some(last)
+      and (edge.first < last.end or edge.end - last.first <= short_span) {
+    last.end = edge.end
   } else {
-    [head, tail]
+    edges.push(edge)
   }
 }
 
-// What a span holds after an edit. It's put together in pieces, so a long write needs no copy of
-// its own, and nor does a long gap of zeros.
-pub type Image { change: Edit, kept: [(Span, List<u8>); 2] }
+// What a span holds after an edit. It's put together as it's needed, so a long write needs no copy
+// of its own, and nor does a long gap of zeros.
+pub type Image { change: read Edit, kept: List<(Span, List<u8>)> }
 
 pub fn Image.new<E>(change: Edit, span: Span, read: fn(Int, edit [u8]) fails E) -> Image fails E {
-  [head, tail] = change.edges(span)
-  var head_bytes = List.filled(head.count() * sector_size, u8(0))
-  var tail_bytes = List.filled(tail.count() * sector_size, u8(0))
-  read(head.first, edit head_bytes)
-  read(tail.first, edit tail_bytes)
-  Image { change, kept: [(head, head_bytes), (tail, tail_bytes)] }
+  var kept = List<(Span, List<u8>)>()
+  for edge in change.edges(span) {
+    var bytes = List.filled(edge.count() * sector_size, u8(0))
+    read(edge.first, edit bytes)
+    kept.push((edge, bytes))
+  }
+
+  Image { change, kept }
 }
 
 // Fills `into` with the file's sectors from `first` onward.
 pub fn Image.copy_to(self, first: Int, edit into: [u8]) {
   at = first * sector_size
   into.fill(0)
-  for (edge, bytes) in @kept { overlay(edit into, at, bytes, edge.first * sector_size) }
+  for (edge, bytes) in @kept[@kept.partition_point(((edge, _)) => edge.end <= first)..] {
+    if edge.first * sector_size >= at + into.size { break }
+    overlay(edit into, at, bytes, edge.first * sector_size)
+  }
 
-  gap_end = @change.start + @change.zeros
-  into[(@change.start - at).clamp(0, into.size)..(gap_end - at).clamp(0, into.size)].fill(0)
-  overlay(edit into, at, @change.bytes, gap_end)
+  for piece in @change.pieces_in(at, at + into.size) {
+    gap_end = piece.start + piece.zeros
+    into[(piece.start - at).clamp(0, into.size)..(gap_end - at).clamp(0, into.size)].fill(0)
+    overlay(edit into, at, piece.bytes, gap_end)
+  }
 }
 
 // Copies the part of `source` that overlaps `into`, given where each of them starts in the file.

@@ -194,6 +194,18 @@ pub fn record_size(update: Update, first: Int, sector_count: Int) -> Int {
     + sectors
 }
 
+pub spec fn size_of_entry(record_sizes: [Int]) -> Int {
+  if record_sizes.size == 1 { return record_sizes[0] }
+  1 + record_sizes.sum(size => number_bytes(size).size + size)
+}
+
+// The size of the body of an entry whose records have these sizes.
+pub fn entry_size(record_sizes: [Int]) -> Int {
+  claim result == size_of_entry(record_sizes)
+
+  if record_sizes is [only] { only } else { 1 + record_sizes.sum(size => number_size(size) + size) }
+}
+
 // The file table has each file's name, size, runs and reading history.
 pub spec fn is_table_of(table: [u8], catalog: Catalog) -> Bool {
   table == catalog.files.entry_list().flat_map(row_bytes)

@@ -5,10 +5,9 @@ import ./choice { Estimate }
 import ./cost { Meter, Prices, Traffic, scaled }
 import ./device { sector_size }
 import ./edits { Edit, Span }
-import ./encoding
 import ./journal
 import ./volume { Volume }
-import ./writing { Plan }
+import ./writing { Part, Plan, entry_size }
 
 type Rehearsal { state: read Volume, file: read File, change: Edit, prices: Prices, meter: Meter }
 
@@ -22,15 +21,15 @@ pub fn estimate(state: Volume, meter: Meter, prices: Prices, change: Edit, plan:
   var rehearsal = Rehearsal { state, file, change, prices, meter: meter.rehearsal() }
   match plan {
     :patch(sector) => rehearsal.patch(sector)
-    :journal(update) => rehearsal.journal(update)
-    :redirect(update) => rehearsal.redirect(update)
+    :journal(parts) => rehearsal.journal(parts)
+    :redirect(parts) => rehearsal.redirect(parts)
   }
 }
 
 // A sector that has been patched lately is likely to be edited again. Each of those patches counts
 // as a seek that a later edit would be spared if the sector were waiting in memory.
 fn Rehearsal.patch(edit self, sector: Int) -> Estimate {
-  @read_edges(@change.span(sector_size))
+  @read_edges(@change.spans(sector_size)[0])
   @meter.write(sector, 1)
   @meter.flush()
   Estimate {
@@ -39,41 +38,47 @@ fn Rehearsal.patch(edit self, sector: Int) -> Estimate {
   }
 }
 
-fn Rehearsal.journal(edit self, update: Update) -> Estimate {
-  span = @change.span(sector_size)
-  @read_edges(span)
-  body_size = encoding.record_size(update, span.first, span.count())
+fn Rehearsal.journal(edit self, parts: [Part]) -> Estimate {
+  for part in parts { @read_edges(part.span) }
+  body_size = entry_size(parts, has_sectors: true)
   checkpoint = @append_entry(body_size)
 
   // An entry that has no room comes after a checkpoint, which leaves nothing waiting.
   copying = if @state.journal.has_room(body_size) {
-    @copying_home(span, update, @state.backlog)
+    @copying_home(parts, @state.backlog)
   } else {
-    @copying_home(span, update, Backlog())
+    @copying_home(parts, Backlog())
   }
 
   Estimate {
     now: @prices.of(@meter.traffic),
     later: checkpoint + copying,
-    fragmentation: @fragmentation(update),
+    fragmentation: @fragmentation(parts),
   }
 }
 
-fn Rehearsal.redirect(edit self, update: Update) -> Estimate {
-  span = @change.span(block_size)
-  @read_edges(span)
-  for extent in update.extents(span.end) { @meter.write(extent.on_disk, extent.count) }
+fn Rehearsal.redirect(edit self, parts: [Part]) -> Estimate {
+  for part in parts { @read_edges(part.span) }
+  for part in parts {
+    for extent in part.update.extents(part.span.end) { @meter.write(extent.on_disk, extent.count) }
+  }
+
   @meter.flush()
-  checkpoint = @append_entry(encoding.record_size(update, 0, 0))
+  checkpoint = @append_entry(entry_size(parts, has_sectors: false))
   Estimate {
     now: @prices.of(@meter.traffic),
     later: checkpoint,
-    fragmentation: @fragmentation(update),
+    fragmentation: @fragmentation(parts),
   }
 }
 
-fn Rehearsal.fragmentation(self, update: Update) -> Duration {
-  seams = @file.blocks.seams_added(update.position, update.fresh, update.size.ceil_div(block_size))
+// An untouched block lies between any two parts that move blocks, so their seams just add up.
+fn Rehearsal.fragmentation(self, parts: [Part]) -> Duration {
+  seams = parts.sum(part => {
+    update = part.update
+    @file.blocks.seams_added(update.position, update.fresh, update.size.ceil_div(block_size))
+  })
+
   @file.history.cost_of_seams(seams, @prices.seek)
 }
 
@@ -101,9 +106,9 @@ fn Rehearsal.append_entry(edit self, body_size: Int) -> Duration {
 
 // A sector that's already waiting to be copied home costs nothing more, and one that's next to such
 // a sector needs no seek.
-fn Rehearsal.copying_home(self, span: Span, update: Update, waiting: Backlog) -> Duration {
+fn Rehearsal.copying_home(self, parts: [Part], waiting: Backlog) -> Duration {
   var traffic = Traffic {}, head: Int? = none
-  for extent in @homes(span, update) {
+  for extent in parts.flat_map(part => @homes(part.span, part.update)) {
     is_apart = waiting.count_in(extent.on_disk - 1, extent.count + 2) == 0
     traffic.seeks += Int(is_apart and head != extent.on_disk)
     traffic.sectors_written += extent.count - waiting.count_in(extent.on_disk, extent.count)

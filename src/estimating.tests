@@ -1,7 +1,7 @@
 import random
 import ./choice { Method }
 import ./drive { Drive }
-import ./edits { writing_at }
+import ./edits { Piece, writing_at }
 import ./encoding { Record }
 import ./history { History }
 import ./layout { Options }
@@ -12,6 +12,20 @@ import ./writing
 // A sector costs a whole number of microseconds, so costs add up exactly.
 const prices = Prices { seek: 1s, mebibyte: 2048us, flush: 3ms }
 
+// It's one write anywhere, or else some scattered pieces, the last of which may change the size.
+fn random_edit(edit rng: random.Rng, name: Str, size: Int, bytes: [u8]) -> Edit {
+  last = writing_at(name, size, rng.below(min(size + 5000, 200_000)), bytes)
+  var pieces = List<Piece>(), at = 0
+  for _ in 0..max(rng.below(8) - 3, 0) {
+    piece = Piece { start: at + rng.below(10_000), zeros: 1 + rng.below(600) }
+    if piece.end() > last.pieces[0].start { break }
+    pieces.push(piece)
+    at = piece.end()
+  }
+
+  Edit { ..last, pieces: pieces + last.pieces }
+}
+
 test "each method's transfers cost just what was estimated, and so do its seams" (seed: u32) {
   var rng = random.new(seed), drive = Drive.new(MemoryDisk(1 << 20))
   var state = volume.format(edit drive, Options { journal_size: 64 << 10 })
@@ -21,7 +35,7 @@ test "each method's transfers cost just what was estimated, and so do its seams"
     name = ["a", "b"][rng.below(2)]
     size = state.file(name).size
     bytes = List.filled(1 + rng.below([40, 1000, 20_000][rng.below(3)]), u8(1))
-    change = writing_at(name, size, rng.below(min(size + 5000, 200_000)), bytes)
+    change = random_edit(edit rng, name, size, bytes)
     plan = writing.plan(state, change, Method.all[rng.below(3)]) else continue
     read_once = try History.restore(1.0)
     state.edit_history(name, (edit history) => { history = read_once })
@@ -48,7 +62,7 @@ fn cost_of_copying_home(state: Volume) -> Duration {
 
 // What a checkpoint costs if it comes just after the reads for this write.
 fn cost_of_checkpoint(take state: Volume, take drive: Drive<MemoryDisk>, change: Edit) -> Duration {
-  for edge in change.edges(change.span(sector_size)) {
+  for edge in change.edges(change.spans(sector_size)[0]) {
     var sectors = List.filled(edge.count() * sector_size, u8(0))
     state.read_sectors(edit drive, state.file(change.name), edge.first, edit sectors)
   }

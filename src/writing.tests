@@ -1,7 +1,7 @@
 // Crashes each method at every step, whether or not it would have been the cheapest.
 import ./device { DeviceError }
 import ./drive { disk_of }
-import ./edits { resizing, writing_at }
+import ./edits { replacing, resizing, writing_at }
 import ./layout { Options }
 import ./memory_disk { MemoryDisk }
 import ./model { Action, Files, after, pattern }
@@ -28,7 +28,7 @@ fn Machine.run(edit self, action: Action, method: Method, seed: Int) -> Bool {
     }
     :replace(file, size) => {
       bytes = pattern(size, seed)
-      return @make(Edit { name: file.name, start: 0, bytes, size }, method)
+      return @make(replacing(file.name, @state.file(file.name).size, bytes), method)
     }
     :resize(file, size) =>
       return @make(resizing(file.name, @state.file(file.name).size, size), method)

@@ -11,14 +11,14 @@ import ./src/cost
 import ./src/deciding
 import ./src/device
 import ./src/drive { Drive }
-import ./src/edits { Edit, replacing, resizing, writing_at }
+import ./src/edits { Outcome, replacing, resizing, writing_at }
 import ./src/encoding { Record }
 import ./src/errors
 import ./src/journal
 import ./src/layout
 import ./src/memory_disk
 import ./src/report
-import ./src/safety { is_safe }
+import ./src/safety { first_sector, is_safe }
 import ./src/volume { Volume }
 import ./src/writing
 
@@ -198,7 +198,7 @@ pub fn FileSystem.write(edit self, name: Str, offset: Size, bytes: [u8]) -> igno
   claim if succeeds and result is some(chosen) { chosen.is_cheapest_safe() }
   claim @writes.follows(old @writes, if succeeds { result } else { none })
 
-  @make(writing_at(name, @size(name), offset, bytes))
+  @make(Outcome.of(writing_at(name, @size(name), offset, bytes)))
 }
 
 // Replaces all that the file holds, and so its size too, in one atomic write.
@@ -207,7 +207,7 @@ pub fn FileSystem.replace(edit self, name: Str, bytes: [u8]) -> ignorable Choice
   claim if succeeds and result is some(chosen) { chosen.is_cheapest_safe() }
   claim @writes.follows(old @writes, if succeeds { result } else { none })
 
-  @make(replacing(name, @size(name), bytes))
+  @make(Outcome.of(replacing(name, @size(name), bytes)))
 }
 
 // Cuts the file short, or lengthens it with zeros, in one atomic write.
@@ -216,7 +216,7 @@ pub fn FileSystem.resize(edit self, name: Str, size: Size) -> ignorable Choice?
   claim if succeeds and result is some(chosen) { chosen.is_cheapest_safe() }
   claim @writes.follows(old @writes, if succeeds { result } else { none })
 
-  @make(resizing(name, @size(name), size))
+  @make(Outcome.of(resizing(name, @size(name), size)))
 }
 
 // Copies the journaled writes home and saves the reading histories. That also happens whenever the
@@ -235,19 +235,19 @@ pub fn FileSystem.report(self) -> Report {
   Report { writes: @writes, traffic, cost: @prices.of(traffic) }
 }
 
-fn FileSystem.make(edit self, change: Edit) -> Choice? fails Error | DeviceError {
+fn FileSystem.make(edit self, outcome: Outcome) -> Choice? fails Error | DeviceError {
   claim if succeeds and result is some(chosen) { chosen.is_cheapest_safe() }
   claim @writes.follows(old @writes, if succeeds { result } else { none })
 
-  // The file has its new size, and no other file is changed.
-  claim if succeeds { @volume.catalog.shape(change.name)?.size == change.size }
+  // Its files are created, removed and given their new sizes, and no other file is changed.
+  claim if succeeds { writing.is_made(outcome, @volume) }
   claim if succeeds {
-    @volume.keeps_others(@drive.writes, old @volume, old @drive.writes, [change.name])
+    @volume.keeps_others(@drive.writes, old @volume, old @drive.writes, outcome.names())
   }
 
   // The methods that were compared are just the safe ones, and `:full` means that there were none.
   claim every method: Method {
-    is_it_safe = is_safe(old @volume, change, method)
+    is_it_safe = is_safe(old @volume, outcome, method)
     if fails Error.full {
       not is_it_safe
     } else if succeeds and result is some(chosen) {
@@ -258,8 +258,7 @@ fn FileSystem.make(edit self, change: Edit) -> Choice? fails Error | DeviceError
   // A patch is charged a seek for each remembered one of the same sector, and only a patch that
   // succeeds is remembered.
   spec recent = old @volume.patches
-  spec blocks = (old @volume).catalog.shape(change.name)?.blocks else []
-  spec sector = catalog.home(blocks, (change.pieces.first()?.start else 0) / sector_size)
+  spec sector = first_sector(old @volume, outcome)
   claim if succeeds and result is some(chosen) and chosen.estimates.patch is some(patch) {
     patch.later == @prices.seek * recent.list().count(other => other == sector)
   }
@@ -270,14 +269,22 @@ fn FileSystem.make(edit self, change: Edit) -> Choice? fails Error | DeviceError
     @volume.patches.list() == recent.list()
   }
 
-  _ = @size(change.name)
-  if change.does_nothing() { return none }
-  (chosen, plan) = deciding.decide(@volume, @drive.meter, @prices, change) else fail Error.full
-  writing.carry_out(edit @volume, edit @drive, change, plan)
-  @volume.edit_history(
-    change.name,
-    (edit history) => history.note_overwrite(change.gone(), change.old_size),
-  )
+  @drive.check_working()
+  if outcome.edits.is_empty() {
+    writing.create_and_remove(edit @volume, edit @drive, outcome)
+    return none
+  }
+
+  (chosen, plan) = deciding.decide(@volume, @drive.meter, @prices, outcome) else fail Error.full
+  writing.carry_out(edit @volume, edit @drive, outcome, plan)
+  for change in outcome.edits {
+    gone = change.gone()
+    @volume.edit_history(
+      change.name,
+      (edit history) => history.note_overwrite(gone, change.old_size),
+    )
+  }
+
   @writes.add(chosen.method)
   chosen
 }

@@ -117,7 +117,7 @@ test "a write that doesn't fit is refused, and changes nothing" {
 
 // Writes by a method that may not be the cheapest.
 fn FileSystem.write_by(edit self, method: Method, name: Str, offset: Int, bytes: [u8]) {
-  change = writing_at(name, @size(name), offset, bytes)
+  change = Outcome.of(writing_at(name, @size(name), offset, bytes))
   plan = writing.plan(@volume, change, method) else panic("{method} isn't safe")
   writing.carry_out(edit @volume, edit @drive, change, plan)
 }
@@ -164,7 +164,8 @@ test "an older journaled write doesn't override a redirected one, or the block's
 
 fn FileSystem.can_patch(self, name: Str, offset: Int, count: Int) -> Bool {
   bytes = pattern(count, 0)
-  writing.plan(@volume, writing_at(name, @size(name), offset, bytes), :patch) is not none
+  writing.plan(@volume, Outcome.of(writing_at(name, @size(name), offset, bytes)), :patch)
+    is not none
 }
 
 test "a patch is safe only within one sector of the file's present size" {

@@ -12,6 +12,8 @@ pub const block_size = sectors_per_block * sector_size
 // that lengthens a file supplies every new byte.
 pub data File { size: Int = 0, blocks: BlockMap, history: History }
 
+pub const blank_file = File { blocks: BlockMap(), history: History() }
+
 // Gives a file a new size, and puts the free blocks `fresh` in it from the block at `position`.
 pub data Update { name: Str, size: Int, position: Int = 0, fresh: List<Run> = [] }
 

@@ -1,4 +1,4 @@
-// Says what a write does to a file, and widens that into the whole sectors that a disk can take.
+// Says what a write does to its files, and widens that into the whole sectors that a disk can take.
 import ./device { sector_size }
 
 // Puts `zeros` zeros and then `bytes` at `start`.
@@ -7,7 +7,8 @@ pub data Piece { start: Int, zeros: Int = 0, bytes: [u8] = "" } where start >= 0
 pub fn Piece.end(self) -> Int { @start + @zeros + @bytes.size }
 
 // Writes the pieces, and leaves the file with `size` bytes. They supply every byte past `old_size`.
-pub data Edit { name: Str, old_size: Int, size: Int, pieces: List<Piece> }
+// A file that `is_new` starts empty, whichever file had its name before.
+pub data Edit { name: Str, is_new: Bool = false, old_size: Int, size: Int, pieces: List<Piece> }
   where every piece in pieces { piece.start < piece.end() <= size },
     every index in 1..pieces.size { pieces[index - 1].end() <= pieces[index].start }
 
@@ -44,6 +45,20 @@ pub fn Edit.gone(self) -> Int {
 fn Edit.pieces_in(self, start: Int, end: Int) -> [Piece] {
   rest = @pieces[@pieces.partition_point(piece => piece.end() <= start)..]
   rest[..rest.partition_point(piece => piece.start < end)]
+}
+
+// All that one write leaves changed. It removes files, then creates others, and then makes the
+// edits, which are in order of name.
+pub data Outcome { removed: List<Str> = [], created: List<Str> = [], edits: List<Edit> = [] }
+  where every change in edits { not change.does_nothing() },
+    every index in 1..edits.size { edits[index - 1].name < edits[index].name }
+
+pub fn Outcome.of(take change: Edit) -> Outcome {
+  Outcome { edits: if change.does_nothing() { [] } else { [change] } }
+}
+
+pub spec fn Outcome.names(self) -> List<Str> {
+  @removed + @created + @edits.map(change => change.name)
 }
 
 // The sectors of a file from `first` up to `end`.

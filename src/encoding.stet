@@ -194,6 +194,19 @@ pub fn record_size(update: Update, first: Int, sector_count: Int) -> Int {
     + sectors
 }
 
+pub spec fn size_of_naming(name: Str) -> Int {
+  claim result == change_bytes(:create(name)).size and result == change_bytes(:remove(name)).size
+
+  1 + name_bytes(name).size
+}
+
+// The size of the record that creates or removes a file.
+pub fn naming_size(name: Str) -> Int {
+  claim result == size_of_naming(name)
+
+  1 + number_size(name.size) + name.size
+}
+
 pub spec fn size_of_entry(record_sizes: [Int]) -> Int {
   if record_sizes.size == 1 { return record_sizes[0] }
   1 + record_sizes.sum(size => number_bytes(size).size + size)

@@ -26,26 +26,42 @@ fn random_edit(edit rng: random.Rng, name: Str, size: Int, bytes: [u8]) -> Edit 
   Edit { ..last, pieces: pieces + last.pieces }
 }
 
+fn seeks_for_seams(state: Volume, renewed: [Str]) -> Int {
+  [("a", 1), ("b", 3)].sum(((name, passes)) => {
+    if renewed.has(name) { 0 } else { passes * max(state.file(name).blocks.run_count() - 1, 0) }
+  })
+}
+
 test "each method's transfers cost just what was estimated, and so do its seams" (seed: u32) {
   var rng = random.new(seed), drive = Drive.new(MemoryDisk(1 << 20))
   var state = volume.format(edit drive, Options { journal_size: 64 << 10 })
   for name in ["a", "b"] { state.commit(edit drive, [Record { change: :create(name) }]) }
 
   for _ in 0..100 {
-    name = ["a", "b"][rng.below(2)]
-    size = state.file(name).size
     bytes = List.filled(1 + rng.below([40, 1000, 20_000][rng.below(3)]), u8(1))
-    change = random_edit(edit rng, name, size, bytes)
-    plan = writing.plan(state, change, Method.all[rng.below(3)]) else continue
-    read_once = try History.restore(1.0)
-    state.edit_history(name, (edit history) => { history = read_once })
-    expected = estimate(state, drive.meter, prices, change, plan)
+    var edits = List<Edit>(), renewed = List<Str>()
+    for name in [["a", "b"][..1], ["a", "b"][1..], ["a", "b"][..]][rng.below(3)] {
+      is_new = rng.below(10) == 0
+      if is_new { renewed.push(name) }
+      size = if is_new { 0 } else { state.file(name).size }
+      edits.push(Edit { ..random_edit(edit rng, name, size, bytes), is_new })
+    }
 
+    outcome = Outcome { removed: renewed, created: renewed, edits }
+    plan = writing.plan(state, outcome, Method.all[rng.below(3)]) else continue
+
+    // Each seam costs one seek in "a", three in "b" and none in a new file.
+    for (name, passes) in [("a", 1.0), ("b", 3.0)] {
+      reads = try History.restore(passes)
+      state.edit_history(name, (edit history) => { history = reads })
+    }
+
+    expected = estimate(state, drive.meter, prices, outcome, plan)
     spent = prices.of(drive.meter.traffic)
     generation = copy state.journal.generation
-    runs = max(state.file(name).blocks.run_count(), 1)
-    writing.carry_out(edit state, edit drive, change, plan)
-    expect expected.fragmentation == prices.seek * (state.file(name).blocks.run_count() - runs)
+    seeks = seeks_for_seams(state, renewed)
+    writing.carry_out(edit state, edit drive, outcome, plan)
+    expect expected.fragmentation == prices.seek * (seeks_for_seams(state, renewed) - seeks)
 
     // A checkpoint is charged to all of the entries that filled the journal, as work for later.
     if state.journal.generation == generation {
@@ -80,13 +96,14 @@ test "a journaled write's estimate has all of its own work, however full the jou
   for _ in 0..30 {
     bytes = List.filled(1 + rng.below([40, 1000, 15_000][rng.below(3)]), u8(1))
     change = writing_at("a", state.file("a").size, rng.below(15_000), bytes)
-    plan = writing.plan(state, change, :journal) else continue
-    expected = estimate(state, drive.meter, prices, change, plan)
+    outcome = Outcome.of(change)
+    plan = writing.plan(state, outcome, :journal) else continue
+    expected = estimate(state, drive.meter, prices, outcome, plan)
 
     spent = prices.of(drive.meter.traffic)
     generation = copy state.journal.generation
     var checkpoint = cost_of_checkpoint(state, drive, change), owed = cost_of_copying_home(state)
-    writing.carry_out(edit state, edit drive, change, plan)
+    writing.carry_out(edit state, edit drive, outcome, plan)
 
     // A checkpoint that makes room for the entry is the earlier entries' work, and finishes it.
     if state.journal.generation == generation { checkpoint = 0s } else { owed = 0s }

@@ -6,11 +6,12 @@ part volume_terms
 import crc
 import ./backlog { Backlog }
 import ./catalog {
-  Catalog, File, Update, block_of, home, homes_are_distinct, sectors_have_one_owner,
+  Catalog, File, Update, blank_file, block_of, home, homes_are_distinct, sectors_have_one_owner,
   sectors_per_block,
 }
 import ./device { Device, DeviceError, sector_of, sector_size }
 import ./drive { Drive, Transfer, latest }
+import ./edits { Edit }
 import ./encoding { Record }
 import ./errors { Error }
 import ./history { History }
@@ -189,6 +190,13 @@ pub fn Volume.file(self, name: Str) -> read File {
   require @catalog.files.has(name)
 
   @catalog.files[name]
+}
+
+// The file as an edit finds it.
+pub fn Volume.file_for(self, change: Edit) -> read File {
+  from self
+
+  if change.is_new { blank_file } else { @file(change.name) }
 }
 
 pub fn Volume.edit_history(edit self, name: Str, change: fn(edit History)) {

@@ -6,10 +6,10 @@ import ./catalog {
 import ./choice { Method }
 import ./device { Device, DeviceError, sector_size }
 import ./drive { Drive }
-import ./edits { Edit, Image, Span }
+import ./edits { Edit, Image, Outcome, Span }
 import ./encoding { Record }
 import ./journal
-import ./safety { is_safe }
+import ./safety { first_sector, is_safe }
 import ./space { Need, Run }
 import ./volume { Volume }
 
@@ -32,72 +32,88 @@ pub spec fn Plan.method(self) -> Method {
 
 // A patch is to the file's own sector, which isn't waiting to be copied home. The other methods
 // only take blocks that are free.
-pub spec fn Plan.is_harmless(self, state: Volume, change: Edit) -> Bool {
+pub spec fn Plan.is_harmless(self, state: Volume, outcome: Outcome) -> Bool {
   match self {
-    :patch(sector) => state.catalog.files.get(change.name) is some(file)
-      and sector == home(file.blocks.list, change.pieces[0].start / sector_size)
+    :patch(sector) => outcome.removed.is_empty()
+      and outcome.created.is_empty()
+      and outcome.edits is [change]
+      and state.catalog.files.get(change.name) is some(file)
+      and sector == first_sector(state, outcome)
       and change.size == file.size
       and state.catalog.gives(change.name, sector)
       and not state.backlog.holds(sector)
-    :journal(parts) | :redirect(parts) => are_harmless(parts, state, change)
+    :journal(parts) | :redirect(parts) => are_for(parts, outcome)
+      and every part in parts { state.catalog.space.has_all(part.update.fresh) }
   }
 }
 
-spec fn are_harmless(parts: [Part], state: Volume, change: Edit) -> Bool {
-  parts.size > 0 and every part in parts {
-    part.update.name == change.name
-      and part.update.size == change.size
-      and state.catalog.space.has_all(part.update.fresh)
-  }
+// Whether the parts update just the files that are edited, each to its new size.
+spec fn are_for(parts: [Part], outcome: Outcome) -> Bool {
+  (every part in parts {
+    any change in outcome.edits {
+      part.update.name == change.name and part.update.size == change.size
+    }
+  })
+    and every change in outcome.edits {
+      any part in parts { part.update.name == change.name }
+    }
 }
 
 // Returns none if the method isn't safe for this write.
-pub fn plan(state: Volume, change: Edit, method: Method) -> Plan? {
-  from change
-  proved require state.catalog.files.has(change.name)
-  claim if result is some(made) { made.method() == method and made.is_harmless(state, change) }
-  claim (result is not none) == is_safe(state, change, method)
+pub fn plan(state: Volume, outcome: Outcome, method: Method) -> Plan? {
+  from outcome
+  claim if result is some(made) { made.method() == method and made.is_harmless(state, outcome) }
+  claim (result is not none) == is_safe(state, outcome, method)
 
   match method {
-    :patch => :patch(try sector_to_patch(state, change))
-    :journal => :journal(try plan_journal(state, change))
-    :redirect => :redirect(try plan_redirect(state, change))
+    :patch => :patch(try sector_to_patch(state, outcome))
+    :journal => :journal(try plan_journal(state, outcome))
+    :redirect => :redirect(try plan_redirect(state, outcome))
   }
 }
 
 // A write can be patched if one sector is all that changes, which rules out a new size. The journal
 // mustn't have that sector, or its older bytes would later be copied over the patch.
-fn sector_to_patch(state: Volume, change: Edit) -> Int? {
-  file = state.file(change.name)
+fn sector_to_patch(state: Volume, outcome: Outcome) -> Int? {
+  if not outcome.removed.is_empty() or not outcome.created.is_empty() { return none }
+  [change] = outcome.edits else return none
   [span] = change.spans(sector_size) else return none
+  file = state.file_for(change)
   if span.count() != 1 or change.size != file.size { return none }
   sector = file.on_disk(span.first)
   if state.backlog.has(sector) { none } else { sector }
 }
 
 // A write can be journaled if its entry fits in an empty journal, and there are free blocks for
-// what it adds to the file.
-fn plan_journal(state: Volume, change: Edit) -> List<Part>? {
-  from change
+// what it adds to each file.
+fn plan_journal(state: Volume, outcome: Outcome) -> List<Part>? {
+  from outcome
 
-  file = state.file(change.name)
-  had = file.blocks.count
-  growth = max(change.size.ceil_div(block_size) - had, 0)
-  found = try state.catalog.space.find_each([need_at(file, had, growth)])
-  var parts = parts_of(change, sector_size)
-  parts[parts.size - 1].give(had, found[0])
-  entry_sectors = journal.sectors_for(entry_size(parts, has_sectors: true))
+  found = try state.catalog.space.find_each(outcome.edits.map(change => {
+    file = state.file_for(change)
+    had = file.blocks.count
+    need_at(file, had, max(change.size.ceil_div(block_size) - had, 0))
+  }))
+
+  var parts = List<Part>()
+  for index, fresh in take found {
+    change = outcome.edits[index]
+    parts.append(parts_of(change, sector_size))
+    parts[parts.size - 1].give(state.file_for(change).blocks.count, fresh)
+  }
+
+  entry_sectors = journal.sectors_for(entry_size(outcome, parts, has_sectors: true))
   if entry_sectors <= state.journal.capacity { parts } else { none }
 }
 
 // A write can be redirected if there are free blocks for all that it touches.
-fn plan_redirect(state: Volume, change: Edit) -> List<Part>? {
-  from change
+fn plan_redirect(state: Volume, outcome: Outcome) -> List<Part>? {
+  from outcome
 
-  var parts = parts_of(change, block_size)
+  var parts = outcome.edits.flat_map(change => parts_of(change, block_size))
   found = try state.catalog.space.find_each(parts.map(part => {
     count = part.span.count().ceil_div(sectors_per_block)
-    need_at(state.file(part.change.name), part.span.first / sectors_per_block, count)
+    need_at(state.file_for(part.change), part.span.first / sectors_per_block, count)
   }))
 
   for index, fresh in take found {
@@ -122,21 +138,25 @@ fn Part.give(edit self, position: Int, take fresh: List<Run>) {
   @update.fresh = fresh
 }
 
-// The size of the journal's entry that commits these parts.
-pub fn entry_size(parts: [Part], has_sectors: Bool) -> Int {
-  encoding.entry_size(parts.map(part => {
-    encoding.record_size(
-      part.update,
-      part.span.first,
-      if has_sectors { part.span.count() } else { 0 },
-    )
-  }))
+// The size of the journal's entry that commits a write with these parts.
+pub fn entry_size(outcome: Outcome, parts: [Part], has_sectors: Bool) -> Int {
+  var sizes = List<Int>()
+  for name in outcome.removed { sizes.push(encoding.naming_size(name)) }
+  for name in outcome.created { sizes.push(encoding.naming_size(name)) }
+  for part in parts {
+    count = if has_sectors { part.span.count() } else { 0 }
+    sizes.push(encoding.record_size(part.update, part.span.first, count))
+  }
+
+  encoding.entry_size(sizes)
 }
 
 // `sectors` has the bytes for each part, or is empty. The parts go last first, since it's a file's
 // last part that brings the blocks for its new size.
-fn records_for(parts: [Part], sectors: [List<u8>]) -> List<Record> {
+fn records_for(outcome: Outcome, parts: [Part], sectors: [List<u8>]) -> List<Record> {
   var records = List<Record>()
+  for name in outcome.removed { records.push(Record { change: :remove(name) }) }
+  for name in outcome.created { records.push(Record { change: :create(name) }) }
   for index, part in reverse parts {
     change = Change.update(part.update)
     records.push(
@@ -151,14 +171,29 @@ fn records_for(parts: [Part], sectors: [List<u8>]) -> List<Record> {
   records
 }
 
-pub fn carry_out<D: Device>(edit state: Volume, edit drive: Drive<D>, change: Edit, chosen: Plan) {
-  proved require state.is_ready(drive) and chosen.is_harmless(state, change)
+// Whether the files that the write names are there or not, and at the sizes, that it says.
+pub spec fn is_made(outcome: Outcome, state: Volume) -> Bool {
+  edited = outcome.edits.map(change => change.name)
+  (every change in outcome.edits { state.catalog.shape(change.name)?.size == change.size })
+    and (every name in outcome.created { edited.has(name) or state.catalog.shape(name)?.size == 0 })
+    and every name in outcome.removed {
+      edited.has(name) or outcome.created.has(name) or state.catalog.shape(name) is none
+    }
+}
+
+pub fn carry_out<D: Device>(
+  edit state: Volume,
+  edit drive: Drive<D>,
+  outcome: Outcome,
+  chosen: Plan,
+) {
+  proved require state.is_ready(drive) and chosen.is_harmless(state, outcome)
   claim if fails { fails DeviceError(_) }
   claim drive.has_failed or state.is_ready(drive)
   claim state.commits.count <= old state.commits.count + 1
   claim if succeeds {
-    state.keeps_others(drive.writes, old state, old drive.writes, [change.name])
-      and state.catalog.shape(change.name)?.size == change.size
+    state.keeps_others(drive.writes, old state, old drive.writes, outcome.names())
+      and is_made(outcome, state)
   }
 
   claim if succeeds and chosen is :patch(sector) {
@@ -168,9 +203,9 @@ pub fn carry_out<D: Device>(edit state: Volume, edit drive: Drive<D>, change: Ed
   }
 
   match chosen {
-    :patch(sector) => patch(edit state, edit drive, change, sector)
-    :journal(parts) => write_to_journal(edit state, edit drive, change, parts)
-    :redirect(parts) => redirect(edit state, edit drive, change, parts)
+    :patch(sector) => patch(edit state, edit drive, outcome.edits[0], sector)
+    :journal(parts) => write_to_journal(edit state, edit drive, outcome, parts)
+    :redirect(parts) => redirect(edit state, edit drive, outcome, parts)
   }
 }
 
@@ -192,16 +227,16 @@ fn patch<D: Device>(edit state: Volume, edit drive: Drive<D>, change: Edit, sect
 fn write_to_journal<D: Device>(
   edit state: Volume,
   edit drive: Drive<D>,
-  change: Edit,
+  outcome: Outcome,
   parts: [Part],
 ) {
-  proved require state.is_ready(drive) and are_harmless(parts, state, change)
+  proved require state.is_ready(drive) and are_for(parts, outcome)
   claim if fails { fails DeviceError(_) }
   claim drive.has_failed or state.is_ready(drive)
   claim state.commits.count <= old state.commits.count + 1
   claim if succeeds {
-    state.keeps_others(drive.writes, old state, old drive.writes, [change.name])
-      and state.catalog.shape(change.name)?.size == change.size
+    state.keeps_others(drive.writes, old state, old drive.writes, outcome.names())
+      and is_made(outcome, state)
   }
 
   var sectors = List<List<u8>>()
@@ -211,17 +246,18 @@ fn write_to_journal<D: Device>(
     sectors.push(bytes)
   }
 
-  state.commit_sectors(edit drive, records_for(parts, sectors))
+  state.commit_sectors(edit drive, records_for(outcome, parts, sectors))
 }
 
-fn redirect<D: Device>(edit state: Volume, edit drive: Drive<D>, change: Edit, parts: [Part]) {
-  proved require state.is_ready(drive) and are_harmless(parts, state, change)
+fn redirect<D: Device>(edit state: Volume, edit drive: Drive<D>, outcome: Outcome, parts: [Part]) {
+  proved require state.is_ready(drive) and are_for(parts, outcome)
+  proved require every part in parts { state.catalog.space.has_all(part.update.fresh) }
   claim if fails { fails DeviceError(_) }
   claim drive.has_failed or state.is_ready(drive)
   claim state.commits.count <= old state.commits.count + 1
   claim if succeeds {
-    state.keeps_others(drive.writes, old state, old drive.writes, [change.name])
-      and state.catalog.shape(change.name)?.size == change.size
+    state.keeps_others(drive.writes, old state, old drive.writes, outcome.names())
+      and is_made(outcome, state)
   }
 
   proof sectors_have_one_owner(state.catalog)
@@ -232,7 +268,22 @@ fn redirect<D: Device>(edit state: Volume, edit drive: Drive<D>, change: Edit, p
 
   // The blocks have to be on the disk before anything there refers to them.
   drive.flush()
-  state.commit(edit drive, records_for(parts, []))
+  state.commit(edit drive, records_for(outcome, parts, []))
+}
+
+// Makes a write that has no edits, and so needs no method.
+pub fn create_and_remove<D: Device>(edit state: Volume, edit drive: Drive<D>, outcome: Outcome) {
+  proved require state.is_ready(drive) and outcome.edits.is_empty()
+  claim if fails { fails DeviceError(_) }
+  claim drive.has_failed or state.is_ready(drive)
+  claim state.commits.count <= old state.commits.count + 1
+  claim if succeeds {
+    state.keeps_others(drive.writes, old state, old drive.writes, outcome.names())
+      and is_made(outcome, state)
+  }
+
+  records = records_for(outcome, [], [])
+  if not records.is_empty() { state.commit(edit drive, records) }
 }
 
 fn write_part<D: Device>(state: Volume, edit drive: Drive<D>, part: Part, image: Image) {
@@ -256,7 +307,7 @@ fn read_image<D: Device>(state: Volume, edit drive: Drive<D>, change: Edit, span
     and drive.writes == old drive.writes
     and if fails { fails DeviceError(_) }
 
-  file = state.file(change.name)
+  file = state.file_for(change)
   Image.new(
     change,
     span,

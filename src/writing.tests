@@ -38,8 +38,9 @@ fn Machine.run(edit self, action: Action, method: Method, seed: Int) -> Bool {
 }
 
 fn Machine.make(edit self, change: Edit, method: Method) -> Bool {
-  chosen = plan(@state, change, method) else return false
-  carry_out(edit @state, edit @drive, change, chosen)
+  outcome = Outcome.of(change)
+  chosen = plan(@state, outcome, method) else return false
+  carry_out(edit @state, edit @drive, outcome, chosen)
   true
 }
 

@@ -5,6 +5,7 @@
 pub module
 
 import ./src/backlog
+import ./src/batch { outcome_of }
 import ./src/catalog
 import ./src/choice
 import ./src/cost
@@ -41,6 +42,7 @@ pub type Price = cost.Price
 pub trait Device = device.Device
 pub type DeviceError = device.DeviceError
 pub type MemoryDisk = memory_disk.MemoryDisk
+pub type Batch = batch.Batch
 pub type Error = errors.Error
 pub type Options = layout.Options
 pub type Prices = cost.Prices
@@ -81,10 +83,10 @@ pub unique type FileSystem<D: Device> {
   claim every method except [recover] { @volume.commits.count <= old @volume.commits.count + 1 }
 
   // Only a write changes the report's counts of writes. In particular, `recover` doesn't.
-  claim every method except [write, replace, resize, make] { @writes == old @writes }
+  claim every method except [write, replace, resize, submit, make] { @writes == old @writes }
 
   // Only a write or a recovery changes which patches are remembered. A checkpoint doesn't.
-  claim every method except [write, replace, resize, make, recover] {
+  claim every method except [write, replace, resize, submit, make, recover] {
     @volume.patches.list() == (old @volume).patches.list()
   }
 
@@ -219,6 +221,17 @@ pub fn FileSystem.resize(edit self, name: Str, size: Size) -> ignorable Choice?
   @make(Outcome.of(resizing(name, @size(name), size)))
 }
 
+// Makes all of a batch's steps, in order, as one atomic write. It fails as the first step to be
+// refused for a name or for the number of files would, and after that, with `:full` if no method is
+// safe for the whole batch. It returns none if that leaves no byte written and no size changed.
+pub fn FileSystem.submit(edit self, steps: Batch) -> ignorable Choice? fails Error | DeviceError {
+  claim if succeeds and result is some(chosen) { chosen.is_cheapest_safe() }
+  claim @writes.follows(old @writes, if succeeds { result } else { none })
+
+  @drive.check_working()
+  @make(outcome_of(steps, @volume.catalog))
+}
+
 // Copies the journaled writes home and saves the reading histories. That also happens whenever the
 // journal fills, and at a mount.
 pub fn FileSystem.checkpoint(edit self) fails Error | DeviceError {
@@ -236,6 +249,7 @@ pub fn FileSystem.report(self) -> Report {
 }
 
 fn FileSystem.make(edit self, outcome: Outcome) -> Choice? fails Error | DeviceError {
+  proved require not @drive.has_failed
   claim if succeeds and result is some(chosen) { chosen.is_cheapest_safe() }
   claim @writes.follows(old @writes, if succeeds { result } else { none })
 
@@ -269,7 +283,6 @@ fn FileSystem.make(edit self, outcome: Outcome) -> Choice? fails Error | DeviceE
     @volume.patches.list() == recent.list()
   }
 
-  @drive.check_working()
   if outcome.edits.is_empty() {
     writing.create_and_remove(edit @volume, edit @drive, outcome)
     return none

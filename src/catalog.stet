@@ -176,9 +176,14 @@ pub fn Catalog.history(edit self, name: Str) -> edit History {
 }
 
 pub fn Catalog.check_can_create(self, name: Str) fails Error {
+  @check_can_add(name, @files.has(name), @files.size)
+}
+
+// The same check, for the files that there would be partway through a batch.
+pub fn Catalog.check_can_add(self, name: Str, is_taken: Bool, file_count: Int) fails Error {
   if not 1 <= name.size <= max_name_size { fail :bad_name }
-  if @files.has(name) { fail :exists }
-  if @files.size >= @max_files { fail :too_many_files }
+  if is_taken { fail :exists }
+  if file_count >= @max_files { fail :too_many_files }
 }
 
 // Makes a change, whether it's new or was read from the disk, and returns the blocks that it freed.

@@ -118,3 +118,159 @@ test "a batch needs space for what it leaves, and can't use the blocks that it f
   expect mounted.names() == ["b", "c", "rest"] and mounted.read("c") == pattern(150 * block_size, 7)
   expect mounted.read("b") == pattern(100 * block_size, 1)
 }
+
+const database_size = 32 << 20
+
+fn database() -> Simulated {
+  var files = overwrite.format(MemoryDisk(256 << 20), hard_disk)
+  files.create("db")
+  files.replace("db", List.filled(database_size, u8(1)))
+  files.checkpoint()
+  _ = files.read("db")
+  files
+}
+
+fn editing(offsets: [Int]) -> Batch {
+  batch_of((edit batch) => for offset in offsets { batch.write("db", offset, pattern(40, offset)) })
+}
+
+const payment: List<Int> = [102_400, 10_240_000, 30_720_000]
+
+test "a payment is journaled with one flush, and a thousand cost a third of their edits" {
+  var files = database(), lone = database()
+  before = files.report()
+  chosen = try files.submit(editing(payment))
+  expect chosen.method == :journal and chosen.estimates.patch is none
+  expect 60ms <= (try chosen.estimates.journal).total() <= 60.1ms
+  expect chosen.estimates.redirect?.fragmentation == 48ms
+  expect files.report().traffic.flushes == before.traffic.flushes + 1
+
+  for _ in 1..1000 { files.submit(editing(payment)) }
+  files.checkpoint()
+  expect count_of(files.report().writes) == count_of(before.writes) + 1000
+  expect files.report().cost - before.cost < 4.2s
+
+  for _ in 0..1000 {
+    for offset in payment { lone.write("db", offset, pattern(40, offset)) }
+  }
+
+  lone.checkpoint()
+  expect 12.15s < lone.report().cost - before.cost < 12.25s
+}
+
+test "a batch is patched only if it leaves one sector changed, and is remembered as one patch" {
+  var files = database()
+  expect files.submit(editing([102_400, 102_500]))?.method == :patch
+  expect files.write("db", 102_400, pattern(40, 1))?.estimates.patch?.later == 8ms
+  expect files.read("db", 102_500, 40) == pattern(40, 102_500)
+  expect (try files.submit(editing([102_400, 102_912]))).estimates.patch is none
+
+  var with_file = editing([204_800])
+  with_file.create("empty")
+  expect (try files.submit(with_file)).estimates.patch is none
+
+  // What's undone by a later step doesn't count.
+  var undone = editing([307_200, database_size + 9000])
+  undone.resize("db", database_size)
+  undone.create("brief")
+  undone.remove("brief")
+  expect files.submit(undone)?.method == :patch
+
+  // An empty file that's removed and created again is still a new one.
+  var renewed = editing([409_600])
+  renewed.remove("empty")
+  renewed.create("empty")
+  expect (try files.submit(renewed)).estimates.patch is none
+}
+
+test "a batch's journaled bytes don't override a file's next life, or its blocks' next owner" {
+  var files = database(), again = Batch()
+  files.submit(editing(payment))
+  expect (try files.write("db", 102_400, pattern(40, 1))).estimates.patch is none
+
+  other = List.filled(database_size, u8(2))
+  again.remove("db")
+  again.create("db")
+  again.replace("db", other)
+  files.submit(again)
+  rest = List.filled(files.free_space(), u8(3))
+  files.create("rest")
+  files.replace("rest", rest)
+  var mounted = after_power_cut(files)
+  expect mounted.read("db") == other and mounted.read("rest") == rest
+}
+
+test "100,000 edits are redirected as one write" {
+  var files = database(), batch = Batch(), expected = List.filled(database_size, u8(1))
+  for n in reverse 0..100_000 {
+    row = [u8(n % 251); 40]
+    batch.write("db", 320 * n, row)
+    expected[320 * n..320 * n + 40].copy_from(row)
+  }
+
+  before = files.report().writes
+  files.submit(batch)
+  expect files.report().writes == Tally { ..before, redirected: before.redirected + 1 }
+  var mounted = after_power_cut(files)
+  expect mounted.read("db") == expected
+}
+
+test "1,000 new files are redirected side by side" {
+  var files = overwrite.format(MemoryDisk(256 << 20), hard_disk), batch = Batch()
+  var lone = overwrite.format(MemoryDisk(256 << 20), hard_disk)
+  before = files.report().cost
+  for n in 0..1000 {
+    bytes = pattern(8192, n)
+    batch.create("sheet {n}")
+    batch.replace("sheet {n}", bytes)
+    lone.create("sheet {n}")
+    lone.replace("sheet {n}", bytes)
+  }
+
+  expect files.submit(batch)?.method == :redirect and files.report().cost - before < 0.2s
+  expect 8.25s < lone.report().cost < 8.35s  // This includes the format's 64 ms.
+  var mounted = after_power_cut(files)
+  expect mounted.names().size == 1000
+  for n in 0..1000 { expect mounted.read("sheet {n}") == pattern(8192, n) }
+}
+
+// Says what two seams in the file are expected to cost, which is 16 ms for each pass over it.
+fn cost_of_two_seams(edit files: Simulated, name: Str) -> Duration? {
+  files.write(name, 5000, "x")?.estimates.redirect?.fragmentation
+}
+
+test "a history fades once, by the old bytes that are gone, and a new file has none" {
+  var files = overwrite.format(MemoryDisk(16 << 20), hard_disk), batch = Batch()
+  whole = pattern(1 << 20, 1)
+  for name in ["replaced", "edited", "renewed"] {
+    files.create(name)
+    files.replace(name, whole)
+    _ = files.read(name)
+  }
+
+  for _ in 0..3 {
+    batch.replace("replaced", whole)
+    batch.write("edited", 1 << 19, whole[..1 << 19])
+  }
+
+  batch.remove("renewed")
+  batch.create("renewed")
+  batch.replace("renewed", whole)
+  files.submit(batch)
+  expect cost_of_two_seams(edit files, "replaced") == 8ms
+  expect cost_of_two_seams(edit files, "edited") == 12ms
+  expect cost_of_two_seams(edit files, "renewed") == 0s
+}
+
+test "a batch that leaves nothing changed doesn't touch the disk" {
+  var files = overwrite.format(MemoryDisk(1 << 20), hard_disk), batch = Batch()
+  files.create("a")
+  files.replace("a", "kept")
+  before = files.report()
+  batch.write("a", 1 << 56, "far")
+  batch.resize("a", 4)
+  batch.create("b")
+  batch.replace("b", "gone")
+  batch.remove("b")
+  expect files.submit(batch) is none and files.report() == before
+}

@@ -49,32 +49,62 @@ pub fn after(files: Files, action: Action, seed: Int) -> Files? {
   next
 }
 
-// A write of the bytes from `start` up to `end`, including any gap that it fills with zeros.
-pub data Write { name: Text, start: Int, end: Int, old_size: Int, size: Int }
-
-// Returns none if the action isn't a write to a file that exists, or has nothing to write.
-pub fn write_of(files: Files, action: Action) -> Write? {
-  (:write(file, _, _) | :replace(file, _) | :resize(file, _)) = action else return none
-  old_size = (try files.get(file.name)).size
-  size = (try after(files, action, 0))[file.name].size
-  (start, end) = match action {
-    :write(_, offset, count) => if count > 0 {
-      (min(offset, old_size), offset + count)
-    } else {
-      (0, 0)
-    }
-    :replace(_, _) => (0, size)
-    else => (min(old_size, size), size)
-  }
-
-  if start == end and size == old_size { return none }
-  Write { name: file.name, start, end, old_size, size }
+// Returns the files after all of a batch's actions, or none if any is refused.
+pub fn after_all(files: Files, actions: [Action], seed: Int) -> Files? {
+  var next = files
+  for index, action in actions { next = try after(next, action, seed + index) }
+  next
 }
 
-// The numbers of the sectors or blocks that it has any bytes in.
-fn Write.touched(self, unit: Int) -> List<Int> {
-  if @start == @end { return [] }
-  List.filled_by((@end - 1) / unit - @start / unit + 1, index => @start / unit + index)
+// What some actions leave of a file. It has a flag for each byte, which says if that was written.
+data Trace { is_new: Bool, old_size: Int, written: List<Bool> }
+
+// What one action or a batch leaves. `traces` has each file that's there afterward.
+pub data Write { has_removed: Bool, traces: Map<Text, Trace> }
+
+// Returns none if an action is refused, or they leave no byte written and no size changed.
+pub fn write_of(files: Files, actions: [Action]) -> Write? {
+  _ = try after_all(files, actions, 0)
+  var traces = Map<Text, Trace>()
+  for name, bytes in files {
+    written = List.filled(bytes.size, false)
+    traces[name] = Trace { is_new: false, old_size: bytes.size, written }
+  }
+
+  for action in actions {
+    match action {
+      :create(file) => traces[file.name] = Trace { is_new: true, old_size: 0, written: [] }
+      :remove(file) => _ = traces.swap_remove(file.name)
+      :write(file, offset, count) => if count > 0 {
+        traces[file.name].written.grow_to(offset + count, true)
+        traces[file.name].written[offset..offset + count].fill(true)
+      }
+      :replace(file, size) => traces[file.name].written = List.filled(size, true)
+      :resize(file, size) => {
+        traces[file.name].written.truncate(size)
+        traces[file.name].written.grow_to(size, true)
+      }
+      :checkpoint => {}
+    }
+  }
+
+  if traces.all((_, it) => it.written.size == it.old_size and not it.written.has(true)) {
+    return none
+  }
+
+  Write { has_removed: files.any((name, _) => not traces.has(name)), traces }
+}
+
+// The sectors or blocks that it has any bytes in, each with its file.
+fn Write.touched(self, unit: Int) -> List<(Text, Int)> {
+  var found = List<(Text, Int)>()
+  for name, it in @traces {
+    for number, flags in it.written.chunks(unit).list() {
+      if flags.has(true) { found.push((name, number)) }
+    }
+  }
+
+  found
 }
 
 // What README.md's table of safe methods depends on. `journaled` has each file's sectors that the
@@ -85,11 +115,13 @@ pub data Safe { patch: Bool, journal: Bool, redirect: Bool }
 
 pub fn Room.safe_for(self, write: Write) -> Safe {
   sectors = write.touched(512)
-  growth = write.size.ceil_div(4096) - write.old_size.ceil_div(4096)
+  traces = write.traces.values()
+  growth = traces.sum(it => max(it.written.size.ceil_div(4096) - it.old_size.ceil_div(4096), 0))
   Safe {
-    patch: write.size == write.old_size
+    patch: not write.has_removed
+      and traces.all(it => not it.is_new and it.written.size == it.old_size)
       and sectors.size == 1
-      and not @journaled.has((write.name, sectors[0])),
+      and not @journaled.has(sectors[0]),
 
     // With these short names and writes, all that an entry adds to its sectors fits in one more.
     journal: sectors.size + 1 <= @journal_sectors and growth <= @free_blocks,
@@ -97,13 +129,18 @@ pub fn Room.safe_for(self, write: Write) -> Safe {
   }
 }
 
-pub fn Room.note_journaled(edit self, write: Write) {
-  for sector in write.touched(512) { @journaled.add((write.name, sector)) }
-}
+pub fn Room.note_journaled(edit self, write: Write) { @journaled.extend(write.touched(512)) }
 
 pub fn Room.note_redirected(edit self, write: Write) {
   blocks = write.touched(4096)
-  @journaled.retain(((name, sector)) => name != write.name or not blocks.has(sector / 8))
+  @journaled.retain(((name, sector)) => not blocks.has((name, sector / 8)))
+}
+
+// Drops the sectors of files that were removed, even if others now have their names.
+pub fn Room.note_removed(edit self, actions: [Action]) {
+  for action in actions {
+    if action is :remove(file) { @journaled.retain(((name, _)) => name != file.name) }
+  }
 }
 
 // Drops the sectors of blocks that were cut off or removed.

@@ -1,10 +1,10 @@
 // Long random workloads, through the calls that a user has.
 import overwrite {
-  Choice, Device, DeviceError, Error, FileSystem, MemoryDisk, Options, Prices, Tally, Traffic,
-  hard_disk,
+  Batch, Choice, Device, DeviceError, Error, FileSystem, MemoryDisk, Options, Prices, Tally,
+  Traffic, hard_disk,
 }
 import random
-import ../src/model { Action, Files, Name, Room, Safe, after, pattern, write_of }
+import ../src/model { Action, Files, Name, Room, Safe, after, after_all, pattern, write_of }
 
 // Counts what really reaches the disk, with none of the file system's code.
 type Spy { disk: MemoryDisk, seen: Traffic = Traffic {}, head: Int = -1 }
@@ -61,6 +61,57 @@ fn run<D: Device>(edit system: FileSystem<D>, action: Action, seed: Int) -> Choi
   none
 }
 
+// It's an action that's made alone, or else the steps of a batch.
+data Call { actions: List<Action>, is_batch: Bool }
+
+// Few of a batch's steps are refused, or hardly any batch would be made.
+fn random_call(edit rng: random.Rng, files: Files, has_batches: Bool) -> Call {
+  if not has_batches or rng.below(3) == 0 {
+    return Call { actions: [random_action(edit rng)], is_batch: false }
+  }
+
+  var actions = List<Action>(), next = files
+  for _ in 0..rng.below(8) {
+    action = if rng.below(8) == 0 {
+      Action.remove(Name.all[rng.below(3)])
+    } else {
+      random_action(edit rng)
+    }
+
+    later = after(next, action, 0)
+    if action is :checkpoint or (later is none and rng.below(20) > 0) { continue }
+    actions.push(action)
+    next = later else next
+  }
+
+  Call { actions, is_batch: true }
+}
+
+fn Call.make<D: Device>(self, edit system: FileSystem<D>, seed: Int) -> Choice? {
+  if not @is_batch { return run(edit system, @actions[0], seed) }
+  var batch = Batch()
+  for index, action in @actions {
+    match action {
+      :create(file) => batch.create(file.name)
+      :remove(file) => batch.remove(file.name)
+      :write(file, offset, count) => batch.write(file.name, offset, pattern(count, seed + index))
+      :replace(file, size) => batch.replace(file.name, pattern(size, seed + index))
+      :resize(file, size) => batch.resize(file.name, size)
+      :checkpoint => panic("a checkpoint isn't a step")
+    }
+  }
+
+  system.submit(batch)
+}
+
+fn first_refused(files: Files, actions: [Action]) -> Action? {
+  for index, action in actions {
+    if after_all(files, actions[..index + 1], 0) is none { return action }
+  }
+
+  none
+}
+
 fn contents<D: Device>(edit system: FileSystem<D>) -> Files {
   var files = Files()
   for name in system.names() { files[name] = system.read(name) }
@@ -89,13 +140,14 @@ fn run_until_failure(
   edit system: FileSystem<Spy>,
   edit rng: random.Rng,
   empty: Room,
+  has_batches: Bool,
 ) -> [Files; 2] {
   var files = contents(edit system), tally = Tally {}, room = copy empty
   for _ in 0..60 {
-    action = random_action(edit rng)
+    call = random_call(edit rng, files, has_batches)
     seed = rng.below(255)
-    wanted = after(files, action, seed)
-    write = write_of(files, action)
+    wanted = after_all(files, call.actions, seed)
+    write = write_of(files, call.actions)
 
     // No block has leaked, or belongs to two files.
     room.free_blocks = empty.free_blocks - files.values().sum(bytes => bytes.size.ceil_div(4096))
@@ -103,11 +155,11 @@ fn run_until_failure(
 
     safe = write.map(it => room.safe_for(it))
     before = system.report()
-    made = run(edit system, action, seed) catch error {
+    made = call.make(edit system, seed) catch error {
       match error {
         DeviceError(_) => return [files, wanted else panic("a bad call reached the disk")]
         Error(reason) => {
-          if wanted is none {
+          if first_refused(files, call.actions) is some(action) {
             expect reason == if action is :create(_) { :exists } else { :missing }
           } else {
             expect reason == :full
@@ -126,6 +178,7 @@ fn run_until_failure(
     // A change flushes once, or twice if it's redirected. Any more than that were a checkpoint's.
     flushes = system.report().traffic.flushes - before.traffic.flushes
     if flushes > 1 + Int(made?.method == :redirect) { room.journaled.clear() }
+    room.note_removed(call.actions)
     room.keep_within(files)
 
     if made is some(chosen) and write is some(done) {
@@ -145,6 +198,7 @@ fn run_until_failure(
 }
 
 test "through any prices, failures and crashes, the files match a plain model" (seed: u32) {
+  has_batches = each(false, true)
   var rng = random.new(seed)
   prices = Prices {
     seek: rng.below(9) * 1ms,
@@ -165,7 +219,7 @@ test "through any prices, failures and crashes, the files match a plain model" (
     disk.fail_after(50 + rng.below(800))
     var system = overwrite.mount(Spy { disk }, prices)
     expect allowed.has(contents(edit system))
-    allowed = run_until_failure(edit system, edit rng, empty)
+    allowed = run_until_failure(edit system, edit rng, empty, has_batches)
     report = system.report()
     spy = system.into_disk()
     expect report.traffic == spy.seen
@@ -221,6 +275,7 @@ fn until_it_works<T: Owned>(work: fn() -> T fails Error | DeviceError) -> T {
 }
 
 test "a file system carries on through failed reads, writes, flushes and recoveries" (seed: u32) {
+  has_batches = each(false, true)
   var rng = random.new(seed), files = Files()
   options = Options { max_files: 3, journal_size: 512 * rng.below(40) }
   disk = overwrite.format(MemoryDisk(256 << 10), hard_disk, options).into_disk()
@@ -229,10 +284,10 @@ test "a file system carries on through failed reads, writes, flushes and recover
   )
 
   for step in 0..200 {
-    action = random_action(edit rng)
-    wanted = after(files, action, step) else continue
+    call = random_call(edit rng, files, has_batches)
+    wanted = after_all(files, call.actions, step) else continue
     var allowed = [wanted, wanted]
-    _ = run(edit system, action, step) catch DeviceError(error) {
+    _ = call.make(edit system, step) catch DeviceError(error) {
       // A failed read changes nothing, and needs no recovery.
       if error.reason == "read" {
         allowed = [files, files]
@@ -250,4 +305,51 @@ test "a file system carries on through failed reads, writes, flushes and recover
   crashed.cut_power(_ => false)
   var mounted = overwrite.mount(crashed, hard_disk)
   expect contents(edit mounted) == files
+}
+
+fn random_system(edit rng: random.Rng) -> FileSystem<MemoryDisk> {
+  prices = Prices { seek: rng.below(9) * 1ms, mebibyte: rng.below(4) * 500ms, flush: 4ms }
+  options = Options { max_files: 2 + rng.below(2), journal_size: 512 * rng.below(40) }
+  overwrite.format(MemoryDisk((72 + rng.below(100)) << 10), prices, options)
+}
+
+fn answer_to(edit system: FileSystem<MemoryDisk>, call: Call, seed: Int) -> (Choice?, Error?) {
+  (call.make(edit system, seed), none) catch Error(reason) { (none, reason) }
+}
+
+test "a batch of one step has that step's result, estimates and traffic" (seed: u32) {
+  var rng = random.new(seed), twin = random.new(seed)
+  var lone = random_system(edit rng), batched = random_system(edit twin)
+  for step in 0..200 {
+    action = random_action(edit rng)
+    expect answer_to(edit lone, Call { actions: [action], is_batch: false }, step) == answer_to(
+      edit batched,
+      Call { actions: [action], is_batch: action is not :checkpoint },
+      step,
+    )
+    expect lone.report() == batched.report()
+    if rng.below(10) == 0 { expect contents(edit lone) == contents(edit batched) }
+  }
+}
+
+test "batches that leave the same bytes written are judged alike, whatever their order" (
+  seed: u32,
+) {
+  var rng = random.new(seed), twin = random.new(seed)
+  var one = random_system(edit rng), other = random_system(edit twin)
+  for step in 0..30 {
+    var actions = List<Action>()
+    for name in [Name.a, :b] {
+      if step == 0 { actions.push(:create(name)) }
+      for _ in 0..3 {
+        actions.push(:write(name, rng.below(20_000), rng.below(700)))
+      }
+    }
+
+    // This repeats each write, and in the opposite order.
+    again = actions + actions.filter(action => action is not :create(_)).reversed()
+    expect answer_to(edit one, Call { actions, is_batch: true }, step)
+      == answer_to(edit other, Call { actions: again, is_batch: true }, step)
+    expect one.report() == other.report()
+  }
 }

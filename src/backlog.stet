@@ -40,8 +40,15 @@ pub fn Backlog.has(self, sector: Int) -> Bool {
   @slots.has(sector)
 }
 
+// Most ranges are short, so walking to the end of one is quicker than searching for it.
 pub fn Backlog.count_in(self, first: Int, count: Int) -> Int {
-  @slots.iter().at_least(first).less_than(first + count).count()
+  var held = 0
+  for entry in @slots.iter().at_least(first) {
+    if entry.key >= first + count { break }
+    held += 1
+  }
+
+  held
 }
 
 // Newer bytes replace older ones.
@@ -159,7 +166,9 @@ pub fn Backlog.put_in_file(edit self, file: File, first: Int, sectors: [u8]) {
 // Reads the newest contents of sectors, and spares the disk if they're all here.
 pub fn Backlog.read<D: Device>(self, edit drive: Drive<D>, first: Int, edit into: [u8]) {
   count = into.size / sector_size
-  if @count_in(first, count) < count { drive.read(first, edit into) }
+  held = @count_in(first, count)
+  if held < count { drive.read(first, edit into) }
+  if held == 0 { return }
   for entry in @slots.iter().at_least(first).less_than(first + count) {
     at = (entry.key - first) * sector_size
     into[at..at + sector_size].copy_from(@bytes[entry.value..entry.value + sector_size])

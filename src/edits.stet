@@ -57,6 +57,8 @@ pub fn Outcome.of(take change: Edit) -> Outcome {
   Outcome { edits: if change.does_nothing() { [] } else { [change] } }
 }
 
+pub fn Outcome.changes_names(self) -> Bool { not @removed.is_empty() or not @created.is_empty() }
+
 pub spec fn Outcome.names(self) -> List<Str> {
   @removed + @created + @edits.map(change => change.name)
 }
@@ -71,13 +73,19 @@ pub fn covering(start: Int, end: Int) -> Span {
   Span { first, end: if start < end { end.ceil_div(sector_size) } else { first } }
 }
 
+// The sectors from the first piece to the last.
+pub fn Edit.bounds(self) -> Span {
+  if @pieces.is_empty() { return Span { first: 0, end: 0 } }
+  covering(@pieces[0].start, @pieces[@pieces.size - 1].end())
+}
+
 // The separate stretches of sectors to write, if the file is only written in units of this many
 // bytes. Those past the file's end are left out. An edit with no pieces has one empty span.
 pub fn Edit.spans(self, unit: Int) -> List<Span> {
-  if @pieces.is_empty() { return [Span { first: 0, end: 0 }] }
-  var spans = List<Span>()
-  for piece in @pieces {
-    span = covering(piece.start - piece.start % unit, min(piece.end().round_up(unit), @size))
+  if @pieces.is_empty() { return [@bounds()] }
+  var spans: List<Span> = [@span_of(@pieces[0], unit)]
+  for piece in @pieces[1..] {
+    span = @span_of(piece, unit)
     if edit spans.last() is some(last) and span.first <= last.end {
       last.end = span.end
     } else {
@@ -88,30 +96,42 @@ pub fn Edit.spans(self, unit: Int) -> List<Span> {
   spans
 }
 
+fn Edit.span_of(self, piece: Piece, unit: Int) -> Span {
+  covering(piece.start - piece.start % unit, min(piece.end().round_up(unit), @size))
+}
+
 // Up to this many sectors are read in one go, since that costs less than a seek between their ends.
 const short_span = 8
 
 // The sectors that have to be read before `span` is written, since the edit keeps some of their
 // bytes.
-pub fn Edit.edges(self, span: Span) -> List<Span> {
-  var edges = List<Span>(), at = span.first * sector_size
+pub fn Edit.edges(self, span: Span) -> Edges {
+  at = span.first * sector_size
   end = min(span.end * sector_size, @size)
-  for piece in @pieces_in(at, end) {
-    add_edge(edit edges, covering(at, piece.start))
-    at = piece.end()
-  }
-
-  add_edge(edit edges, covering(at, end))
-  edges
+  Edges { pieces: @pieces_in(at, end), at, end }
 }
 
-fn add_edge(edit edges: List<Span>, edge: Span) {
-  if edge.count() == 0 { return }
-  if edit edges.last() is some(last)
-      and (edge.first < last.end or edge.end - last.first <= short_span) {
-    last.end = edge.end
-  } else {
-    edges.push(edge)
+// The bytes from `at` up to `end` are kept, apart from those in `pieces`.
+pub type Edges { pieces: [Piece], at: Int, end: Int }
+
+pub Edges is Iterator {
+  fn next(edit self) -> Span? {
+    var edge: Span? = none
+    while @at < @end {
+      kept = covering(@at, @pieces.first()?.start else @end)
+      if kept.count() > 0 {
+        if edge is some(last) and kept.first >= last.end and kept.end - last.first > short_span {
+          break
+        }
+
+        edge = Span { first: edge?.first else kept.first, end: kept.end }
+      }
+
+      @at = @pieces.first()?.end() else @end
+      @pieces = @pieces[min(1, @pieces.size)..]
+    }
+
+    edge
   }
 }
 

@@ -5,7 +5,7 @@ fn span(first: Int, end: Int) -> Span { Span { first, end } }
 fn sectors_read(start: Int, count: Int, size: Int, unit: Int) -> List<Span> {
   bytes = List.filled(count, u8(1))
   change = writing_at("a", size, start, bytes)
-  change.edges(change.spans(unit)[0])
+  change.edges(change.spans(unit)[0]).list()
 }
 
 test sectors_read {
@@ -62,9 +62,9 @@ test "pieces share a span unless an untouched sector or block lies between them"
 }
 
 test "no sector is read twice, and none that adjoining pieces fill" {
-  expect zeroing([(0, 100), (100, 412)], 9000).edges(span(0, 1)) == []
+  expect zeroing([(0, 100), (100, 412)], 9000).edges(span(0, 1)).list() == []
   rows = List.filled_by(20, row => (320 * row, 40))
-  expect zeroing(rows, 9000).edges(span(0, 12)) == [span(0, 10), span(10, 12)]
+  expect zeroing(rows, 9000).edges(span(0, 12)).list() == [span(0, 10), span(10, 12)]
 }
 
 test "an image has every piece, and the old bytes between them" (seed: u32) {

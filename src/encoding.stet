@@ -117,7 +117,9 @@ fn Record.encode(self) -> List<u8> {
   require @first == 0 or not @sectors.is_empty()
   claim can_encode_record(self) and result == record_bytes(self)
 
+  // This is room for most changes, so that the body seldom has to grow.
   var body = List<u8>()
+  body.reserve(64 + @sectors.size)
   put_change(edit body, @change)
   if not @sectors.is_empty() {
     put_number(edit body, @first)

@@ -1,9 +1,8 @@
 // Works out what a plan would cost, by rehearsing its transfers on a meter.
 import ./backlog { Backlog }
-import ./catalog { Extent, block_size }
+import ./catalog { Extent, block_size, sectors_per_block }
 import ./choice { Estimate }
 import ./cost { Meter, Prices, Traffic, scaled }
-import ./device { sector_size }
 import ./edits { Edit, Outcome, Span }
 import ./journal
 import ./volume { Volume }
@@ -35,7 +34,7 @@ pub fn estimate(
 // as a seek that a later edit would be spared if the sector were waiting in memory.
 fn Rehearsal.patch(edit self, sector: Int) -> Estimate {
   change = @outcome.edits[0]
-  @read_edges(change, change.spans(sector_size)[0])
+  @read_edges(change, change.bounds())
   @meter.write(sector, 1)
   @meter.flush()
   Estimate {
@@ -80,15 +79,20 @@ fn Rehearsal.redirect(edit self, parts: [Part]) -> Estimate {
 
 // An untouched block lies between any two parts that move a file's blocks, so their seams add up.
 fn Rehearsal.fragmentation(self, parts: [Part]) -> Duration {
-  var cost = 0s
-  for in_file in parts.chunks_by(part => part.change.name) {
-    file = @state.file_for(in_file[0].change)
-    seams = in_file.sum(part => {
-      update = part.update
-      file.blocks.seams_added(update.position, update.fresh, update.size.ceil_div(block_size))
-    })
-
-    cost += file.history.cost_of_seams(seams, @prices.seek)
+  var cost = 0s, seams = 0
+  for index, part in parts {
+    update = part.update
+    if update.fresh.is_empty() { continue }
+    file = @state.file_for(part.change)
+    seams += file.blocks.seams_added(
+      update.position,
+      update.fresh,
+      update.size.ceil_div(block_size),
+    )
+    if parts.get(index + 1)?.update.name != update.name {
+      cost += file.history.cost_of_seams(seams, @prices.seek)
+      seams = 0
+    }
   }
 
   cost
@@ -121,21 +125,23 @@ fn Rehearsal.append_entry(edit self, body_size: Int) -> Duration {
 // a sector needs no seek.
 fn Rehearsal.copying_home(self, parts: [Part], waiting: Backlog) -> Duration {
   var traffic = Traffic {}, head: Int? = none
-  for extent in parts.flat_map(part => @homes(part)) {
-    is_apart = waiting.count_in(extent.on_disk - 1, extent.count + 2) == 0
-    traffic.seeks += Int(is_apart and head != extent.on_disk)
-    traffic.sectors_written += extent.count - waiting.count_in(extent.on_disk, extent.count)
-    head = extent.on_disk + extent.count
+  for part in parts {
+    @each_home(part, extent => {
+      is_apart = waiting.count_in(extent.on_disk - 1, extent.count + 2) == 0
+      held = if is_apart { 0 } else { waiting.count_in(extent.on_disk, extent.count) }
+      traffic.seeks += Int(is_apart and head != extent.on_disk)
+      traffic.sectors_written += extent.count - held
+      head = extent.on_disk + extent.count
+    })
   }
 
   @prices.of(traffic)
 }
 
 // A journaled write's sectors go in the blocks that the file has, and then in those that it adds.
-fn Rehearsal.homes(self, part: Part) -> List<Extent> {
+fn Rehearsal.each_home(self, part: Part, visit: fn(Extent)) {
   file = @state.file_for(part.change)
-  span = part.span
-  old_end = file.blocks.count * block_size / sector_size
-  file.extents(span.first, min(span.end, old_end) - span.first).list()
-    + part.update.extents(span.end)
+  end = min(part.span.end, file.blocks.count * sectors_per_block)
+  for extent in file.extents(part.span.first, end - part.span.first) { visit(extent) }
+  for extent in part.update.extents(part.span.end) { visit(extent) }
 }

@@ -1,5 +1,6 @@
 import random
 import ./choice { Method }
+import ./device { sector_size }
 import ./drive { Drive }
 import ./edits { Piece, writing_at }
 import ./encoding { Record }
@@ -78,7 +79,7 @@ fn cost_of_copying_home(state: Volume) -> Duration {
 
 // What a checkpoint costs if it comes just after the reads for this write.
 fn cost_of_checkpoint(take state: Volume, take drive: Drive<MemoryDisk>, change: Edit) -> Duration {
-  for edge in change.edges(change.spans(sector_size)[0]) {
+  for edge in change.edges(change.bounds()) {
     var sectors = List.filled(edge.count() * sector_size, u8(0))
     state.read_sectors(edit drive, state.file(change.name), edge.first, edit sectors)
   }

@@ -75,9 +75,9 @@ pub fn plan(state: Volume, outcome: Outcome, method: Method) -> Plan? {
 // A write can be patched if one sector is all that changes, which rules out a new size. The journal
 // mustn't have that sector, or its older bytes would later be copied over the patch.
 fn sector_to_patch(state: Volume, outcome: Outcome) -> Int? {
-  if not outcome.removed.is_empty() or not outcome.created.is_empty() { return none }
+  if outcome.changes_names() { return none }
   [change] = outcome.edits else return none
-  [span] = change.spans(sector_size) else return none
+  span = change.bounds()
   file = state.file_for(change)
   if span.count() != 1 or change.size != file.size { return none }
   sector = file.on_disk(span.first)
@@ -98,7 +98,8 @@ fn plan_journal(state: Volume, outcome: Outcome) -> List<Part>? {
   var parts = List<Part>()
   for index, fresh in take found {
     change = outcome.edits[index]
-    parts.append(parts_of(change, sector_size))
+    add_parts(edit parts, change, sector_size)
+    if fresh.is_empty() { continue }
     parts[parts.size - 1].give(state.file_for(change).blocks.count, fresh)
   }
 
@@ -110,7 +111,8 @@ fn plan_journal(state: Volume, outcome: Outcome) -> List<Part>? {
 fn plan_redirect(state: Volume, outcome: Outcome) -> List<Part>? {
   from outcome
 
-  var parts = outcome.edits.flat_map(change => parts_of(change, block_size))
+  var parts = List<Part>()
+  for change in outcome.edits { add_parts(edit parts, change, block_size) }
   found = try state.catalog.space.find_each(parts.map(part => {
     count = part.span.count().ceil_div(sectors_per_block)
     need_at(state.file_for(part.change), part.span.first / sectors_per_block, count)
@@ -123,9 +125,12 @@ fn plan_redirect(state: Volume, outcome: Outcome) -> List<Part>? {
   parts
 }
 
-fn parts_of(change: Edit, unit: Int) -> List<Part> {
-  update = Update { name: change.name, size: change.size }
-  change.spans(unit).map(span => Part { change, span, update })
+fn add_parts(edit parts: List<Part>, change: Edit, unit: Int) {
+  from change
+
+  for span in change.spans(unit) {
+    parts.push(Part { change, span, update: Update { name: change.name, size: change.size } })
+  }
 }
 
 fn need_at(file: File, position: Int, count: Int) -> Need {
@@ -133,21 +138,21 @@ fn need_at(file: File, position: Int, count: Int) -> Need {
 }
 
 fn Part.give(edit self, position: Int, take fresh: List<Run>) {
-  if fresh.is_empty() { return }
   @update.position = position
   @update.fresh = fresh
 }
 
+fn Part.record_size(self, has_sectors: Bool) -> Int {
+  encoding.record_size(@update, @span.first, if has_sectors { @span.count() } else { 0 })
+}
+
 // The size of the journal's entry that commits a write with these parts.
 pub fn entry_size(outcome: Outcome, parts: [Part], has_sectors: Bool) -> Int {
+  if parts is [only] and not outcome.changes_names() { return only.record_size(has_sectors) }
   var sizes = List<Int>()
   for name in outcome.removed { sizes.push(encoding.naming_size(name)) }
   for name in outcome.created { sizes.push(encoding.naming_size(name)) }
-  for part in parts {
-    count = if has_sectors { part.span.count() } else { 0 }
-    sizes.push(encoding.record_size(part.update, part.span.first, count))
-  }
-
+  for part in parts { sizes.push(part.record_size(has_sectors)) }
   encoding.entry_size(sizes)
 }
 
@@ -217,7 +222,7 @@ fn patch<D: Device>(edit state: Volume, edit drive: Drive<D>, change: Edit, sect
   claim state.commits.count <= old state.commits.count + 1
   claim if fails { fails DeviceError(_) }
 
-  span = change.spans(sector_size)[0]
+  span = change.bounds()
   proof sectors_have_one_owner(state.catalog)
   var bytes = [u8(0); sector_size]
   read_image(state, edit drive, change, span).copy_to(span.first, edit bytes)
@@ -239,12 +244,11 @@ fn write_to_journal<D: Device>(
       and is_made(outcome, state)
   }
 
-  var sectors = List<List<u8>>()
-  for part in parts {
+  sectors = parts.map(part => {
     var bytes = List.filled(part.span.count() * sector_size, u8(0))
     read_image(state, edit drive, part.change, part.span).copy_to(part.span.first, edit bytes)
-    sectors.push(bytes)
-  }
+    bytes
+  })
 
   state.commit_sectors(edit drive, records_for(outcome, parts, sectors))
 }

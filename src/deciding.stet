@@ -3,7 +3,7 @@ import ./choice { Choice, Estimate, Estimates, Method, choose }
 import ./cost { Meter, Prices }
 import ./edits { Outcome }
 import ./estimating { estimate }
-import ./safety { is_safe }
+import ./safety { first_sector, is_safe }
 import ./volume { Volume }
 import ./writing { Plan, plan }
 
@@ -36,6 +36,12 @@ pub fn decide(state: Volume, meter: Meter, prices: Prices, outcome: Outcome) -> 
       result is some((chosen, _))
         and chosen.estimates.of(method) == estimate(state, meter, prices, outcome, other)
     }
+  }
+
+  // A patch is charged for the earlier ones of the sector that it would go to.
+  claim if result is some((chosen, _)) and chosen.estimates.patch is some(patching) {
+    sector = first_sector(state, outcome)
+    patching.later == prices.seek * state.patches.list().count(other => other == sector)
   }
 
   patch = plan(state, outcome, :patch)

@@ -1,5 +1,7 @@
 // Says what a write does to its files, and widens that into the whole sectors that a disk can take.
+import ./catalog { block_size }
 import ./device { sector_size }
+import ./safety { Stretch, stretches }
 
 // Puts `zeros` zeros and then `bytes` at `start`.
 pub data Piece { start: Int, zeros: Int = 0, bytes: [u8] = "" } where start >= 0, zeros >= 0
@@ -82,10 +84,20 @@ pub fn Edit.bounds(self) -> Span {
 // The separate stretches of sectors to write, if the file is only written in units of this many
 // bytes. Those past the file's end are left out. An edit with no pieces has one empty span.
 pub fn Edit.spans(self, unit: Int) -> List<Span> {
+  proved require unit == sector_size or unit == block_size
+  claim if @pieces.is_empty() {
+    result == [Span { first: 0, end: 0 }]
+  } else {
+    @are_spans(result, stretches(@pieces, unit), unit)
+  }
+
   if @pieces.is_empty() { return [@bounds()] }
   var spans: List<Span> = [@span_of(@pieces[0], unit)]
-  for piece in @pieces[1..] {
-    span = @span_of(piece, unit)
+  for index in 1..@pieces.size {
+    invariant @are_spans(spans, stretches(@pieces[..index], unit), unit)
+    invariant spans[spans.size - 1].first * sector_size <= @pieces[index - 1].start
+
+    span = @span_of(@pieces[index], unit)
     if edit spans.last() is some(last) and span.first <= last.end {
       last.end = span.end
     } else {
@@ -94,6 +106,16 @@ pub fn Edit.spans(self, unit: Int) -> List<Span> {
   }
 
   spans
+}
+
+// Whether each span has the sectors of its stretch, as far as the file's end.
+pub spec fn Edit.are_spans(self, spans: [Span], all: [Stretch], unit: Int) -> Bool {
+  spans.size == all.size > 0 and every index, stretch in all {
+    0 <= stretch.first < stretch.end
+      and (stretch.end - 1) * unit < @size
+      and spans[index].first * sector_size == stretch.first * unit
+      and spans[index].end == min(stretch.end * unit, @size).ceil_div(sector_size)
+  }
 }
 
 fn Edit.span_of(self, piece: Piece, unit: Int) -> Span {

@@ -162,7 +162,15 @@ pub fn encode_entry(records: [Record]) -> List<u8> {
 
   if records is [record] { return record.encode() }
   var body: List<u8> = [several_tag]
-  for record in records { cursor.put_length_prefixed(edit body, record.encode()) }
+  for done, record in records {
+    invariant body == [several_tag] + records[..done].flat_map(sized_record_bytes)
+    invariant every earlier in records[..done] { can_encode_record(earlier) }
+
+    bytes = record.encode()
+    prove sized_record_bytes(record) == leb128.encoding(bytes.size) + bytes
+    cursor.put_length_prefixed(edit body, bytes)
+  }
+
   body
 }
 
@@ -173,8 +181,43 @@ pub fn decode_entry(body: [u8]) -> List<Record> fails Error | cursor.Error {
 
   if body.first() != several_tag { return [Record.decode(body)] }
   var input = cursor.new(body[1..]), found = List<Record>()
-  while not input.is_at_end() { found.push(Record.decode(input.length_prefixed())) }
+  while not input.is_at_end() {
+    invariant every records: List<Record> {
+      if is_body_of(body, records) {
+        found.size <= records.size
+          and found == records[..found.size]
+          and input.rest == records[found.size..].flat_map(sized_record_bytes)
+      }
+    }
+
+    spec rest = input.rest
+    spec done = found.size
+    prove every records: List<Record> {
+      if is_body_of(body, records) {
+        done < records.size
+          and rest
+            == sized_record_bytes(records[done]) + records[done + 1..].flat_map(sized_record_bytes)
+          and rest.starts_with(sized_record_bytes(records[done]))
+          and can_encode_record(records[done])
+      }
+    }
+
+    found.push(read_sized_record(edit input))
+  }
+
   found
+}
+
+fn read_sized_record(edit input: Cursor) -> Record {
+  claim every record: Record {
+    if succeeds
+        and can_encode_record(record)
+        and (old input.rest).starts_with(sized_record_bytes(record)) {
+      result == record and old input.rest == sized_record_bytes(record) + input.rest
+    }
+  }
+
+  Record.decode(input.length_prefixed())
 }
 
 pub spec fn size_of_record(update: Update, first: Int, sector_count: Int) -> Int {

@@ -1,6 +1,6 @@
 // Says when each method is safe for a write, as README.md's table does. It's what the claims mean
 // by "safe", so it mustn't be written in terms of the code that plans a write.
-import ./catalog { Shape, Update, block_size, home }
+import ./catalog { File, Update, block_size, home }
 import ./choice { Method }
 import ./device { sector_size }
 import ./edits { Edit, Outcome, Piece }
@@ -15,7 +15,7 @@ pub spec fn is_safe(state: Volume, outcome: Outcome, method: Method) -> Bool {
     :patch => outcome.removed.is_empty()
       and outcome.created.is_empty()
       and outcome.edits is [change]
-      and change.size == before(state, change).size
+      and change.size == (old_file(state, change)?.size else 0)
       and touched(change, sector_size) == 1
       and not state.backlog.holds(first_sector(state, outcome))
     :journal =>
@@ -24,29 +24,42 @@ pub spec fn is_safe(state: Volume, outcome: Outcome, method: Method) -> Bool {
   }
 }
 
-// The size and the blocks that an edit's file starts with.
-spec fn before(state: Volume, change: Edit) -> Shape {
-  blank = Shape { size: 0, blocks: [] }
-  if change.is_new { blank } else { state.catalog.shape(change.name) else blank }
+// The file that an edit starts with. A new one has no size and no blocks.
+spec fn old_file(state: Volume, change: Edit) -> File? {
+  if change.is_new { none } else { state.catalog.files.get(change.name) }
+}
+
+pub spec fn old_blocks(state: Volume, change: Edit) -> List<Int> {
+  file = old_file(state, change) else return []
+  file.blocks.list
 }
 
 // The sector of the disk that has the first byte to be written, which is where a patch would go.
 pub spec fn first_sector(state: Volume, outcome: Outcome) -> Int {
   change = outcome.edits.first() else return 0
-  home(before(state, change).blocks, (change.pieces.first()?.start else 0) / sector_size)
+  home(old_blocks(state, change), (change.pieces.first()?.start else 0) / sector_size)
+}
+
+pub spec fn end_of(piece: Piece) -> Int { piece.start + piece.zeros + piece.bytes.size }
+
+// Whether each piece has some bytes, and they come after those of the one before.
+pub spec fn are_in_order(pieces: [Piece]) -> Bool {
+  every index, piece in pieces {
+    0 <= piece.start < end_of(piece) and (index == 0 or end_of(pieces[index - 1]) <= piece.start)
+  }
 }
 
 // The sectors or blocks from `first` up to `end`.
-spec data Stretch { first: Int, end: Int }
+pub spec data Stretch { first: Int, end: Int }
 
 // The separate stretches of sectors or blocks that the pieces have any bytes in.
-spec fn stretches(pieces: [Piece], unit: Int) -> List<Stretch> {
+pub spec fn stretches(pieces: [Piece], unit: Int) -> List<Stretch> {
   require unit > 0
 
   last = pieces.last() else return []
   earlier = stretches(pieces[..pieces.size - 1], unit)
   first = last.start / unit
-  end = (last.start + last.zeros + last.bytes.size - 1) / unit + 1
+  end = (end_of(last) - 1) / unit + 1
   if earlier.last() is some(previous) and first <= previous.end {
     earlier[..earlier.size - 1] + [Stretch { first: previous.first, end }]
   } else {
@@ -54,45 +67,72 @@ spec fn stretches(pieces: [Piece], unit: Int) -> List<Stretch> {
   }
 }
 
+// A sector or a block is in a stretch just if some piece has a byte in it, and then it's in only
+// one.
+pub proof fn stretches_count_each_once(pieces: [Piece], unit: Int) {
+  require unit == sector_size or unit == block_size, are_in_order(pieces)
+
+  spec all = stretches(pieces, unit)
+  claim every number: Int {
+    all.count(stretch => stretch.first <= number < stretch.end) == Int(
+      pieces.any(piece => piece.start < (number + 1) * unit and number * unit < end_of(piece))
+    )
+  }
+
+  // The last stretch has the last piece, and no piece goes further.
+  claim pieces.size == 0
+    or (all.last() is some(stretch)
+      and stretch.first <= pieces[pieces.size - 1].start / unit
+      and stretch.end == (end_of(pieces[pieces.size - 1]) - 1) / unit + 1
+      and every piece in pieces { end_of(piece) <= stretch.end * unit })
+
+  if pieces.size > 0 { stretches_count_each_once(pieces[..pieces.size - 1], unit) }
+}
+
 // How many sectors or blocks the edit has any bytes in.
-spec fn touched(change: Edit, unit: Int) -> Int {
+pub spec fn touched(change: Edit, unit: Int) -> Int {
   require unit > 0
 
   stretches(change.pieces, unit).sum(stretch => stretch.end - stretch.first)
 }
 
 // How many blocks the edit adds to its file.
-spec fn growth(state: Volume, change: Edit) -> Int {
-  max(change.size.ceil_div(block_size) - before(state, change).blocks.size, 0)
+pub spec fn growth(state: Volume, change: Edit) -> Int {
+  max(change.size.ceil_div(block_size) - old_blocks(state, change).size, 0)
 }
 
 // An entry lists the blocks that it adds, so its size depends a little on which ones are found.
 spec fn entry_fits(state: Volume, outcome: Outcome) -> Bool {
   needs = outcome.edits.map(change => need_of(state, change))
   found = state.catalog.space.find_each(needs) else return false
-  sizes = (outcome.removed + outcome.created).map(encoding.size_of_naming)
-    + range_list(0, found.size)
-      .flat_map(index => sizes_of(state, outcome.edits[index], found[index]))
+  sizes = naming_sizes(outcome) + all_sizes(state, outcome.edits, found)
   journal.could_hold(state.journal.capacity, encoding.size_of_entry(sizes))
 }
 
 // A file prefers to grow into the blocks that follow its last one.
-spec fn need_of(state: Volume, change: Edit) -> Need {
+pub spec fn need_of(state: Volume, change: Edit) -> Need {
   count = growth(state, change)
-  Need {
-    count,
-    preferred: if count == 0 {
-      none
-    } else {
-      before(state, change).blocks.last().map(block => block + 1)
-    },
-  }
+  file = old_file(state, change) else return Need { count }
+  last = file.blocks.list.last() else return Need { count }
+  Need { count, preferred: if count == 0 { none } else { last.checked_add(1) } }
+}
+
+// The sizes of the records that remove and create files.
+pub spec fn naming_sizes(outcome: Outcome) -> List<Int> {
+  outcome.removed.map(encoding.size_of_naming) + outcome.created.map(encoding.size_of_naming)
+}
+
+// The sizes of the edits' records, given the blocks that were found for each.
+pub spec fn all_sizes(state: Volume, edits: [Edit], found: [List<Run>]) -> List<Int> {
+  last = edits.last() else return []
+  fresh = found.get(edits.size - 1) else return []
+  all_sizes(state, edits[..edits.size - 1], found) + sizes_of(state, last, fresh)
 }
 
 // An edit has a record for each stretch of sectors, or else just one. The last adds the blocks.
-spec fn sizes_of(state: Volume, change: Edit, fresh: List<Run>) -> List<Int> {
+pub spec fn sizes_of(state: Volume, change: Edit, fresh: List<Run>) -> List<Int> {
   plain = Update { name: change.name, size: change.size }
-  had = before(state, change).blocks.size
+  had = old_blocks(state, change).size
   growing = if fresh.is_empty() { plain } else { Update { ..plain, position: had, fresh } }
   all = stretches(change.pieces, sector_size)
   last = all.last() else return [encoding.size_of_record(growing, 0, 0)]

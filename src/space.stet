@@ -101,24 +101,42 @@ fn FreeSpace.has_room_at(self, start: Int, count: Int) -> Bool {
 // The arguments for one `find`.
 pub data Need { count: Int, preferred: Int? = none } where count >= 0
 
+pub spec fn FreeSpace.meets(self, need: Need, runs: [Run]) -> Bool {
+  runs.sum(run => run.count) == need.count and @has_all(runs)
+}
+
+spec fn FreeSpace.is_within(self, all: FreeSpace) -> Bool {
+  every block: Int {
+    if @has(block) { all.has(block) }
+  }
+}
+
 // Proposes different free blocks for each need, without taking them.
 pub fn FreeSpace.find_each(self, needs: [Need]) -> List<List<Run>>? {
   claim (result is none) == (needs.sum(need => need.count) > @total)
   claim if result is some(found) {
-    found.size == needs.size and every index, runs in found {
-      runs.sum(run => run.count) == needs[index].count and @has_all(runs)
-    }
+    found.size == needs.size and every index, runs in found { @meets(needs[index], runs) }
   }
 
   if needs is [only] { return [try @find(only.count, only.preferred)] }
   var pool = try @pool_for(needs), found = List.filled(needs.size, List<Run>())
 
   // The needs that can start where they prefer go first, so that no other takes those blocks.
-  for is_first_round in [true, false] {
-    for index, need in needs {
-      fits = need.preferred is some(start) and @has_room_at(start, need.count)
-      if fits == is_first_round { found[index] = pool.take_for(need) }
+  goes_first = needs.map(need => need.preferred is some(start) and @has_room_at(start, need.count))
+  for index, need in needs {
+    invariant pool.is_within(self) and found.size == needs.size
+    invariant every done in 0..index { not goes_first[done] or @meets(needs[done], found[done]) }
+
+    if goes_first[index] { found[index] = pool.take_for(need) }
+  }
+
+  for index, need in needs {
+    invariant pool.is_within(self) and found.size == needs.size
+    invariant every at, runs in found {
+      (at >= index and not goes_first[at]) or @meets(needs[at], runs)
     }
+
+    if not goes_first[index] { found[index] = pool.take_for(need) }
   }
 
   found
@@ -128,6 +146,7 @@ pub fn FreeSpace.find_each(self, needs: [Need]) -> List<List<Run>>? {
 // copy of every run would make each batch slow on a scattered disk.
 fn FreeSpace.pool_for(self, needs: [Need]) -> FreeSpace? {
   claim (result is none) == (needs.sum(need => need.count) > @total)
+  claim if result is some(pool) { pool.is_within(self) }
 
   var count = 0
   for need in needs {
@@ -138,6 +157,8 @@ fn FreeSpace.pool_for(self, needs: [Need]) -> FreeSpace? {
   var pool = FreeSpace(Run { start: 0, count: 0 })
   starts = (try @find(count, none)).map(run => run.start) + needs.filter_map(need => need.preferred)
   for start in starts {
+    invariant pool.is_within(self)
+
     if @by_start.get(start) is some(room) and not pool.by_start.has(start) {
       pool.release(Run { start, count: room })
     }
@@ -147,6 +168,8 @@ fn FreeSpace.pool_for(self, needs: [Need]) -> FreeSpace? {
 }
 
 fn FreeSpace.take_for(edit self, need: Need) -> List<Run> {
+  claim (old self).meets(need, result) and @is_within(old self)
+
   runs = @find(need.count, need.preferred) else panic("the pool has room for every need")
   if not @occupy_all(runs) { panic("the blocks that are found are free") }
   runs

@@ -19,7 +19,7 @@ import ./journal { Journal }
 import ./layout { Layout, Options, Superblock }
 import ./old_journal
 import ./recent_patches { RecentPatches }
-import ./replay { shape_after, waiting_after, waiting_after_record }
+import ./replay { replays_in_two_parts, shape_after, waiting_after, waiting_after_record }
 
 pub type Volume {
   layout: Layout,
@@ -118,7 +118,16 @@ fn rebuild(superblock: Superblock, table: [u8], bodies: [List<u8>]) -> Volume fa
     }
 
     records = encoding.decode_entry(body) catch _ { fail :damaged }
+    spec before = volume
     if not volume.apply_all(records) { fail :damaged }
+    prove every running: Volume {
+      if running.is_recoverable() and running.wrote(table, bodies) {
+        volume.follows(running.saved, joined(running.log[..done + 1]))
+      }
+    } by {
+      prove records == running.log[done]
+      follows_one_more(before, volume, running.saved, running.log[..done + 1])
+    }
   }
 
   volume
@@ -138,10 +147,27 @@ fn read_table<D: Device>(edit drive: Drive<D>, superblock: Superblock) -> List<u
 fn Volume.apply_all(edit self, records: [Record]) -> Bool {
   claim if (old self).is_sound() and result { @is_sound() }
   claim @commits.count == old @commits.count + 1
+  claim if result { @is_after_all(old self, records) }
+  claim if (old self).is_sound() and result {
+    @has_all_waiting(records) and @keeps_waiting(old self, names_in(records))
+  }
+
+  claim if result and records.all(record => record.sectors.is_empty()) {
+    @has_no_more_waiting(old self)
+  }
 
   @commits = proof_only(@commits.next())
-  for record in records {
+  for done, record in records {
+    invariant if (old self).is_sound() { @is_sound() }
+    invariant @is_after_all(old self, records[..done])
+    invariant if (old self).is_sound() { @has_all_waiting(records[..done]) }
+    invariant if (old self).is_sound() { @keeps_waiting(old self, names_in(records[..done])) }
+    invariant if records.all(it => it.sectors.is_empty()) { @has_no_more_waiting(old self) }
+
+    spec before = self
     if not @apply(record) { return false }
+    proof applies_one_more(old self, before, self, records[..done + 1])
+    proof if (old self).is_sound() { waits_one_more(before, self, records[..done + 1]) }
   }
 
   true
@@ -152,15 +178,7 @@ fn Volume.apply(edit self, record: Record) -> Bool {
   claim if result { @is_after(old self, record) }
   claim if (old self).is_sound() and result { @has_waiting(record) }
 
-  claim if (old self).is_sound() and result {
-    every other: Text {
-      every sector: Int {
-        if other != record.change.name() and (old @catalog).gives(other, sector) {
-          @backlog.get(sector) == (old @backlog).get(sector)
-        }
-      }
-    }
-  }
+  claim if (old self).is_sound() and result { @keeps_waiting(old self, [record.change.name()]) }
 
   freed = @catalog.apply(record.change) else return false
   proof if (old self).is_sound() { sectors_have_one_owner(@catalog) }
@@ -271,10 +289,6 @@ pub fn Volume.commit<D: Device>(edit self, edit drive: Drive<D>, records: [Recor
   // If the entry doesn't fit, the checkpoint's new table commits the changes instead.
   if @journal.has_room(body.size) { return @append(edit drive, records, body) }
   if not @apply_all(records) { panic("a new change has been checked") }
-  prove every sector: Int {
-    if @backlog.holds(sector) { (old @backlog).holds(sector) }
-  }
-
   spec applied = self
   proof sectors_have_one_owner(@catalog)
   prove every sector: Int {
@@ -319,8 +333,10 @@ fn Volume.append<D: Device>(edit self, edit drive: Drive<D>, records: [Record], 
 
   proof sectors_have_one_owner(@catalog)
   @journal.append(edit drive, body)
+  spec before = self
   if not @apply_all(records) { panic("a new change has been checked") }
   @log = proof_only(@log + [records])
+  proof follows_one_more(before, self, @saved, @log)
 }
 
 // Overwrites one sector where it lies, which the disk does atomically.

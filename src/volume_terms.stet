@@ -22,10 +22,15 @@ pub spec fn Volume.is_sound(self) -> Bool {
   }
 }
 
+// A proof's lists have no limit, but one that a recovery returns has this one.
+const max_list_size = 1 << 48
+
 // The files and the waiting sectors are just what the saved table and the journal's entries say.
 spec fn Volume.is_recoverable(self) -> Bool {
   @log.size == @journal.bodies.size
-    and (every index, records in @log { encoding.is_body_of(@journal.bodies[index], records) })
+    and (every index, records in @log {
+      records.size <= max_list_size and encoding.is_body_of(@journal.bodies[index], records)
+    })
     and @follows(@saved, joined(@log))
 }
 
@@ -33,7 +38,9 @@ spec fn joined(entries: [List<Record>]) -> List<Record> { entries.flat_map(recor
 
 spec fn Volume.follows(self, saved: Catalog, log: [Record]) -> Bool {
   (every name: Text { @catalog.shape(name) == shape_after(saved, log, name) })
-    and every sector: Int { @backlog.get(sector) == waiting_after(saved, log, sector) }
+    and every sector: Int {
+      @backlog.get(sector) == waiting_after(saved, none, log, sector)
+    }
 }
 
 // Whether a recovery depends on what this sector of the disk holds. Those are the superblock, the
@@ -91,14 +98,18 @@ pub spec fn Volume.has_made(self, records: [Record], before: Volume) -> Bool {
 spec fn Volume.has_waiting(self, record: Record) -> Bool {
   blocks = @catalog.shape(record.change.name())?.blocks else []
   every index in 0..record.sectors.size / sector_size {
-    @backlog.get(home(blocks, record.first + index)) == sector_of(record.sectors, index)
+    sector = home(blocks, record.first + index)
+    @catalog.gives(record.change.name(), sector)
+      and @backlog.get(sector) == sector_of(record.sectors, index)
   }
 }
 
 // Whether that's so of each record that's the last one for its file.
 spec fn Volume.has_all_waiting(self, records: [Record]) -> Bool {
   every index, record in records {
-    names_in(records[index + 1..]).has(record.change.name()) or @has_waiting(record)
+    @has_waiting(record) or any later in index + 1..records.size {
+      records[later].change.name() == record.change.name()
+    }
   }
 }
 
@@ -119,6 +130,24 @@ pub spec fn Volume.keeps_others(
           @newest(writes, sector) == before.newest(earlier, sector)
         }
       })
+  }
+}
+
+// Whether every file but these has the size, the blocks and the waiting bytes that it had before.
+spec fn Volume.keeps_waiting(self, before: Volume, names: [Str]) -> Bool {
+  every other: Text {
+    names.has(other)
+      or (@catalog.shape(other) == before.catalog.shape(other) and every sector: Int {
+        if before.catalog.gives(other, sector) {
+          @backlog.get(sector) == before.backlog.get(sector)
+        }
+      })
+  }
+}
+
+spec fn Volume.has_no_more_waiting(self, before: Volume) -> Bool {
+  every sector: Int {
+    if @backlog.holds(sector) { before.backlog.holds(sector) }
   }
 }
 
@@ -144,8 +173,33 @@ spec fn Volume.is_after(self, before: Volume, record: Record) -> Bool {
     }
 }
 
-proof fn follows_one_more(before: Volume, after: Volume, saved: Catalog, log: [Record]) {
-  require log.size > 0, before.follows(saved, log[..log.size - 1])
-  require after.is_after(before, log[log.size - 1])
-  claim after.follows(saved, log)
+// Whether this is `before` with all of the records applied.
+spec fn Volume.is_after_all(self, before: Volume, records: [Record]) -> Bool {
+  @has_made(records, before) and every sector: Int {
+    @backlog.get(sector)
+      == waiting_after(before.catalog, before.backlog.get(sector), records, sector)
+  }
+}
+
+proof fn applies_one_more(start: Volume, before: Volume, after: Volume, records: [Record]) {
+  require records.size > 0, before.is_after_all(start, records[..records.size - 1])
+  require after.is_after(before, records[records.size - 1])
+  claim after.is_after_all(start, records)
+}
+
+proof fn follows_one_more(before: Volume, after: Volume, saved: Catalog, log: [List<Record>]) {
+  require log.size > 0, before.follows(saved, joined(log[..log.size - 1]))
+  require after.is_after_all(before, log[log.size - 1])
+  claim after.follows(saved, joined(log))
+
+  spec earlier = joined(log[..log.size - 1])
+  prove joined(log) == earlier + log[log.size - 1]
+  replays_in_two_parts(saved, earlier, before.catalog, log[log.size - 1])
+}
+
+proof fn waits_one_more(before: Volume, after: Volume, records: [Record]) {
+  require records.size > 0, before.has_all_waiting(records[..records.size - 1])
+  require after.has_waiting(records[records.size - 1])
+  require after.keeps_waiting(before, [records[records.size - 1].change.name()])
+  claim after.has_all_waiting(records)
 }

@@ -54,7 +54,6 @@ pub proof fn replays_in_two_parts(saved: Catalog, log: [Record], between: Catalo
 
   if more.size > 0 {
     replays_in_two_parts(saved, log, between, more[..more.size - 1])
-    prove (log + more)[..log.size + more.size - 1] == log + more[..more.size - 1]
   }
 }
 

@@ -162,7 +162,6 @@ fn Volume.apply_all(edit self, records: [Record]) -> Bool {
     invariant @is_after_all(old self, records[..done])
     invariant if (old self).is_sound() { @has_all_waiting(records[..done]) }
     invariant if (old self).is_sound() { @keeps_waiting(old self, names_in(records[..done])) }
-    invariant if records.all(it => it.sectors.is_empty()) { @has_no_more_waiting(old self) }
 
     spec before = self
     if not @apply(record) { return false }
@@ -289,13 +288,7 @@ pub fn Volume.commit<D: Device>(edit self, edit drive: Drive<D>, records: [Recor
   // If the entry doesn't fit, the checkpoint's new table commits the changes instead.
   if @journal.has_room(body.size) { return @append(edit drive, records, body) }
   if not @apply_all(records) { panic("a new change has been checked") }
-  spec applied = self
   proof sectors_have_one_owner(@catalog)
-  prove every sector: Int {
-    if (old self).needs(sector) {
-      applied.needs(sector) or (sector >= @journal.start and not @backlog.holds(sector))
-    }
-  }
 
   @checkpoint(edit drive)
 }

@@ -193,7 +193,6 @@ proof fn follows_one_more(before: Volume, after: Volume, saved: Catalog, log: [L
   claim after.follows(saved, joined(log))
 
   spec earlier = joined(log[..log.size - 1])
-  prove joined(log) == earlier + log[log.size - 1]
   replays_in_two_parts(saved, earlier, before.catalog, log[log.size - 1])
 }
 

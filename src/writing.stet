@@ -251,11 +251,6 @@ fn records_for(outcome: Outcome, parts: [Part], sectors: [List<u8>]) -> List<Rec
   var records = outcome.removed.map(name => Record { change: :remove(name) })
   for name in outcome.created { records.push(Record { change: :create(name) }) }
   for index, part in reverse parts {
-    invariant are_records_of(records, outcome, parts[index..])
-    invariant if sectors.is_empty() {
-      every record in records { record.sectors.is_empty() }
-    }
-
     change = Change.update(part.update)
     records.push(
       if sectors.is_empty() {

@@ -27,8 +27,6 @@ proof fn are_for_one_more(earlier: [Part], parts: [Part], edits: [Edit]) {
   require edits.size > 0, are_for(earlier, edits[..edits.size - 1])
   require has_added(parts, earlier, edits[edits.size - 1])
   claim are_for(parts, edits)
-
-  prove parts[earlier.size].update.name == edits[edits.size - 1].name
 }
 
 // Pieces touch one sector just if the first starts in the sector where the last ends.
@@ -60,13 +58,6 @@ spec fn are_records_of(records: [Record], outcome: Outcome, parts: [Part]) -> Bo
   }
 }
 
-proof fn names_ascend(outcome: Outcome, last: Int) {
-  require 0 <= last < outcome.edits.size
-  claim every at in 0..last { outcome.edits[at].name < outcome.edits[last].name }
-
-  if last > 0 { names_ascend(outcome, last - 1) }
-}
-
 proof fn records_make_outcome(
   before: Volume,
   after: Volume,
@@ -87,21 +78,15 @@ proof fn records_make_outcome(
     every b in 0..outcome.edits.size {
       if outcome.edits[a].name == outcome.edits[b].name { a == b }
     }
-  } by {
-    names_ascend(outcome, a)
-    names_ascend(outcome, b)
   }
 
   prove every change in outcome.edits { after.catalog.shape(change.name)?.size == change.size } by {
-    prove every part in parts {
-      if part.update.name == change.name { part.update.size == change.size }
-    }
-
     if parts.find_where(part => part.update.name == change.name) is some(at) {
       keeps_its_size(before.catalog, records, records.size - 1 - at, change.name)
     }
   }
 
+  // A file that's created and not edited is empty, and one that's only removed is gone.
   prove every at, name in outcome.created {
     if not edited.has(name) { after.catalog.shape(name)?.size == 0 }
   } by {

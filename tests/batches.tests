@@ -274,3 +274,41 @@ test "a batch that leaves nothing changed doesn't touch the disk" {
   batch.remove("b")
   expect files.submit(batch) is none and files.report() == before
 }
+
+test "a batch that's far too large for any disk is just refused" {
+  var files = overwrite.format(MemoryDisk(1 << 20), hard_disk), batch = Batch()
+  for name in ["a", "b"] {
+    batch.create(name)
+    batch.write(name, 1 << 56, "far")
+  }
+
+  expect files.submit(batch) fails Error.full
+  expect files.names() == []
+}
+
+test "on a full disk, a batch is made just if its sectors fit in the journal together" {
+  var files = overwrite.format(MemoryDisk(1 << 20), hard_disk, Options { journal_size: 4096 })
+  files.create("db")
+  files.resize("db", files.free_space())
+  expect files.submit(editing(List.filled_by(8, row => 10_000 * row))) fails Error.full
+  expect files.submit(editing(List.filled_by(7, row => 10_000 * row)))?.method == :journal
+  var mounted = after_power_cut(files)
+  for row in 0..7 {
+    expect mounted.read("db", 10_000 * row, 40) == pattern(40, 10_000 * row)
+  }
+}
+
+test "files that are lengthened together each carry on with no seam" {
+  var files = overwrite.format(MemoryDisk(1 << 20), hard_disk), batch = Batch()
+  for name in ["a", "gap", "b"] {
+    files.create(name)
+    files.resize(name, 2 * block_size)
+    _ = files.read(name)
+  }
+
+  files.remove("gap")
+  for name in ["a", "b"] { batch.write(name, 2 * block_size, "more") }
+  chosen = try files.submit(batch)
+  expect chosen.estimates.journal?.fragmentation == 0s
+  expect chosen.estimates.redirect?.fragmentation == 0s
+}

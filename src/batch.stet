@@ -35,7 +35,8 @@ pub fn outcome_of(batch: Batch, catalog: Catalog) -> Outcome fails Error {
   // A name has none while there's no such file.
   var drafts = SortedMap<Str, Draft?>(), file_count: Int = catalog.files.size
   for (name, step) in batch.steps {
-    edit slot = drafts.get_or_insert(name, catalog.files.get(name).map(file => Draft(file.size)))
+    old_size = catalog.files.get(name)?.size
+    edit slot = drafts.get_or_insert(name, old_size.map(size => Draft(size)))
     match step {
       :create => {
         catalog.check_can_add(name, is_taken: slot is not none, file_count)

@@ -63,6 +63,11 @@ pub MemoryDisk is Device {
   }
 
   fn write(edit self, sector: Size, bytes: [u8]) fails DeviceError {
+    // This isn't a DeviceError, or a test would take such a bug for a crash, and carry on.
+    if sector + bytes.size / sector_size > @sector_count() {
+      panic("a write has to lie within the disk")
+    }
+
     count = @take_steps(bytes.size / sector_size)
     start = sector * sector_size
     size = count * sector_size

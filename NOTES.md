@@ -1,8 +1,13 @@
 # Notes
 
 ## Open questions about the spec
-- "Histories fade as for any overwrite." A batch is taken to be one overwrite, of the old bytes that are
-  gone when it ends. So replacing a file three times in one batch halves its passes once, not three times.
+- "Any stretch … will do, if it's long enough and no other file has a block in it." That's taken to
+  include a stretch that has the file's own blocks in the wrong places. Overwriting one of them would break
+  rule 2 in a crash, so it's moved aside first. That needs one free block, or else a journal that holds two
+  of the file's blocks. With neither, gathering fails with `:full`, though there is such a stretch.
+- "A disk failure is handled as for any write." A gathering that moves blocks aside takes several steps,
+  so a failure can leave the file partly gathered, and even in more pieces. That's taken to be allowed,
+  since it reads as it did, and the other choice is to refuse such a stretch.
 
 ## Rules that must always hold
 1. After a crash, each write is entirely there or entirely absent, whichever method was used.
@@ -21,6 +26,9 @@
     there if it returned.
 11. A batch leaves the files as its steps would one at a time. A batch of one step also has that step's
     result, estimates and traffic.
+12. When gathering returns, the file is in one piece. It reads just as it did before, then and after a
+    crash at any point. It keeps its name, size and reading history, and free space is as before.
+13. Gathering one file never moves another, and a gathering that's refused changes nothing.
 
 ## Other rules that a user would notice
 - Files are in one flat folder. A name is any text of 1 to 255 bytes.
@@ -52,6 +60,10 @@
 - Reading a file through counts as one pass, and a new seam is expected to cost a seek for each pass.
   Overwriting or cutting off all of a file halves its passes. A mount or a `recover` forgets those since
   the last checkpoint.
+- A batch fades a history once, by the old bytes that are gone when it ends.
+- Gathering copies the file to the shortest free stretch that holds it. Only if there's none does it use a
+  stretch that has some of the file's blocks, and then it leaves as many of them in place as it can.
+- A read that fails during a gathering needs no `recover`, as with a write.
 - A mount always writes to the disk. The report starts again from it, but not from `recover`.
 - Damage to the superblock, the file table or the journal fails the mount. The exception is damage that
   looks just like a crash: a lost stamp or a raised size in the journal's last entry, or the lost stamps

@@ -165,6 +165,13 @@ pub fn FileSystem.size(self, name: Str) -> Size fails Error {
   @volume.catalog.file(name).size
 }
 
+// A piece is a longest run of the file's blocks that follow one another on the disk, in the file's
+// order. An empty file has none.
+pub fn FileSystem.piece_count(self, name: Str) -> Size fails Error {
+  @drive.check_working()
+  @volume.catalog.file(name).blocks.run_count()
+}
+
 // The bytes that are free for files, which take a whole number of blocks each.
 pub fn FileSystem.free_space(self) -> Size fails Error {
   @drive.check_working()

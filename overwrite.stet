@@ -15,6 +15,7 @@ import ./src/drive { Drive }
 import ./src/edits { Outcome, replacing, resizing, writing_at }
 import ./src/encoding { Record }
 import ./src/errors
+import ./src/gathering
 import ./src/journal
 import ./src/layout
 import ./src/memory_disk
@@ -244,6 +245,13 @@ pub fn FileSystem.submit(edit self, steps: Batch) -> ignorable Choice? fails Err
 pub fn FileSystem.checkpoint(edit self) fails Error | DeviceError {
   @drive.check_working()
   @volume.checkpoint(edit @drive)
+}
+
+// Moves a file into one piece, and changes nothing else about it. It fails with `:full` if there's
+// no room for that.
+pub fn FileSystem.gather(edit self, name: Str) fails Error | DeviceError {
+  _ = @size(name)
+  gathering.gather(edit @volume, edit @drive, name)
 }
 
 // Says what has been chosen and spent, starting with the call of `format` or `mount`.

@@ -505,3 +505,21 @@ test "the report carries on through a recovery, and starts again at a mount" {
     flushes: before.traffic.flushes + added.flushes,
   }
 }
+
+test "a stopped file system neither counts pieces nor gathers them, until it's recovered" {
+  var files = small()
+  for name in ["a", "b"] { files.create(name) }
+  for name in ["a", "b", "a"] { files.write(name, files.size(name), pattern(block_size, 1)) }
+  disk_of(edit files.drive).fail_after(0)
+  expect files.write("a", 0, "x") fails DeviceError { .. }
+  disk_of(edit files.drive).repair()
+  for name in ["a", "b", "z"] {
+    expect files.piece_count(name) fails :needs_recovery
+    expect files.gather(name) fails Error.needs_recovery
+  }
+
+  files.recover()
+  expect files.piece_count("a") == 2
+  files.gather("a")
+  expect files.piece_count("a") == 1
+}

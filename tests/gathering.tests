@@ -1,5 +1,5 @@
 // Counting a file's pieces and gathering them, at a hard disk's prices.
-import overwrite { Error, FileSystem, MemoryDisk, Options, hard_disk }
+import overwrite { Batch, Error, FileSystem, MemoryDisk, Options, hard_disk }
 import ../src/model { pattern }
 
 type Simulated = FileSystem<MemoryDisk>
@@ -7,6 +7,12 @@ type Simulated = FileSystem<MemoryDisk>
 fn save(edit files: Simulated, name: Str, bytes: [u8]) {
   files.create(name)
   files.replace(name, bytes)
+}
+
+fn after_power_cut(take files: Simulated) -> Simulated {
+  var disk = files.into_disk()
+  disk.cut_power(_ => false)
+  overwrite.mount(disk, hard_disk)
 }
 
 // Each file ends up holding the pattern whose seed is its place in `names`.
@@ -23,6 +29,39 @@ test "two logs that grow by turns" {
   append_by_turns(edit files, ["a", "b"], 1000, 4000)
   files.checkpoint()
   expect files.piece_count("a") == 973 and files.piece_count("b") == 971
+  expect files.free_space() == 253_374_464
+
+  before = files.report()
+  files.gather("a")
+  gathered = files.report()
+  expect gathered.writes == before.writes and 7s < gathered.cost - before.cost < 9s
+  _ = files.read("a")
+  expect files.report().traffic.seeks == gathered.traffic.seeks + 1
+  expect files.report().cost - gathered.cost < 35ms
+
+  if each(false, true) { files = after_power_cut(files) }
+  expect files.piece_count("a") == 1 and files.piece_count("b") == 971
+  expect files.read("a") == pattern(4_000_000, 0) and files.read("b") == pattern(4_000_000, 1)
+  expect files.free_space() == 253_374_464
+}
+
+test "a gathered file keeps its reading history" {
+  var files = overwrite.format(MemoryDisk(256 << 20), hard_disk), first = Batch(), second = Batch()
+  save(edit files, "db", List.filled(32 << 20, u8(1)))
+  files.checkpoint()
+  _ = files.read("db")
+  expect files.piece_count("db") == 1
+
+  first.create("sheet")
+  first.replace("sheet", List.filled(5 << 20, u8(2)))
+  for offset in [102_400, 10_240_000] { first.write("db", offset, pattern(40, 1)) }
+  expect files.submit(first)?.method == :redirect and files.piece_count("db") == 5
+  files.gather("db")
+  expect files.piece_count("db") == 1
+
+  for offset in [204_800, 20_480_000, 30_720_000] { second.write("db", offset, pattern(40, 2)) }
+  chosen = try files.submit(second)
+  expect chosen.method == :journal and chosen.estimates.redirect?.fragmentation == 48ms
 }
 
 test "a file that's empty or in one piece is left alone" {
@@ -30,9 +69,13 @@ test "a file that's empty or in one piece is left alone" {
   sizes = [("empty", 0, 0), ("byte", 1, 1), ("whole", 1 << 20, 1)]
   for (name, size, _) in sizes { save(edit files, name, pattern(size, 1)) }
   before = files.report()
-  for (name, _, pieces) in sizes { expect files.piece_count(name) == pieces }
+  for (name, _, pieces) in sizes {
+    expect files.piece_count(name) == pieces
+    files.gather(name)
+  }
 
   expect files.piece_count("z") fails :missing
+  expect files.gather("z") fails Error.missing
   expect files.report() == before
 }
 
@@ -43,4 +86,20 @@ test "blocks that are side by side in the wrong order are two pieces" {
   files.remove("x")
   files.write("y", 4096, pattern(4096, 3))
   expect files.piece_count("y") == 2
+  files.gather("y")
+  expect files.piece_count("y") == 1 and files.read("y") == pattern(4096, 2) + pattern(4096, 3)
+}
+
+test "with no room, gathering is refused and changes nothing" {
+  var files = overwrite.format(MemoryDisk(16 << 20), hard_disk, Options { journal_size: 16 << 10 })
+  append_by_turns(edit files, ["a", "b", "c"], 4096, 1300)
+  files.remove("c")
+  files.checkpoint()
+  expect files.free_space() == 1450 * 4096
+
+  before = files.report()
+  expect files.gather("a") fails Error.full
+  expect files.report() == before and files.free_space() == 1450 * 4096
+  expect files.names() == ["a", "b"] and files.piece_count("a") == 1300
+  for seed, name in ["a", "b"] { expect files.read(name) == pattern(1300 * 4096, seed) }
 }

@@ -1,11 +1,13 @@
 // Moves a file's blocks until they're in one piece. Like a redirect, a move writes only to free
-// blocks, and then switches the file to them.
+// blocks, and then switches the file to them. So a crash between two moves, or during one, leaves
+// the file's bytes as they were.
+import ./block_map { BlockMap }
 import ./catalog { Update, sectors_per_block }
 import ./device { Device, DeviceError, sector_size }
 import ./drive { Drive }
 import ./encoding { Record }
 import ./errors { Error }
-import ./space { Run }
+import ./space { FreeSpace, Run }
 import ./volume { Volume }
 
 // A move reads this many sectors, which is 4 MiB, before it seeks away to write them.
@@ -17,8 +19,96 @@ data Move { position: Int, to: Run }
 pub fn gather<D: Device>(edit state: Volume, edit drive: Drive<D>, name: Str) {
   if state.file(name).blocks.run_count() <= 1 { return }
   count = state.file(name).blocks.count
-  [free] = (state.catalog.space.find(count, none) else []) else fail Error.full
-  make_moves(edit state, edit drive, name, [Move { position: 0, to: free }])
+  if state.catalog.space.find(count, none) is some([free]) {
+    return make_moves(edit state, edit drive, name, [Move { position: 0, to: free }])
+  }
+
+  stretch = stretch_for(state.file(name).blocks, state.catalog.space) else fail Error.full
+  if state.catalog.space.total == 0 { fail Error.full }
+
+  // Each round puts one block in its place for each block of the disk that's free.
+  while state.file(name).blocks.run_count() > 1 {
+    aside = moves_out_of(stretch, state.file(name).blocks, state.catalog.space)
+    if not aside.is_empty() { make_moves(edit state, edit drive, name, aside) }
+    gaps = state.catalog.space.runs_in(stretch)
+    if gaps.is_empty() {
+      panic("a block that's out of place leaves a gap, once it's moved aside")
+    }
+
+    moves = gaps.map(gap => Move { position: gap.start - stretch.start, to: gap })
+    make_moves(edit state, edit drive, name, moves)
+  }
+}
+
+// Of the stretches that have some of the file's blocks and none of another's, returns the one that
+// has the most already in place.
+fn stretch_for(blocks: BlockMap, space: FreeSpace) -> Run? {
+  rooms = rooms_around(blocks, space).filter(room => room.count >= blocks.count)
+  var best = (try rooms.first()).start, most = 0, in_place = Map<Int, Int>(), position = 0
+  for run in blocks.all_runs() {
+    start = run.start - position
+    position += run.count
+    if rooms.any(room => room.start <= start <= room.end() - blocks.count) {
+      in_place.get_or_insert(start, 0) += run.count
+      if in_place[start] > most { (best, most) = (start, in_place[start]) }
+    }
+  }
+
+  Run { start: best, count: blocks.count }
+}
+
+// The longest runs that have some of the file's blocks, and otherwise only free ones.
+fn rooms_around(blocks: BlockMap, space: FreeSpace) -> List<Run> {
+  var rooms = List<Run>()
+  for run in blocks.all_runs().sorted_by(run => run.start) {
+    room = space.widen(run)
+    if edit rooms.last() is some(last) and last.end() >= room.start {
+      last.count = room.end() - last.start
+    } else {
+      rooms.push(room)
+    }
+  }
+
+  rooms
+}
+
+// Takes the blocks that are in the stretch, but out of place, to free ones outside it, for as long
+// as those last.
+fn moves_out_of(stretch: Run, blocks: BlockMap, space: FreeSpace) -> List<Move> {
+  free = space.find(min(space.total, blocks.count), none) else panic("that many are free")
+  spare = free.filter_map(run => run.between(run.start, stretch.start))
+    + free.filter_map(run => run.between(stretch.end(), run.end()))
+
+  var moves = List<Move>(), position = 0
+  for room in spare {
+    var used = 0
+    while used < room.count {
+      (first, count) = next_in_the_way(stretch, blocks, position) else return moves
+      to = Run { start: room.start + used, count: min(count, room.count - used) }
+      moves.push(Move { position: first, to })
+      used += to.count
+      position = first + to.count
+    }
+  }
+
+  moves
+}
+
+// Returns the position and the length of the first run, from `position` onward, that's in the
+// stretch but out of place.
+fn next_in_the_way(stretch: Run, blocks: BlockMap, position: Int) -> (Int, Int)? {
+  var at = position
+  while at < blocks.count {
+    run = blocks.run_at(at)
+    if run.start != stretch.start + at
+        and run.between(stretch.start, stretch.end()) is some(inside) {
+      return (at + inside.start - run.start, inside.count)
+    }
+
+    at += run.count
+  }
+
+  none
 }
 
 // Makes all of the moves atomically.

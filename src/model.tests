@@ -152,3 +152,29 @@ pub fn Room.keep_within(edit self, files: Files) {
 pub fn later_for_patch(patched: [Int], sector: Int, seek: Duration) -> Duration {
   seek * patched.last_items(1024).count(earlier => earlier == sector)
 }
+
+// What a block of the disk has: one of a file's blocks, by its position, or another file's.
+pub type Slot = free | own(Int) | other
+
+// Each start of a stretch that's long enough for the file, and in which no other has a block.
+pub fn stretch_starts(slots: [Slot]) -> List<Int> {
+  count = slots.count(slot => slot is :own(_))
+  List
+    .filled_by(slots.size - count + 1, start => start)
+    .filter(start => not slots[start..start + count].has(:other))
+}
+
+pub fn pieces_in(slots: [Slot]) -> Int {
+  var pieces = 0
+  for at, slot in slots {
+    :own(position) = slot else continue
+    if slots.get(at - 1) != :own(position - 1) { pieces += 1 }
+  }
+
+  pieces
+}
+
+// A block can only be moved safely if there's somewhere to put it.
+pub fn can_gather(slots: [Slot]) -> Bool {
+  pieces_in(slots) <= 1 or (not stretch_starts(slots).is_empty() and slots.has(:free))
+}

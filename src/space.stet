@@ -6,6 +6,12 @@ pub data Run { start: Int, count: Int }
 
 pub fn Run.end(self) -> Int { @start + @count }
 
+// Returns those of its blocks that are from `low` up to `high`, or none if there aren't any.
+pub fn Run.between(self, low: Int, high: Int) -> Run? {
+  (start, end) = (max(@start, low), min(@end(), high))
+  if start < end { Run { start, count: end - start } } else { none }
+}
+
 pub spec fn Run.has(self, block: Int) -> Bool { @start <= block < @start + @count }
 
 // Whether the run has any blocks, and all their numbers fit in an Int.
@@ -96,6 +102,25 @@ pub fn FreeSpace.find(self, count: Int, preferred: Int?) -> List<Run>? {
 
 fn FreeSpace.has_room_at(self, start: Int, count: Int) -> Bool {
   @by_start.get(start) is some(room) and room >= count
+}
+
+// Returns the free blocks that lie in a stretch.
+pub fn FreeSpace.runs_in(self, stretch: Run) -> List<Run> {
+  first = @last_run_up_to(stretch.start)?.start else stretch.start
+  var runs = List<Run>()
+  for entry in @by_start.iter().at_least(first).less_than(stretch.end()) {
+    run = Run { start: entry.key, count: entry.value }
+    if run.between(stretch.start, stretch.end()) is some(inside) { runs.push(inside) }
+  }
+
+  runs
+}
+
+// Returns a run that's in use, along with the free blocks on each side of it.
+pub fn FreeSpace.widen(self, used: Run) -> Run {
+  before = @last_run_up_to(used.start)
+  start = if before is some(run) and run.end() == used.start { run.start } else { used.start }
+  Run { start, count: used.end() + (@by_start.get(used.end()) else 0) - start }
 }
 
 // The arguments for one `find`.

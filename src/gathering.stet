@@ -2,11 +2,12 @@
 // blocks, and then switches the file to them. So a crash between two moves, or during one, leaves
 // the file's bytes as they were.
 import ./block_map { BlockMap }
-import ./catalog { Update, sectors_per_block }
+import ./catalog { Update, block_size, sectors_per_block }
 import ./device { Device, DeviceError, sector_size }
 import ./drive { Drive }
 import ./encoding { Record }
 import ./errors { Error }
+import ./journal
 import ./space { FreeSpace, Run }
 import ./volume { Volume }
 
@@ -24,7 +25,7 @@ pub fn gather<D: Device>(edit state: Volume, edit drive: Drive<D>, name: Str) {
   }
 
   stretch = stretch_for(state.file(name).blocks, state.catalog.space) else fail Error.full
-  if state.catalog.space.total == 0 { fail Error.full }
+  if state.catalog.space.total == 0 { return sort_by_swaps(edit state, edit drive, name, stretch) }
 
   // Each round puts one block in its place for each block of the disk that's free.
   while state.file(name).blocks.run_count() > 1 {
@@ -142,4 +143,56 @@ fn copy_blocks<D: Device>(state: Volume, edit drive: Drive<D>, name: Str, move: 
     state.read_sectors(edit drive, file, first + done, edit sectors)
     state.write_unused(edit drive, move.to.start * sectors_per_block + done, sectors)
   }
+}
+
+// With no block free, the stretch has just the file's blocks, and only the journal can hold one
+// while it's overwritten. A file can give up no block but its last, so each swap is with that one.
+fn sort_by_swaps<D: Device>(edit state: Volume, edit drive: Drive<D>, name: Str, stretch: Run) {
+  size = state.file(name).size
+  last = stretch.count - 1
+  var block = [u8(0); block_size]
+  var tail = List.filled(size.round_up(sector_size) - last * block_size, u8(0))
+
+  // No swap's entry is longer than the one with the largest numbers.
+  longest = swap_records(name, size, last - 1, (stretch.end() - 1, stretch.end() - 1), block, tail)
+  if journal.sectors_for(encoding.encode_entry(longest).size) > state.journal.capacity {
+    fail Error.full
+  }
+
+  while state.file(name).blocks.run_count() > 1 {
+    file = state.file(name)
+    position = next_to_swap(file.blocks, stretch)
+    homes = (file.blocks.run_at(position).start, file.blocks.run_at(last).start)
+    state.read_sectors(edit drive, file, position * sectors_per_block, edit block)
+    state.read_sectors(edit drive, file, last * sectors_per_block, edit tail)
+    state.commit_sectors(edit drive, swap_records(name, size, position, homes, block, tail))
+  }
+}
+
+// It's the block that belongs where the last one is, or if that's in place, the first that isn't.
+fn next_to_swap(blocks: BlockMap, stretch: Run) -> Int {
+  position = blocks.run_at(blocks.count - 1).start - stretch.start
+  if position < blocks.count - 1 { return position }
+  next_in_the_way(stretch, blocks, 0)?.0 else panic("the file is in several pieces")
+}
+
+// These cut off the file's last block, move the one at `position` there, and put the last one back
+// in the block that this frees. `homes` says where those two are, and the rest are their bytes.
+fn swap_records(
+  name: Str,
+  size: Int,
+  position: Int,
+  homes: (Int, Int),
+  block: [u8],
+  tail: [u8],
+) -> List<Record> {
+  last = size.ceil_div(block_size) - 1
+  cut = Update { name, size: last * block_size }
+  moved = Update { ..cut, position, fresh: [Run { start: homes.1, count: 1 }] }
+  restored = Update { name, size, position: last, fresh: [Run { start: homes.0, count: 1 }] }
+  [
+    Record { change: :update(cut) },
+    Record { change: :update(moved), first: position * sectors_per_block, sectors: block },
+    Record { change: :update(restored), first: last * sectors_per_block, sectors: tail },
+  ]
 }

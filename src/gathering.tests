@@ -92,8 +92,9 @@ fn expect_agrees_with_model(slots: [Slot], journal_size: Size) {
   expect disk.slots() == slots and disk.state.file("own").blocks.run_count() == pieces_in(slots)
   kept = disk.kept()
   traffic = disk.drive.meter.traffic
-  if can_gather(slots) { disk.gather() } else { expect disk.gather() fails Error.full }
-  if pieces_in(slots) <= 1 or not can_gather(slots) {
+  has_room = can_gather(slots, disk.state.file("own").size, journal_size / sector_size)
+  if has_room { disk.gather() } else { expect disk.gather() fails Error.full }
+  if pieces_in(slots) <= 1 or not has_room {
     expect disk.drive.meter.traffic == traffic and disk.slots() == slots
     return
   }
@@ -151,7 +152,9 @@ test "on every disk of five blocks, a file is gathered just if the model says it
     })
   }
 
-  for slots in Set.of(layouts) { expect_agrees_with_model(slots, 0) }
+  // A swap needs 16 sectors of the journal.
+  journal_size = sector_size * each(0, 15, 16)
+  for slots in Set.of(layouts) { expect_agrees_with_model(slots, journal_size) }
 }
 
 // The file is in a few runs or many, and there are few other blocks.

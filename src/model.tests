@@ -174,7 +174,11 @@ pub fn pieces_in(slots: [Slot]) -> Int {
   pieces
 }
 
-// A block can only be moved safely if there's somewhere to put it.
-pub fn can_gather(slots: [Slot]) -> Bool {
-  pieces_in(slots) <= 1 or (not stretch_starts(slots).is_empty() and slots.has(:free))
+// A block can only be moved safely if there's a free one, or else room in the journal for two, of
+// which one may be the file's last. All that an entry adds to them fits in one more sector.
+pub fn can_gather(slots: [Slot], size: Int, journal_sectors: Int) -> Bool {
+  if pieces_in(slots) <= 1 { return true }
+  last_sectors = (size - 1) % 4096 / 512 + 1
+  not stretch_starts(slots).is_empty()
+    and (slots.has(:free) or 8 + last_sectors + 1 <= journal_sectors)
 }

@@ -103,3 +103,18 @@ test "with no room, gathering is refused and changes nothing" {
   expect files.names() == ["a", "b"] and files.piece_count("a") == 1300
   for seed, name in ["a", "b"] { expect files.read(name) == pattern(1300 * 4096, seed) }
 }
+
+test "a full disk's smallest default journal is enough, even for the longest name" {
+  var files = overwrite.format(MemoryDisk(1 << 20), hard_disk)
+  name = "n".repeat(255)
+  size = files.free_space()
+  save(edit files, "x", pattern(size / 2, 1))
+  save(edit files, name, pattern(size, 2)[..files.free_space()])
+  files.remove("x")
+  files.write(name, files.size(name), pattern(size, 2)[files.size(name)..])
+  expect files.free_space() == 0 and files.piece_count(name) == 2
+
+  files.gather(name)
+  if each(false, true) { files = after_power_cut(files) }
+  expect files.piece_count(name) == 1 and files.read(name) == pattern(size, 2)
+}

@@ -175,3 +175,62 @@ test "on a larger disk, with any size of journal, gathering agrees with the mode
   var rng = random.new(seed)
   expect_agrees_with_model(random_slots(edit rng), sector_size * rng.below(33))
 }
+
+// Leaves newer bytes for one sector of each of the file's blocks waiting, while there's room.
+fn Mounted.journal_edits(edit self) {
+  update = Update { name: "own", size: @state.file("own").size }
+  for position in 0..@state.file("own").blocks.count {
+    if not @state.journal.has_room(2 * sector_size) { return }
+    first = position * sectors_per_block + 1
+    sectors = pattern(sector_size, 100 + position)
+    @state.commit_sectors(edit @drive, [Record { change: :update(update), first, sectors }])
+  }
+}
+
+// It saves all of the unflushed sectors, or none, or all but one, or a random half.
+fn Mounted.lose_some(edit self, way: Int, edit rng: random.Rng) {
+  lost = rng.below(max(@drive.device.unflushed_count(), 1))
+  disk_of(edit @drive).cut_power(index => [true, false, index != lost, rng.below(2) == 0][way])
+}
+
+test "after a crash at any step, the files are as they were, and gathering can be done again" {
+  set_time_limit(120s)
+
+  // These take one move, a move into gaps, rounds of moving aside, and swaps.
+  picture = each("0x21x...", "0.2.x31", "3.012", "x210.x", "2x..031", "1203", "x3012")
+  journal_sectors = each(0, 8, 17, 64)
+  var start = laid_out(drawn(picture), journal_sectors * sector_size), rng = random.new(1)
+  if not can_gather(drawn(picture), start.state.file("own").size, journal_sectors) { return }
+  start.journal_edits()
+  kept = start.kept()
+  for limit in 0..1000 {
+    var disk = copy start, has_returned = true
+    disk_of(edit disk.drive).fail_after(limit)
+    disk.gather() catch DeviceError(_) { has_returned = false }
+    expect disk.drive.has_failed != has_returned
+    for way in 0..4 {
+      var crashed = copy disk
+      crashed.lose_some(way, edit rng)
+
+      // The first recovery is stopped too, most of the time.
+      disk_of(edit crashed.drive).fail_after(rng.below(24))
+      _ = volume.mount(edit crashed.drive) catch DeviceError(_) {}
+      crashed.cut_power(_ => rng.below(2) == 0)
+      expect crashed.kept() == kept
+
+      // A gathering of one step is whole or absent.
+      pieces = pieces_in(crashed.slots())
+      if has_returned { expect pieces == 1 }
+      if picture is "0x21x..." | "0.2.x31" {
+        expect pieces == 1 or crashed.slots() == drawn(picture)
+      }
+
+      crashed.gather()
+      expect pieces_in(crashed.slots()) == 1 and crashed.kept() == kept
+    }
+
+    if has_returned { return }
+  }
+
+  panic("the gathering never ended")
+}

@@ -47,7 +47,7 @@ test "two logs that grow by turns" {
 
 test "a gathered file keeps its reading history" {
   var files = overwrite.format(MemoryDisk(256 << 20), hard_disk), first = Batch(), second = Batch()
-  save(edit files, "db", List.filled(32 << 20, u8(1)))
+  save(edit files, "db", pattern(32 << 20, 3))
   files.checkpoint()
   _ = files.read("db")
   expect files.piece_count("db") == 1
@@ -62,6 +62,11 @@ test "a gathered file keeps its reading history" {
   for offset in [204_800, 20_480_000, 30_720_000] { second.write("db", offset, pattern(40, 2)) }
   chosen = try files.submit(second)
   expect chosen.method == :journal and chosen.estimates.redirect?.fragmentation == 48ms
+
+  var expected = pattern(32 << 20, 3)
+  for at in [102_400, 10_240_000] { expected[at..at + 40].copy_from(pattern(40, 1)) }
+  for at in [204_800, 20_480_000, 30_720_000] { expected[at..at + 40].copy_from(pattern(40, 2)) }
+  expect files.read("db") == expected
 }
 
 test "a file that's empty or in one piece is left alone" {

@@ -6,6 +6,7 @@ pub module
 
 import ./src/backlog
 import ./src/batch { outcome_of }
+import ./src/block_map { is_one_piece }
 import ./src/catalog
 import ./src/choice
 import ./src/cost
@@ -80,8 +81,11 @@ pub unique type FileSystem<D: Device> {
     if fails Error(_) { identical(self, old self) }
   }
 
-  // A call commits once at most, so no crash can come between two parts of it.
-  claim every method except [recover] { @volume.commits.count <= old @volume.commits.count + 1 }
+  // A call commits once at most, so no crash can come between two parts of it. A gathering may take
+  // several commits, since none of them changes what a file holds.
+  claim every method except [recover, gather] {
+    @volume.commits.count <= old @volume.commits.count + 1
+  }
 
   // Only a write changes the report's counts of writes. In particular, `recover` doesn't.
   claim every method except [write, replace, resize, submit, make] { @writes == old @writes }
@@ -250,6 +254,23 @@ pub fn FileSystem.checkpoint(edit self) fails Error | DeviceError {
 // Moves a file into one piece, and changes nothing else about it. It fails with `:full` if there's
 // no room for that.
 pub fn FileSystem.gather(edit self, name: Str) fails Error | DeviceError {
+  claim if succeeds {
+    @volume.catalog.shape(name) is some(shape) and is_one_piece(shape.blocks)
+  }
+
+  claim if succeeds {
+    @volume.catalog.shape(name)?.size == (old @volume).catalog.shape(name)?.size
+  }
+
+  claim if succeeds {
+    @volume.keeps_others(@drive.writes, old @volume, old @drive.writes, [name])
+  }
+
+  // It's never refused, and commits once at most, if a free stretch holds the file.
+  claim if not old @drive.has_failed and gathering.has_free_stretch(old @volume, name) {
+    not (fails Error(_)) and @volume.commits.count <= old @volume.commits.count + 1
+  }
+
   _ = @size(name)
   gathering.gather(edit @volume, edit @drive, name)
 }

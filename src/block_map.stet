@@ -90,7 +90,16 @@ proof fn first_runs_are_listed(map: BlockMap, count: Int) {
   }
 }
 
-pub fn BlockMap.run_count(self) -> Int { @runs.size }
+// Whether the blocks follow one another on the disk.
+pub spec fn is_one_piece(list: [Int]) -> Bool {
+  every at in 1..list.size { list[at] == list[at - 1] + 1 }
+}
+
+pub fn BlockMap.run_count(self) -> Int {
+  claim if result <= 1 { is_one_piece(@list) }
+
+  @runs.size
+}
 
 // Puts `fresh` at `position` and onward, which may lengthen the file. Returns the runs it replaced.
 pub fn BlockMap.replace(edit self, position: Int, fresh: [Run]) -> List<Run> {

@@ -60,6 +60,10 @@ pub spec fn FreeSpace.has_all(self, runs: [Run]) -> Bool {
   }
 }
 
+pub spec fn FreeSpace.has_run_of(self, count: Int) -> Bool {
+  any run in @by_start.entries() { run.value >= count }
+}
+
 pub fn FreeSpace.new(all: Run) -> FreeSpace {
   claim every block: Int { result.has(block) == all.has(block) }
 
@@ -74,6 +78,7 @@ pub fn FreeSpace.find(self, count: Int, preferred: Int?) -> List<Run>? {
   require count >= 0
   claim (result is none) == (count > @total)
   claim if result is some(runs) { runs.sum(run => run.count) == count and @has_all(runs) }
+  claim if count > 0 and @has_run_of(count) { result is some([_]) }
 
   if count > @total { return none }
   if count == 0 { return [] }
@@ -106,6 +111,8 @@ fn FreeSpace.has_room_at(self, start: Int, count: Int) -> Bool {
 
 // Returns the free blocks that lie in a stretch.
 pub fn FreeSpace.runs_in(self, stretch: Run) -> List<Run> {
+  claim @has_all(result)
+
   first = @last_run_up_to(stretch.start)?.start else stretch.start
   var runs = List<Run>()
   for entry in @by_start.iter().at_least(first).less_than(stretch.end()) {

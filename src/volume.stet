@@ -232,6 +232,8 @@ pub fn Volume.read_sectors<D: Device>(
   first: Int,
   edit into: [u8],
 ) {
+  claim if fails and not old drive.has_failed { fails DeviceError(_) }
+
   for extent in file.extents(first, into.size / sector_size) {
     (start, end) = extent.byte_range(first)
     @backlog.read(edit drive, extent.on_disk, edit into[start..end])

@@ -48,6 +48,8 @@ fn laid_out(slots: [Slot], journal_size: Size) -> Mounted {
     state.commit(edit drive, [Record { change: :create(name) }, Record { change: :update(update) }])
   }
 
+  size = state.file("own").size
+  state.edit_history("own", (edit history) => history.note_read(0, size, size))
   state.checkpoint(edit drive)
   Mounted { drive, state, base }
 }
@@ -74,8 +76,16 @@ fn Mounted.read(edit self, name: Str) -> List<u8> {
 }
 
 // All that a gathering has to keep.
-fn Mounted.kept(edit self) -> (List<u8>, List<u8>, List<Run>, Int) {
-  (@read("own"), @read("other"), @state.file("other").blocks.all_runs(), @state.catalog.space.total)
+data Kept { own: List<u8>, passes: F64, other: List<u8>, other_runs: List<Run>, free_blocks: Int }
+
+fn Mounted.kept(edit self) -> Kept {
+  Kept {
+    own: @read("own"),
+    passes: @state.file("own").history.passes,
+    other: @read("other"),
+    other_runs: @state.file("other").blocks.all_runs(),
+    free_blocks: @state.catalog.space.total,
+  }
 }
 
 fn Mounted.cut_power(edit self, survives: fn(Int) -> Bool) {

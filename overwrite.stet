@@ -271,7 +271,7 @@ pub fn FileSystem.gather(edit self, name: Str) fails Error | DeviceError {
     not (fails Error(_)) and @volume.commits.count <= old @volume.commits.count + 1
   }
 
-  _ = @size(name)
+  @drive.check_working()
   gathering.gather(edit @volume, edit @drive, name)
 }
 

@@ -40,7 +40,7 @@ pub spec fn only_moves(
 }
 
 pub fn gather<D: Device>(edit state: Volume, edit drive: Drive<D>, name: Str) {
-  proved require state.is_ready(drive) and state.catalog.files.has(name)
+  proved require state.is_ready(drive)
   claim if fails Error(_) { identical(state, old state) and identical(drive, old drive) }
   claim drive.has_failed or state.is_ready(drive)
   claim if succeeds {
@@ -55,7 +55,7 @@ pub fn gather<D: Device>(edit state: Volume, edit drive: Drive<D>, name: Str) {
     not (fails Error(_)) and state.commits.count <= old state.commits.count + 1
   }
 
-  if state.file(name).blocks.run_count() <= 1 { return }
+  if state.catalog.file(name).blocks.run_count() <= 1 { return }
   count = state.file(name).blocks.count
   if state.catalog.space.find(count, none) is some([free]) {
     return make_moves(edit state, edit drive, name, [Move { position: 0, to: free }])

@@ -42,3 +42,51 @@ README.md or NOTES.md names each of these gaps, but 1 and 2 go further than they
    saving it again fails with `:full`.
 7. **The estimates' known misses are as README.md says.** 1,000 batches of three distant edits cost 48 s if
    the file was never read, and 4 s if it was. 1,000 edits of one row cost 34 s with a 2,560-byte journal.
+
+## 2027-01-09, a second review of the same code (ba69bd2)
+**No bug found.** This one used the package from another program, through `stet add`, and looked where the
+review above didn't. Prices and options are as there.
+
+### What was tried
+- README.md's three examples, the demo and `stet release`.
+- 80,000 random runs on disks written by this code and by three older versions, from the first format on.
+  Nearly all were stopped, on a disk whose failed writes land in any subset and whose failed reads leave
+  junk. Files held pieces of the disk's own image, and prices ran from 0 to 2^59 µs. Every mount gave the files
+  as they were before the stopped call or after it. About 20,000 runs were also made by both this code and that
+  from before `gather`, and left the same costs and the same bytes on the disk.
+- A real file as the `Device`, with the program killed 300 times in 15,000 batches and gatherings, and a
+  sparse one of 4 TiB.
+- Every bit of a small disk's superblock, tables and journal, flipped in turn. Only the last entry's were
+  lost silently, as in 1 above. Also that disk cut short at each sector or lengthened, every disk size
+  under 100 KiB with extreme options, and a crash at each step of formatting over an old file system.
+- Over a dozen workloads at two sizes, up to 100,000 files or pieces, in a normal and a development build.
+  Real time grew about in step with size in all of them.
+
+### For the owner to decide
+These carry on from the list above, and the worst is first. No document warns of 8 or 10.
+
+8. **A second mount of a disk that's in use silently loses writes, even if it only looks.** Use a 16 MiB file
+   as the disk. Format it and create `log`. Open the file again, mount it, and call `names`, as a backup
+   might. Then append `PAID` 100 times through the first file system, and drop it with no checkpoint. Every
+   append returned, but the next mount finds `log` empty. Without the look, it has 400 bytes. This isn't counted
+   as a bug, since it takes two `Device`s on one disk, and only they could lock it. But neither README.md nor
+   src/device.stet says that they must.
+9. **One bad sector, or one bit that nothing needs, can lock away every file.** NOTES.md says that a mount
+   always writes and that there's no salvage. In each of these cases the files' bytes are intact:
+   - Save `db` and `other` as 1 MiB each, and make `db`'s first sector unwritable. A write of 40 bytes at 500
+     is journaled and returns. The next checkpoint fails, and so does every `recover` and `mount` after it, so
+     `other` can't be read either. Should there be a mount that only reads? It would help with 8 too.
+   - On a 16 MiB disk, any one of the journal's 512 sectors fails the mount if it's unreadable, even when
+     the journal is empty.
+   - Format, create a file and make two checkpoints. Flip the bit worth 2 in byte 1 of the journal, whose
+     only entry was retired by the first of them. The mount says `:damaged`.
+10. **Gathering hardly helps a reader whose calls don't end on a sector's edge.** Each such call costs a seek,
+    though README.md says that reading a file through takes one for each piece. Take log `a` of the ticket's
+    first case. Read 4,096 bytes at a time, it takes 7.8 s before gathering and 34 ms after. Read in the
+    1,000-byte records that it was written in, it takes 39 s before and 32 s after. The report is truthful.
+11. **Reads can leave no history, and the file is then scattered as if nobody read it.** Read a 32 MiB `db`
+    through ten times, 4,096 bytes at a time, and then submit 1,000 batches of three edits, in different blocks
+    each time. It stays in one piece, and reads in 0.23 s. It ends in 2,670 pieces, and reads in 22 s, if:
+    - it's mounted again after the reads, with no checkpoint. NOTES.md says so, but overwrite.stet says
+      "there's nothing to close", and a program that only reads never sets off a checkpoint.
+    - or its first 100 bytes are read after each of those calls, as by a second reader.

@@ -1,0 +1,46 @@
+// Disks that several tests use.
+import overwrite { Device, DeviceError, MemoryDisk, sector_size }
+
+pub fn bytes_of(take disk: MemoryDisk) -> List<u8> {
+  var bytes = List.filled(disk.sector_count() * sector_size, u8(0))
+  disk.read(0, edit bytes) catch _ { panic("a MemoryDisk can always be read") }
+  bytes
+}
+
+// The bits are numbered from the start of the disk.
+pub fn flip<D: Device>(edit disk: D, bit: Int) {
+  var sector = [u8(0); sector_size]
+  disk.read(bit / 8 / sector_size, edit sector)
+  sector[bit / 8 % sector_size] ^= u8(1) << (bit % 8)
+  disk.write(bit / 8 / sector_size, sector)
+}
+
+// A disk that's quick to copy, however large, since each copy holds only what was written to it.
+pub data Snapshot {
+  image: Frozen<List<u8>>,
+  written: Map<Int, List<u8>> = Map(),
+  takes_writes: Bool = true,
+}
+
+pub fn Snapshot.new(take disk: MemoryDisk) -> Snapshot {
+  Snapshot { image: Frozen.of(bytes_of(disk)) }
+}
+
+pub Snapshot is Device {
+  fn sector_count(self) -> Size { @image.size / sector_size }
+
+  fn read(edit self, sector: Size, edit into: [u8]) fails DeviceError {
+    into.copy_from(@image[sector * sector_size..][..into.size])
+    for number, bytes in @written {
+      at = (number - sector) * sector_size
+      if 0 <= at < into.size { into[at..at + sector_size].copy_from(bytes) }
+    }
+  }
+
+  fn write(edit self, sector: Size, bytes: [u8]) fails DeviceError {
+    if not @takes_writes { fail DeviceError { reason: "no writes" } }
+    for index, one in bytes.chunks(sector_size) { @written[sector + index] = one }
+  }
+
+  fn flush(edit self) fails DeviceError {}
+}

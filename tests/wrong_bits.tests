@@ -1,0 +1,81 @@
+// One wrong bit in the journal of a 16 MiB disk, at a hard disk's prices.
+import overwrite { DeviceError, Error, FileSystem, MemoryDisk, hard_disk }
+import ../src/model { pattern }
+import ./disks { Snapshot, flip }
+
+const journal_bit = 171_520 * 8
+const sector_bits = 512 * 8
+
+// Returns none if the disk is refused as damaged, with nothing written.
+fn mount_with_wrong_bit(take disk: Snapshot, bit: Int) -> FileSystem<Snapshot>? {
+  flip(edit disk, journal_bit + bit)
+  overwrite.mount(disk, hard_disk) catch Error(_) {
+    expect overwrite.mount(Snapshot { ..disk, takes_writes: false }, hard_disk) fails Error.damaged
+    return none
+  }
+}
+
+test "no wrong bit in the entry that moved a file loses the payments that were patched into it" {
+  var files = overwrite.format(MemoryDisk(16 << 20), hard_disk), expected = pattern(409_600, 1)
+  for name in ["db", "log"] { files.create(name) }
+  for block in expected.chunks(4096) {
+    for name in ["db", "log"] { files.write(name, files.size(name), block) }
+  }
+
+  files.checkpoint()
+  if each(false, true) { files.gather("db") } else { files.replace("db", expected) }
+  for at in 0..expected.size by 4096 {
+    expect files.write("db", at, "PAID")?.method == :patch
+    expected[at..at + 4].copy_from("PAID")
+  }
+
+  disk = Snapshot(files.into_disk())
+  var losing_bits = 0
+  for bit in 0..sector_bits {
+    var mounted = mount_with_wrong_bit(disk, bit) else continue
+    if mounted.read("db") != expected { losing_bits += 1 }
+  }
+
+  expect losing_bits == 0
+}
+
+fn with_database() -> FileSystem<MemoryDisk> {
+  var files = overwrite.format(MemoryDisk(16 << 20), hard_disk)
+  files.create("db")
+  files.replace("db", pattern(1 << 20, 1))
+  files.checkpoint()
+  files
+}
+
+test "no wrong bit in an entry of three sectors loses its edit" {
+  var files = with_database()
+  written = files.report().traffic.sectors_written
+  expect files.write("db", 500, pattern(40, 2))?.method == :journal
+  expect files.report().traffic.sectors_written == written + 3
+
+  disk = Snapshot(files.into_disk())
+  var losing_bits = 0
+  for bit in 0..3 * sector_bits {
+    var mounted = mount_with_wrong_bit(disk, bit) else continue
+    if mounted.read("db", 500, 40) != pattern(40, 2) { losing_bits += 1 }
+  }
+
+  expect losing_bits == 0
+}
+
+test "if the power is cut before that entry is flushed, the mount has all of the edit or none" {
+  saved = each(0..8)
+  var disk = with_database().into_disk(), expected = pattern(1 << 20, 1)
+
+  // This lets a mount's 5 steps through, and then the entry's 3 sectors but not their flush.
+  disk.fail_after(5 + 3)
+  var files = overwrite.mount(disk, hard_disk)
+  expect files.write("db", 500, pattern(40, 2)) fails DeviceError { .. }
+  disk = files.into_disk()
+  expect disk.unflushed_count() == 3
+  disk.cut_power(index => ((saved >> index) & 1) == 1)
+
+  if saved == 7 { expected[500..540].copy_from(pattern(40, 2)) }
+  files = overwrite.mount(disk, hard_disk)
+  expect files.read("db") == expected
+}

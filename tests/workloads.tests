@@ -4,7 +4,9 @@ import overwrite {
   Traffic, hard_disk,
 }
 import random
+import ../src/layout { Layout }
 import ../src/model { Action, Files, Name, Room, Safe, after, after_all, pattern, write_of }
+import ./disks { flip }
 
 // Counts what really reaches the disk, with none of the file system's code.
 type Spy { disk: MemoryDisk, seen: Traffic = Traffic {}, head: Int = -1 }
@@ -405,4 +407,49 @@ test "gathering between other calls, on a crowded disk that fails, changes no fi
   crashed.cut_power(_ => false)
   var mounted = overwrite.mount(crashed, hard_disk)
   expect contents(edit mounted) == files
+}
+
+const short_journal = Options { max_files: 3, journal_size: 8 * 512 }
+const short_disk_sectors = 256
+
+// Runs a workload that may end in a crash. Returns the disk, and what its files may hold.
+fn used_disk(edit rng: random.Rng) -> (Spy, [Files; 2]) {
+  formatted = overwrite.format(MemoryDisk(short_disk_sectors * 512), hard_disk, short_journal)
+  empty = Room { free_blocks: formatted.free_space() / 4096, journal_sectors: 8 }
+  var disk = formatted.into_disk()
+  disk.fail_after(5 + rng.below(800))
+  var system = overwrite.mount(Spy { disk }, hard_disk)
+  allowed = run_until_failure(edit system, edit rng, empty, has_batches: true)
+  var spy = system.into_disk()
+  spy.disk.cut_power(_ => rng.below(2) == 0)
+  (spy, allowed)
+}
+
+// All the bits at the start of each of the journal's sectors, and some of the others.
+fn journal_bits(edit rng: random.Rng) -> List<Int> {
+  layout = Layout(short_disk_sectors, short_journal)
+  var bits = List<Int>()
+  for sector in layout.journal_start()..layout.journal_start() + layout.journal_sectors {
+    for bit in 0..256 { bits.push(sector * 4096 + bit) }
+    for _ in 0..16 { bits.push(sector * 4096 + rng.below(4096)) }
+  }
+
+  bits
+}
+
+test "after any workload, a wrong bit in the journal is reported or loses nothing" (seed: u32) {
+  var rng = random.new(seed)
+  (spy, allowed) = used_disk(edit rng)
+  for bit in journal_bits(edit rng) {
+    var disk = copy spy.disk
+    flip(edit disk, bit)
+    var system = overwrite.mount(disk, hard_disk) catch Error(_) {
+      // This lets through the flush that a mount starts with, and would fail any write.
+      disk.fail_after(1)
+      expect overwrite.mount(disk, hard_disk) fails Error.damaged
+      continue
+    }
+
+    expect allowed.has(contents(edit system))
+  }
 }

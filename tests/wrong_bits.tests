@@ -79,3 +79,14 @@ test "if the power is cut before that entry is flushed, the mount has all of the
   files = overwrite.mount(disk, hard_disk)
   expect files.read("db") == expected
 }
+
+test "no wrong bit in a retired entry, or in the unused sector after it, stops a mount" {
+  var files = overwrite.format(MemoryDisk(16 << 20), hard_disk)
+  files.create("a")
+  for _ in 0..2 { files.checkpoint() }
+
+  disk = Snapshot(files.into_disk())
+  for bit in 0..2 * sector_bits {
+    expect mount_with_wrong_bit(disk, bit) is some(mounted) and mounted.names() == ["a"]
+  }
+}

@@ -9,7 +9,12 @@ import ../src/model { Action, Files, Name, Room, Safe, after, after_all, pattern
 import ./disks { flip }
 
 // Counts what really reaches the disk, with none of the file system's code.
-type Spy { disk: MemoryDisk, seen: Traffic = Traffic {}, head: Int = -1 }
+type Spy {
+  disk: MemoryDisk,
+  seen: Traffic = Traffic {},
+  head: Int = -1,
+  since_checkpoint: Set<Int> = Set(),  // The sectors that have been written.
+}
 
 fn Spy.pass_over(edit self, sector: Int, size: Int) {
   if sector != @head { @seen.seeks += 1 }
@@ -28,12 +33,14 @@ Spy is Device {
   fn write(edit self, sector: Size, bytes: [u8]) fails DeviceError {
     @pass_over(sector, bytes.size)
     @seen.sectors_written += bytes.size / 512
+    for index in 0..bytes.size / 512 { @since_checkpoint.add(sector + index) }
     @disk.write(sector, bytes)
   }
 
   fn flush(edit self) fails DeviceError {
     @seen.flushes += 1
     @disk.flush()
+    if @since_checkpoint.has(0) { @since_checkpoint.clear() }
   }
 }
 
@@ -451,5 +458,19 @@ test "after any workload, a wrong bit in the journal is reported or loses nothin
     }
 
     expect allowed.has(contents(edit system))
+  }
+}
+
+test "after any workload, a wrong bit in a retired journal sector makes no difference" (seed: u32) {
+  var rng = random.new(seed)
+  spy = used_disk(edit rng).0
+  var intact = overwrite.mount(spy.disk, hard_disk)
+  expected = (contents(edit intact), intact.report())
+  for bit in journal_bits(edit rng) {
+    if spy.since_checkpoint.has(bit / 4096) { continue }
+    var disk = copy spy.disk
+    flip(edit disk, bit)
+    var system = overwrite.mount(disk, hard_disk)
+    expect (contents(edit system), system.report()) == expected
   }
 }

@@ -29,6 +29,10 @@
 12. When gathering returns, the file is in one piece. It reads just as it did before, then and after a
     crash at any point. It keeps its name, size and reading history, and free space is as before.
 13. Gathering one file never moves another, and a gathering that's refused changes nothing.
+14. With any one bit of the journal wrong, a mount gives every write that returned, or else fails with
+    `:damaged` and writes nothing. A crash alone never makes a disk `:damaged`.
+15. One wrong bit in a journal sector that hasn't been written since the last checkpoint makes no
+    difference to a mount. This and 14's wrong bit apply to an older disk once it has been upgraded.
 
 ## Other rules that a user would notice
 - Files are in one flat folder. A name is any text of 1 to 255 bytes.
@@ -65,13 +69,11 @@
   stretch that has some of the file's blocks, and then it leaves as many of them in place as it can.
 - A read that fails during a gathering needs no `recover`, as with a write.
 - A mount always writes to the disk. The report starts again from it, but not from `recover`.
-- Damage to the superblock, the file table or the journal fails the mount. The exception is damage that
-  looks just like a crash: a lost stamp or a raised size in the journal's last entry, or the lost stamps
-  of several at its end. Those entries are dropped. The contents of files have no checksums.
+- Damage to the superblock, the file table or a journal entry fails the mount, apart from what README.md
+  says can go unnoticed. One wrong bit in an entry's stamp is put right, and isn't reported.
 - There's no way to salvage a damaged disk.
 - A `format` or a `mount` that fails doesn't give the disk back, so to try again, open it again.
-- A disk of the first format (`3WAYSFS1`) is upgraded by its next mount, and older code then refuses it.
-- Code from before batches says `:damaged`, and writes nothing, if the journal has an entry for several
-  changes. After a checkpoint or a mount by this code, it can read the disk again.
+- A disk of an older format (`3WAYSFS1` or `3WAYSFS2`) is upgraded to `3WAYSFS3` by its next mount. Older
+  code then refuses it as `:not_formatted`.
 - Only the first 64 PiB of a disk is used, since a `Size` can't count more bytes.
 - A crash during `format` can leave a disk that's not formatted.

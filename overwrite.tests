@@ -453,15 +453,16 @@ test "a recovery that finds damage doesn't let calls carry on from what's in mem
 }
 
 const version_1_disk: [u8] = embed "tests/version_1.disk"
+const version_2_disk: [u8] = embed "tests/version_2.disk"
 
 test "any other first 8 bytes are damage, on which nothing is written" (start: [u8; 8]) {
   var files = small(), sector = [u8(0); sector_size]
   files.create("a")
-  if each(false, true) { disk_of(edit files.drive).write(0, version_1_disk) }
+  disk_of(edit files.drive).write(0, each(version_1_disk[..0], version_1_disk, version_2_disk))
   disk_of(edit files.drive).read(0, edit sector)
 
-  // The other version's name is damage too.
-  other = if sector.starts_with("3WAYSFS1") { "3WAYSFS2" } else { "3WAYSFS1" }
+  // Another version's name is damage too.
+  other = each("3WAYSFS1", "3WAYSFS2", "3WAYSFS3")
   wrong = each(copy start[..], copy other.bytes)
   if sector.starts_with(wrong) { return }
   sector[..8].copy_from(wrong)

@@ -6,6 +6,10 @@
 // The checksum is only there to find damage. It can't be trusted to find a tear, since a file's
 // bytes can keep a CRC from changing, as records that end with their own do.
 //
+// One wrong bit mustn't pass for a tear, or make an old sector look new. So any two stamps differ
+// in three bits at least, and one that's a bit out still counts. Sizes are spaced out in the same
+// way, and since a crash can't change one, a wrong size is damage.
+//
 // A file's bytes never lie where a stamp does. So those that an old entry left behind are never
 // taken for an entry, even if that file is the image of another disk.
 part journal_proofs
@@ -15,10 +19,11 @@ import ./device { Device, DeviceError, sector_of, sector_size }
 import ./drive { Drive, Transfer }
 import ./errors { Error }
 import ./layout { Layout }
+import ./spacing { is_near }
 
-// Version 1's sectors begin with 0 or 1, and so never look stamped.
-const starts_entry: u8 = 2
-const continues_entry: u8 = 3
+// A sector that's blank, or from an older format, begins with 0 to 3. That's three bits from these.
+const starts_entry: u8 = 0b0001_1100
+const continues_entry: u8 = 0b1110_0000
 const stamp_size = 9
 const sector_room = sector_size - stamp_size
 const header_size = 16
@@ -147,10 +152,10 @@ fn put_part(edit out: List<u8>, generation: Size, body: [u8], index: Size) {
 
   end = out.size + sector_size
   out.push(if index == 0 { starts_entry } else { continues_entry })
-  out.put_le64(u64(generation))
+  out.put_le64(spacing.encode(generation))
   if index == 0 {
     out.put_le64(checksum(generation, body))
-    out.put_le64(u64(body.size))
+    out.put_le64(spacing.encode(body.size))
   }
 
   out.extend(body[body_before(index, body.size)..body_before(index + 1, body.size)])
@@ -166,7 +171,7 @@ fn entry_at(area: [u8], at: Int, generation: Size) -> List<u8>? fails Error {
   }
 
   head = try stamped_sector(area, at, 0, generation)
-  size = try Size.of(head.load_le64(size_at))
+  size = spacing.decode(head.load_le64(size_at)) else fail :damaged
   var found = List<u8>()
   for index in 0..sectors_for(size) {
     invariant found.size == body_offset(index, size)
@@ -192,7 +197,8 @@ fn stamped_sector(area: [u8], at: Int, index: Int, generation: Size) -> [u8]? {
 
   sector = try area.slice((at + index) * sector_size, (at + index + 1) * sector_size)
   mark = if index == 0 { starts_entry } else { continues_entry }
-  if sector[0] == mark and sector.load_le64(1) == u64(generation) { sector } else { none }
+  is_current = is_near(sector.load_le64(1), spacing.encode(generation))
+  if is_near(sector[0], mark) and is_current { sector } else { none }
 }
 
 // How many of a body's bytes are in the entry's sectors before this one.

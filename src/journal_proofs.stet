@@ -10,10 +10,22 @@ spec fn body_offset(index: Int, body_size: Int) -> Int {
   max(0, min(index * sector_room - header_size, body_size))
 }
 
-spec fn has_stamp(sector: [u8], generation: Int, index: Int) -> Bool {
+spec fn mark_of(index: Int) -> u8 {
+  if index == 0 { starts_entry } else { continues_entry }
+}
+
+// Whether the sector has the stamp just as it's written.
+spec fn has_exact_stamp(sector: [u8], generation: Size, index: Int) -> Bool {
   sector.size == sector_size
-    and sector[0] == (if index == 0 { starts_entry } else { continues_entry })
-    and sector.load_le64(1) == generation
+    and sector[0] == mark_of(index)
+    and sector.load_le64(1) == spacing.encode(generation)
+}
+
+// Whether a recovery takes the sector to have the stamp.
+spec fn has_stamp(sector: [u8], generation: Size, index: Int) -> Bool {
+  sector.size == sector_size
+    and is_near(sector[0], mark_of(index))
+    and is_near(sector.load_le64(1), spacing.encode(generation))
 }
 
 // Whether the sector is this one of the body's entry.
@@ -21,10 +33,10 @@ spec fn is_part(sector: [u8], generation: Size, body: [u8], index: Int) -> Bool 
   piece = body[body_offset(index, body.size)..body_offset(index + 1, body.size)]
   start = stamp_size + (if index == 0 { header_size } else { 0 })
   index >= 0
-    and has_stamp(sector, generation, index)
+    and has_exact_stamp(sector, generation, index)
     and sector[start..start + piece.size] == piece
     and if index == 0 {
-      sector.load_le64(size_at) == body.size
+      spacing.decode(sector.load_le64(size_at)) == body.size
         and sector.load_le64(checksum_at) == crc.crc64_of(u64(generation), body)
     } else {
       true
@@ -39,22 +51,23 @@ pub spec fn has_entry(area: [u8], at: Int, generation: Size, body: [u8]) -> Bool
     }
 }
 
-spec fn is_stamped(area: [u8], at: Int, index: Int, generation: Int) -> Bool {
+spec fn is_stamped(area: [u8], at: Int, index: Int, generation: Size) -> Bool {
   0 <= at + index < area.size / sector_size
     and has_stamp(sector_of(area, at + index), generation, index)
 }
 
-// Whether an entry starts at the sector `at`, and has all its stamps.
-spec fn is_whole(area: [u8], at: Int, generation: Int) -> Bool {
+// Whether an entry starts at the sector `at`, and lacks none of the stamps that its size calls for.
+// A size that's damaged calls for no more than the first.
+spec fn is_whole(area: [u8], at: Int, generation: Size) -> Bool {
   is_stamped(area, at, 0, generation)
-    and every index in 0..length(sector_of(area, at).load_le64(size_at)) {
+    and every index in 0..length(spacing.decode(sector_of(area, at).load_le64(size_at)) else 0) {
       is_stamped(area, at, index, generation)
     }
 }
 
 // Whether all that's there from the sector `at` onward could be pieces of one entry. Each entry is
 // flushed before the next is begun, so that's the most that a crash can leave.
-spec fn is_torn_at_most(area: [u8], at: Int, generation: Int) -> Bool {
+spec fn is_torn_at_most(area: [u8], at: Int, generation: Size) -> Bool {
   not is_whole(area, at, generation) and every later in at + 1..area.size / sector_size {
     not is_stamped(area, later, 0, generation)
   }

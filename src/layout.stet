@@ -64,25 +64,29 @@ pub data Superblock {
   generation: Int,
   table_size: Int,
   table_checksum: u64,
-  is_version_1: Bool = false,
+  version: Version = :third,
 }
 
-// The two versions differ only in the journal's entries.
-const magic = "3WAYSFS2"
-const version_1_magic = "3WAYSFS1"
+// The versions differ only in the journal's entries.
+pub table Version | magic: Str {
+  first           | "3WAYSFS1"
+  second          | "3WAYSFS2"
+  third           | "3WAYSFS3"
+}
+
 const checksum_at = sector_size - 8
 
-// Whether this is a superblock of either version, with the checksum that it was written with.
+// Whether this is a superblock of any version, with the checksum that it was written with.
 spec fn is_intact(sector: [u8]) -> Bool {
   sector.size == sector_size
-    and (sector[..8] == magic.bytes or sector[..8] == version_1_magic.bytes)
+    and Version.all.any(version => sector[..8] == version.magic.bytes)
     and sector.load_le64(checksum_at) == crc.crc64_of(0, sector[..checksum_at])
 }
 
 pub fn Superblock.encode(self) -> List<u8> {
   claim is_intact(result)
 
-  var sector = copy (if @is_version_1 { version_1_magic } else { magic }).bytes
+  var sector = copy @version.magic.bytes
   for number in [
     @layout.block_count,
     @layout.max_files,
@@ -119,19 +123,24 @@ pub fn Superblock.decode(sector: [u8; sector_size], sector_count: Size) -> Super
   }
 
   // A sector is foreign just if it has neither a superblock's first 8 bytes nor the rest of one.
-  claim (fails :not_formatted) == every known in [magic.bytes, version_1_magic.bytes] {
-    sector[..8] != known and not is_intact(known + sector[8..])
+  claim (fails :not_formatted) == every known in Version.all {
+    sector[..8] != known.magic.bytes and not is_intact(known.magic.bytes + sector[8..])
   }
 
-  // The two magics differ in one byte, so a checksum never fits both.
+  // Any two magics differ in one byte, so a checksum never fits both.
   spec rest = sector[8..checksum_at]
-  proof crc.crc64_shows_change(0, magic.bytes + rest, 7, '1')
-  prove (magic.bytes + rest).with_item_at(7, '1') == version_1_magic.bytes + rest
+  prove every a: Version {
+    every b: Version {
+      a == b or crc.crc64_of(0, a.magic.bytes + rest) != crc.crc64_of(0, b.magic.bytes + rest)
+    }
+  } by {
+    crc.crc64_shows_change(0, a.magic.bytes + rest, 7, b.magic.bytes[7])
+    prove (a.magic.bytes + rest).with_item_at(7, b.magic.bytes[7]) == b.magic.bytes + rest
+  }
 
-  is_version_1 = sector.starts_with(version_1_magic)
-  if not is_version_1 and not sector.starts_with(magic) {
+  version = Version.all.first_where(known => sector.starts_with(known.magic)) else {
     // The checksum covers the magic, so it still tells a superblock that has lost only that.
-    if checks_out(magic, sector) or checks_out(version_1_magic, sector) { fail :damaged }
+    if Version.all.any(known => checks_out(known.magic, sector)) { fail :damaged }
     fail :not_formatted
   }
 
@@ -144,7 +153,7 @@ pub fn Superblock.decode(sector: [u8; sector_size], sector_count: Size) -> Super
   if table_size > layout.table_sectors * sector_size { fail :damaged }
   generation = number_at(sector, 32)
   if generation > max_generation { fail :damaged }
-  Superblock { layout, generation, table_size, table_checksum: sector.load_le64(48), is_version_1 }
+  Superblock { layout, generation, table_size, table_checksum: sector.load_le64(48), version }
 }
 
 // Whether the sector's checksum is right if these are taken for its first 8 bytes.

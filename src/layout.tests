@@ -32,8 +32,8 @@ test "a superblock reads back, unless the disk has shrunk" {
   expect Superblock.decode(sector_of(sample()), 2047) fails :damaged
 }
 
-test "a change to any bit of a superblock, of either version, is damage" {
-  intact = sector_of(Superblock { ..sample(), is_version_1: each(false, true) })
+test "a change to any bit of a superblock, of any version, is damage" {
+  intact = sector_of(Superblock { ..sample(), version: each(Version.all) })
   for bit in 0..sector_size * 8 {
     var sector = copy intact
     sector[bit / 8] ^= u8(1) << (bit % 8)

@@ -81,10 +81,11 @@ pub fn mount<D: Device>(edit drive: Drive<D>) -> Volume {
   superblock = Superblock.decode(sector, drive.device.sector_count())
 
   table = read_table(edit drive, superblock)
-  bodies = if superblock.is_version_1 {
-    old_journal.read_entries(edit drive, superblock.layout, superblock.generation)
-  } else {
-    Journal(superblock.layout, superblock.generation).read_entries(edit drive)
+  (layout, generation) = (superblock.layout, superblock.generation)
+  bodies = match superblock.version {
+    :first => old_journal.read_first_version(edit drive, layout, generation)
+    :second => old_journal.read_second_version(edit drive, layout, generation)
+    :third => Journal(layout, generation).read_entries(edit drive)
   }
 
   var volume = rebuild(superblock, table, bodies)

@@ -1,5 +1,5 @@
 // One wrong bit in the journal of a 16 MiB disk, at a hard disk's prices.
-import overwrite { DeviceError, Error, FileSystem, MemoryDisk, hard_disk }
+import overwrite { Device, DeviceError, Error, FileSystem, MemoryDisk, hard_disk }
 import ../src/model { pattern }
 import ./disks { Snapshot, flip }
 
@@ -88,5 +88,30 @@ test "no wrong bit in a retired entry, or in the unused sector after it, stops a
   disk = Snapshot(files.into_disk())
   for bit in 0..2 * sector_bits {
     expect mount_with_wrong_bit(disk, bit) is some(mounted) and mounted.names() == ["a"]
+  }
+}
+
+const version_1_disk: [u8] = embed "version_1.disk"
+const version_2_disk: [u8] = embed "version_2.disk"
+
+test "once an old disk is upgraded, no wrong bit in its old entries or its new one loses a file" {
+  image = each(version_1_disk, version_2_disk)
+  var disk = MemoryDisk(image.size)
+  disk.write(0, image)
+  var files = overwrite.mount(disk, hard_disk)
+  files.remove("b")
+  expected = files.read("a")
+  upgraded = files.into_disk()
+
+  // The journal starts at sector 5, which now has the entry that removes "b".
+  for bit in 5 * sector_bits..15 * sector_bits {
+    disk = upgraded
+    flip(edit disk, bit)
+    var mounted = overwrite.mount(disk, hard_disk) catch Error(reason) {
+      expect reason == :damaged and bit < 6 * sector_bits
+      continue
+    }
+
+    expect mounted.names() == ["a"] and mounted.read("a") == expected
   }
 }

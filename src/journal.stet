@@ -12,14 +12,14 @@
 //
 // A file's bytes never lie where a stamp does. So those that an old entry left behind are never
 // taken for an entry, even if that file is the image of another disk.
-part journal_proofs
+part journal_damage, journal_proofs
 
 import crc
 import ./device { Device, DeviceError, sector_of, sector_size }
 import ./drive { Drive, Transfer }
 import ./errors { Error }
 import ./layout { Layout }
-import ./spacing { is_near }
+import ./spacing { has_one_wrong_bit, is_near }
 
 // A sector that's blank, or from an older format, begins with 0 to 3. That's three bits from these.
 const starts_entry: u8 = 0b0001_1100
@@ -103,11 +103,12 @@ fn entries_in(area: [u8], generation: Size) -> List<List<u8>> fails Error {
 
   // It never leaves out an entry that the stamps show was saved, whatever damage it has.
   claim if succeeds { is_torn_at_most(area, sectors_used(result), generation) }
+  claim if succeeds { has_bodies(area, generation, result) } else { fails :damaged }
 
   var found = List<List<u8>>(), at = 0
   while entry_at(area, at, generation) is some(body) {
     decreases area.size / sector_size - at
-    invariant at >= 0 and at == sectors_used(found)
+    invariant at >= 0 and at == sectors_used(found) and has_bodies(area, generation, found)
     invariant every bodies: List<List<u8>> {
       if has_only(area, generation, bodies) {
         found.size <= bodies.size
@@ -166,6 +167,8 @@ fn put_part(edit out: List<u8>, generation: Size, body: [u8], index: Size) {
 fn entry_at(area: [u8], at: Int, generation: Size) -> List<u8>? fails Error {
   require at >= 0
   claim is_whole(area, at, generation) == (fails or result is not none)
+  claim if succeeds and result is some(body) { has_body(area, at, generation, body) }
+  claim if fails { fails :damaged }
   claim every body: List<u8> {
     if has_entry(area, at, generation, body) { succeeds and result == body }
   }
@@ -176,6 +179,7 @@ fn entry_at(area: [u8], at: Int, generation: Size) -> List<u8>? fails Error {
   for index in 0..sectors_for(size) {
     invariant found.size == body_offset(index, size)
     invariant every done in 0..index { is_stamped(area, at, done, generation) }
+    invariant every done in 0..index { has_bytes(sector_of(area, at + done), found, size, done) }
     invariant every body: List<u8> {
       if has_entry(area, at, generation, body) { size == body.size and found == body[..found.size] }
     }

@@ -30,11 +30,12 @@ spec fn has_stamp(sector: [u8], generation: Size, index: Int) -> Bool {
 
 // Whether the sector is this one of the body's entry.
 spec fn is_part(sector: [u8], generation: Size, body: [u8], index: Int) -> Bool {
-  piece = body[body_offset(index, body.size)..body_offset(index + 1, body.size)]
-  start = stamp_size + (if index == 0 { header_size } else { 0 })
-  index >= 0
-    and has_exact_stamp(sector, generation, index)
-    and sector[start..start + piece.size] == piece
+  has_exact_stamp(sector, generation, index) and has_piece(sector, generation, body, index)
+}
+
+// Whether it has what that one does after its stamp.
+spec fn has_piece(sector: [u8], generation: Size, body: [u8], index: Int) -> Bool {
+  has_bytes(sector, body, body.size, index)
     and if index == 0 {
       spacing.decode(sector.load_le64(size_at)) == body.size
         and sector.load_le64(checksum_at) == crc.crc64_of(u64(generation), body)
@@ -43,11 +44,29 @@ spec fn is_part(sector: [u8], generation: Size, body: [u8], index: Int) -> Bool 
     }
 }
 
+// Whether it has its share of a body of this size, which starts with `bytes`.
+spec fn has_bytes(sector: [u8], bytes: [u8], size: Int, index: Int) -> Bool {
+  (first, end) = (body_offset(index, size), body_offset(index + 1, size))
+  start = stamp_size + (if index == 0 { header_size } else { 0 })
+  index >= 0
+    and sector.size == sector_size
+    and end <= bytes.size
+    and sector[start..start + end - first] == bytes[first..end]
+}
+
 // Whether the area has all of the body's entry, from the sector `at` onward.
 pub spec fn has_entry(area: [u8], at: Int, generation: Size, body: [u8]) -> Bool {
   0 <= at <= area.size / sector_size - length(body.size)
     and every sector in at..at + length(body.size) {
       is_part(sector_of(area, sector), generation, body, sector - at)
+    }
+}
+
+// The same, whatever the stamps are.
+spec fn has_body(area: [u8], at: Int, generation: Size, body: [u8]) -> Bool {
+  0 <= at <= area.size / sector_size - length(body.size)
+    and every sector in at..at + length(body.size) {
+      has_piece(sector_of(area, sector), generation, body, sector - at)
     }
 }
 
@@ -76,6 +95,12 @@ spec fn is_torn_at_most(area: [u8], at: Int, generation: Size) -> Bool {
 spec fn has_entries(area: [u8], generation: Size, bodies: [List<u8>]) -> Bool {
   every index, body in bodies {
     has_entry(area, sectors_used(bodies[..index]), generation, body)
+  }
+}
+
+spec fn has_bodies(area: [u8], generation: Size, bodies: [List<u8>]) -> Bool {
+  every index, body in bodies {
+    has_body(area, sectors_used(bodies[..index]), generation, body)
   }
 }
 

@@ -1,0 +1,48 @@
+// Mounts that only look at a disk, at a hard disk's prices.
+import overwrite { Device, DeviceError, FileSystem, MemoryDisk, hard_disk }
+
+fn look_at<D: Device>(take disk: D) -> FileSystem<D> { overwrite.mount(disk, hard_disk) }
+
+shared type Enclosure { disk: MemoryDisk }
+
+fn Enclosure.read(edit self, sector: Size, edit into: [u8]) fails DeviceError {
+  @disk.read(sector, edit into)
+}
+
+fn Enclosure.write(edit self, sector: Size, bytes: [u8]) fails DeviceError {
+  @disk.write(sector, bytes)
+}
+
+shared port Bay = Enclosure { read, write }
+
+// Each of these reaches the one disk that's in the bay.
+type Cable {}
+
+const disk_size = 16 << 20
+
+Cable is Device {
+  fn sector_count(self) -> Size { disk_size / 512 }
+
+  fn read(edit self, sector: Size, edit into: [u8]) fails DeviceError {
+    Bay.read(sector, edit into)
+  }
+
+  fn write(edit self, sector: Size, bytes: [u8]) fails DeviceError { Bay.write(sector, bytes) }
+
+  fn flush(edit self) fails DeviceError {}
+}
+
+test "a look at a disk that's in use loses none of its later writes"
+    with Bay = Enclosure { disk: MemoryDisk(disk_size) } {
+  var files = overwrite.format(Cable {}, hard_disk)
+  files.create("log")
+  early = look_at(Cable {})
+  expect early.names() == ["log"] and early.size("log") == 0
+  for _ in 0..100 { files.write("log", files.size("log"), "PAID") }
+
+  var late = look_at(Cable {})
+  expect late.read("log") == "PAID".repeat(100).bytes
+  expect late.report().traffic.sectors_written == 0 and late.report().traffic.flushes == 0
+  files = overwrite.mount(Cable {}, hard_disk)
+  expect files.read("log") == "PAID".repeat(100).bytes
+}

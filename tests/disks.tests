@@ -20,6 +20,7 @@ pub data Snapshot {
   image: Frozen<List<u8>>,
   written: Map<Int, List<u8>> = Map(),
   takes_writes: Bool = true,
+  unwritable_sector: Int? = none,
 }
 
 pub fn Snapshot.new(take disk: MemoryDisk) -> Snapshot {
@@ -39,6 +40,10 @@ pub Snapshot is Device {
 
   fn write(edit self, sector: Size, bytes: [u8]) fails DeviceError {
     if not @takes_writes { fail DeviceError { reason: "no writes" } }
+    if @unwritable_sector is some(bad) and sector <= bad < sector + bytes.size / sector_size {
+      fail DeviceError { reason: "bad sector" }
+    }
+
     for index, one in bytes.chunks(sector_size) { @written[sector + index] = one }
   }
 

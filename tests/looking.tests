@@ -1,5 +1,7 @@
 // Mounts that only look at a disk, at a hard disk's prices.
 import overwrite { Device, DeviceError, FileSystem, MemoryDisk, hard_disk }
+import ../src/model { pattern }
+import ./disks { Snapshot }
 
 fn look_at<D: Device>(take disk: D) -> FileSystem<D> { overwrite.mount(disk, hard_disk) }
 
@@ -45,4 +47,24 @@ test "a look at a disk that's in use loses none of its later writes"
   expect late.report().traffic.sectors_written == 0 and late.report().traffic.flushes == 0
   files = overwrite.mount(Cable {}, hard_disk)
   expect files.read("log") == "PAID".repeat(100).bytes
+}
+
+test "a sector that can't be written doesn't lock away the files, or its own edit" {
+  var saving = overwrite.format(MemoryDisk(disk_size), hard_disk), db = pattern(1 << 20, 1)
+  for name in ["db", "other"] { saving.create(name) }
+  saving.replace("db", db)
+  saving.replace("other", List.filled(1 << 20, u8('o')))
+  saving.checkpoint()
+  var disk = Snapshot(saving.into_disk())
+  disk.unwritable_sector = (try disk.image.find_bytes(db[..512])) / 512
+
+  var files = overwrite.mount(disk, hard_disk)
+  expect files.write("db", 500, pattern(40, 2))?.method == :journal
+  db[500..540].copy_from(pattern(40, 2))
+  expect files.checkpoint() fails DeviceError { reason: "bad sector" }
+  disk = files.into_disk()
+  expect overwrite.mount(disk, hard_disk) fails DeviceError { reason: "bad sector" }
+
+  var look = look_at(disk)
+  expect look.read("other") == List.filled(1 << 20, u8('o')) and look.read("db") == db
 }

@@ -3,7 +3,7 @@ import overwrite { Device, DeviceError, FileSystem, MemoryDisk, hard_disk }
 import ../src/model { pattern }
 import ./disks { Snapshot }
 
-fn look_at<D: Device>(take disk: D) -> FileSystem<D> { overwrite.mount(disk, hard_disk) }
+pub fn look_at<D: Device>(take disk: D) -> FileSystem<D> { overwrite.mount(disk, hard_disk) }
 
 shared type Enclosure { disk: MemoryDisk }
 

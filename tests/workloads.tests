@@ -6,7 +6,8 @@ import overwrite {
 import random
 import ../src/layout { Layout }
 import ../src/model { Action, Files, Name, Room, Safe, after, after_all, pattern, write_of }
-import ./disks { flip }
+import ./disks { bytes_of, flip }
+import ./looking { look_at }
 
 // Counts what really reaches the disk, with none of the file system's code.
 type Spy {
@@ -473,4 +474,39 @@ test "after any workload, a wrong bit in a retired journal sector makes no diffe
     var system = overwrite.mount(disk, hard_disk)
     expect (contents(edit system), system.report()) == expected
   }
+}
+
+test "a look at any disk gives what a mount would, and never writes or flushes" (seed: u32) {
+  var rng = random.new(seed), disk = used_disk(edit rng).0.disk
+
+  // Some of these are damaged, in the superblock, a table or the journal, and some are wiped.
+  for _ in 0..rng.below(4) { flip(edit disk, rng.below(16) * 4096 + rng.below(256)) }
+  if rng.below(20) == 0 { disk.write(0, [u8(0); 512]) }
+  var stuck = copy disk
+  stuck.fail_after(0)
+
+  var mounted = overwrite.mount(disk, hard_disk) catch Error(reason) {
+    _ = look_at(stuck) catch Error(same) {
+      expect same == reason
+      return
+    }
+
+    panic("a look didn't refuse the disk")
+  }
+
+  var look = look_at(Spy { disk: stuck })
+  expect look.names() == mounted.names() and look.free_space() == mounted.free_space()
+  for name in mounted.names() {
+    expect look.size(name) == mounted.size(name) and look.read(name) == mounted.read(name)
+    expect look.piece_count(name) == mounted.piece_count(name)
+    (offset, count) = (rng.below(20_000), rng.below(5000))
+    expect look.read(name, offset, count) == mounted.read(name, offset, count)
+  }
+
+  report = look.report()
+  spy = look.into_disk()
+  expect report.writes == Tally {} and report.traffic == spy.seen
+  expect report.cost == 8ms * spy.seen.seeks + 7ms * spy.seen.sectors_read / 2048
+  expect spy.seen.sectors_written == 0 and spy.seen.flushes == 0
+  expect bytes_of(spy.disk) == bytes_of(disk)
 }

@@ -33,6 +33,8 @@
     `:damaged` and writes nothing. A crash alone never makes a disk `:damaged`.
 15. One wrong bit in a journal sector that hasn't been written since the last checkpoint makes no
     difference to a mount. This and 14's wrong bit apply to an older disk once it has been upgraded.
+16. A mount that only reads never writes or flushes, and so leaves the disk exactly as it was. It gives
+    what an ordinary mount would at that moment, and refuses the same disks.
 
 ## Other rules that a user would notice
 - Files are in one flat folder. A name is any text of 1 to 255 bytes.
@@ -68,12 +70,14 @@
 - Gathering copies the file to the shortest free stretch that holds it. Only if there's none does it use a
   stretch that has some of the file's blocks, and then it leaves as many of them in place as it can.
 - A read that fails during a gathering needs no `recover`, as with a write.
-- A mount always writes to the disk. The report starts again from it, but not from `recover`.
+- An ordinary mount always writes to the disk. The report starts again from a mount, but not from `recover`.
+- A mount that only reads adds to no reading history. Since it doesn't flush, it may show a write that
+  hasn't returned, which a power cut can still take away.
 - Damage to the superblock, the file table or a journal entry fails the mount, apart from what README.md
   says can go unnoticed. One wrong bit in an entry's stamp is put right, and isn't reported.
-- There's no way to salvage a damaged disk.
+- There's no way to salvage a disk that's `:damaged`. A mount that only reads refuses it too.
 - A `format` or a `mount` that fails doesn't give the disk back, so to try again, open it again.
-- A disk of an older format (`3WAYSFS1` or `3WAYSFS2`) is upgraded to `3WAYSFS3` by its next mount. Older
-  code then refuses it as `:not_formatted`.
+- A disk of an older format (`3WAYSFS1` or `3WAYSFS2`) is upgraded to `3WAYSFS3` by its next ordinary
+  mount. Older code then refuses it as `:not_formatted`.
 - Only the first 64 PiB of a disk is used, since a `Size` can't count more bytes.
 - A crash during `format` can leave a disk that's not formatted.

@@ -20,6 +20,7 @@ import ./src/gathering
 import ./src/journal
 import ./src/layout
 import ./src/memory_disk
+import ./src/read_only
 import ./src/report
 import ./src/safety { first_sector, is_safe }
 import ./src/volume { Volume }
@@ -44,6 +45,7 @@ pub type Price = cost.Price
 pub trait Device = device.Device
 pub type DeviceError = device.DeviceError
 pub type MemoryDisk = memory_disk.MemoryDisk
+pub type ReadOnlyFileSystem<D: Device> = read_only.ReadOnlyFileSystem<D>
 pub type Batch = batch.Batch
 pub type Error = errors.Error
 pub type Options = layout.Options
@@ -106,13 +108,21 @@ pub fn format<D: Device>(
   FileSystem { drive, volume: formatted, prices }
 }
 
-// Opens the file system that's on the disk, and recovers it if it had crashed.
+// Opens the file system that's on the disk, and recovers it if it had crashed. That writes to the
+// disk, and a file system that was already using it would lose its later writes.
 pub fn mount<D: Device>(take disk: D, prices: Prices) -> FileSystem<D> fails Error | DeviceError {
   claim if succeeds { result.volume.patches.list() == [] }
 
   var drive = Drive.new(disk)
   mounted = volume.mount(edit drive)
   FileSystem { drive, volume: mounted, prices }
+}
+
+// Opens the file system as `mount` would, but only to read it. It never writes or flushes the disk,
+// so that may be in use, or unable to take writes.
+pub fn mount_read_only<D: Device>(take disk: D, prices: Prices) -> ReadOnlyFileSystem<D>
+    fails Error | DeviceError {
+  read_only.mount(disk, prices)
 }
 
 // Mounts the same disk again, after it has failed.

@@ -16,6 +16,9 @@ DeviceError is Shown {
 //
 // A flush that succeeds has to save all that a read would return, even after a flush that failed.
 // A second sync of an operating system's file may not, so such a Device has to write it again.
+//
+// Nothing here locks the disk. If several Devices reach the same one, their caller has to see that
+// it has only one ordinary mount at a time.
 pub trait Device: Owned {
   sector_count(self) -> Size
 

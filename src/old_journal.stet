@@ -1,5 +1,5 @@
 // Reads the journal of a disk that was last used by an older version of the format. The checkpoint
-// that ends the mount then upgrades the disk.
+// that ends an ordinary mount then upgrades the disk.
 import crc
 import ./device { Device, sector_size }
 import ./drive { Drive }

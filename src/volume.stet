@@ -76,6 +76,21 @@ pub fn mount<D: Device>(edit drive: Drive<D>) -> Volume {
 
   if drive.device.sector_count() == 0 { fail Error.not_formatted }
   drive.restart()
+  var volume = load(edit drive)
+
+  // This is needed even if there were no entries. Pieces of a torn one may still be there, and in
+  // the same generation, pieces of a new one could complete it and bring back a write that was
+  // absent.
+  volume.checkpoint(edit drive)
+  volume
+}
+
+// Reads the table and replays the journal in memory. The volume can then be read, but it takes a
+// checkpoint to make it ready for a change.
+pub fn load<D: Device>(edit drive: Drive<D>) -> Volume {
+  claim if succeeds { result.is_sound() and result.patches.list() == [] }
+
+  if drive.device.sector_count() == 0 { fail Error.not_formatted }
   var sector = [u8(0); sector_size]
   drive.read(0, edit sector)
   superblock = Superblock.decode(sector, drive.device.sector_count())
@@ -88,13 +103,7 @@ pub fn mount<D: Device>(edit drive: Drive<D>) -> Volume {
     :third => Journal(layout, generation).read_entries(edit drive)
   }
 
-  var volume = rebuild(superblock, table, bodies)
-
-  // This is needed even if there were no entries. Pieces of a torn one may still be there, and in
-  // the same generation, pieces of a new one could complete it and bring back a write that was
-  // absent.
-  volume.checkpoint(edit drive)
-  volume
+  rebuild(superblock, table, bodies)
 }
 
 fn rebuild(superblock: Superblock, table: [u8], bodies: [List<u8>]) -> Volume fails Error {

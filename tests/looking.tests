@@ -1,9 +1,7 @@
 // Mounts that only look at a disk, at a hard disk's prices.
-import overwrite { Device, DeviceError, FileSystem, MemoryDisk, hard_disk }
+import overwrite { Device, DeviceError, Error, MemoryDisk, hard_disk, mount_read_only }
 import ../src/model { pattern }
-import ./disks { Snapshot }
-
-pub fn look_at<D: Device>(take disk: D) -> FileSystem<D> { overwrite.mount(disk, hard_disk) }
+import ./disks { Snapshot, flip }
 
 shared type Enclosure { disk: MemoryDisk }
 
@@ -38,11 +36,11 @@ test "a look at a disk that's in use loses none of its later writes"
     with Bay = Enclosure { disk: MemoryDisk(disk_size) } {
   var files = overwrite.format(Cable {}, hard_disk)
   files.create("log")
-  early = look_at(Cable {})
+  early = mount_read_only(Cable {}, hard_disk)
   expect early.names() == ["log"] and early.size("log") == 0
   for _ in 0..100 { files.write("log", files.size("log"), "PAID") }
 
-  var late = look_at(Cable {})
+  var late = mount_read_only(Cable {}, hard_disk)
   expect late.read("log") == "PAID".repeat(100).bytes
   expect late.report().traffic.sectors_written == 0 and late.report().traffic.flushes == 0
   files = overwrite.mount(Cable {}, hard_disk)
@@ -65,6 +63,33 @@ test "a sector that can't be written doesn't lock away the files, or its own edi
   disk = files.into_disk()
   expect overwrite.mount(disk, hard_disk) fails DeviceError { reason: "bad sector" }
 
-  var look = look_at(disk)
+  var look = mount_read_only(disk, hard_disk)
   expect look.read("other") == List.filled(1 << 20, u8('o')) and look.read("db") == db
+}
+
+const version_1_disk: [u8] = embed "version_1.disk"
+const version_2_disk: [u8] = embed "version_2.disk"
+
+// Every write and flush of it fails.
+fn stuck(take disk: MemoryDisk) -> MemoryDisk {
+  disk.fail_after(0)
+  disk
+}
+
+test "a crashed disk of an older format can be read, though it takes no writes" {
+  image = each(version_1_disk, version_2_disk)
+  var disk = MemoryDisk(image.size)
+  disk.write(0, image)
+
+  var look = mount_read_only(stuck(disk), hard_disk), mounted = overwrite.mount(disk, hard_disk)
+  expect look.names() == ["a", "b"] and look.free_space() == mounted.free_space()
+  for name in mounted.names() { expect look.read(name) == mounted.read(name) }
+  expect look.read("c") fails Error.missing
+}
+
+test "a disk that takes no writes is still told to be blank or damaged" {
+  expect mount_read_only(stuck(MemoryDisk(each(0, 1 << 20))), hard_disk) fails Error.not_formatted
+  var disk = overwrite.format(MemoryDisk(1 << 20), hard_disk).into_disk()
+  flip(edit disk, each(0, 56, 100, 4095))
+  expect mount_read_only(stuck(disk), hard_disk) fails Error.damaged
 }

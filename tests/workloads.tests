@@ -7,7 +7,6 @@ import random
 import ../src/layout { Layout }
 import ../src/model { Action, Files, Name, Room, Safe, after, after_all, pattern, write_of }
 import ./disks { bytes_of, flip }
-import ./looking { look_at }
 
 // Counts what really reaches the disk, with none of the file system's code.
 type Spy {
@@ -486,7 +485,7 @@ test "a look at any disk gives what a mount would, and never writes or flushes" 
   stuck.fail_after(0)
 
   var mounted = overwrite.mount(disk, hard_disk) catch Error(reason) {
-    _ = look_at(stuck) catch Error(same) {
+    _ = overwrite.mount_read_only(stuck, hard_disk) catch Error(same) {
       expect same == reason
       return
     }
@@ -494,7 +493,7 @@ test "a look at any disk gives what a mount would, and never writes or flushes" 
     panic("a look didn't refuse the disk")
   }
 
-  var look = look_at(Spy { disk: stuck })
+  var look = overwrite.mount_read_only(Spy { disk: stuck }, hard_disk)
   expect look.names() == mounted.names() and look.free_space() == mounted.free_space()
   for name in mounted.names() {
     expect look.size(name) == mounted.size(name) and look.read(name) == mounted.read(name)

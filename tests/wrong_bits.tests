@@ -80,7 +80,7 @@ test "if the power is cut before that entry is flushed, the mount has all of the
   expect files.read("db") == expected
 }
 
-test "no wrong bit in a retired entry, or in the unused sector after it, stops a mount" {
+test "no wrong bit in a retired entry, or in the unused sector after it, stops either mount" {
   var files = overwrite.format(MemoryDisk(16 << 20), hard_disk)
   files.create("a")
   for _ in 0..2 { files.checkpoint() }
@@ -88,6 +88,9 @@ test "no wrong bit in a retired entry, or in the unused sector after it, stops a
   disk = Snapshot(files.into_disk())
   for bit in 0..2 * sector_bits {
     expect mount_with_wrong_bit(disk, bit) is some(mounted) and mounted.names() == ["a"]
+    var spoiled = copy disk
+    flip(edit spoiled, journal_bit + bit)
+    expect overwrite.mount_read_only(spoiled, hard_disk).names() == ["a"]
   }
 }
 

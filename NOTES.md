@@ -35,6 +35,9 @@
     difference to a mount. This and 14's wrong bit apply to an older disk once it has been upgraded.
 16. A mount that only reads never writes or flushes, and so leaves the disk exactly as it was. It gives
     what an ordinary mount would at that moment, and refuses the same disks.
+17. An ordinary mount's reads always return the newest bytes.
+18. Reading a file through, in calls of any size, takes the same traffic as reading it in one, if nothing
+    else uses the disk between them and none of its sectors waits in the journal.
 
 ## Other rules that a user would notice
 - Files are in one flat folder. A name is any text of 1 to 255 bytes.
@@ -66,6 +69,8 @@
 - Reading a file through counts as one pass, and a new seam is expected to cost a seek for each pass.
   Overwriting or cutting off all of a file halves its passes. A mount or a `recover` forgets those since
   the last checkpoint.
+- A read is spared a sector only if it starts at the very byte where the last one ended, with no transfer
+  between them. Reading the same bytes again goes to the disk, and so does a write that needs old bytes.
 - A batch fades a history once, by the old bytes that are gone when it ends.
 - Gathering copies the file to the shortest free stretch that holds it. Only if there's none does it use a
   stretch that has some of the file's blocks, and then it leaves as many of them in place as it can.

@@ -175,6 +175,20 @@ pub fn Backlog.read<D: Device>(self, edit drive: Drive<D>, first: Int, edit into
   }
 }
 
+// The same, for some of one sector, from its byte `start`.
+pub fn Backlog.read_part<D: Device>(
+  self,
+  edit drive: Drive<D>,
+  sector: Int,
+  start: Size,
+  edit into: [u8],
+) {
+  require start + into.size <= sector_size
+
+  at = @slots.get(sector) else return drive.read_part(sector, start, edit into)
+  into.copy_from(@bytes[at + start..at + start + into.size])
+}
+
 // Writes the sectors in the disk's order, without flushing, and empties the backlog.
 pub fn Backlog.copy_home<D: Device>(edit self, edit drive: Drive<D>) {
   claim if succeeds {

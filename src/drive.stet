@@ -16,7 +16,15 @@ pub type Drive<D: Device> {
   // last flush. A disk can fail at any step, so a claim that covers failures covers crashes too.
   pub readonly writes: ProofOnly<List<Transfer>> = proof_only([]),
   has_unflushed: ProofOnly<Bool> = proof_only(false),
+
+  // If the last transfer was a `read_part`, these are where that stopped, and its whole sector.
+  bookmark: Bookmark? = none,
+  marked_sector: [u8; sector_size] = [0; sector_size],
 }
+  // What was read before a write is never used after it.
+  claim every method { @writes == old @writes or @bookmark is none }
+
+data Bookmark { sector: Int, byte: Int }
 
 pub spec data Transfer { first: Int, bytes: List<u8> }
 
@@ -42,8 +50,26 @@ pub fn Drive.read(edit self, sector: Int, edit into: [u8]) fails DeviceError | E
 
   @check_working()
   if into.is_empty() { return }
+  @bookmark = none
   @meter.read(sector, into.size / sector_size)
   @device.read(sector, edit into)
+}
+
+// Reads some of one sector, from its byte `start`. If that carries on from the last transfer, the
+// head has just passed the sector, so it comes from memory in place of a seek back.
+pub fn Drive.read_part(edit self, sector: Int, start: Size, edit into: [u8])
+    fails DeviceError | Error {
+  require start + into.size <= sector_size
+
+  @check_working()
+  if @bookmark != Bookmark { sector, byte: start } {
+    var whole = [u8(0); sector_size]
+    @read(sector, edit whole)
+    @marked_sector = whole
+  }
+
+  into.copy_from(@marked_sector[start..start + into.size])
+  @bookmark = Bookmark { sector, byte: start + into.size }
 }
 
 pub fn Drive.write(edit self, sector: Int, bytes: [u8]) fails DeviceError | Error {
@@ -60,6 +86,7 @@ pub fn Drive.write(edit self, sector: Int, bytes: [u8]) fails DeviceError | Erro
   @check_working()
   @writes = proof_only(@writes + [Transfer { first: sector, bytes }])
   @has_unflushed = proof_only(true)
+  @bookmark = none
   if bytes.is_empty() { return }
   @meter.write(sector, bytes.size / sector_size)
   @has_failed = true

@@ -271,9 +271,7 @@ pub fn Volume.read_bytes<D: Device>(
       done += count
     } else {
       count = min(left, sector_size - skip)
-      var sector = [u8(0); sector_size]
-      @read_sectors(edit drive, file, first, edit sector)
-      into[done..done + count].copy_from(sector[skip..skip + count])
+      @backlog.read_part(edit drive, file.on_disk(first), skip, edit into[done..done + count])
       done += count
     }
   }

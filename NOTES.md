@@ -1,13 +1,7 @@
 # Notes
 
 ## Open questions about the spec
-- "Any stretch … will do, if it's long enough and no other file has a block in it." That's taken to
-  include a stretch that has the file's own blocks in the wrong places. Overwriting one of them would break
-  rule 2 in a crash, so it's moved aside first. That needs one free block, or else a journal that holds two
-  of the file's blocks. With neither, gathering fails with `:full`, though there is such a stretch.
-- "A disk failure is handled as for any write." A gathering that moves blocks aside takes several steps,
-  so a failure can leave the file partly gathered, and even in more pieces. That's taken to be allowed,
-  since it reads as it did, and the other choice is to refuse such a stretch.
+None.
 
 ## Rules that must always hold
 1. After a crash, each write is entirely there or entirely absent, whichever method was used.
@@ -74,6 +68,9 @@
 - A batch fades a history once, by the old bytes that are gone when it ends.
 - Gathering copies the file to the shortest free stretch that holds it. Only if there's none does it use a
   stretch that has some of the file's blocks, and then it leaves as many of them in place as it can.
+- Gathering is `:full` where no move is safe, though there's a stretch for the file. That's when no block
+  is free, and the journal can't hold two of the file's.
+- A crash or a `DeviceError` may leave a file partly gathered, and even in more pieces.
 - A read that fails during a gathering needs no `recover`, as with a write.
 - An ordinary mount always writes to the disk. The report starts again from a mount, but not from `recover`.
 - A mount that only reads adds to no reading history. Since it doesn't flush, it may show a write that

@@ -46,8 +46,10 @@ pub proof fn retired_sector_makes_no_difference(
 // Whether the sector is blank, or was written by an older format or another generation.
 spec fn is_retired(sector: [u8], generation: Size) -> Bool {
   sector.size == sector_size
-    and (sector[0] <= 3
-      or (spacing.decode(sector.load_le64(1)) is some(other) and other != generation))
+    and (sector[0] <= 3 or any other: Size {
+      other != generation
+        and (has_exact_stamp(sector, other, 0) or has_exact_stamp(sector, other, 1))
+    })
 }
 
 proof fn retired_sector_has_no_stamp(sector: [u8], spoiled: [u8], at: Int, generation: Size) {

@@ -145,6 +145,9 @@ pub proof fn entry_is_whole_or_absent(
   // The next entry then starts from the same conditions as this one did.
   claim if is_saved { has_written(crashed, generation, bodies + [body]) }
 
+  // Either way, it's a journal that the proof about retired sectors covers.
+  claim has_only(crashed, generation, if is_saved { bodies + [body] } else { bodies })
+
   prove has_entries(crashed, generation, bodies)
   if is_saved {
     prove has_written(crashed, generation, bodies + [body])

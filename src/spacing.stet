@@ -48,11 +48,11 @@ proof fn differ_by_a_power(word: u64, other: u64) {
   prove word == other or any bit in 0..64 { (word ^ other) == u64(1) << bit } by bits
 }
 
-// Whether `spoiled` is `bytes`, apart from one bit at most of the byte at `at`.
+// Whether `spoiled` is `bytes`, apart from one bit of the byte at `at`.
 pub spec fn has_one_wrong_bit(spoiled: [u8], bytes: [u8], at: Int) -> Bool {
   spoiled.size == bytes.size
     and 0 <= at < bytes.size
-    and is_near(spoiled[at], bytes[at])
+    and (spoiled[at] ^ bytes[at]).count_ones() == 1
     and every other in 0..bytes.size { other == at or spoiled[other] == bytes[other] }
 }
 

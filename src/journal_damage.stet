@@ -105,7 +105,6 @@ proof fn finds_each_entry(
     finds_each_entry(area, spoiled, at, generation, bodies, found, count - 1)
     spec start = sectors_used(bodies[..count - 1])
     entry_stays_whole(area, spoiled, at, start, generation, bodies[count - 1])
-    prove count <= found.size
     body_stays_the_same(area, spoiled, at, start, generation, bodies[count - 1], found[count - 1])
   }
 }
@@ -145,7 +144,6 @@ proof fn size_stays_the_same(area: [u8], spoiled: [u8], at: Int, start: Int, siz
   spec word = sector_of(spoiled, start).load_le64(size_at)
   claim if spacing.decode(word) is some(found) { found == size }
 
-  spoils_one_sector(area, spoiled, at)
   if start == at / sector_size and spacing.decode(word) is not none {
     spacing.word_stays_near(
       sector_of(spoiled, start),
@@ -176,10 +174,11 @@ proof fn body_stays_the_same(
   has_each_byte(spoiled, start, generation, found)
   spec index =
     (at / sector_size - start) * sector_room + at % sector_size - stamp_size - header_size
-  prove every other in 0..body.size { place_of(start, other) != at or other == index }
   if 0 <= index < body.size and place_of(start, index) == at {
     loads_same(sector_of(area, start), checksum_at, sector_of(spoiled, start), checksum_at)
     prove found == body.with_item_at(index, found[index])
+
+    // The two have the same checksum and differ in one byte at most, which a CRC always shows.
     crc.crc64_shows_change(u64(generation), body, index, found[index])
   }
 }

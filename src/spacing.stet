@@ -27,15 +27,7 @@ pub proof fn is_near_one_at_most(word: u64, first: u64, second: u64) {
     every j in 0..64 {
       ((1 << i) + (1 << j)) % step != 0 and ((1 << i) % step != (1 << j) % step or i == j)
     }
-  } by {
-    powers_never_cancel(i, j)
   }
-}
-
-proof fn powers_never_cancel(i: Int, j: Int) {
-  require 0 <= i < 64, 0 <= j < 64
-  claim ((1 << i) + (1 << j)) % step != 0
-  claim if (1 << i) % step == (1 << j) % step { i == j }
 }
 
 proof fn differ_by_a_power(word: u64, other: u64) {

@@ -4,33 +4,28 @@
 None.
 
 ## Rules that must always hold
-1. After a crash, each write is entirely there or entirely absent, whichever method was used.
-2. A write that has returned is never lost, and no other file is changed by it.
-3. An older journaled write never overrides a newer one, however that was made, and whether either was in
-   a batch or not.
-4. The method chosen, for a write or for a whole batch, has the lowest estimated cost among those that
-   are safe.
+1. After a crash, each write or batch is entirely there or entirely absent, whichever methods made it and
+   the writes before it. One that has returned is never lost, and none changes a file that it doesn't name.
+2. An older journaled write never overrides a newer one, however that was made. An ordinary mount's reads
+   always return the newest bytes.
+3. A write or a whole batch is made by the method that has the lowest estimated cost among those that are
+   safe. It's refused as `:full` only if none is.
+4. A write, a batch or a gathering that's refused changes nothing.
 5. The report tells the truth: it counts each write's method, and all that the disk was asked to do.
-6. A write or a batch that's refused changes nothing, and it's refused as `:full` only if no method is safe.
-7. Each data block is either free or belongs to one file, and a redirect writes only to free ones.
-8. Damage to one bit of the superblock never makes a disk look unformatted.
-9. After a crash, a row that has been both patched and journaled holds its last edit that returned, or
-   else the whole of the one in progress.
-10. After a crash, a batch is entirely there or entirely absent, in every file that it names, and it's
-    there if it returned.
-11. A batch leaves the files as its steps would one at a time. A batch of one step also has that step's
-    result, estimates and traffic.
-12. When gathering returns, the file is in one piece. It reads just as it did before, then and after a
-    crash at any point. It keeps its name, size and reading history, and free space is as before.
-13. Gathering one file never moves another, and a gathering that's refused changes nothing.
-14. With any one bit of the journal wrong, a mount gives every write that returned, or else fails with
-    `:damaged` and writes nothing. A crash alone never makes a disk `:damaged`.
-15. One wrong bit in a journal sector that hasn't been written since the last checkpoint makes no
-    difference to a mount. This and 14's wrong bit apply to an older disk once it has been upgraded.
-16. A mount that only reads never writes or flushes, and so leaves the disk exactly as it was. It gives
-    what an ordinary mount would at that moment, and refuses the same disks.
-17. An ordinary mount's reads always return the newest bytes.
-18. Reading a file through, in calls of any size, takes the same traffic as reading it in one, if nothing
+6. Each data block is either free or belongs to one file, and a redirect writes only to free ones.
+7. A batch leaves the files as its steps would one at a time. A batch of one step also has that step's
+   result, estimates and traffic.
+8. When gathering returns, the file is in one piece. It reads just as it did before, then and after a
+   crash at any point. It keeps its name, size and reading history, free space is as before, and no other
+   file is moved.
+9. Damage to one bit of the superblock never makes a disk look unformatted.
+10. With any one bit of the journal wrong, a mount gives every write that returned, or else fails with
+    `:damaged` and writes nothing. If the bit's sector hasn't been written since the last checkpoint, it
+    makes no difference. Both apply to an older disk once it has been upgraded.
+11. A crash alone never makes a disk `:damaged`.
+12. A mount that only reads never writes or flushes. It gives what an ordinary mount would at that moment,
+    and refuses the same disks.
+13. Reading a file through, in calls of any size, takes the same traffic as reading it in one, if nothing
     else uses the disk between them and none of its sectors waits in the journal.
 
 ## Other rules that a user would notice

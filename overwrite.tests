@@ -1,18 +1,11 @@
 import random
 import ./src/drive { disk_of }
 import ./src/model { later_for_patch }
-
-type Simulated = FileSystem<MemoryDisk>
+import ./src/samples { pattern }
+import ./tests/setups { Simulated, after_power_cut, with_file }
 
 // Its journal has 32 sectors, and it has room for 16 files.
 fn small() -> Simulated { format(MemoryDisk(256 << 10), hard_disk) }
-
-// Cuts the power so that nothing unflushed survives, and mounts the disk again.
-fn after_power_cut(take files: Simulated) -> Simulated {
-  var disk = files.into_disk()
-  disk.cut_power(_ => false)
-  mount(disk, hard_disk)
-}
 
 test "files that were created and removed stay so, through many checkpoints" {
   var files = small()
@@ -69,11 +62,6 @@ test "after the disk fails, calls are refused until a recovery succeeds" {
 
   files.recover()
   expect files.names() == ["a"]
-}
-
-// No byte is zero, and different seeds give different bytes.
-fn pattern(size: Int, seed: Int) -> List<u8> {
-  List.filled_by(size, at => u8((at + at / 251 + seed * 37) % 255 + 1))
 }
 
 test "a file reads back in any piece, before and after a power cut" {
@@ -169,19 +157,13 @@ fn FileSystem.can_patch(self, name: Str, offset: Int, count: Int) -> Bool {
 }
 
 test "a patch is safe only within one sector of the file's present size" {
-  var files = small()
-  files.create("a")
-  files.replace("a", pattern(2000, 1))
-  files.checkpoint()
+  var files = with_file("a", pattern(2000, 1), 256 << 10)
   expect files.can_patch("a", 512, 512) and files.can_patch("a", 1999, 1)
   expect not files.can_patch("a", 511, 2) and not files.can_patch("a", 1999, 2)
 }
 
 test "a sector that the journal has isn't patched until it has been copied home" {
-  var files = small()
-  files.create("a")
-  files.replace("a", pattern(2000, 1))
-  files.checkpoint()
+  var files = with_file("a", pattern(2000, 1), 256 << 10)
   files.write_by(:journal, "a", 0, "older")
   expect not files.can_patch("a", 100, 5) and files.can_patch("a", 512, 5)
 
@@ -197,11 +179,7 @@ test "a sector that the journal has isn't patched until it has been copied home"
 
 // It has a 2 MiB file named "a", and an empty journal of 4 MiB.
 fn roomy(prices: Prices) -> Simulated {
-  var files = format(MemoryDisk(12 << 20), prices, Options { journal_size: 4 << 20 })
-  files.create("a")
-  files.replace("a", List.filled(2 << 20, u8(1)))
-  files.checkpoint()
-  files
+  with_file("a", List.filled(2 << 20, u8(1)), 12 << 20, Options { journal_size: 4 << 20 }, prices)
 }
 
 fn method_for(offset: Int, count: Int) -> Method? {
@@ -324,10 +302,7 @@ test "a file that's often read through is kept in one piece, even after a mount"
 
 test "a file that's read a page at a time is kept in one piece too" {
   page = each(4096, 1 << 20)
-  var files = format(MemoryDisk(16 << 20), hard_disk)
-  files.create("a")
-  files.replace("a", List.filled(1 << 20, u8(1)))
-  files.checkpoint()
+  var files = with_file("a", List.filled(1 << 20, u8(1)), 16 << 20)
   for _ in 0..3 {
     for offset in 0..1 << 20 by page { _ = files.read("a", offset, page) }
   }

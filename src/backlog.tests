@@ -1,7 +1,6 @@
 import ./cost { Traffic }
 import ./memory_disk { MemoryDisk }
-
-fn sectors_of(values: [u8]) -> List<u8> { values.flat_map(v => List.filled(sector_size, v)) }
+import ./samples { sectors_of }
 
 fn sample() -> Backlog {
   var backlog = Backlog()

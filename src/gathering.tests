@@ -4,7 +4,8 @@ import ./catalog { block_size }
 import ./drive { disk_of }
 import ./layout { Options }
 import ./memory_disk { MemoryDisk }
-import ./model { Slot, can_gather, pattern, pieces_in, stretch_starts }
+import ./model { Slot, can_gather, pieces_in, stretch_starts }
+import ./samples { pattern }
 
 data Mounted { drive: Drive<MemoryDisk>, state: Volume, base: Int }
 

@@ -1,4 +1,4 @@
-fn sectors_of(values: [u8]) -> List<u8> { values.flat_map(v => List.filled(sector_size, v)) }
+import ./samples { sectors_of }
 
 fn contents(edit disk: MemoryDisk) -> List<u8> {
   var bytes = List.filled(disk.sector_count() * sector_size, u8(0))

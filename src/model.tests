@@ -1,4 +1,5 @@
 // What the calls should do, on plain lists of bytes. It shares no code with the file system.
+import ./samples { pattern }
 
 pub type Name = a | b | c
 pub type Place = Int where 0 <= it <= 20_000
@@ -12,11 +13,6 @@ pub type Action =
   | checkpoint
 
 pub type Files = Map<Text, List<u8>>
-
-// No byte is zero, and different seeds give different bytes.
-pub fn pattern(size: Int, seed: Int) -> List<u8> {
-  List.filled_by(size, at => u8((at + at / 251 + seed * 37) % 255 + 1))
-}
 
 // Returns the files after the action, or none if its file is missing or is already there.
 pub fn after(files: Files, action: Action, seed: Int) -> Files? {

@@ -4,7 +4,8 @@ import ./drive { disk_of }
 import ./edits { replacing, resizing, writing_at }
 import ./layout { Options }
 import ./memory_disk { MemoryDisk }
-import ./model { Action, Files, after, pattern }
+import ./model { Action, Files, after }
+import ./samples { pattern }
 import ./volume
 
 data Machine { drive: Drive<MemoryDisk>, state: Volume }

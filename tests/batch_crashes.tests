@@ -1,11 +1,9 @@
 // Stops one batch, which changes four files, at every step.
-import overwrite {
-  Batch, Device, DeviceError, Error, FileSystem, MemoryDisk, Method, Options, hard_disk,
-}
+import overwrite { Batch, Device, DeviceError, Error, MemoryDisk, Method, Options, hard_disk }
 import random
-import ../src/model { Files, pattern }
-
-type Simulated = FileSystem<MemoryDisk>
+import ../src/model { Files }
+import ../src/samples { pattern }
+import ./setups { Simulated, save }
 
 // Before the batch, the journal gets `edits` entries of three sectors each. A checkpoint takes two
 // flushes.
@@ -117,10 +115,7 @@ test "after a crash at any step, all of a batch is there or none is, and it is i
   options = Options { max_files: 4, journal_size: situation.journal_size }
   var files = overwrite.format(MemoryDisk(192 << 10), hard_disk, options), rng = random.new(1)
   capacity = files.free_space()
-  for name, bytes in before() {
-    files.create(name)
-    files.replace(name, bytes)
-  }
+  for name, bytes in before() { save(edit files, name, bytes) }
 
   // These reads make the seams of a redirect cost more than the journal does.
   for _ in 0..3 { _ = files.read("register") }

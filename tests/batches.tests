@@ -1,14 +1,7 @@
 // Batches, at a hard disk's prices.
-import overwrite { Batch, Error, FileSystem, MemoryDisk, Options, Tally, block_size, hard_disk }
-import ../src/model { pattern }
-
-type Simulated = FileSystem<MemoryDisk>
-
-fn after_power_cut(take files: Simulated) -> Simulated {
-  var disk = files.into_disk()
-  disk.cut_power(_ => false)
-  overwrite.mount(disk, hard_disk)
-}
+import overwrite { Batch, Error, MemoryDisk, Options, Tally, block_size, hard_disk }
+import ../src/samples { pattern }
+import ./setups { Simulated, after_power_cut, large_db_size, with_large_db }
 
 fn count_of(writes: Tally) -> Int { writes.patched + writes.journaled + writes.redirected }
 
@@ -119,13 +112,9 @@ test "a batch needs space for what it leaves, and can't use the blocks that it f
   expect mounted.read("b") == pattern(100 * block_size, 1)
 }
 
-const database_size = 32 << 20
-
-fn database() -> Simulated {
-  var files = overwrite.format(MemoryDisk(256 << 20), hard_disk)
-  files.create("db")
-  files.replace("db", List.filled(database_size, u8(1)))
-  files.checkpoint()
+// Its "db" has been read through once, so a seam in it has a cost.
+fn with_read_db() -> Simulated {
+  var files = with_large_db()
   _ = files.read("db")
   files
 }
@@ -137,7 +126,7 @@ fn editing(offsets: [Int]) -> Batch {
 const payment: List<Int> = [102_400, 10_240_000, 30_720_000]
 
 test "a payment is journaled with one flush, and a thousand cost a third of their edits" {
-  var files = database(), lone = database()
+  var files = with_read_db(), lone = with_read_db()
   before = files.report()
   chosen = try files.submit(editing(payment))
   expect chosen.method == :journal and chosen.estimates.patch is none
@@ -159,7 +148,7 @@ test "a payment is journaled with one flush, and a thousand cost a third of thei
 }
 
 test "a batch is patched only if it leaves one sector changed, and is remembered as one patch" {
-  var files = database()
+  var files = with_read_db()
   expect files.submit(editing([102_400, 102_500]))?.method == :patch
   expect files.write("db", 102_400, pattern(40, 1))?.estimates.patch?.later == 8ms
   expect files.read("db", 102_500, 40) == pattern(40, 102_500)
@@ -170,8 +159,8 @@ test "a batch is patched only if it leaves one sector changed, and is remembered
   expect (try files.submit(with_file)).estimates.patch is none
 
   // What's undone by a later step doesn't count.
-  var undone = editing([307_200, database_size + 9000])
-  undone.resize("db", database_size)
+  var undone = editing([307_200, large_db_size + 9000])
+  undone.resize("db", large_db_size)
   undone.create("brief")
   undone.remove("brief")
   expect files.submit(undone)?.method == :patch
@@ -184,11 +173,11 @@ test "a batch is patched only if it leaves one sector changed, and is remembered
 }
 
 test "a batch's journaled bytes don't override a file's next life, or its blocks' next owner" {
-  var files = database(), again = Batch()
+  var files = with_read_db(), again = Batch()
   files.submit(editing(payment))
   expect (try files.write("db", 102_400, pattern(40, 1))).estimates.patch is none
 
-  other = List.filled(database_size, u8(2))
+  other = List.filled(large_db_size, u8(2))
   again.remove("db")
   again.create("db")
   again.replace("db", other)
@@ -201,7 +190,7 @@ test "a batch's journaled bytes don't override a file's next life, or its blocks
 }
 
 test "100,000 edits are redirected as one write" {
-  var files = database(), batch = Batch(), expected = List.filled(database_size, u8(1))
+  var files = with_read_db(), batch = Batch(), expected = List.filled(large_db_size, u8(1))
   for n in reverse 0..100_000 {
     row = [u8(n % 251); 40]
     batch.write("db", 320 * n, row)

@@ -1,19 +1,7 @@
 // Counting a file's pieces and gathering them, at a hard disk's prices.
-import overwrite { Batch, Error, FileSystem, MemoryDisk, Options, hard_disk }
-import ../src/model { pattern }
-
-type Simulated = FileSystem<MemoryDisk>
-
-fn save(edit files: Simulated, name: Str, bytes: [u8]) {
-  files.create(name)
-  files.replace(name, bytes)
-}
-
-fn after_power_cut(take files: Simulated) -> Simulated {
-  var disk = files.into_disk()
-  disk.cut_power(_ => false)
-  overwrite.mount(disk, hard_disk)
-}
+import overwrite { Batch, Error, MemoryDisk, Options, hard_disk }
+import ../src/samples { pattern }
+import ./setups { Simulated, after_power_cut, save, with_file }
 
 // Each file ends up holding the pattern whose seed is its place in `names`.
 fn append_by_turns(edit files: Simulated, names: [Str], count: Int, turns: Int) {
@@ -46,9 +34,7 @@ test "two logs that grow by turns" {
 }
 
 test "a gathered file keeps its reading history" {
-  var files = overwrite.format(MemoryDisk(256 << 20), hard_disk), first = Batch(), second = Batch()
-  save(edit files, "db", pattern(32 << 20, 3))
-  files.checkpoint()
+  var files = with_file("db", pattern(32 << 20, 3), 256 << 20), first = Batch(), second = Batch()
   _ = files.read("db")
   expect files.piece_count("db") == 1
 

@@ -1,9 +1,8 @@
 // Cases that random workloads are too small or too tidy to reach.
 import crc
-import overwrite {
-  Device, DeviceError, Error, FileSystem, MemoryDisk, Options, block_size, hard_disk,
-}
-import ../src/model { pattern }
+import overwrite { Device, DeviceError, Error, MemoryDisk, Options, block_size, hard_disk }
+import ../src/samples { pattern }
+import ./setups { Simulated }
 
 test "a long write with a long gap, at an odd place" {
   var files = overwrite.format(MemoryDisk(4 << 20), hard_disk)
@@ -86,7 +85,7 @@ test "a patch that fails isn't remembered" {
 }
 
 // It has one file, of whole blocks, and a journal of 8 sectors.
-fn nearly_full(free_blocks: Int) -> FileSystem<MemoryDisk> {
+fn nearly_full(free_blocks: Int) -> Simulated {
   var files = overwrite.format(MemoryDisk(256 << 10), hard_disk, Options { journal_size: 4096 })
   files.create("a")
   files.replace("a", pattern(files.free_space() - free_blocks * block_size, 1))

@@ -1,6 +1,6 @@
 // Mounts that only look at a disk, at a hard disk's prices.
 import overwrite { Device, DeviceError, Error, MemoryDisk, hard_disk, mount_read_only }
-import ../src/model { pattern }
+import ../src/samples { pattern }
 import ./disks { Snapshot, flip }
 
 shared type Enclosure { disk: MemoryDisk }

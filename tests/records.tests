@@ -1,9 +1,10 @@
 // Reading a file a few bytes at a time, at a hard disk's prices.
-import overwrite { FileSystem, MemoryDisk, hard_disk }
-import ../src/model { pattern }
+import overwrite { MemoryDisk, hard_disk }
+import ../src/samples { pattern }
+import ./setups { Simulated, db_bytes, with_db }
 
 // Reads "a" through, and returns the seeks, the sectors and the cost that it took.
-fn read_through(edit files: FileSystem<MemoryDisk>, count: Int, log: [u8]) -> (Int, Int, Duration) {
+fn read_through(edit files: Simulated, count: Int, log: [u8]) -> (Int, Int, Duration) {
   before = files.report()
   for index, record in log.chunks(count) { expect files.read("a", index * count, count) == record }
   after = files.report()
@@ -29,18 +30,9 @@ test "a log that's read in records takes a seek for each piece, and each sector 
   expect read_through(edit files, count, log) is (1, 7813, cost) and cost < 35ms
 }
 
-// It has just read the first 100 bytes of "db".
-fn partway_through(db: [u8]) -> FileSystem<MemoryDisk> {
-  var files = overwrite.format(MemoryDisk(16 << 20), hard_disk)
-  files.create("db")
-  files.replace("db", db)
-  files.checkpoint()
-  _ = files.read("db", 0, 100)
-  files
-}
-
 test "a patch between two reads costs what it always did, and the second read has its bytes" {
-  var db = pattern(1 << 20, 1), files = partway_through(db)
+  var files = with_db(), db = db_bytes()
+  _ = files.read("db", 0, 100)
   chosen = try files.write("db", 120, pattern(40, 2))
   expect chosen.method == :patch and chosen.estimates.patch?.now == 20_006us
   db[120..160].copy_from(pattern(40, 2))
@@ -48,7 +40,8 @@ test "a patch between two reads costs what it always did, and the second read ha
 }
 
 test "the second read also has the bytes of a journaled edit" {
-  var db = pattern(1 << 20, 1), files = partway_through(db)
+  var files = with_db(), db = db_bytes()
+  _ = files.read("db", 0, 100)
   expect files.write("db", 490, pattern(40, 2))?.method == :journal
   db[490..530].copy_from(pattern(40, 2))
   expect files.read("db", 100, 500) == db[100..600]

@@ -1,16 +1,7 @@
 // Rows that are edited again and again, at a hard disk's prices.
-import overwrite { DeviceError, FileSystem, MemoryDisk, Method, Options, Tally, hard_disk }
-import ../src/model { pattern }
-
-type Simulated = FileSystem<MemoryDisk>
-
-fn database(options: Options = Options {}) -> Simulated {
-  var files = overwrite.format(MemoryDisk(256 << 20), hard_disk, options)
-  files.create("db")
-  files.replace("db", List.filled(32 << 20, u8(1)))
-  files.checkpoint()
-  files
-}
+import overwrite { DeviceError, Method, Options, Tally, hard_disk }
+import ../src/samples { pattern }
+import ./setups { Simulated, after_power_cut, with_file, with_large_db }
 
 // Returns the method, and the `later` of a patch if that was safe.
 fn edit_row(edit files: Simulated, offset: Int) -> (Method, Duration?) {
@@ -19,7 +10,7 @@ fn edit_row(edit files: Simulated, offset: Int) -> (Method, Duration?) {
 }
 
 test "a row's third edit is journaled, and so are the rest, until a mount forgets its patches" {
-  var files = database()
+  var files = with_large_db()
   before = files.report().cost
   expect edit_row(edit files, 2000) == (:patch, 0s)
   expect edit_row(edit files, 2000) == (:patch, 8ms)
@@ -29,22 +20,20 @@ test "a row's third edit is journaled, and so are the rest, until a mount forget
   expect files.report().cost - before < 4.2s
 
   expect edit_row(edit files, 2000) == (:journal, 16ms)
-  var disk = files.into_disk()
-  disk.cut_power(_ => false)
-  files = overwrite.mount(disk, hard_disk)
+  files = after_power_cut(files)
   expect edit_row(edit files, 2000) == (:patch, 0s)
 }
 
 test "a patch is remembered until 1,024 others have been made" {
   (others, later) = each((1023, 8ms), (1024, 0s))
-  var files = database()
+  var files = with_large_db()
   expect edit_row(edit files, 2000) == (:patch, 0s)
   for n in 1..=others { expect edit_row(edit files, 6144 * n) == (:patch, 0s) }
   expect edit_row(edit files, 2000) == (:patch, later)
 }
 
 test "ten rows that are edited in turn are each patched twice" {
-  var files = database()
+  var files = with_large_db()
   before = files.report()
   for turn in 0..3000 { _ = edit_row(edit files, 102_400 * (1 + turn % 10)) }
   files.checkpoint()
@@ -54,7 +43,7 @@ test "ten rows that are edited in turn are each patched twice" {
 
 test "a journal of 2,560 bytes is too small for a row's edits, and one of 3,072 isn't" {
   (journal_size, method, cost) = each((2560, Method.redirect, 34s), (3072, Method.journal, 17s))
-  var files = database(Options { journal_size }), count = 0
+  var files = with_large_db(Options { journal_size }), count = 0
   before = files.report().cost
   for _ in 0..1000 { count += Int(edit_row(edit files, 2000).0 == method) }
   files.checkpoint()
@@ -81,11 +70,7 @@ fn edit_often(edit files: Simulated, edit returned: Int) {
 }
 
 test "after a crash at any step, a patched and journaled row has its last edit, or the next" {
-  var start = overwrite.format(MemoryDisk(128 << 10), hard_disk)
-  start.create("db")
-  start.replace("db", version(0))
-  start.checkpoint()
-  saved = start.into_disk()
+  saved = with_file("db", version(0), 128 << 10).into_disk()
 
   // A mount takes the first 5 steps.
   for limit in 5..1000 {

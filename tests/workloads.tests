@@ -5,8 +5,10 @@ import overwrite {
 }
 import random
 import ../src/layout { Layout }
-import ../src/model { Action, Files, Name, Room, Safe, after, after_all, pattern, write_of }
+import ../src/model { Action, Files, Name, Room, Safe, after, after_all, write_of }
+import ../src/samples { pattern }
 import ./disks { bytes_of, flip }
+import ./setups { Simulated }
 
 // Counts what really reaches the disk, with none of the file system's code.
 type Spy {
@@ -316,13 +318,13 @@ test "a file system carries on through failed reads, writes, flushes and recover
   expect contents(edit mounted) == files
 }
 
-fn random_system(edit rng: random.Rng) -> FileSystem<MemoryDisk> {
+fn random_system(edit rng: random.Rng) -> Simulated {
   prices = Prices { seek: rng.below(9) * 1ms, mebibyte: rng.below(4) * 500ms, flush: 4ms }
   options = Options { max_files: 2 + rng.below(2), journal_size: 512 * rng.below(40) }
   overwrite.format(MemoryDisk((72 + rng.below(100)) << 10), prices, options)
 }
 
-fn answer_to(edit system: FileSystem<MemoryDisk>, call: Call, seed: Int) -> (Choice?, Error?) {
+fn answer_to(edit system: Simulated, call: Call, seed: Int) -> (Choice?, Error?) {
   (call.make(edit system, seed), none) catch Error(reason) { (none, reason) }
 }
 

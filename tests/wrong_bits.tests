@@ -1,7 +1,8 @@
 // One wrong bit in the journal of a 16 MiB disk, at a hard disk's prices.
 import overwrite { Device, DeviceError, Error, FileSystem, MemoryDisk, hard_disk }
-import ../src/model { pattern }
+import ../src/samples { pattern }
 import ./disks { Snapshot, flip }
+import ./setups { db_bytes, with_db }
 
 const journal_bit = 171_520 * 8
 const sector_bits = 512 * 8
@@ -39,16 +40,8 @@ test "no wrong bit in the entry that moved a file loses the payments that were p
   expect losing_bits == 0
 }
 
-fn with_database() -> FileSystem<MemoryDisk> {
-  var files = overwrite.format(MemoryDisk(16 << 20), hard_disk)
-  files.create("db")
-  files.replace("db", pattern(1 << 20, 1))
-  files.checkpoint()
-  files
-}
-
 test "no wrong bit in an entry of three sectors loses its edit" {
-  var files = with_database()
+  var files = with_db()
   written = files.report().traffic.sectors_written
   expect files.write("db", 500, pattern(40, 2))?.method == :journal
   expect files.report().traffic.sectors_written == written + 3
@@ -65,7 +58,7 @@ test "no wrong bit in an entry of three sectors loses its edit" {
 
 test "if the power is cut before that entry is flushed, the mount has all of the edit or none" {
   saved = each(0..8)
-  var disk = with_database().into_disk(), expected = pattern(1 << 20, 1)
+  var disk = with_db().into_disk(), expected = db_bytes()
 
   // This lets a mount's 5 steps through, and then the entry's 3 sectors but not their flush.
   disk.fail_after(5 + 3)

@@ -1,7 +1,9 @@
 import random
 import ./src/drive { disk_of }
+import ./src/layout { Version }
 import ./src/model { later_for_patch }
 import ./src/samples { pattern }
+import ./tests/disks { sample_disk }
 import ./tests/setups { Simulated, after_power_cut, with_file }
 
 // Its journal has 32 sectors, and it has room for 16 files.
@@ -427,13 +429,9 @@ test "a recovery that finds damage doesn't let calls carry on from what's in mem
   expect files.create("b") fails Error.needs_recovery
 }
 
-const version_1_disk: [u8] = embed "tests/version_1.disk"
-const version_2_disk: [u8] = embed "tests/version_2.disk"
-
 test "any other first 8 bytes are damage, on which nothing is written" (start: [u8; 8]) {
   var files = small(), sector = [u8(0); sector_size]
-  files.create("a")
-  disk_of(edit files.drive).write(0, each(version_1_disk[..0], version_1_disk, version_2_disk))
+  disk_of(edit files.drive) = sample_disk(each(Version.all))
   disk_of(edit files.drive).read(0, edit sector)
 
   // Another version's name is damage too.

@@ -1,5 +1,32 @@
 // Disks that several tests use.
-import overwrite { Device, DeviceError, MemoryDisk, sector_size }
+import overwrite { Device, DeviceError, MemoryDisk, hard_disk, sector_size }
+import ../src/layout { Version }
+
+// version_1.tests and version_2.tests say what's on these.
+const version_1_image: [u8] = embed "version_1.disk"
+const version_2_image: [u8] = embed "version_2.disk"
+
+pub const old_versions: List<Version> = [:first, :second]
+
+// A small disk in that version of the format, whose journal has the entry that created "a".
+pub fn sample_disk(version: Version) -> MemoryDisk {
+  match version {
+    :first => disk_holding(version_1_image)
+    :second => disk_holding(version_2_image)
+    :third => {
+      var files = overwrite.format(MemoryDisk(256 << 10), hard_disk)
+      files.create("a")
+      files.into_disk()
+    }
+  }
+}
+
+fn disk_holding(image: [u8]) -> MemoryDisk {
+  var disk = MemoryDisk(image.size)
+  disk.write(0, image)
+  disk.flush()
+  disk
+}
 
 pub fn bytes_of(take disk: MemoryDisk) -> List<u8> {
   var bytes = List.filled(disk.sector_count() * sector_size, u8(0))

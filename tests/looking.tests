@@ -1,7 +1,7 @@
 // Mounts that only look at a disk, at a hard disk's prices.
 import overwrite { Device, DeviceError, Error, MemoryDisk, hard_disk, mount_read_only }
 import ../src/samples { pattern }
-import ./disks { Snapshot, flip }
+import ./disks { Snapshot, flip, old_versions, sample_disk }
 
 shared type Enclosure { disk: MemoryDisk }
 
@@ -67,9 +67,6 @@ test "a sector that can't be written doesn't lock away the files, or its own edi
   expect look.read("other") == List.filled(1 << 20, u8('o')) and look.read("db") == db
 }
 
-const version_1_disk: [u8] = embed "version_1.disk"
-const version_2_disk: [u8] = embed "version_2.disk"
-
 // Every write and flush of it fails.
 fn stuck(take disk: MemoryDisk) -> MemoryDisk {
   disk.fail_after(0)
@@ -77,10 +74,7 @@ fn stuck(take disk: MemoryDisk) -> MemoryDisk {
 }
 
 test "a crashed disk of an older format can be read, though it takes no writes" {
-  image = each(version_1_disk, version_2_disk)
-  var disk = MemoryDisk(image.size)
-  disk.write(0, image)
-
+  disk = sample_disk(each(old_versions))
   var look = mount_read_only(stuck(disk), hard_disk), mounted = overwrite.mount(disk, hard_disk)
   expect look.names() == ["a", "b"] and look.free_space() == mounted.free_space()
   for name in mounted.names() { expect look.read(name) == mounted.read(name) }

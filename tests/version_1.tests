@@ -1,20 +1,12 @@
 // version_1.disk was written by version 1 of the format. Its journal has four entries, which create
 // "a", fill it, edit it and create "b".
-import overwrite { Device, Error, MemoryDisk, hard_disk }
-
-const image: [u8] = embed "version_1.disk"
-
-fn old_disk() -> MemoryDisk {
-  var disk = MemoryDisk(image.size)
-  disk.write(0, image)
-  disk.flush()
-  disk
-}
+import overwrite { Device, Error, hard_disk }
+import ./disks { sample_disk }
 
 test "an old disk keeps its journaled writes, and is upgraded" {
   var expected = copy "old words ".repeat(100).bytes
   expected[510..513].copy_from("new")
-  var files = overwrite.mount(old_disk(), hard_disk)
+  var files = overwrite.mount(sample_disk(:first), hard_disk)
   expect files.names() == ["a", "b"] and files.read("a") == expected
 
   expect files.write("a", 511, "xy")?.method == :journal
@@ -24,7 +16,7 @@ test "an old disk keeps its journaled writes, and is upgraded" {
 }
 
 test "a gap in an old disk's journal is damage" {
-  var disk = old_disk()
+  var disk = sample_disk(:first)
   disk.write(7, [u8(0); 512])
   expect overwrite.mount(disk, hard_disk) fails Error.damaged
 }

@@ -1,33 +1,24 @@
 // version_2.disk was written before there were batches, and then lost its power. Its table has a
 // file named "gone". Its journal's entries create "a", fill it, edit it, remove "gone" and create
 // "b", and the last one, which fills "b", is torn. They're in sectors 5 to 14.
-import overwrite { Device, Error, MemoryDisk, hard_disk }
-import ./disks { flip }
-
-const image: [u8] = embed "version_2.disk"
-
-fn old_disk() -> MemoryDisk {
-  var disk = MemoryDisk(image.size)
-  disk.write(0, image)
-  disk.flush()
-  disk
-}
+import overwrite { Device, Error, hard_disk }
+import ./disks { flip, sample_disk }
 
 test "a disk that crashed before there were batches keeps its journaled writes" {
   var expected = copy "old words ".repeat(100).bytes
   expected[510..513].copy_from("new")
-  var files = overwrite.mount(old_disk(), hard_disk)
+  var files = overwrite.mount(sample_disk(:second), hard_disk)
   expect files.names() == ["a", "b"] and files.read("a") == expected and files.size("b") == 0
 }
 
 test "a missing sector of an entry before the last is damage" {
-  var disk = old_disk()
+  var disk = sample_disk(:second)
   disk.write(each(5..14), [u8(0); 512])
   expect overwrite.mount(disk, hard_disk) fails Error.damaged
 }
 
 test "a wrong bit in the body of an entry that has all its stamps is damage" {
-  var disk = old_disk()
+  var disk = sample_disk(:second)
   flip(edit disk, (each(6..12) * 512 + 30) * 8)
   expect overwrite.mount(disk, hard_disk) fails Error.damaged
 }

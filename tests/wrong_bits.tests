@@ -1,7 +1,7 @@
 // One wrong bit in the journal of a 16 MiB disk, at a hard disk's prices.
-import overwrite { Device, DeviceError, Error, FileSystem, MemoryDisk, hard_disk }
+import overwrite { DeviceError, Error, FileSystem, MemoryDisk, hard_disk }
 import ../src/samples { pattern }
-import ./disks { Snapshot, flip }
+import ./disks { Snapshot, flip, old_versions, sample_disk }
 import ./setups { db_bytes, with_db }
 
 const journal_bit = 171_520 * 8
@@ -87,13 +87,8 @@ test "no wrong bit in a retired entry, or in the unused sector after it, stops e
   }
 }
 
-const version_1_disk: [u8] = embed "version_1.disk"
-const version_2_disk: [u8] = embed "version_2.disk"
-
 test "once an old disk is upgraded, no wrong bit in its old entries or its new one loses a file" {
-  image = each(version_1_disk, version_2_disk)
-  var disk = MemoryDisk(image.size)
-  disk.write(0, image)
+  var disk = sample_disk(each(old_versions))
   var files = overwrite.mount(disk, hard_disk)
   files.remove("b")
   expected = files.read("a")

@@ -4,7 +4,7 @@ import ./src/layout { Version }
 import ./src/model { later_for_patch }
 import ./src/samples { pattern }
 import ./tests/disks { sample_disk }
-import ./tests/setups { Simulated, after_power_cut, with_file }
+import ./tests/setups { Simulated, after_power_cut, fail_at_first_write, steps_of, with_file }
 
 // Its journal has 32 sectors, and it has room for 16 files.
 fn small() -> Simulated { format(MemoryDisk(256 << 10), hard_disk) }
@@ -37,6 +37,17 @@ test "a name is refused if it's taken, and missing if it isn't" {
 test "a disk that's blank or tiny is refused" {
   expect mount(MemoryDisk(each(0, 256 << 10)), hard_disk) fails Error.not_formatted
   expect format(MemoryDisk(each(0, 16 << 10)), hard_disk) fails Error.too_small
+}
+
+test "a mount takes five steps, and one more for each sector that it copies home" {
+  var files = small()
+  files.create("a")
+  expect steps_of(after_power_cut(files)) == 5
+
+  files = small()
+  files.create("a")
+  expect files.replace("a", "due")?.method == :journal
+  expect steps_of(after_power_cut(files)) == 6
 }
 
 test "formatting leaves nothing of the old file system" {
@@ -441,8 +452,7 @@ test "any other first 8 bytes are damage, on which nothing is written" (start: [
   sector[..8].copy_from(wrong)
   disk_of(edit files.drive).write(0, sector)
 
-  // This lets through the flush that each of them starts with, and would fail any write.
-  disk_of(edit files.drive).fail_after(1)
+  fail_at_first_write(edit disk_of(edit files.drive))
   expect mount(files.drive.device, hard_disk) fails Error.damaged
   expect files.recover() fails Error.damaged
   expect files.names() fails :needs_recovery

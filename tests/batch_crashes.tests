@@ -3,7 +3,7 @@ import overwrite { Batch, Device, DeviceError, Error, MemoryDisk, Method, Option
 import random
 import ../src/model { Files }
 import ../src/samples { pattern }
-import ./setups { Simulated, save }
+import ./setups { Simulated, save, steps_of }
 
 // Before the batch, the journal gets `edits` entries of three sectors each. A checkpoint takes two
 // flushes.
@@ -50,11 +50,6 @@ fn start(take disk: MemoryDisk, situation: Situation) -> Simulated {
   }
 
   files
-}
-
-// Each sector write and each flush is a step.
-fn steps_of(files: Simulated) -> Int {
-  files.report().traffic.sectors_written + files.report().traffic.flushes
 }
 
 // Returns the files, once it has checked that the free space agrees with them.

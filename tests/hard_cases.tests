@@ -2,7 +2,7 @@
 import crc
 import overwrite { Device, DeviceError, Error, MemoryDisk, Options, block_size, hard_disk }
 import ../src/samples { pattern }
-import ./setups { Simulated }
+import ./setups { Simulated, fail_after_mount, steps_of }
 
 test "a long write with a long gap, at an odd place" {
   var files = overwrite.format(MemoryDisk(4 << 20), hard_disk)
@@ -32,7 +32,7 @@ test "a redirect into so many scraps that its entry doesn't fit the journal is s
   // This works back from the write's last step, which is the flush of the superblock.
   var rehearsal = overwrite.mount(disk, hard_disk)
   rehearsal.replace("long", bytes)
-  steps = rehearsal.report().traffic.sectors_written + rehearsal.report().traffic.flushes
+  steps = steps_of(rehearsal)
   for missing in 0..5 {
     var failing = copy disk
     failing.fail_after(steps - missing)
@@ -135,8 +135,8 @@ test "a torn write isn't taken for whole because the file's records have their o
   files.checkpoint()
   var disk = files.into_disk()
 
-  // This lets a mount's 5 steps through, and then the entry's 3 sectors but not their flush.
-  disk.fail_after(5 + 3)
+  // This lets through the entry's 3 sectors, but not their flush.
+  fail_after_mount(edit disk, 3)
   var failing = overwrite.mount(disk, hard_disk)
   expect failing.write("a", 0, page_of_records(3)) fails DeviceError { .. }
   var crashed = failing.into_disk()
@@ -163,8 +163,8 @@ test "damage to the last write that returned isn't taken for a crash, even if on
   files.replace("a", "due")
   var disk = files.into_disk()
 
-  // This lets through a mount's 6 steps, an entry's 3, and the first sector of another.
-  disk.fail_after(6 + 3 + 1)
+  // This lets through an entry's 2 sectors and their flush, and the first sector of another.
+  fail_after_mount(edit disk, 4)
   files = overwrite.mount(disk, hard_disk)
   expect files.replace("a", "paid in full")?.method == :journal
   if each(false, true) {

@@ -1,7 +1,7 @@
 // Rows that are edited again and again, at a hard disk's prices.
 import overwrite { DeviceError, Method, Options, Tally, hard_disk }
 import ../src/samples { pattern }
-import ./setups { Simulated, after_power_cut, with_file, with_large_db }
+import ./setups { Simulated, after_power_cut, fail_after_mount, with_file, with_large_db }
 
 // Returns the method, and the `later` of a patch if that was safe.
 fn edit_row(edit files: Simulated, offset: Int) -> (Method, Duration?) {
@@ -71,11 +71,9 @@ fn edit_often(edit files: Simulated, edit returned: Int) {
 
 test "after a crash at any step, a patched and journaled row has its last edit, or the next" {
   saved = with_file("db", version(0), 128 << 10).into_disk()
-
-  // A mount takes the first 5 steps.
-  for limit in 5..1000 {
+  for limit in 0..1000 {
     var disk = copy saved, returned = 0
-    disk.fail_after(limit)
+    fail_after_mount(edit disk, limit)
     var files = overwrite.mount(disk, hard_disk)
     edit_often(edit files, edit returned) catch DeviceError(_) {}
     writes = files.report().writes

@@ -41,3 +41,18 @@ pub fn after_power_cut(take files: Simulated) -> Simulated {
   disk.cut_power(_ => false)
   overwrite.mount(disk, hard_disk)
 }
+
+// How many steps its disk has been asked for. Each sector write and each flush is one.
+pub fn steps_of(files: Simulated) -> Int {
+  files.report().traffic.sectors_written + files.report().traffic.flushes
+}
+
+// Lets the next mount through, and then this many more steps, and fails the rest.
+pub fn fail_after_mount(edit disk: MemoryDisk, steps: Size) {
+  disk.repair()
+  mounting = steps_of(overwrite.mount(disk, hard_disk))
+  disk.fail_after(mounting + steps)
+}
+
+// Lets through the flush that a mount or a recovery starts with, and fails any write.
+pub fn fail_at_first_write(edit disk: MemoryDisk) { disk.fail_after(1) }

@@ -8,7 +8,7 @@ import ../src/layout { Layout }
 import ../src/model { Action, Files, Name, Room, Safe, after, after_all, write_of }
 import ../src/samples { pattern }
 import ./disks { bytes_of, flip }
-import ./setups { Simulated }
+import ./setups { Simulated, fail_after_mount, fail_at_first_write }
 
 // Counts what really reaches the disk, with none of the file system's code.
 type Spy {
@@ -226,8 +226,7 @@ test "through any prices, failures and crashes, the files match a plain model" (
   var disk = formatted.into_disk().disk
   var allowed = [Files(), Files()]
   for _ in 0..8 {
-    // A mount takes fewer than 50 steps, so the failure comes during an action.
-    disk.fail_after(50 + rng.below(800))
+    fail_after_mount(edit disk, rng.below(850))
     var system = overwrite.mount(Spy { disk }, prices)
     expect allowed.has(contents(edit system))
     allowed = run_until_failure(edit system, edit rng, empty, has_batches)
@@ -426,7 +425,7 @@ fn used_disk(edit rng: random.Rng) -> (Spy, [Files; 2]) {
   formatted = overwrite.format(MemoryDisk(short_disk_sectors * 512), hard_disk, short_journal)
   empty = Room { free_blocks: formatted.free_space() / 4096, journal_sectors: 8 }
   var disk = formatted.into_disk()
-  disk.fail_after(5 + rng.below(800))
+  fail_after_mount(edit disk, rng.below(800))
   var system = overwrite.mount(Spy { disk }, hard_disk)
   allowed = run_until_failure(edit system, edit rng, empty, has_batches: true)
   var spy = system.into_disk()
@@ -453,8 +452,7 @@ test "after any workload, a wrong bit in the journal is reported or loses nothin
     var disk = copy spy.disk
     flip(edit disk, bit)
     var system = overwrite.mount(disk, hard_disk) catch Error(_) {
-      // This lets through the flush that a mount starts with, and would fail any write.
-      disk.fail_after(1)
+      fail_at_first_write(edit disk)
       expect overwrite.mount(disk, hard_disk) fails Error.damaged
       continue
     }

@@ -2,7 +2,7 @@
 import overwrite { DeviceError, Error, FileSystem, MemoryDisk, hard_disk }
 import ../src/samples { pattern }
 import ./disks { Snapshot, flip, old_versions, sample_disk }
-import ./setups { db_bytes, with_db }
+import ./setups { db_bytes, fail_after_mount, with_db }
 
 const journal_bit = 171_520 * 8
 const sector_bits = 512 * 8
@@ -60,8 +60,8 @@ test "if the power is cut before that entry is flushed, the mount has all of the
   saved = each(0..8)
   var disk = with_db().into_disk(), expected = db_bytes()
 
-  // This lets a mount's 5 steps through, and then the entry's 3 sectors but not their flush.
-  disk.fail_after(5 + 3)
+  // This lets through the entry's 3 sectors, but not their flush.
+  fail_after_mount(edit disk, 3)
   var files = overwrite.mount(disk, hard_disk)
   expect files.write("db", 500, pattern(40, 2)) fails DeviceError { .. }
   disk = files.into_disk()

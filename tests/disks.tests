@@ -1,5 +1,8 @@
 // Disks that several tests use.
-import overwrite { Device, DeviceError, MemoryDisk, hard_disk, sector_size }
+import overwrite {
+  Device, DeviceError, Error, FileSystem, MemoryDisk, Traffic, hard_disk, sector_size,
+}
+import random
 import ../src/layout { Version }
 
 // version_1.tests and version_2.tests say what's on these.
@@ -75,4 +78,87 @@ pub Snapshot is Device {
   }
 
   fn flush(edit self) fails DeviceError {}
+}
+
+// Counts what really reaches the disk, with none of the file system's code.
+pub data Spy {
+  disk: MemoryDisk,
+  seen: Traffic = Traffic {},
+  head: Int = -1,
+  since_checkpoint: Set<Int> = Set(),  // The sectors that have been written.
+}
+
+fn Spy.pass_over(edit self, sector: Int, size: Int) {
+  if sector != @head { @seen.seeks += 1 }
+  @head = sector + size / 512
+}
+
+pub Spy is Device {
+  fn sector_count(self) -> Size { @disk.sector_count() }
+
+  fn read(edit self, sector: Size, edit into: [u8]) fails DeviceError {
+    @pass_over(sector, into.size)
+    @seen.sectors_read += into.size / 512
+    @disk.read(sector, edit into)
+  }
+
+  fn write(edit self, sector: Size, bytes: [u8]) fails DeviceError {
+    @pass_over(sector, bytes.size)
+    @seen.sectors_written += bytes.size / 512
+    for index in 0..bytes.size / 512 { @since_checkpoint.add(sector + index) }
+    @disk.write(sector, bytes)
+  }
+
+  fn flush(edit self) fails DeviceError {
+    @seen.flushes += 1
+    @disk.flush()
+    if @since_checkpoint.has(0) { @since_checkpoint.clear() }
+  }
+}
+
+// Any call fails now and then, and the next may work. A write that fails has saved some of its
+// sectors, or all of them.
+pub data Flaky { disk: MemoryDisk, rng: random.Rng }
+
+fn Flaky.fails_now(edit self) -> Bool { @rng.below(40) == 0 }
+
+pub Flaky is Device {
+  fn sector_count(self) -> Size { @disk.sector_count() }
+
+  fn read(edit self, sector: Size, edit into: [u8]) fails DeviceError {
+    if not @fails_now() { return @disk.read(sector, edit into) }
+    into.fill(0xee)
+    fail DeviceError { reason: "read" }
+  }
+
+  fn write(edit self, sector: Size, bytes: [u8]) fails DeviceError {
+    if not @fails_now() { return @disk.write(sector, bytes) }
+    for index in 0..bytes.size / 512 {
+      if @rng.below(3) > 0 {
+        @disk.write(sector + index, bytes[index * 512..(index + 1) * 512])
+      }
+    }
+
+    fail DeviceError { reason: "write" }
+  }
+
+  fn flush(edit self) fails DeviceError {
+    if @fails_now() { fail DeviceError { reason: "flush" } }
+    @disk.flush()
+  }
+}
+
+pub fn until_it_works<T: Owned>(work: fn() -> T fails Error | DeviceError) -> T {
+  for _ in 0..1000 {
+    return work() catch DeviceError(_) { continue }
+  }
+
+  panic("it never worked")
+}
+
+// Mounts the disk behind a Flaky one.
+pub fn mount_flaky(disk: MemoryDisk, edit rng: random.Rng) -> FileSystem<Flaky> {
+  until_it_works(
+    () => overwrite.mount(Flaky { disk, rng: random.new(rng.below(1 << 32)) }, hard_disk)
+  )
 }

@@ -1,119 +1,13 @@
 // Long random workloads, through the calls that a user has.
 import overwrite {
-  Batch, Choice, Device, DeviceError, Error, FileSystem, MemoryDisk, Options, Prices, Tally,
-  Traffic, hard_disk,
+  Choice, Device, DeviceError, Error, FileSystem, MemoryDisk, Options, Prices, Tally, hard_disk,
 }
 import random
 import ../src/layout { Layout }
 import ../src/model { Action, Files, Name, Room, Safe, after, after_all, write_of }
-import ../src/samples { pattern }
-import ./disks { bytes_of, flip }
+import ./calls { Call, contents, random_action, random_call, run }
+import ./disks { Flaky, Spy, bytes_of, flip, mount_flaky, until_it_works }
 import ./setups { Simulated, fail_after_mount, fail_at_first_write }
-
-// Counts what really reaches the disk, with none of the file system's code.
-type Spy {
-  disk: MemoryDisk,
-  seen: Traffic = Traffic {},
-  head: Int = -1,
-  since_checkpoint: Set<Int> = Set(),  // The sectors that have been written.
-}
-
-fn Spy.pass_over(edit self, sector: Int, size: Int) {
-  if sector != @head { @seen.seeks += 1 }
-  @head = sector + size / 512
-}
-
-Spy is Device {
-  fn sector_count(self) -> Size { @disk.sector_count() }
-
-  fn read(edit self, sector: Size, edit into: [u8]) fails DeviceError {
-    @pass_over(sector, into.size)
-    @seen.sectors_read += into.size / 512
-    @disk.read(sector, edit into)
-  }
-
-  fn write(edit self, sector: Size, bytes: [u8]) fails DeviceError {
-    @pass_over(sector, bytes.size)
-    @seen.sectors_written += bytes.size / 512
-    for index in 0..bytes.size / 512 { @since_checkpoint.add(sector + index) }
-    @disk.write(sector, bytes)
-  }
-
-  fn flush(edit self) fails DeviceError {
-    @seen.flushes += 1
-    @disk.flush()
-    if @since_checkpoint.has(0) { @since_checkpoint.clear() }
-  }
-}
-
-fn random_action(edit rng: random.Rng) -> Action {
-  name = Name.all[rng.below(3)]
-  match rng.below(20) {
-    0 | 1 => :create(name)
-    2 => if rng.below(3) == 0 { :remove(name) } else { :checkpoint }
-    3 | 4 => :replace(name, rng.below(20_000))
-    5 => :resize(name, rng.below(20_000))
-    6..=8 => :write(name, rng.below(20_000), rng.below(20_000))
-    9 | 10 => :write(name, 512 * rng.below(24), 512 * rng.below(9))
-    else => :write(name, rng.below(6000), rng.below(200))
-  }
-}
-
-fn run<D: Device>(edit system: FileSystem<D>, action: Action, seed: Int) -> Choice? {
-  match action {
-    :create(file) => system.create(file.name)
-    :remove(file) => system.remove(file.name)
-    :checkpoint => system.checkpoint()
-    :write(file, offset, count) => return system.write(file.name, offset, pattern(count, seed))
-    :replace(file, size) => return system.replace(file.name, pattern(size, seed))
-    :resize(file, size) => return system.resize(file.name, size)
-  }
-
-  none
-}
-
-// It's an action that's made alone, or else the steps of a batch.
-data Call { actions: List<Action>, is_batch: Bool }
-
-// Few of a batch's steps are refused, or hardly any batch would be made.
-fn random_call(edit rng: random.Rng, files: Files, has_batches: Bool) -> Call {
-  if not has_batches or rng.below(3) == 0 {
-    return Call { actions: [random_action(edit rng)], is_batch: false }
-  }
-
-  var actions = List<Action>(), next = files
-  for _ in 0..rng.below(8) {
-    action = if rng.below(8) == 0 {
-      Action.remove(Name.all[rng.below(3)])
-    } else {
-      random_action(edit rng)
-    }
-
-    later = after(next, action, 0)
-    if action is :checkpoint or (later is none and rng.below(20) > 0) { continue }
-    actions.push(action)
-    next = later else next
-  }
-
-  Call { actions, is_batch: true }
-}
-
-fn Call.make<D: Device>(self, edit system: FileSystem<D>, seed: Int) -> Choice? {
-  if not @is_batch { return run(edit system, @actions[0], seed) }
-  var batch = Batch()
-  for index, action in @actions {
-    match action {
-      :create(file) => batch.create(file.name)
-      :remove(file) => batch.remove(file.name)
-      :write(file, offset, count) => batch.write(file.name, offset, pattern(count, seed + index))
-      :replace(file, size) => batch.replace(file.name, pattern(size, seed + index))
-      :resize(file, size) => batch.resize(file.name, size)
-      :checkpoint => panic("a checkpoint isn't a step")
-    }
-  }
-
-  system.submit(batch)
-}
 
 fn first_refused(files: Files, actions: [Action]) -> Action? {
   for index, action in actions {
@@ -121,12 +15,6 @@ fn first_refused(files: Files, actions: [Action]) -> Action? {
   }
 
   none
-}
-
-fn contents<D: Device>(edit system: FileSystem<D>) -> Files {
-  var files = Files()
-  for name in system.names() { files[name] = system.read(name) }
-  files
 }
 
 fn compared(chosen: Choice) -> Safe {
@@ -244,54 +132,12 @@ test "through any prices, failures and crashes, the files match a plain model" (
   }
 }
 
-// Any call fails now and then, and the next may work. A write that fails has saved some of its
-// sectors, or all of them.
-type Flaky { disk: MemoryDisk, rng: random.Rng }
-
-fn Flaky.fails_now(edit self) -> Bool { @rng.below(40) == 0 }
-
-Flaky is Device {
-  fn sector_count(self) -> Size { @disk.sector_count() }
-
-  fn read(edit self, sector: Size, edit into: [u8]) fails DeviceError {
-    if not @fails_now() { return @disk.read(sector, edit into) }
-    into.fill(0xee)
-    fail DeviceError { reason: "read" }
-  }
-
-  fn write(edit self, sector: Size, bytes: [u8]) fails DeviceError {
-    if not @fails_now() { return @disk.write(sector, bytes) }
-    for index in 0..bytes.size / 512 {
-      if @rng.below(3) > 0 {
-        @disk.write(sector + index, bytes[index * 512..(index + 1) * 512])
-      }
-    }
-
-    fail DeviceError { reason: "write" }
-  }
-
-  fn flush(edit self) fails DeviceError {
-    if @fails_now() { fail DeviceError { reason: "flush" } }
-    @disk.flush()
-  }
-}
-
-fn until_it_works<T: Owned>(work: fn() -> T fails Error | DeviceError) -> T {
-  for _ in 0..1000 {
-    return work() catch DeviceError(_) { continue }
-  }
-
-  panic("it never worked")
-}
-
 test "a file system carries on through failed reads, writes, flushes and recoveries" (seed: u32) {
   has_batches = each(false, true)
   var rng = random.new(seed), files = Files()
   options = Options { max_files: 3, journal_size: 512 * rng.below(40) }
   disk = overwrite.format(MemoryDisk(256 << 10), hard_disk, options).into_disk()
-  var system = until_it_works(
-    () => overwrite.mount(Flaky { disk, rng: random.new(rng.below(1 << 32)) }, hard_disk)
-  )
+  var system = mount_flaky(disk, edit rng)
 
   for step in 0..200 {
     call = random_call(edit rng, files, has_batches)
@@ -391,9 +237,7 @@ test "gathering between other calls, on a crowded disk that fails, changes no fi
   var rng = random.new(seed), files = Files()
   options = Options { max_files: 3, journal_size: 512 * rng.below(40) }
   disk = overwrite.format(MemoryDisk((48 + rng.below(60)) << 10), hard_disk, options).into_disk()
-  var system = until_it_works(
-    () => overwrite.mount(Flaky { disk, rng: random.new(rng.below(1 << 32)) }, hard_disk)
-  )
+  var system = mount_flaky(disk, edit rng)
 
   for step in 0..100 {
     call = random_call(edit rng, files, has_batches: true)
@@ -551,9 +395,7 @@ test "a read that carries on from the last has the newest bytes, whatever came b
 ) {
   var rng = random.new(seed), files = Files(), at = 0
   disk = overwrite.format(MemoryDisk(256 << 10), hard_disk).into_disk()
-  var system = until_it_works(
-    () => overwrite.mount(Flaky { disk, rng: random.new(rng.below(1 << 32)) }, hard_disk)
-  )
+  var system = mount_flaky(disk, edit rng)
 
   for step in 0..300 {
     // Half of these write where the reader is about to go, and some don't have to read first.

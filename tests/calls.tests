@@ -1,5 +1,5 @@
 // Draws random calls, and makes them.
-import overwrite { Batch, Choice, Device, FileSystem }
+import overwrite { Batch, Choice, Device, Error, FileSystem }
 import random
 import ../src/model { Action, Files, Name, after }
 import ../src/samples { pattern }
@@ -77,4 +77,11 @@ pub fn contents<D: Device>(edit system: FileSystem<D>) -> Files {
   var files = Files()
   for name in system.names() { files[name] = system.read(name) }
   files
+}
+
+pub type Answer = made(Choice?) | refused(Error)
+
+pub fn answer_to<D: Device>(edit system: FileSystem<D>, call: Call, seed: Int) -> Answer {
+  choice = call.make(edit system, seed) catch Error(reason) { return :refused(reason) }
+  :made(choice)
 }

@@ -1,100 +1,14 @@
 // Long random workloads, through the calls that a user has.
 import overwrite {
-  Choice, Device, DeviceError, Error, FileSystem, MemoryDisk, Options, Prices, Tally, hard_disk,
+  Device, DeviceError, Error, FileSystem, MemoryDisk, Options, Prices, Tally, hard_disk,
 }
 import random
 import ../src/layout { Layout }
-import ../src/model { Action, Files, Name, Room, Safe, after, after_all, write_of }
-import ./calls { Call, contents, random_action, random_call, run }
+import ../src/model { Action, Files, Name, Room, after, after_all }
+import ./calls { Call, answer_to, contents, random_action, random_call, run }
+import ./checking { run_until_failure }
 import ./disks { Flaky, Spy, bytes_of, flip, mount_flaky, until_it_works }
 import ./setups { Simulated, fail_after_mount, fail_at_first_write }
-
-fn first_refused(files: Files, actions: [Action]) -> Action? {
-  for index, action in actions {
-    if after_all(files, actions[..index + 1], 0) is none { return action }
-  }
-
-  none
-}
-
-fn compared(chosen: Choice) -> Safe {
-  Safe {
-    patch: chosen.estimates.patch is not none,
-    journal: chosen.estimates.journal is not none,
-    redirect: chosen.estimates.redirect is not none,
-  }
-}
-
-fn expect_cheapest(chosen: Choice) {
-  paid = chosen.estimates.of(chosen.method) else panic("an unsafe method was chosen")
-  for other in [chosen.estimates.patch, chosen.estimates.journal, chosen.estimates.redirect] {
-    rival = other else continue
-    expect paid.now + paid.later + paid.fragmentation
-      <= rival.now + rival.later + rival.fragmentation
-  }
-}
-
-// Runs actions until the disk fails or 60 are done. Returns what the files may hold after a crash.
-fn run_until_failure(
-  edit system: FileSystem<Spy>,
-  edit rng: random.Rng,
-  empty: Room,
-  has_batches: Bool,
-) -> [Files; 2] {
-  var files = contents(edit system), tally = Tally {}, room = copy empty
-  for _ in 0..60 {
-    call = random_call(edit rng, files, has_batches)
-    seed = rng.below(255)
-    wanted = after_all(files, call.actions, seed)
-    write = write_of(files, call.actions)
-
-    // No block has leaked, or belongs to two files.
-    room.free_blocks = empty.free_blocks - files.values().sum(bytes => bytes.size.ceil_div(4096))
-    expect system.free_space() == room.free_blocks * 4096
-
-    safe = write.map(it => room.safe_for(it))
-    before = system.report()
-    made = call.make(edit system, seed) catch error {
-      match error {
-        DeviceError(_) => return [files, wanted else panic("a bad call reached the disk")]
-        Error(reason) => {
-          if first_refused(files, call.actions) is some(action) {
-            expect reason == if action is :create(_) { :exists } else { :missing }
-          } else {
-            expect reason == :full
-              and safe == Safe { patch: false, journal: false, redirect: false }
-          }
-
-          expect system.report() == before and contents(edit system) == files
-          continue
-        }
-      }
-    }
-
-    files = wanted else panic("a bad call succeeded")
-    expect made.map(compared) == safe
-
-    // A change flushes once, or twice if it's redirected. Any more than that were a checkpoint's.
-    flushes = system.report().traffic.flushes - before.traffic.flushes
-    if flushes > 1 + Int(made?.method == :redirect) { room.journaled.clear() }
-    room.note_removed(call.actions)
-    room.keep_within(files)
-
-    if made is some(chosen) and write is some(done) {
-      expect_cheapest(chosen)
-      if chosen.method == :journal { room.note_journaled(done) }
-      if chosen.method == :redirect { room.note_redirected(done) }
-      tally.patched += Int(chosen.method == :patch)
-      tally.journaled += Int(chosen.method == :journal)
-      tally.redirected += Int(chosen.method == :redirect)
-    }
-
-    expect system.report().writes == tally
-    if rng.below(3) == 0 { expect contents(edit system) == files }
-  }
-
-  [files, files]
-}
 
 test "through any prices, failures and crashes, the files match a plain model" (seed: u32) {
   has_batches = each(false, true)
@@ -167,10 +81,6 @@ fn random_system(edit rng: random.Rng) -> Simulated {
   prices = Prices { seek: rng.below(9) * 1ms, mebibyte: rng.below(4) * 500ms, flush: 4ms }
   options = Options { max_files: 2 + rng.below(2), journal_size: 512 * rng.below(40) }
   overwrite.format(MemoryDisk((72 + rng.below(100)) << 10), prices, options)
-}
-
-fn answer_to(edit system: Simulated, call: Call, seed: Int) -> (Choice?, Error?) {
-  (call.make(edit system, seed), none) catch Error(reason) { (none, reason) }
 }
 
 test "a batch of one step has that step's result, estimates and traffic" (seed: u32) {

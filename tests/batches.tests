@@ -1,6 +1,9 @@
-// Batches, at a hard disk's prices.
-import overwrite { Batch, Error, MemoryDisk, Options, Tally, block_size, hard_disk }
+// Batches. The examples are at a hard disk's prices, and batch_crashes.tests has their crashes.
+import overwrite { Batch, Error, MemoryDisk, Options, Prices, Tally, block_size, hard_disk }
+import random
+import ../src/model { Action, Name }
 import ../src/samples { pattern }
+import ./calls { Call, answer_to, contents, random_action }
 import ./setups { Simulated, after_power_cut, large_db_size, with_large_db }
 
 fn count_of(writes: Tally) -> Int { writes.patched + writes.journaled + writes.redirected }
@@ -300,4 +303,47 @@ test "files that are lengthened together each carry on with no seam" {
   chosen = try files.submit(batch)
   expect chosen.estimates.journal?.fragmentation == 0s
   expect chosen.estimates.redirect?.fragmentation == 0s
+}
+
+fn random_system(edit rng: random.Rng) -> Simulated {
+  prices = Prices { seek: rng.below(9) * 1ms, mebibyte: rng.below(4) * 500ms, flush: 4ms }
+  options = Options { max_files: 2 + rng.below(2), journal_size: 512 * rng.below(40) }
+  overwrite.format(MemoryDisk((72 + rng.below(100)) << 10), prices, options)
+}
+
+test "a batch of one step has that step's result, estimates and traffic" (seed: u32) {
+  var rng = random.new(seed), twin = random.new(seed)
+  var lone = random_system(edit rng), batched = random_system(edit twin)
+  for step in 0..200 {
+    action = random_action(edit rng)
+    expect answer_to(edit lone, Call { actions: [action], is_batch: false }, step) == answer_to(
+      edit batched,
+      Call { actions: [action], is_batch: action is not :checkpoint },
+      step,
+    )
+    expect lone.report() == batched.report()
+    if rng.below(10) == 0 { expect contents(edit lone) == contents(edit batched) }
+  }
+}
+
+test "batches that leave the same bytes written are judged alike, whatever their order" (
+  seed: u32,
+) {
+  var rng = random.new(seed), twin = random.new(seed)
+  var one = random_system(edit rng), other = random_system(edit twin)
+  for step in 0..30 {
+    var actions = List<Action>()
+    for name in [Name.a, :b] {
+      if step == 0 { actions.push(:create(name)) }
+      for _ in 0..3 {
+        actions.push(:write(name, rng.below(20_000), rng.below(700)))
+      }
+    }
+
+    // This repeats each write, and in the opposite order.
+    again = actions + actions.filter(action => action is not :create(_)).reversed()
+    expect answer_to(edit one, Call { actions, is_batch: true }, step)
+      == answer_to(edit other, Call { actions: again, is_batch: true }, step)
+    expect one.report() == other.report()
+  }
 }

@@ -1,9 +1,12 @@
 // Runs random calls on a file system, and checks each answer against src/model.tests.
-import overwrite { Choice, DeviceError, Error, FileSystem, Method, Tally }
+import overwrite {
+  Choice, DeviceError, Error, FileSystem, MemoryDisk, Method, Options, Tally, hard_disk,
+}
 import random
 import ../src/model { Action, Files, Room, Safe, Write, after_all, write_of }
 import ./calls { Call, answer_to, contents, random_call }
 import ./disks { Spy }
+import ./setups { fail_after_mount }
 
 // Runs calls until the disk fails or 60 are done. Returns what the files may hold after a crash.
 // `empty` is the room that the disk would have with no files.
@@ -123,4 +126,20 @@ fn expect_cheapest(chosen: Choice) {
     expect paid.now + paid.later + paid.fragmentation
       <= rival.now + rival.later + rival.fragmentation
   }
+}
+
+pub const short_journal = Options { max_files: 3, journal_size: 8 * 512 }
+pub const short_disk_sectors = 256
+
+// Runs a workload that may end in a crash. Returns the disk, and what its files may hold.
+pub fn used_disk(edit rng: random.Rng) -> (Spy, [Files; 2]) {
+  formatted = overwrite.format(MemoryDisk(short_disk_sectors * 512), hard_disk, short_journal)
+  empty = Room { free_blocks: formatted.free_space() / 4096, journal_sectors: 8 }
+  var disk = formatted.into_disk()
+  fail_after_mount(edit disk, rng.below(800))
+  var system = overwrite.mount(Spy { disk }, hard_disk)
+  allowed = run_until_failure(edit system, edit rng, empty, has_batches: true)
+  var spy = system.into_disk()
+  spy.disk.cut_power(_ => rng.below(2) == 0)
+  (spy, allowed)
 }

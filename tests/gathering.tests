@@ -1,6 +1,10 @@
 // Counting a file's pieces and gathering them, at a hard disk's prices.
-import overwrite { Batch, Error, MemoryDisk, Options, hard_disk }
+import overwrite { Batch, DeviceError, Error, FileSystem, MemoryDisk, Options, hard_disk }
+import random
+import ../src/model { Files }
 import ../src/samples { pattern }
+import ./calls { contents, random_call }
+import ./disks { Flaky, mount_flaky, until_it_works }
 import ./setups { Simulated, after_power_cut, save, with_file }
 
 // Each file ends up holding the pattern whose seed is its place in `names`.
@@ -108,4 +112,55 @@ test "a full disk's smallest default journal is enough, even for the longest nam
   files.gather(name)
   if each(false, true) { files = after_power_cut(files) }
   expect files.piece_count(name) == 1 and files.read(name) == pattern(size, 2)
+}
+
+// Returns false if there's no room. A failure may not change what any file holds.
+fn gathers(edit system: FileSystem<Flaky>, name: Str, files: Files) -> Bool {
+  loop {
+    system.gather(name) catch error {
+      match error {
+        Error(reason) => {
+          expect reason == :full
+          return false
+        }
+        DeviceError(failure) => if failure.reason != "read" {
+          expect system.names() fails :needs_recovery
+          until_it_works(() => system.recover())
+        }
+      }
+
+      expect until_it_works(() => contents(edit system)) == files
+      continue
+    }
+
+    return true
+  }
+}
+
+test "gathering between other calls, on a crowded disk that fails, changes no file" (seed: u32) {
+  var rng = random.new(seed), files = Files()
+  options = Options { max_files: 3, journal_size: 512 * rng.below(40) }
+  disk = overwrite.format(MemoryDisk((48 + rng.below(60)) << 10), hard_disk, options).into_disk()
+  var system = mount_flaky(disk, edit rng)
+
+  for step in 0..100 {
+    call = random_call(edit rng, files, has_batches: true)
+    _ = call.make(edit system, step) catch error {
+      if error is DeviceError(_) { until_it_works(() => system.recover()) }
+    }
+
+    files = until_it_works(() => contents(edit system))
+    name = rng.choice(system.names()) else continue
+    before = (system.free_space(), system.report().writes)
+    var pieces = Map.of(system.names(), other => (other, system.piece_count(other)))
+    if gathers(edit system, name, files) { pieces[name] = min(pieces[name], 1) }
+    expect pieces.all((other, count) => system.piece_count(other) == count)
+    expect (system.free_space(), system.report().writes) == before
+    expect until_it_works(() => contents(edit system)) == files
+  }
+
+  var crashed = system.into_disk().disk
+  crashed.cut_power(_ => false)
+  var mounted = overwrite.mount(crashed, hard_disk)
+  expect contents(edit mounted) == files
 }

@@ -1,7 +1,9 @@
 // Mounts that only look at a disk, at a hard disk's prices.
-import overwrite { Device, DeviceError, Error, MemoryDisk, hard_disk, mount_read_only }
+import overwrite { Device, DeviceError, Error, MemoryDisk, Tally, hard_disk, mount_read_only }
+import random
 import ../src/samples { pattern }
-import ./disks { Snapshot, flip, old_versions, sample_disk }
+import ./checking { used_disk }
+import ./disks { Snapshot, Spy, bytes_of, flip, old_versions, sample_disk }
 
 shared type Enclosure { disk: MemoryDisk }
 
@@ -86,4 +88,39 @@ test "a disk that takes no writes is still told to be blank or damaged" {
   var disk = overwrite.format(MemoryDisk(1 << 20), hard_disk).into_disk()
   flip(edit disk, each(0, 56, 100, 4095))
   expect mount_read_only(stuck(disk), hard_disk) fails Error.damaged
+}
+
+test "a look at any disk gives what a mount would, and never writes or flushes" (seed: u32) {
+  var rng = random.new(seed), disk = used_disk(edit rng).0.disk
+
+  // Some of these are damaged, in the superblock, a table or the journal, and some are wiped.
+  for _ in 0..rng.below(4) { flip(edit disk, rng.below(16) * 4096 + rng.below(256)) }
+  if rng.below(20) == 0 { disk.write(0, [u8(0); 512]) }
+  var stuck = copy disk
+  stuck.fail_after(0)
+
+  var mounted = overwrite.mount(disk, hard_disk) catch Error(reason) {
+    _ = overwrite.mount_read_only(stuck, hard_disk) catch Error(same) {
+      expect same == reason
+      return
+    }
+
+    panic("a look didn't refuse the disk")
+  }
+
+  var look = overwrite.mount_read_only(Spy { disk: stuck }, hard_disk)
+  expect look.names() == mounted.names() and look.free_space() == mounted.free_space()
+  for name in mounted.names() {
+    expect look.size(name) == mounted.size(name) and look.read(name) == mounted.read(name)
+    expect look.piece_count(name) == mounted.piece_count(name)
+    (offset, count) = (rng.below(20_000), rng.below(5000))
+    expect look.read(name, offset, count) == mounted.read(name, offset, count)
+  }
+
+  report = look.report()
+  spy = look.into_disk()
+  expect report.writes == Tally {} and report.traffic == spy.seen
+  expect report.cost == 8ms * spy.seen.seeks + 7ms * spy.seen.sectors_read / 2048
+  expect spy.seen.sectors_written == 0 and spy.seen.flushes == 0
+  expect bytes_of(spy.disk) == bytes_of(disk)
 }

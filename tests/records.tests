@@ -1,6 +1,10 @@
 // Reading a file a few bytes at a time, at a hard disk's prices.
-import overwrite { MemoryDisk, hard_disk }
+import overwrite { DeviceError, Error, FileSystem, MemoryDisk, hard_disk }
+import random
+import ../src/model { Action, Files, Name, after }
 import ../src/samples { pattern }
+import ./calls { random_action, run }
+import ./disks { Spy, mount_flaky, until_it_works }
 import ./setups { Simulated, db_bytes, with_db }
 
 // Reads "a" through, and returns the seeks, the sectors and the cost that it took.
@@ -45,4 +49,77 @@ test "the second read also has the bytes of a journaled edit" {
   expect files.write("db", 490, pattern(40, 2))?.method == :journal
   db[490..530].copy_from(pattern(40, 2))
   expect files.read("db", 100, 500) == db[100..600]
+}
+
+// Its files are scattered, and none has a sector waiting but "hot". It has just made a short read.
+fn system_to_read(seed: u32) -> FileSystem<Spy> {
+  var rng = random.new(seed)
+  var system = overwrite.format(Spy { disk: MemoryDisk(256 << 10) }, hard_disk)
+  for file in Name.all { system.create(file.name) }
+  for step in 0..rng.below(30) {
+    _ = run(edit system, :write(Name.all[rng.below(3)], rng.below(20_000), rng.below(5000)), step)
+  }
+
+  system.checkpoint()
+  system.create("hot")
+  expect system.write("hot", 0, "waiting")?.method == :journal
+  _ = system.read("a", 0, rng.below(600))
+  system
+}
+
+test "reading a file through takes the same traffic, however it's split into calls" (seed: u32) {
+  var rng = random.new(seed), whole = system_to_read(seed), split = system_to_read(seed)
+  var bytes = List<u8>()
+  limit = each(3, 600, 10_000)
+  while bytes.size < split.size("a") {
+    bytes.extend(split.read("a", bytes.size, rng.below(limit)))
+
+    // Neither of these uses the disk.
+    if rng.below(9) == 0 { expect split.read("hot", 1, 3) == "ait".bytes }
+    if rng.below(9) == 0 { expect split.create("a") fails Error.exists }
+  }
+
+  expect bytes == whole.read("a") and split.report() == whole.report()
+
+  var look = overwrite.mount_read_only(whole.into_disk(), hard_disk)
+  var split_look = overwrite.mount_read_only(split.into_disk(), hard_disk), at = 0
+  while at < bytes.size { at += split_look.read("a", at, rng.below(limit)).size }
+  expect bytes == look.read("a") and split_look.report() == look.report()
+}
+
+test "a read that carries on from the last has the newest bytes, whatever came between" (
+  seed: u32,
+) {
+  var rng = random.new(seed), files = Files(), at = 0
+  disk = overwrite.format(MemoryDisk(256 << 10), hard_disk).into_disk()
+  var system = mount_flaky(disk, edit rng)
+
+  for step in 0..300 {
+    // Half of these write where the reader is about to go, and some don't have to read first.
+    action = match rng.below(4) {
+      0 => Action.write(:a, at + rng.below(50), 1 + rng.below(50))
+      1 => :write(:a, at - at % 512, 512)
+      else => random_action(edit rng)
+    }
+
+    if rng.below(3) == 0 and after(files, action, step) is some(wanted) {
+      // Making an action again does no harm, but it may then be refused.
+      until_it_works(() => {
+        _ = run(edit system, action, step) catch error {
+          if error is DeviceError(failure) {
+            until_it_works(() => system.recover())
+            fail failure
+          }
+        }
+      })
+
+      files = wanted
+    }
+
+    bytes = files.get("a") else continue
+    if at >= min(bytes.size, 5000) { at = 0 }
+    count = min(rng.below(200), bytes.size - at)
+    expect until_it_works(() => system.read("a", at, count)) == bytes[at..at + count]
+    at += count
+  }
 }

@@ -1,8 +1,12 @@
 // One wrong bit in the journal of a 16 MiB disk, at a hard disk's prices.
 import overwrite { DeviceError, Error, FileSystem, MemoryDisk, hard_disk }
+import random
+import ../src/layout { Layout }
 import ../src/samples { pattern }
+import ./calls { contents }
+import ./checking { short_disk_sectors, short_journal, used_disk }
 import ./disks { Snapshot, flip, old_versions, sample_disk }
-import ./setups { db_bytes, fail_after_mount, with_db }
+import ./setups { db_bytes, fail_after_mount, fail_at_first_write, with_db }
 
 const journal_bit = 171_520 * 8
 const sector_bits = 512 * 8
@@ -104,5 +108,47 @@ test "once an old disk is upgraded, no wrong bit in its old entries or its new o
     }
 
     expect mounted.names() == ["a"] and mounted.read("a") == expected
+  }
+}
+
+// All the bits at the start of each of the journal's sectors, and some of the others.
+fn journal_bits(edit rng: random.Rng) -> List<Int> {
+  layout = Layout(short_disk_sectors, short_journal)
+  var bits = List<Int>()
+  for sector in layout.journal_start()..layout.journal_start() + layout.journal_sectors {
+    for bit in 0..256 { bits.push(sector * 4096 + bit) }
+    for _ in 0..16 { bits.push(sector * 4096 + rng.below(4096)) }
+  }
+
+  bits
+}
+
+test "after any workload, a wrong bit in the journal is reported or loses nothing" (seed: u32) {
+  var rng = random.new(seed)
+  (spy, allowed) = used_disk(edit rng)
+  for bit in journal_bits(edit rng) {
+    var disk = copy spy.disk
+    flip(edit disk, bit)
+    var system = overwrite.mount(disk, hard_disk) catch Error(_) {
+      fail_at_first_write(edit disk)
+      expect overwrite.mount(disk, hard_disk) fails Error.damaged
+      continue
+    }
+
+    expect allowed.has(contents(edit system))
+  }
+}
+
+test "after any workload, a wrong bit in a retired journal sector makes no difference" (seed: u32) {
+  var rng = random.new(seed)
+  spy = used_disk(edit rng).0
+  var intact = overwrite.mount(spy.disk, hard_disk)
+  expected = (contents(edit intact), intact.report())
+  for bit in journal_bits(edit rng) {
+    if spy.since_checkpoint.has(bit / 4096) { continue }
+    var disk = copy spy.disk
+    flip(edit disk, bit)
+    var system = overwrite.mount(disk, hard_disk)
+    expect (contents(edit system), system.report()) == expected
   }
 }

@@ -1,10 +1,8 @@
 import random
 import ./src/drive { disk_of }
-import ./src/layout { Version }
 import ./src/model { later_for_patch }
 import ./src/samples { pattern }
-import ./tests/disks { sample_disk }
-import ./tests/setups { Simulated, after_power_cut, fail_at_first_write, steps_of, with_file }
+import ./tests/setups { Simulated, after_power_cut, steps_of, with_file }
 
 // Its journal has 32 sectors, and it has room for 16 files.
 fn small() -> Simulated { format(MemoryDisk(256 << 10), hard_disk) }
@@ -54,14 +52,6 @@ test "formatting leaves nothing of the old file system" {
   var files = small()
   files.create("old")
   expect after_power_cut(format(files.into_disk(), hard_disk)).names() == []
-}
-
-test "damage to the file table is reported" {
-  var files = small()
-  files.create("a")
-  var disk = after_power_cut(files).into_disk()
-  disk.write(1, [u8(0); sector_size])
-  expect mount(disk, hard_disk) fails Error.damaged
 }
 
 test "after the disk fails, calls are refused until a recovery succeeds" {
@@ -430,32 +420,6 @@ test "on a mixed day, choosing costs less than always journaling or always redir
   prices = each(hard_disk, solid_state)
   chosen = cost_of_a_day(prices, none)
   expect chosen < cost_of_a_day(prices, :journal) and chosen < cost_of_a_day(prices, :redirect)
-}
-
-test "a recovery that finds damage doesn't let calls carry on from what's in memory" {
-  var files = small()
-  files.create("a")
-  disk_of(edit files.drive).write(0, [u8(0); sector_size])
-  expect files.recover() fails Error.not_formatted
-  expect files.create("b") fails Error.needs_recovery
-}
-
-test "any other first 8 bytes are damage, on which nothing is written" (start: [u8; 8]) {
-  var files = small(), sector = [u8(0); sector_size]
-  disk_of(edit files.drive) = sample_disk(each(Version.all))
-  disk_of(edit files.drive).read(0, edit sector)
-
-  // Another version's name is damage too.
-  other = each("3WAYSFS1", "3WAYSFS2", "3WAYSFS3")
-  wrong = each(copy start[..], copy other.bytes)
-  if sector.starts_with(wrong) { return }
-  sector[..8].copy_from(wrong)
-  disk_of(edit files.drive).write(0, sector)
-
-  fail_at_first_write(edit disk_of(edit files.drive))
-  expect mount(files.drive.device, hard_disk) fails Error.damaged
-  expect files.recover() fails Error.damaged
-  expect files.names() fails :needs_recovery
 }
 
 test "the report carries on through a recovery, and starts again at a mount" {

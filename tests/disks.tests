@@ -162,3 +162,53 @@ pub fn mount_flaky(disk: MemoryDisk, edit rng: random.Rng) -> FileSystem<Flaky> 
     () => overwrite.mount(Flaky { disk, rng: random.new(rng.below(1 << 32)) }, hard_disk)
   )
 }
+
+// A sector that starts with "bad" can't be read.
+pub data Scratched { disk: MemoryDisk }
+
+pub Scratched is Device {
+  fn sector_count(self) -> Size { @disk.sector_count() }
+
+  fn read(edit self, sector: Size, edit into: [u8]) fails DeviceError {
+    @disk.read(sector, edit into)
+    if into.chunks(512).any(bytes => bytes.starts_with("bad")) {
+      fail DeviceError { reason: "scratch" }
+    }
+  }
+
+  fn write(edit self, sector: Size, bytes: [u8]) fails DeviceError { @disk.write(sector, bytes) }
+
+  fn flush(edit self) fails DeviceError { @disk.flush() }
+}
+
+// Holds a disk that a test, or a second mount, can reach while a file system is using it.
+pub shared type Enclosure { pub disk: MemoryDisk }
+
+fn Enclosure.sector_count(self) -> Size { @disk.sector_count() }
+
+fn Enclosure.read(edit self, sector: Size, edit into: [u8]) fails DeviceError {
+  @disk.read(sector, edit into)
+}
+
+fn Enclosure.write(edit self, sector: Size, bytes: [u8]) fails DeviceError {
+  @disk.write(sector, bytes)
+}
+
+fn Enclosure.flush(edit self) fails DeviceError { @disk.flush() }
+
+pub shared port Bay = Enclosure { sector_count, read, write, flush }
+
+// Each of these reaches the one disk that's in the bay.
+pub data Cable {}
+
+pub Cable is Device {
+  fn sector_count(self) -> Size { Bay.sector_count() }
+
+  fn read(edit self, sector: Size, edit into: [u8]) fails DeviceError {
+    Bay.read(sector, edit into)
+  }
+
+  fn write(edit self, sector: Size, bytes: [u8]) fails DeviceError { Bay.write(sector, bytes) }
+
+  fn flush(edit self) fails DeviceError { Bay.flush() }
+}

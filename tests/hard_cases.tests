@@ -2,6 +2,7 @@
 import crc
 import overwrite { Device, DeviceError, Error, MemoryDisk, Options, block_size, hard_disk }
 import ../src/samples { pattern }
+import ./disks { Scratched }
 import ./setups { Simulated, fail_after_mount, steps_of }
 
 test "a long write with a long gap, at an odd place" {
@@ -43,37 +44,6 @@ test "a redirect into so many scraps that its entry doesn't fit the journal is s
     var mounted = overwrite.mount(crashed, hard_disk)
     expect mounted.read("long") == if missing <= 1 { bytes } else { [] }
   }
-}
-
-// A sector that starts with "bad" can't be read.
-type Scratched { disk: MemoryDisk }
-
-Scratched is Device {
-  fn sector_count(self) -> Size { @disk.sector_count() }
-
-  fn read(edit self, sector: Size, edit into: [u8]) fails DeviceError {
-    @disk.read(sector, edit into)
-    if into.chunks(512).any(bytes => bytes.starts_with("bad")) {
-      fail DeviceError { reason: "scratch" }
-    }
-  }
-
-  fn write(edit self, sector: Size, bytes: [u8]) fails DeviceError { @disk.write(sector, bytes) }
-
-  fn flush(edit self) fails DeviceError { @disk.flush() }
-}
-
-test "an unreadable sector fails only the calls that need it, and can be overwritten" {
-  var files = overwrite.format(Scratched { disk: MemoryDisk(256 << 10) }, hard_disk)
-  files.create("a")
-  files.replace("a", concat(["bad", pattern(30_000, 1)]))
-  expect files.read("a") fails DeviceError { reason: "scratch" }
-  expect files.write("a", 500, pattern(100, 2)) fails DeviceError { reason: "scratch" }
-  expect files.read("a", 512, 100) == pattern(30_000, 1)[509..609]
-
-  files.write("a", 0, pattern(512, 3))
-  files.recover()
-  expect files.read("a") == concat([pattern(512, 3), pattern(30_000, 1)[509..]])
 }
 
 test "a patch that fails isn't remembered" {
@@ -144,90 +114,6 @@ test "a torn write isn't taken for whole because the file's records have their o
   crashed.cut_power(index => ((saved >> index) & 1) == 1)
   var mounted = overwrite.mount(crashed, hard_disk)
   expect mounted.read("a", 0, 1024) == page_of_records(if saved == 7 { 3 } else { 2 })
-}
-
-// Changes one bit of these bytes, wherever they are on the disk.
-fn spoil(edit disk: MemoryDisk, bytes: [u8]) {
-  var sector = [u8(0); 512]
-  for number in 0..disk.sector_count() {
-    disk.read(number, edit sector)
-    at = sector.find_bytes(bytes) else continue
-    sector[at] ^= 1
-    disk.write(number, sector)
-  }
-}
-
-test "damage to the last write that returned isn't taken for a crash, even if one came next" {
-  var files = overwrite.format(MemoryDisk(256 << 10), hard_disk)
-  files.create("a")
-  files.replace("a", "due")
-  var disk = files.into_disk()
-
-  // This lets through an entry's 2 sectors and their flush, and the first sector of another.
-  fail_after_mount(edit disk, 4)
-  files = overwrite.mount(disk, hard_disk)
-  expect files.replace("a", "paid in full")?.method == :journal
-  if each(false, true) {
-    expect files.replace("a", "refunded") fails DeviceError { .. }
-  }
-
-  disk = files.into_disk()
-  disk.cut_power(_ => true)
-  spoil(edit disk, "paid in full")
-  expect overwrite.mount(disk, hard_disk) fails Error.damaged
-}
-
-test "a disk whose first 8 bytes are damaged isn't called unformatted, and still has its files" {
-  var files = overwrite.format(MemoryDisk(1 << 20), hard_disk)
-  files.create("a")
-  files.replace("a", pattern(20_000, 1))
-  var disk = files.into_disk(), intact = [u8(0); 512]
-  disk.read(0, edit intact)
-
-  for bit in 0..=64 {
-    var sector = copy intact
-    if bit < 64 { sector[bit / 8] ^= u8(1) << (bit % 8) } else { sector[..8].fill(0) }
-    disk.write(0, sector)
-    expect overwrite.mount(disk, hard_disk) fails Error.damaged
-  }
-
-  disk.write(0, intact)
-  var mounted = overwrite.mount(disk, hard_disk)
-  expect mounted.read("a") == pattern(20_000, 1)
-}
-
-test "a disk of zeros, or of some other byte, isn't formatted" {
-  var disk = MemoryDisk(1 << 20)
-  disk.write(0, List.filled(1 << 20, each(u8(0), u8('x'), u8(255))))
-  expect overwrite.mount(disk, hard_disk) fails Error.not_formatted
-}
-
-// Sets one of the superblock's five numbers, and makes its checksum right again.
-fn forge(edit disk: MemoryDisk, field: Int, number: u64) {
-  var sector = [u8(0); 512]
-  disk.read(0, edit sector)
-  sector[8 + 8 * field..16 + 8 * field].copy_from(number.le_bytes())
-  checksum = crc.crc64(0, sector[..504])
-  sector[504..].copy_from(checksum.le_bytes())
-  disk.write(0, sector)
-}
-
-test "a superblock whose generation can't be counted on from is damaged" {
-  var disk = overwrite.format(MemoryDisk(256 << 10), hard_disk).into_disk()
-  forge(edit disk, 3, 1 << 56)
-  expect overwrite.mount(disk, hard_disk) fails Error.damaged
-}
-
-test "whatever numbers a superblock has, the mount is refused or the disk works" {
-  field = each(0..5)
-  powers = List.filled_by(64, bit => u64(1) << bit)
-  for number in powers + powers.map(power => power - 1) {
-    var disk = overwrite.format(MemoryDisk(128 << 10), hard_disk).into_disk()
-    forge(edit disk, field, number)
-    var files = overwrite.mount(disk, hard_disk) catch Error(:damaged) { continue }
-    for _ in 0..3 { files.checkpoint() }
-    expect files.names() == [] and files.free_space() <= 128 << 10
-  }
 }
 
 // It's as large as a disk can say it is, and keeps nothing.

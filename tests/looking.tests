@@ -3,39 +3,10 @@ import overwrite { Device, DeviceError, Error, MemoryDisk, Tally, hard_disk, mou
 import random
 import ../src/samples { pattern }
 import ./checking { used_disk }
-import ./disks { Snapshot, Spy, bytes_of, flip, old_versions, sample_disk }
-
-shared type Enclosure { disk: MemoryDisk }
-
-fn Enclosure.read(edit self, sector: Size, edit into: [u8]) fails DeviceError {
-  @disk.read(sector, edit into)
-}
-
-fn Enclosure.write(edit self, sector: Size, bytes: [u8]) fails DeviceError {
-  @disk.write(sector, bytes)
-}
-
-shared port Bay = Enclosure { read, write }
-
-// Each of these reaches the one disk that's in the bay.
-type Cable {}
-
-const disk_size = 16 << 20
-
-Cable is Device {
-  fn sector_count(self) -> Size { disk_size / 512 }
-
-  fn read(edit self, sector: Size, edit into: [u8]) fails DeviceError {
-    Bay.read(sector, edit into)
-  }
-
-  fn write(edit self, sector: Size, bytes: [u8]) fails DeviceError { Bay.write(sector, bytes) }
-
-  fn flush(edit self) fails DeviceError {}
-}
+import ./disks { Bay, Cable, Enclosure, Snapshot, Spy, bytes_of, flip, old_versions, sample_disk }
 
 test "a look at a disk that's in use loses none of its later writes"
-    with Bay = Enclosure { disk: MemoryDisk(disk_size) } {
+    with Bay = Enclosure { disk: MemoryDisk(16 << 20) } {
   var files = overwrite.format(Cable {}, hard_disk)
   files.create("log")
   early = mount_read_only(Cable {}, hard_disk)
@@ -50,7 +21,7 @@ test "a look at a disk that's in use loses none of its later writes"
 }
 
 test "a sector that can't be written doesn't lock away the files, or its own edit" {
-  var saving = overwrite.format(MemoryDisk(disk_size), hard_disk), db = pattern(1 << 20, 1)
+  var saving = overwrite.format(MemoryDisk(16 << 20), hard_disk), db = pattern(1 << 20, 1)
   for name in ["db", "other"] { saving.create(name) }
   saving.replace("db", db)
   saving.replace("other", List.filled(1 << 20, u8('o')))

@@ -2,7 +2,7 @@ import random
 import ./src/drive { disk_of }
 import ./src/model { later_for_patch }
 import ./src/samples { pattern }
-import ./tests/setups { Simulated, after_power_cut, steps_of, with_file }
+import ./tests/setups { Simulated, after_power_cut, steps_of, with_db, with_file }
 
 // Its journal has 32 sectors, and it has room for 16 files.
 fn small() -> Simulated { format(MemoryDisk(256 << 10), hard_disk) }
@@ -35,6 +35,12 @@ test "a name is refused if it's taken, and missing if it isn't" {
 test "a disk that's blank or tiny is refused" {
   expect mount(MemoryDisk(each(0, 256 << 10)), hard_disk) fails Error.not_formatted
   expect format(MemoryDisk(each(0, 16 << 10)), hard_disk) fails Error.too_small
+}
+
+test "a disk with no sectors isn't formatted, even if it can't be flushed" {
+  var disk = MemoryDisk(0)
+  disk.fail_after(0)
+  expect mount(disk, hard_disk) fails Error.not_formatted
 }
 
 test "a mount takes five steps, and one more for each sector that it copies home" {
@@ -240,6 +246,20 @@ test "journaling a sector again adds nothing to copy home" {
   expect first.later > 8ms and (try again.estimates.journal).later < 1ms
 }
 
+test "a sector beside one that's waiting needs no seek to copy home, and so is journaled" {
+  (offset, later, method) = each(
+    (1024, 96us, Method.journal),
+    (3072, 96us, Method.journal),
+    (512, 8096us, Method.patch),
+    (3584, 8096us, Method.patch),
+  )
+
+  var files = with_db()
+  expect files.write("db", 1536, pattern(1536, 2))?.method == :journal
+  chosen = try files.write("db", offset, pattern(512, 3))
+  expect chosen.estimates.journal?.later == later and chosen.method == method
+}
+
 test "a patch pays for the earlier ones of its disk sector, whatever came between" (seed: u32) {
   var rng = random.new(seed), patched = List<Int>()
   prices = Prices { seek: rng.below(9) * 1ms, mebibyte: 7ms, flush: rng.below(5) * 1ms }
@@ -303,6 +323,15 @@ test "a file that's often read through is kept in one piece, even after a mount"
   expect chosen.method == if is_read { :journal } else { :redirect }
 }
 
+test "only a checkpoint saves a reading history for the next mount" {
+  (has_checkpoint, fragmentation) = each((false, 0s), (true, 48ms))
+  var files = with_db()
+  for _ in 0..3 { _ = files.read("db") }
+  if has_checkpoint { files.checkpoint() }
+  var mounted = mount(files.into_disk(), hard_disk)
+  expect mounted.write("db", 5000, "x")?.estimates.redirect?.fragmentation == fragmentation
+}
+
 test "a file that's read a page at a time is kept in one piece too" {
   page = each(4096, 1 << 20)
   var files = with_file("a", List.filled(1 << 20, u8(1)), 16 << 20)
@@ -312,6 +341,16 @@ test "a file that's read a page at a time is kept in one piece too" {
 
   chosen = try files.write("a", 409_600, pattern(204_800, 2))
   expect chosen.estimates.redirect?.fragmentation == 48ms and chosen.method == :journal
+}
+
+test "but those reads are no pass if other reads of the file come between them" {
+  var files = with_db()
+  for offset in 0..files.size("db") by block_size {
+    _ = files.read("db", offset, block_size)
+    _ = files.read("db", 0, 100)
+  }
+
+  expect files.volume.file("db").history.passes == 0.0
 }
 
 test "reading a file through is one pass, however it's split into calls" (counts: List<u16>) {

@@ -1,10 +1,12 @@
 // Batches. The examples are at a hard disk's prices, and batch_crashes.tests has their crashes.
-import overwrite { Batch, Error, MemoryDisk, Options, Prices, Tally, block_size, hard_disk }
+import overwrite {
+  Batch, DeviceError, Error, MemoryDisk, Options, Prices, Tally, block_size, hard_disk,
+}
 import random
 import ../src/model { Action, Name }
 import ../src/samples { pattern }
 import ./calls { Call, answer_to, contents, random_action }
-import ./setups { Simulated, after_power_cut, large_db_size, with_large_db }
+import ./setups { Simulated, after_power_cut, fail_after_mount, large_db_size, with_large_db }
 
 fn count_of(writes: Tally) -> Int { writes.patched + writes.journaled + writes.redirected }
 
@@ -86,6 +88,14 @@ test "a batch fails as its first refused step would, and changes nothing" {
   }))
 
   expect files.names() == ["b", "c"]
+}
+
+test "a stopped file system asks for a recovery before it looks at a batch's steps" {
+  var disk = overwrite.format(MemoryDisk(16 << 20), hard_disk).into_disk()
+  fail_after_mount(edit disk, 0)
+  var files = overwrite.mount(disk, hard_disk)
+  expect files.create("a") fails DeviceError { .. }
+  expect files.submit(batch_of((edit batch) => batch.remove("z"))) fails Error.needs_recovery
 }
 
 test "a batch needs space for what it leaves, and can't use the blocks that it frees" {

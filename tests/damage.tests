@@ -287,3 +287,12 @@ test "an unreadable sector fails only the calls that need it, and can be overwri
   files.recover()
   expect files.read("a") == concat([pattern(512, 3), pattern(30_000, 1)[509..]])
 }
+
+test "one unreadable sector of an empty journal fails both kinds of mount" {
+  // These are the journal's first sector and its last.
+  disk = Snapshot { ..Snapshot(with_db().into_disk()), unreadable_sector: each(335, 846) }
+  expect overwrite.mount(disk, hard_disk) fails DeviceError { reason: "unreadable sector" }
+  expect overwrite.mount_read_only(disk, hard_disk) fails DeviceError {
+    reason: "unreadable sector",
+  }
+}

@@ -8,6 +8,7 @@ import ../src/layout { Version }
 // version_1.tests and version_2.tests say what's on these.
 const version_1_image: [u8] = embed "version_1.disk"
 const version_2_image: [u8] = embed "version_2.disk"
+const version_2_retired_image: [u8] = embed "version_2_retired.disk"
 
 pub const old_versions: List<Version> = [:first, :second]
 
@@ -24,8 +25,13 @@ pub fn sample_disk(version: Version) -> MemoryDisk {
   }
 }
 
-fn disk_holding(image: [u8]) -> MemoryDisk {
-  var disk = MemoryDisk(image.size)
+pub fn version_2_disk_with_retired_entry() -> MemoryDisk {
+  disk_holding(version_2_retired_image, size: 128 << 10)
+}
+
+// Any sectors after the image are blank.
+fn disk_holding(image: [u8], size: Size? = none) -> MemoryDisk {
+  var disk = MemoryDisk(size else image.size)
   disk.write(0, image)
   disk.flush()
   disk
@@ -51,6 +57,7 @@ pub data Snapshot {
   written: Map<Int, List<u8>> = Map(),
   takes_writes: Bool = true,
   unwritable_sector: Int? = none,
+  unreadable_sector: Int? = none,
 }
 
 pub fn Snapshot.new(take disk: MemoryDisk) -> Snapshot {
@@ -61,6 +68,10 @@ pub Snapshot is Device {
   fn sector_count(self) -> Size { @image.size / sector_size }
 
   fn read(edit self, sector: Size, edit into: [u8]) fails DeviceError {
+    if @unreadable_sector is some(bad) and sector <= bad < sector + into.size / sector_size {
+      fail DeviceError { reason: "unreadable sector" }
+    }
+
     into.copy_from(@image[sector * sector_size..][..into.size])
     for number, bytes in @written {
       at = (number - sector) * sector_size

@@ -114,6 +114,29 @@ test "a full disk's smallest default journal is enough, even for the longest nam
   expect files.piece_count(name) == 1 and files.read(name) == pattern(size, 2)
 }
 
+test "with no block free, a name that's one byte longer can make a swap too large for the journal" {
+  (name_size, has_room) = each((101, true), (102, false))
+  var files = overwrite.format(MemoryDisk(2 << 20), hard_disk, Options { journal_size: 8704 })
+  name = "n".repeat(name_size)
+  bytes = pattern(2_064_384, 2)
+  save(edit files, "x", pattern(4096, 1))
+  save(edit files, name, bytes[..files.free_space()])
+  files.remove("x")
+  files.write(name, files.size(name), bytes.last_items(4096))
+  expect files.free_space() == 0 and files.piece_count(name) == 2
+
+  before = files.report()
+  if has_room {
+    files.gather(name)
+    expect files.piece_count(name) == 1
+  } else {
+    expect files.gather(name) fails Error.full
+    expect files.piece_count(name) == 2 and files.report() == before
+  }
+
+  expect files.read(name) == bytes
+}
+
 // Returns false if there's no room. A failure may not change what any file holds.
 fn gathers(edit system: FileSystem<Flaky>, name: Str, files: Files) -> Bool {
   loop {

@@ -4,6 +4,7 @@ import random
 import ../src/samples { pattern }
 import ./checking { used_disk }
 import ./disks { Bay, Cable, Enclosure, Snapshot, Spy, bytes_of, flip, old_versions, sample_disk }
+import ./setups { with_file }
 
 test "a look at a disk that's in use loses none of its later writes"
     with Bay = Enclosure { disk: MemoryDisk(16 << 20) } {
@@ -38,6 +39,14 @@ test "a sector that can't be written doesn't lock away the files, or its own edi
 
   var look = mount_read_only(disk, hard_disk)
   expect look.read("other") == List.filled(1 << 20, u8('o')) and look.read("db") == db
+}
+
+test "a look's `read_into` fills only as much of the buffer as the file has" {
+  (offset, count, after) = each((1, 3, "AID#####"), (4, 0, "########"), (5000, 0, "########"))
+  var look = mount_read_only(with_file("log", "PAID", 16 << 20).into_disk(), hard_disk)
+  var buffer = copy "########".bytes
+  expect look.read_into("log", offset, edit buffer) == count
+  expect buffer == after.bytes
 }
 
 // Every write and flush of it fails.

@@ -51,6 +51,17 @@ test "the second read also has the bytes of a journaled edit" {
   expect files.read("db", 100, 500) == db[100..600]
 }
 
+test "a read carries on from memory only if no other came between" {
+  (is_interrupted, transfers) = each((false, 1), (true, 3))
+  var files = with_db()
+  before = files.report().traffic
+  _ = files.read("db", 0, 100)
+  if is_interrupted { _ = files.read("db", 8192, 512) }
+  expect files.read("db", 100, 100) == db_bytes()[100..200]
+  expect files.report().traffic.seeks - before.seeks == transfers
+  expect files.report().traffic.sectors_read - before.sectors_read == transfers
+}
+
 // Its files are scattered, and none has a sector waiting but "hot". It has just made a short read.
 fn system_to_read(seed: u32) -> FileSystem<Spy> {
   var rng = random.new(seed)

@@ -21,6 +21,7 @@ import ./src/journal
 import ./src/layout
 import ./src/memory_disk
 import ./src/read_only
+import ./src/reading
 import ./src/report
 import ./src/safety { first_sector, is_safe }
 import ./src/volume { Volume }
@@ -172,35 +173,34 @@ pub fn FileSystem.names(self) -> List<Text> fails Error {
   }
 
   @drive.check_working()
-  @volume.catalog.files.keys().sorted()
+  reading.names(@volume)
 }
 
 pub fn FileSystem.size(self, name: Str) -> Size fails Error {
   @drive.check_working()
-  @volume.catalog.file(name).size
+  reading.size(@volume, name)
 }
 
 // A piece is a longest run of the file's blocks that follow one another on the disk, in the file's
 // order. An empty file has none.
 pub fn FileSystem.piece_count(self, name: Str) -> Size fails Error {
   @drive.check_working()
-  @volume.catalog.file(name).blocks.run_count()
+  reading.piece_count(@volume, name)
 }
 
 // The bytes that are free for files, which take a whole number of blocks each.
 pub fn FileSystem.free_space(self) -> Size fails Error {
   @drive.check_working()
-  @volume.catalog.space.total * block_size
+  reading.free_space(@volume)
 }
 
 // Fills `into` from `offset` onward. Returns the number of bytes read, which is smaller only where
 // the file ends.
 pub fn FileSystem.read_into(edit self, name: Str, offset: Size, edit into: [u8]) -> Size
     fails Error | DeviceError {
-  size = @size(name)
-  count = (size - offset).clamp(0, into.size)
-  @volume.read_bytes(edit @drive, @volume.file(name), offset, edit into[..count])
-  @volume.edit_history(name, (edit history) => history.note_read(offset, count, size))
+  @drive.check_working()
+  count = reading.read_into(@volume, edit @drive, name, offset, edit into)
+  @volume.note_read(name, offset, count)
   count
 }
 
@@ -208,9 +208,9 @@ pub fn FileSystem.read_into(edit self, name: Str, offset: Size, edit into: [u8])
 // it returns the whole file.
 pub fn FileSystem.read(edit self, name: Str, offset: Size = 0, count: Size? = none) -> List<u8>
     fails Error | DeviceError {
-  available = max(@size(name) - offset, 0)
-  var bytes = List.filled(min(count else available, available), u8(0))
-  _ = @read_into(name, offset, edit bytes)
+  @drive.check_working()
+  bytes = reading.read(@volume, edit @drive, name, offset, count)
+  @volume.note_read(name, offset, bytes.size)
   bytes
 }
 
@@ -290,8 +290,7 @@ pub fn FileSystem.report(self) -> Report {
   claim result.writes == @writes and result.traffic == @drive.meter.traffic
   claim result.cost == @prices.of(result.traffic)
 
-  traffic = @drive.meter.traffic
-  Report { writes: @writes, traffic, cost: @prices.of(traffic) }
+  reading.report(@drive, @prices, @writes)
 }
 
 fn FileSystem.make(edit self, outcome: Outcome) -> Choice? fails Error | DeviceError {

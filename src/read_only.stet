@@ -1,9 +1,9 @@
 // A mount that only reads. It replays the journal in memory, and leaves the disk as it is.
-import ./catalog { block_size }
 import ./cost { Prices }
 import ./device { Device, DeviceError }
 import ./drive { Drive }
 import ./errors { Error }
+import ./reading
 import ./report { Report, Tally }
 import ./volume { Volume }
 
@@ -30,26 +30,22 @@ pub fn ReadOnlyFileSystem.into_disk(take self) -> D { (take @drive).into_device(
 pub fn ReadOnlyFileSystem.names(self) -> List<Text> {
   claim result.is_sorted() and is_permutation(result, @volume.catalog.files.keys())
 
-  @volume.catalog.files.keys().sorted()
+  reading.names(@volume)
 }
 
-pub fn ReadOnlyFileSystem.size(self, name: Str) -> Size fails Error {
-  @volume.catalog.file(name).size
-}
+pub fn ReadOnlyFileSystem.size(self, name: Str) -> Size fails Error { reading.size(@volume, name) }
 
 pub fn ReadOnlyFileSystem.piece_count(self, name: Str) -> Size fails Error {
-  @volume.catalog.file(name).blocks.run_count()
+  reading.piece_count(@volume, name)
 }
 
-pub fn ReadOnlyFileSystem.free_space(self) -> Size { @volume.catalog.space.total * block_size }
+pub fn ReadOnlyFileSystem.free_space(self) -> Size { reading.free_space(@volume) }
 
 // Fills `into` from `offset` onward. Returns the number of bytes read, which is smaller only where
 // the file ends.
 pub fn ReadOnlyFileSystem.read_into(edit self, name: Str, offset: Size, edit into: [u8]) -> Size
     fails Error | DeviceError {
-  count = (@size(name) - offset).clamp(0, into.size)
-  @volume.read_bytes(edit @drive, @volume.file(name), offset, edit into[..count])
-  count
+  reading.read_into(@volume, edit @drive, name, offset, edit into)
 }
 
 // Returns `count` bytes from `offset` onward, or as many of them as the file has. With just a name,
@@ -60,10 +56,7 @@ pub fn ReadOnlyFileSystem.read(
   offset: Size = 0,
   count: Size? = none,
 ) -> List<u8> fails Error | DeviceError {
-  available = max(@size(name) - offset, 0)
-  var bytes = List.filled(min(count else available, available), u8(0))
-  _ = @read_into(name, offset, edit bytes)
-  bytes
+  reading.read(@volume, edit @drive, name, offset, count)
 }
 
 // Says what has been spent, starting with the mount.
@@ -71,6 +64,5 @@ pub fn ReadOnlyFileSystem.report(self) -> Report {
   claim result.writes == Tally {} and result.traffic == @drive.meter.traffic
   claim result.cost == @prices.of(result.traffic)
 
-  traffic = @drive.meter.traffic
-  Report { writes: Tally {}, traffic, cost: @prices.of(traffic) }
+  reading.report(@drive, @prices, Tally {})
 }

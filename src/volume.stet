@@ -234,6 +234,13 @@ pub fn Volume.edit_history(edit self, name: Str, change: fn(edit History)) {
   change(edit @catalog.history(name))
 }
 
+pub fn Volume.note_read(edit self, name: Str, offset: Size, count: Size) {
+  claim if (old self).is_intact() { @is_intact() }
+
+  size = @file(name).size
+  @edit_history(name, (edit history) => history.note_read(offset, count, size))
+}
+
 // Reads whole sectors of a file, from `first` onward.
 pub fn Volume.read_sectors<D: Device>(
   self,

@@ -17,14 +17,14 @@ pub type Drive<D: Device> {
   pub readonly writes: ProofOnly<List<Transfer>> = proof_only([]),
   has_unflushed: ProofOnly<Bool> = proof_only(false),
 
-  // If the last transfer was a `read_part`, these are where that stopped, and its whole sector.
+  // There's one only while the last transfer was a `read_part`.
   bookmark: Bookmark? = none,
-  marked_sector: [u8; sector_size] = [0; sector_size],
 }
   // What was read before a write is never used after it.
   claim every method { @writes == old @writes or @bookmark is none }
 
-data Bookmark { sector: Int, byte: Int }
+// Where in a sector a read stopped, and all that the sector holds.
+data Bookmark { sector: Int, byte: Int, contents: [u8; sector_size] }
 
 pub spec data Transfer { first: Int, bytes: List<u8> }
 
@@ -62,14 +62,17 @@ pub fn Drive.read_part(edit self, sector: Int, start: Size, edit into: [u8])
   require start + into.size <= sector_size
 
   @check_working()
-  if @bookmark != Bookmark { sector, byte: start } {
-    var whole = [u8(0); sector_size]
-    @read(sector, edit whole)
-    @marked_sector = whole
+  end = start + into.size
+  if edit @bookmark is some(mark) and mark.sector == sector and mark.byte == start {
+    into.copy_from(mark.contents[start..end])
+    mark.byte = end
+    return
   }
 
-  into.copy_from(@marked_sector[start..start + into.size])
-  @bookmark = Bookmark { sector, byte: start + into.size }
+  var contents = [u8(0); sector_size]
+  @read(sector, edit contents)
+  into.copy_from(contents[start..end])
+  @bookmark = Bookmark { sector, byte: end, contents }
 }
 
 pub fn Drive.write(edit self, sector: Int, bytes: [u8]) fails DeviceError | Error {

@@ -74,7 +74,8 @@ pub fn mount<D: Device>(edit drive: Drive<D>) -> Volume {
   claim if succeeds { result.is_ready(drive) and result.patches.list() == [] }
   claim if fails Error(_) { drive.writes == old drive.writes }
 
-  if drive.device.sector_count() == 0 { fail Error.not_formatted }
+  // `load` would refuse such a disk too, but only after the restart's flush, which could fail.
+  check_has_sectors(drive)
   drive.restart()
   var volume = load(edit drive)
 
@@ -90,7 +91,7 @@ pub fn mount<D: Device>(edit drive: Drive<D>) -> Volume {
 pub fn load<D: Device>(edit drive: Drive<D>) -> Volume {
   claim if succeeds { result.is_sound() and result.patches.list() == [] }
 
-  if drive.device.sector_count() == 0 { fail Error.not_formatted }
+  check_has_sectors(drive)
   var sector = [u8(0); sector_size]
   drive.read(0, edit sector)
   superblock = Superblock.decode(sector, drive.device.sector_count())
@@ -104,6 +105,11 @@ pub fn load<D: Device>(edit drive: Drive<D>) -> Volume {
   }
 
   rebuild(superblock, table, bodies)
+}
+
+// A Device is never asked for a sector that it lacks, even the superblock's.
+fn check_has_sectors<D: Device>(drive: Drive<D>) fails Error {
+  if drive.device.sector_count() == 0 { fail :not_formatted }
 }
 
 fn rebuild(superblock: Superblock, table: [u8], bodies: [List<u8>]) -> Volume fails Error {
@@ -237,7 +243,7 @@ pub fn Volume.edit_history(edit self, name: Str, change: fn(edit History)) {
 pub fn Volume.note_read(edit self, name: Str, offset: Size, count: Size) {
   claim if (old self).is_intact() { @is_intact() }
 
-  size = @file(name).size
+  size = @catalog.files[name].size
   @edit_history(name, (edit history) => history.note_read(offset, count, size))
 }
 

@@ -1,6 +1,7 @@
 import random
 import ./src/drive { disk_of }
 import ./src/model { later_for_patch }
+import ./src/planning
 import ./src/samples { pattern }
 import ./tests/setups { Simulated, after_power_cut, steps_of, with_db, with_file }
 
@@ -115,7 +116,7 @@ test "a write that doesn't fit is refused, and changes nothing" {
 // Writes by a method that may not be the cheapest.
 fn FileSystem.write_by(edit self, method: Method, name: Str, offset: Int, bytes: [u8]) {
   change = Outcome.of(writing_at(name, @size(name), offset, bytes))
-  plan = writing.plan(@volume, change, method) else panic("{method} isn't safe")
+  plan = planning.plan(@volume, change, method) else panic("{method} isn't safe")
   writing.carry_out(edit @volume, edit @drive, change, plan)
 }
 
@@ -161,7 +162,7 @@ test "an older journaled write doesn't override a redirected one, or the block's
 
 fn FileSystem.can_patch(self, name: Str, offset: Int, count: Int) -> Bool {
   bytes = pattern(count, 0)
-  writing.plan(@volume, Outcome.of(writing_at(name, @size(name), offset, bytes)), :patch)
+  planning.plan(@volume, Outcome.of(writing_at(name, @size(name), offset, bytes)), :patch)
     is not none
 }
 

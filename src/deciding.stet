@@ -1,11 +1,11 @@
 // Plans a write by every safe method, and keeps the cheapest plan.
-import ./choice { Choice, Estimate, Estimates, Method, choose }
+import ./choice { Choice, Estimates, Method, choose }
 import ./cost { Meter, Prices }
 import ./edits { Outcome }
 import ./estimating { estimate }
+import ./planning { Plan, plan }
 import ./safety { first_sector, is_safe }
 import ./volume { Volume }
-import ./writing { Plan, plan }
 
 // Returns none if no method is safe.
 pub fn decide(state: Volume, meter: Meter, prices: Prices, outcome: Outcome) -> (Choice, Plan)? {

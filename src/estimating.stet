@@ -4,9 +4,10 @@ import ./catalog { Extent, block_size, sectors_per_block }
 import ./choice { Estimate }
 import ./cost { Meter, Prices, Traffic, scaled }
 import ./edits { Edit, Outcome, Span }
+import ./entries { Part, entry_size }
 import ./journal
+import ./planning { Plan }
 import ./volume { Volume }
-import ./writing { Part, Plan, entry_size }
 
 type Rehearsal { state: read Volume, outcome: read Outcome, prices: Prices, meter: Meter }
 

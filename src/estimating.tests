@@ -7,6 +7,7 @@ import ./encoding { Record }
 import ./history { History }
 import ./layout { Options }
 import ./memory_disk { MemoryDisk }
+import ./planning
 import ./volume
 import ./writing
 
@@ -49,7 +50,7 @@ test "each method's transfers cost just what was estimated, and so do its seams"
     }
 
     outcome = Outcome { removed: renewed, created: renewed, edits }
-    plan = writing.plan(state, outcome, Method.all[rng.below(3)]) else continue
+    plan = planning.plan(state, outcome, Method.all[rng.below(3)]) else continue
 
     // Each seam costs one seek in "a", three in "b" and none in a new file.
     for (name, passes) in [("a", 1.0), ("b", 3.0)] {
@@ -98,7 +99,7 @@ test "a journaled write's estimate has all of its own work, however full the jou
     bytes = List.filled(1 + rng.below([40, 1000, 15_000][rng.below(3)]), u8(1))
     change = writing_at("a", state.file("a").size, rng.below(15_000), bytes)
     outcome = Outcome.of(change)
-    plan = writing.plan(state, outcome, :journal) else continue
+    plan = planning.plan(state, outcome, :journal) else continue
     expected = estimate(state, drive.meter, prices, outcome, plan)
 
     spent = prices.of(drive.meter.traffic)

@@ -1,10 +1,12 @@
 // Crashes each method at every step, whether or not it would have been the cheapest.
+import ./choice { Method }
 import ./device { DeviceError }
 import ./drive { disk_of }
 import ./edits { replacing, resizing, writing_at }
 import ./layout { Options }
 import ./memory_disk { MemoryDisk }
 import ./model { Action, Files, after }
+import ./planning { plan }
 import ./samples { pattern }
 import ./volume
 

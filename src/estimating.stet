@@ -46,7 +46,7 @@ fn Rehearsal.patch(edit self, sector: Int) -> Estimate {
 
 fn Rehearsal.journal(edit self, parts: [Part]) -> Estimate {
   for part in parts { @read_edges(part.change, part.span) }
-  body_size = entry_size(@outcome, parts, has_sectors: true)
+  body_size = entry_size(@outcome, parts)
   checkpoint = @append_entry(body_size)
 
   // An entry that has no room comes after a checkpoint, which leaves nothing waiting.
@@ -70,7 +70,7 @@ fn Rehearsal.redirect(edit self, parts: [Part]) -> Estimate {
   }
 
   @meter.flush()
-  checkpoint = @append_entry(entry_size(@outcome, parts, has_sectors: false))
+  checkpoint = @append_entry(entry_size(@outcome, parts))
   Estimate {
     now: @prices.of(@meter.traffic),
     later: checkpoint,

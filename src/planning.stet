@@ -98,14 +98,14 @@ fn plan_journal(state: Volume, outcome: Outcome) -> List<Part>? {
   var parts = List<Part>()
   for index, change in outcome.edits {
     invariant are_for(parts, outcome.edits[..index]) and are_free(parts, state)
-    invariant sizes_of(parts, true) == safety.all_sizes(state, outcome.edits[..index], found)
+    invariant sizes_of(parts) == safety.all_sizes(state, outcome.edits[..index], found)
 
     spec earlier = parts
     add_journaled_parts(edit parts, state, change, found[index])
     proof are_for_one_more(earlier, parts, outcome.edits[..index + 1])
   }
 
-  entry_sectors = journal.sectors_for(entry_size(outcome, parts, has_sectors: true))
+  entry_sectors = journal.sectors_for(entry_size(outcome, parts))
   if entry_sectors <= state.journal.capacity { parts } else { none }
 }
 
@@ -125,9 +125,9 @@ fn add_journaled_parts(edit parts: List<Part>, state: Volume, change: Edit, fres
     are_free(parts, state)
   }
 
-  claim sizes_of(parts, true) == sizes_of(old parts, true) + safety.sizes_of(state, change, fresh)
+  claim sizes_of(parts) == sizes_of(old parts) + safety.sizes_of(state, change, fresh)
 
-  add_parts(edit parts, change, sector_size)
+  add_parts(edit parts, change, is_journaled: true)
   if fresh.is_empty() { return }
   parts[parts.size - 1].give(state.file_for(change).blocks.count, fresh)
 }
@@ -144,7 +144,7 @@ fn plan_redirect(state: Volume, outcome: Outcome) -> List<Part>? {
     invariant blocks_in(parts) == outcome.edits[..index].sum(done => touched(done, block_size))
 
     spec earlier = parts
-    add_parts(edit parts, change, block_size)
+    add_parts(edit parts, change, is_journaled: false)
     proof are_for_one_more(earlier, parts, outcome.edits[..index + 1])
   }
 
@@ -169,35 +169,43 @@ fn plan_redirect(state: Volume, outcome: Outcome) -> List<Part>? {
   parts
 }
 
-fn add_parts(edit parts: List<Part>, change: Edit, unit: Int) {
+// The journal takes whole sectors, and a redirect takes whole blocks.
+fn unit_for(is_journaled: Bool) -> Int {
+  if is_journaled { sector_size } else { block_size }
+}
+
+fn add_parts(edit parts: List<Part>, change: Edit, is_journaled: Bool) {
   from change
-  proved require unit == sector_size or unit == block_size
   claim has_added(parts, old parts, change)
   claim every at in old parts.size..parts.size {
     parts[at].update == Update { name: change.name, size: change.size }
+      and parts[at].is_journaled == is_journaled
   }
 
-  claim if unit == block_size {
-    blocks_in(parts) == blocks_in(old parts) + touched(change, unit)
+  claim if not is_journaled {
+    blocks_in(parts) == blocks_in(old parts) + touched(change, block_size)
   }
 
-  claim parts[old parts.size..].map(part => part.span) == change.spans(unit)
+  claim parts[old parts.size..].map(part => part.span) == change.spans(unit_for(is_journaled))
 
+  unit = unit_for(is_journaled)
   spans = change.spans(unit)
   for index, span in spans {
     invariant parts.size == old parts.size + index and identical(parts[..old parts.size], old parts)
     invariant every at in old parts.size..parts.size {
       parts[at].update == Update { name: change.name, size: change.size }
+        and parts[at].is_journaled == is_journaled
         and parts[at].span == spans[at - old parts.size]
     }
 
-    invariant if unit == block_size and change.pieces.size > 0 {
+    invariant if not is_journaled and change.pieces.size > 0 {
       blocks_in(parts)
         == blocks_in(old parts)
           + stretches(change.pieces, unit)[..index].sum(stretch => stretch.end - stretch.first)
     }
 
-    parts.push(Part { change, span, update: Update { name: change.name, size: change.size } })
+    update = Update { name: change.name, size: change.size }
+    parts.push(Part { change, span, update, is_journaled })
   }
 }
 

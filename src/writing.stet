@@ -114,7 +114,7 @@ fn redirect<D: Device>(edit state: Volume, edit drive: Drive<D>, outcome: Outcom
 
   // The blocks have to be on the disk before anything there refers to them.
   drive.flush()
-  records = records_for(outcome, parts, [])
+  records = records_for(outcome, parts)
   state.commit(edit drive, records)
   proof records_make_outcome(old state, state, records, outcome, parts)
 }
@@ -130,7 +130,7 @@ pub fn create_and_remove<D: Device>(edit state: Volume, edit drive: Drive<D>, ou
       and is_made(outcome, state)
   }
 
-  records = records_for(outcome, [], [])
+  records = records_for(outcome, [])
   if not records.is_empty() { state.commit(edit drive, records) }
   proof records_make_outcome(old state, state, records, outcome, [])
 }

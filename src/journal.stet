@@ -1,4 +1,4 @@
-// The log of what has changed since the last checkpoint.
+// The log of what has changed since the last checkpoint, in the third format, 3WAYSFS3.
 //
 // An entry is a checksum, a size and a body, and starts on a sector of its own. Every sector begins
 // with a stamp, which is a byte that says whether an entry starts there, and then the generation. A
@@ -91,9 +91,14 @@ pub fn Journal.append<D: Device>(edit self, edit drive: Drive<D>, body: [u8]) {
 
 // Returns the bodies of this generation's entries, oldest first. One that a crash tore is left out.
 pub fn Journal.read_entries<D: Device>(self, edit drive: Drive<D>) -> List<List<u8>> {
+  entries_in(@read_area(edit drive), @generation)
+}
+
+// Returns all of its sectors, whichever format they're in.
+pub fn Journal.read_area<D: Device>(self, edit drive: Drive<D>) -> List<u8> {
   var area = List.filled(@capacity * sector_size, u8(0))
   drive.read(@start, edit area)
-  entries_in(area, @generation)
+  area
 }
 
 fn entries_in(area: [u8], generation: Size) -> List<List<u8>> fails Error {

@@ -16,8 +16,9 @@ import ./encoding { Record }
 import ./errors { Error }
 import ./history { History }
 import ./journal { Journal }
+import ./journal_version_1
+import ./journal_version_2
 import ./layout { Layout, Options, Superblock }
-import ./old_journal
 import ./recent_patches { RecentPatches }
 import ./replay { replays_in_two_parts, shape_after, waiting_after, waiting_after_record }
 
@@ -97,11 +98,13 @@ pub fn load<D: Device>(edit drive: Drive<D>) -> Volume {
   superblock = Superblock.decode(sector, drive.device.sector_count())
 
   table = read_table(edit drive, superblock)
-  (layout, generation) = (superblock.layout, superblock.generation)
+  log = Journal(superblock.layout, superblock.generation)
+
+  // An older format is only read. The checkpoint that ends an ordinary mount upgrades the disk.
   bodies = match superblock.version {
-    :first => old_journal.read_first_version(edit drive, layout, generation)
-    :second => old_journal.read_second_version(edit drive, layout, generation)
-    :third => Journal(layout, generation).read_entries(edit drive)
+    :first => journal_version_1.bodies_in(log.read_area(edit drive), log.generation)
+    :second => journal_version_2.bodies_in(log.read_area(edit drive), log.generation)
+    :third => log.read_entries(edit drive)
   }
 
   rebuild(superblock, table, bodies)

@@ -1,7 +1,7 @@
 // A list of steps that happen together or not at all, and what they leave changed.
 import sorted { SortedMap }
 import ./catalog { Catalog }
-import ./edits { Edit, Outcome, Piece, replacing, resizing, writing_at }
+import ./edits { Edit, Outcome, Splice, replacing, resizing, writing_at }
 import ./errors { Error }
 
 type Step = create | remove | alter(Alteration)
@@ -74,20 +74,20 @@ fn Alteration.to_edit(self, name: Str, old_size: Int) -> Edit {
   }
 }
 
-// What the steps so far have done to a file. Its pieces are keyed by where they start, and don't
+// What the steps so far have done to a file. Its splices are keyed by where they start, and don't
 // overlap.
-type Draft { is_new: Bool = false, old_size: Int, size: Int, pieces: SortedMap<Int, Piece> }
+type Draft { is_new: Bool = false, old_size: Int, size: Int, splices: SortedMap<Int, Splice> }
 
-fn Draft.new(size: Int) -> Draft { Draft { old_size: size, size, pieces: SortedMap() } }
+fn Draft.new(size: Int) -> Draft { Draft { old_size: size, size, splices: SortedMap() } }
 
 fn Draft.add(edit self, change: Edit) {
   from change
 
   if change.size < @size { @drop(change.size, @size) }
   @size = change.size
-  for piece in change.pieces {
-    @drop(piece.start, piece.end())
-    _ = @pieces.put(piece.start, piece)
+  for splice in change.splices {
+    @drop(splice.start, splice.end())
+    _ = @splices.put(splice.start, splice)
   }
 }
 
@@ -95,20 +95,29 @@ fn Draft.add(edit self, change: Edit) {
 fn Draft.drop(edit self, start: Int, end: Int) {
   @split_at(start)
   @split_at(end)
-  while @pieces.iter().at_least(start).less_than(end).first()?.key is some(key) {
-    _ = @pieces.remove(key)
+  while @splices.iter().at_least(start).less_than(end).first()?.key is some(key) {
+    _ = @splices.remove(key)
   }
 }
 
 fn Draft.split_at(edit self, at: Int) {
-  piece = copy (@pieces.iter().less_than(at).descending().first() else return).value
-  if piece.end() <= at { return }
-  zeros = min(piece.zeros, at - piece.start)
-  count = at - piece.start - zeros
-  _ = @pieces.put(piece.start, Piece { start: piece.start, zeros, bytes: piece.bytes[..count] })
-  _ = @pieces.put(at, Piece { start: at, zeros: piece.zeros - zeros, bytes: piece.bytes[count..] })
+  splice = copy (@splices.iter().less_than(at).descending().first() else return).value
+  if splice.end() <= at { return }
+  zeros = min(splice.zeros, at - splice.start)
+  count = at - splice.start - zeros
+  _ = @splices.put(splice.start, Splice {
+    start: splice.start,
+    zeros,
+    bytes: splice.bytes[..count],
+  })
+
+  _ = @splices.put(at, Splice {
+    start: at,
+    zeros: splice.zeros - zeros,
+    bytes: splice.bytes[count..],
+  })
 }
 
 fn Draft.to_edit(self, name: Str) -> Edit {
-  Edit { name, is_new: @is_new, old_size: @old_size, size: @size, pieces: @pieces.values() }
+  Edit { name, is_new: @is_new, old_size: @old_size, size: @size, splices: @splices.values() }
 }

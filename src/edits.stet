@@ -3,19 +3,19 @@ import ./catalog { block_size }
 import ./device { sector_size }
 import ./safety { Stretch, stretches }
 
-// Puts `zeros` zeros and then `bytes` at `start`.
-pub data Piece { start: Int, zeros: Int = 0, bytes: [u8] = "" } where start >= 0, zeros >= 0
+// Puts `zeros` zeros and then `bytes` at `start`, over whatever the file had there.
+pub data Splice { start: Int, zeros: Int = 0, bytes: [u8] = "" } where start >= 0, zeros >= 0
 
-pub fn Piece.end(self) -> Int { @start + @zeros + @bytes.size }
+pub fn Splice.end(self) -> Int { @start + @zeros + @bytes.size }
 
-// Writes the pieces, and leaves the file with `size` bytes. They supply every byte past `old_size`.
-// A file that `is_new` starts empty, whichever file had its name before.
-pub data Edit { name: Str, is_new: Bool = false, old_size: Int, size: Int, pieces: List<Piece> }
-  where every piece in pieces { piece.start < piece.end() <= size },
-    every index in 1..pieces.size { pieces[index - 1].end() <= pieces[index].start }
+// Writes the splices, and leaves the file with `size` bytes. They supply every byte past
+// `old_size`. A file that `is_new` starts empty, whichever file had its name before.
+pub data Edit { name: Str, is_new: Bool = false, old_size: Int, size: Int, splices: List<Splice> }
+  where every splice in splices { splice.start < splice.end() <= size },
+    every index in 1..splices.size { splices[index - 1].end() <= splices[index].start }
 
-fn Edit.new(name: Str, old_size: Int, size: Int, piece: Piece) -> Edit {
-  Edit { name, old_size, size, pieces: if piece.start < piece.end() { [piece] } else { [] } }
+fn Edit.new(name: Str, old_size: Int, size: Int, splice: Splice) -> Edit {
+  Edit { name, old_size, size, splices: if splice.start < splice.end() { [splice] } else { [] } }
 }
 
 pub fn writing_at(name: Str, old_size: Int, offset: Int, bytes: [u8]) -> Edit {
@@ -23,30 +23,30 @@ pub fn writing_at(name: Str, old_size: Int, offset: Int, bytes: [u8]) -> Edit {
   if bytes.is_empty() { return resizing(name, old_size, old_size) }
   start = min(offset, old_size)
   size = max(old_size, offset + bytes.size)
-  Edit(name, old_size, size, Piece { start, zeros: offset - start, bytes })
+  Edit(name, old_size, size, Splice { start, zeros: offset - start, bytes })
 }
 
 pub fn replacing(name: Str, old_size: Int, bytes: [u8]) -> Edit {
-  Edit(name, old_size, bytes.size, Piece { start: 0, bytes })
+  Edit(name, old_size, bytes.size, Splice { start: 0, bytes })
 }
 
 pub fn resizing(name: Str, old_size: Int, size: Int) -> Edit {
   start = min(size, old_size)
-  Edit(name, old_size, size, Piece { start, zeros: size - start })
+  Edit(name, old_size, size, Splice { start, zeros: size - start })
 }
 
-pub fn Edit.does_nothing(self) -> Bool { @pieces.is_empty() and @size == @old_size }
+pub fn Edit.does_nothing(self) -> Bool { @splices.is_empty() and @size == @old_size }
 
 // How many of the file's old bytes are overwritten or cut off.
 pub fn Edit.gone(self) -> Int {
-  overwritten = @pieces.sum(piece => min(piece.end(), @old_size) - min(piece.start, @old_size))
+  overwritten = @splices.sum(splice => min(splice.end(), @old_size) - min(splice.start, @old_size))
   overwritten + max(@old_size - @size, 0)
 }
 
-// The pieces that have any bytes from `start` up to `end`.
-fn Edit.pieces_in(self, start: Int, end: Int) -> [Piece] {
-  rest = @pieces[@pieces.partition_point(piece => piece.end() <= start)..]
-  rest[..rest.partition_point(piece => piece.start < end)]
+// The splices that have any bytes from `start` up to `end`.
+fn Edit.splices_in(self, start: Int, end: Int) -> [Splice] {
+  rest = @splices[@splices.partition_point(splice => splice.end() <= start)..]
+  rest[..rest.partition_point(splice => splice.start < end)]
 }
 
 // All that one write leaves changed. It removes files, then creates others, and then makes the
@@ -75,29 +75,29 @@ pub fn covering(start: Int, end: Int) -> Span {
   Span { first, end: if start < end { end.ceil_div(sector_size) } else { first } }
 }
 
-// The sectors from the first piece to the last.
+// The sectors from the first splice to the last.
 pub fn Edit.bounds(self) -> Span {
-  if @pieces.is_empty() { return Span { first: 0, end: 0 } }
-  covering(@pieces[0].start, @pieces[@pieces.size - 1].end())
+  if @splices.is_empty() { return Span { first: 0, end: 0 } }
+  covering(@splices[0].start, @splices[@splices.size - 1].end())
 }
 
 // The separate stretches of sectors to write, if the file is only written in units of this many
-// bytes. Those past the file's end are left out. An edit with no pieces has one empty span.
+// bytes. Those past the file's end are left out. An edit with no splices has one empty span.
 pub fn Edit.spans(self, unit: Int) -> List<Span> {
   proved require unit == sector_size or unit == block_size
-  claim if @pieces.is_empty() {
+  claim if @splices.is_empty() {
     result == [Span { first: 0, end: 0 }]
   } else {
-    @are_spans(result, stretches(@pieces, unit), unit)
+    @are_spans(result, stretches(@splices, unit), unit)
   }
 
-  if @pieces.is_empty() { return [@bounds()] }
-  var spans: List<Span> = [@span_of(@pieces[0], unit)]
-  for index in 1..@pieces.size {
-    invariant @are_spans(spans, stretches(@pieces[..index], unit), unit)
-    invariant spans[spans.size - 1].first * sector_size <= @pieces[index - 1].start
+  if @splices.is_empty() { return [@bounds()] }
+  var spans: List<Span> = [@span_of(@splices[0], unit)]
+  for index in 1..@splices.size {
+    invariant @are_spans(spans, stretches(@splices[..index], unit), unit)
+    invariant spans[spans.size - 1].first * sector_size <= @splices[index - 1].start
 
-    span = @span_of(@pieces[index], unit)
+    span = @span_of(@splices[index], unit)
     if edit spans.last() is some(last) and span.first <= last.end {
       last.end = span.end
     } else {
@@ -118,8 +118,8 @@ pub spec fn Edit.are_spans(self, spans: [Span], all: [Stretch], unit: Int) -> Bo
   }
 }
 
-fn Edit.span_of(self, piece: Piece, unit: Int) -> Span {
-  covering(piece.start - piece.start % unit, min(piece.end().round_up(unit), @size))
+fn Edit.span_of(self, splice: Splice, unit: Int) -> Span {
+  covering(splice.start - splice.start % unit, min(splice.end().round_up(unit), @size))
 }
 
 // Up to this many sectors are read in one go, since that costs less than a seek between their ends.
@@ -130,17 +130,17 @@ const short_span = 8
 pub fn Edit.edges(self, span: Span) -> Edges {
   at = span.first * sector_size
   end = min(span.end * sector_size, @size)
-  Edges { pieces: @pieces_in(at, end), at, end }
+  Edges { splices: @splices_in(at, end), at, end }
 }
 
-// The bytes from `at` up to `end` are kept, apart from those in `pieces`.
-pub type Edges { pieces: [Piece], at: Int, end: Int }
+// The bytes from `at` up to `end` are kept, apart from those in `splices`.
+pub type Edges { splices: [Splice], at: Int, end: Int }
 
 pub Edges is Iterator {
   fn next(edit self) -> Span? {
     var edge: Span? = none
     while @at < @end {
-      kept = covering(@at, @pieces.first()?.start else @end)
+      kept = covering(@at, @splices.first()?.start else @end)
       if kept.count() > 0 {
         if edge is some(last) and kept.first >= last.end and kept.end - last.first > short_span {
           break
@@ -149,8 +149,8 @@ pub Edges is Iterator {
         edge = Span { first: edge?.first else kept.first, end: kept.end }
       }
 
-      @at = @pieces.first()?.end() else @end
-      @pieces = @pieces[min(1, @pieces.size)..]
+      @at = @splices.first()?.end() else @end
+      @splices = @splices[min(1, @splices.size)..]
     }
 
     edge
@@ -181,10 +181,10 @@ pub fn Image.copy_to(self, first: Int, edit into: [u8]) {
     overlay(edit into, at, bytes, edge.first * sector_size)
   }
 
-  for piece in @change.pieces_in(at, at + into.size) {
-    gap_end = piece.start + piece.zeros
-    into[(piece.start - at).clamp(0, into.size)..(gap_end - at).clamp(0, into.size)].fill(0)
-    overlay(edit into, at, piece.bytes, gap_end)
+  for splice in @change.splices_in(at, at + into.size) {
+    gap_end = splice.start + splice.zeros
+    into[(splice.start - at).clamp(0, into.size)..(gap_end - at).clamp(0, into.size)].fill(0)
+    overlay(edit into, at, splice.bytes, gap_end)
   }
 }
 

@@ -30,7 +30,7 @@ test "an image is the file with the edit made" (old_size: Place, offset: Place, 
   expected[offset..offset + count].copy_from(bytes)
 
   start = min(offset, old_size)
-  change = Edit("a", old_size, expected.size, Piece { start, zeros: offset - start, bytes })
+  change = Edit("a", old_size, expected.size, Splice { start, zeros: offset - start, bytes })
   for unit in [512, 4096] { expect made(change, stored, unit) == expected }
 }
 
@@ -51,23 +51,23 @@ fn made(change: Edit, stored: [u8], unit: Int) -> List<u8> {
 }
 
 fn zeroing(ranges: [(Int, Int)], size: Int) -> Edit {
-  pieces = ranges.map(((start, zeros)) => Piece { start, zeros })
-  Edit { name: "a", old_size: size, size, pieces }
+  splices = ranges.map(((start, zeros)) => Splice { start, zeros })
+  Edit { name: "a", old_size: size, size, splices }
 }
 
-test "pieces share a span unless an untouched sector or block lies between them" {
+test "splices share a span unless an untouched sector or block lies between them" {
   change = zeroing([(0, 10), (100, 10), (600, 10), (1600, 10), (9000, 10)], 9500)
   expect change.spans(512) == [span(0, 2), span(3, 4), span(17, 18)]
   expect change.spans(4096) == [span(0, 8), span(16, 19)]
 }
 
-test "no sector is read twice, and none that adjoining pieces fill" {
+test "no sector is read twice, and none that adjoining splices fill" {
   expect zeroing([(0, 100), (100, 412)], 9000).edges(span(0, 1)).list() == []
   rows = List.filled_by(20, row => (320 * row, 40))
   expect zeroing(rows, 9000).edges(span(0, 12)).list() == [span(0, 10), span(10, 12)]
 }
 
-test "an image has every piece, and the old bytes between them" (seed: u32) {
+test "an image has every splice, and the old bytes between them" (seed: u32) {
   var rng = random.new(seed), ranges = List<(Int, Int)>(), at = 0
   stored = List.filled_by(102_400, index => u8(index % 199 + 1))
   var expected = copy stored

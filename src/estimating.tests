@@ -2,7 +2,7 @@ import random
 import ./choice { Method }
 import ./device { sector_size }
 import ./drive { Drive }
-import ./edits { Piece, writing_at }
+import ./edits { Splice, writing_at }
 import ./encoding { Record }
 import ./history { History }
 import ./layout { Options }
@@ -14,18 +14,18 @@ import ./writing
 // A sector costs a whole number of microseconds, so costs add up exactly.
 const prices = Prices { seek: 1s, mebibyte: 2048us, flush: 3ms }
 
-// It's one write anywhere, or else some scattered pieces, the last of which may change the size.
+// It's one write anywhere, or else some scattered splices, the last of which may change the size.
 fn random_edit(edit rng: random.Rng, name: Str, size: Int, bytes: [u8]) -> Edit {
   last = writing_at(name, size, rng.below(min(size + 5000, 200_000)), bytes)
-  var pieces = List<Piece>(), at = 0
+  var splices = List<Splice>(), at = 0
   for _ in 0..max(rng.below(8) - 3, 0) {
-    piece = Piece { start: at + rng.below(10_000), zeros: 1 + rng.below(600) }
-    if piece.end() > last.pieces[0].start { break }
-    pieces.push(piece)
-    at = piece.end()
+    splice = Splice { start: at + rng.below(10_000), zeros: 1 + rng.below(600) }
+    if splice.end() > last.splices[0].start { break }
+    splices.push(splice)
+    at = splice.end()
   }
 
-  Edit { ..last, pieces: pieces + last.pieces }
+  Edit { ..last, splices: splices + last.splices }
 }
 
 fn seeks_for_seams(state: Volume, renewed: [Str]) -> Int {

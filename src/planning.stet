@@ -4,7 +4,7 @@ part planning_proofs
 import ./catalog { File, Update, block_size, sectors_per_block }
 import ./choice { Method }
 import ./device { sector_size }
-import ./edits { Edit, Outcome, Piece }
+import ./edits { Edit, Outcome, Splice }
 import ./entries { Part, entry_size, sizes_of }
 import ./journal
 import ./safety { are_in_order, end_of, first_sector, is_safe, stretches, touched }
@@ -77,7 +77,7 @@ fn sector_to_patch(state: Volume, outcome: Outcome) -> Int? {
   if outcome.changes_names() { return none }
   [change] = outcome.edits else return none
   span = change.bounds()
-  proof if change.pieces.size > 0 { touches_one_sector(change.pieces) }
+  proof if change.splices.size > 0 { touches_one_sector(change.splices) }
   file = state.file_for(change)
   if span.count() != 1 or change.size != file.size { return none }
   sector = file.on_disk(span.first)
@@ -198,10 +198,10 @@ fn add_parts(edit parts: List<Part>, change: Edit, is_journaled: Bool) {
         and parts[at].span == spans[at - old parts.size]
     }
 
-    invariant if not is_journaled and change.pieces.size > 0 {
+    invariant if not is_journaled and change.splices.size > 0 {
       blocks_in(parts)
         == blocks_in(old parts)
-          + stretches(change.pieces, unit)[..index].sum(stretch => stretch.end - stretch.first)
+          + stretches(change.splices, unit)[..index].sum(stretch => stretch.end - stretch.first)
     }
 
     update = Update { name: change.name, size: change.size }

@@ -20,16 +20,16 @@ proof fn are_for_one_more(earlier: [Part], parts: [Part], edits: [Edit]) {
   claim are_for(parts, edits)
 }
 
-// Pieces touch one sector just if the first starts in the sector where the last ends.
-proof fn touches_one_sector(pieces: [Piece]) {
-  require pieces.size > 0, are_in_order(pieces)
+// Splices touch one sector just if the first starts in the sector where the last ends.
+proof fn touches_one_sector(splices: [Splice]) {
+  require splices.size > 0, are_in_order(splices)
 
-  spec all = stretches(pieces, sector_size)
+  spec all = stretches(splices, sector_size)
   spec count = all.sum(stretch => stretch.end - stretch.first)
-  spec first = pieces[0].start / sector_size
-  spec last = (end_of(pieces[pieces.size - 1]) - 1) / sector_size
+  spec first = splices[0].start / sector_size
+  spec last = (end_of(splices[splices.size - 1]) - 1) / sector_size
   claim all.size > 0 and all[all.size - 1].end == last + 1 and first <= last
   claim count >= 1 and (count == 1) == (first == last)
 
-  if pieces.size > 1 { touches_one_sector(pieces[..pieces.size - 1]) }
+  if splices.size > 1 { touches_one_sector(splices[..splices.size - 1]) }
 }

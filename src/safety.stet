@@ -3,7 +3,7 @@
 import ./catalog { File, Update, block_size, home }
 import ./choice { Method }
 import ./device { sector_size }
-import ./edits { Edit, Outcome, Piece }
+import ./edits { Edit, Outcome, Splice }
 import ./encoding
 import ./journal
 import ./space { Need, Run }
@@ -37,27 +37,28 @@ pub spec fn old_blocks(state: Volume, change: Edit) -> List<Int> {
 // The sector of the disk that has the first byte to be written, which is where a patch would go.
 pub spec fn first_sector(state: Volume, outcome: Outcome) -> Int {
   change = outcome.edits.first() else return 0
-  home(old_blocks(state, change), (change.pieces.first()?.start else 0) / sector_size)
+  home(old_blocks(state, change), (change.splices.first()?.start else 0) / sector_size)
 }
 
-pub spec fn end_of(piece: Piece) -> Int { piece.start + piece.zeros + piece.bytes.size }
+pub spec fn end_of(splice: Splice) -> Int { splice.start + splice.zeros + splice.bytes.size }
 
-// Whether each piece has some bytes, and they come after those of the one before.
-pub spec fn are_in_order(pieces: [Piece]) -> Bool {
-  every index, piece in pieces {
-    0 <= piece.start < end_of(piece) and (index == 0 or end_of(pieces[index - 1]) <= piece.start)
+// Whether each splice has some bytes, and they come after those of the one before.
+pub spec fn are_in_order(splices: [Splice]) -> Bool {
+  every index, splice in splices {
+    0 <= splice.start < end_of(splice)
+      and (index == 0 or end_of(splices[index - 1]) <= splice.start)
   }
 }
 
 // The sectors or blocks from `first` up to `end`.
 pub spec data Stretch { first: Int, end: Int }
 
-// The separate stretches of sectors or blocks that the pieces have any bytes in.
-pub spec fn stretches(pieces: [Piece], unit: Int) -> List<Stretch> {
+// The separate stretches of sectors or blocks that the splices have any bytes in.
+pub spec fn stretches(splices: [Splice], unit: Int) -> List<Stretch> {
   require unit > 0
 
-  last = pieces.last() else return []
-  earlier = stretches(pieces[..pieces.size - 1], unit)
+  last = splices.last() else return []
+  earlier = stretches(splices[..splices.size - 1], unit)
   first = last.start / unit
   end = (end_of(last) - 1) / unit + 1
   if earlier.last() is some(previous) and first <= previous.end {
@@ -67,33 +68,33 @@ pub spec fn stretches(pieces: [Piece], unit: Int) -> List<Stretch> {
   }
 }
 
-// A sector or a block is in a stretch just if some piece has a byte in it, and then it's in only
+// A sector or a block is in a stretch just if some splice has a byte in it, and then it's in only
 // one.
-pub proof fn stretches_count_each_once(pieces: [Piece], unit: Int) {
-  require unit == sector_size or unit == block_size, are_in_order(pieces)
+pub proof fn stretches_count_each_once(splices: [Splice], unit: Int) {
+  require unit == sector_size or unit == block_size, are_in_order(splices)
 
-  spec all = stretches(pieces, unit)
+  spec all = stretches(splices, unit)
   claim every number: Int {
     all.count(stretch => stretch.first <= number < stretch.end) == Int(
-      pieces.any(piece => piece.start < (number + 1) * unit and number * unit < end_of(piece))
+      splices.any(splice => splice.start < (number + 1) * unit and number * unit < end_of(splice))
     )
   }
 
-  // The last stretch has the last piece, and no piece goes further.
-  claim pieces.size == 0
+  // The last stretch has the last splice, and no splice goes further.
+  claim splices.size == 0
     or (all.last() is some(stretch)
-      and stretch.first <= pieces[pieces.size - 1].start / unit
-      and stretch.end == (end_of(pieces[pieces.size - 1]) - 1) / unit + 1
-      and every piece in pieces { end_of(piece) <= stretch.end * unit })
+      and stretch.first <= splices[splices.size - 1].start / unit
+      and stretch.end == (end_of(splices[splices.size - 1]) - 1) / unit + 1
+      and every splice in splices { end_of(splice) <= stretch.end * unit })
 
-  if pieces.size > 0 { stretches_count_each_once(pieces[..pieces.size - 1], unit) }
+  if splices.size > 0 { stretches_count_each_once(splices[..splices.size - 1], unit) }
 }
 
 // How many sectors or blocks the edit has any bytes in.
 pub spec fn touched(change: Edit, unit: Int) -> Int {
   require unit > 0
 
-  stretches(change.pieces, unit).sum(stretch => stretch.end - stretch.first)
+  stretches(change.splices, unit).sum(stretch => stretch.end - stretch.first)
 }
 
 // How many blocks the edit adds to its file.
@@ -134,7 +135,7 @@ pub spec fn sizes_of(state: Volume, change: Edit, fresh: List<Run>) -> List<Int>
   plain = Update { name: change.name, size: change.size }
   had = old_blocks(state, change).size
   growing = if fresh.is_empty() { plain } else { Update { ..plain, position: had, fresh } }
-  all = stretches(change.pieces, sector_size)
+  all = stretches(change.splices, sector_size)
   last = all.last() else return [encoding.size_of_record(growing, 0, 0)]
   all[..all.size - 1].map(stretch => size_of(plain, stretch)) + [size_of(growing, last)]
 }

@@ -74,7 +74,7 @@ test "after the disk fails, calls are refused until a recovery succeeds" {
   expect files.names() == ["a"]
 }
 
-test "a file reads back in any piece, before and after a power cut" {
+test "a file reads back from any offset, before and after a power cut" {
   var files = small(), expected = pattern(20_000, 1)
   files.create("a")
   files.replace("a", expected)
@@ -361,8 +361,8 @@ test "reading a file through is one pass, however it's split into calls" (counts
   // Its blocks have 32 boundaries between them, so their shares of a pass add up exactly.
   files.resize("a", 33 * block_size - 100)
   for count in counts {
-    var piece = List.filled(count, u8(0))
-    offset += files.read_into("a", offset, edit piece)
+    var buffer = List.filled(count, u8(0))
+    offset += files.read_into("a", offset, edit buffer)
   }
 
   _ = files.read("a", offset)

@@ -176,7 +176,7 @@ pub fn Backlog.read<D: Device>(self, edit drive: Drive<D>, first: Int, edit into
 }
 
 // The same, for some of one sector, from its byte `start`.
-pub fn Backlog.read_part<D: Device>(
+pub fn Backlog.read_within_sector<D: Device>(
   self,
   edit drive: Drive<D>,
   sector: Int,
@@ -185,7 +185,7 @@ pub fn Backlog.read_part<D: Device>(
 ) {
   require start + into.size <= sector_size
 
-  at = @slots.get(sector) else return drive.read_part(sector, start, edit into)
+  at = @slots.get(sector) else return drive.read_within_sector(sector, start, edit into)
   into.copy_from(@bytes[at + start..at + start + into.size])
 }
 

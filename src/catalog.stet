@@ -283,7 +283,7 @@ pub spec fn Extent.is_within(self, run: Run) -> Bool {
   @on_disk == run.start * sectors_per_block and @count <= run.count * sectors_per_block
 }
 
-// The part of a buffer that goes with this extent, if the buffer starts at the file's sector
+// The bytes of a buffer that go with this extent, if the buffer starts at the file's sector
 // `first`.
 pub fn Extent.byte_range(self, first: Int) -> (Int, Int) {
   ((@in_file - first) * sector_size, (@in_file - first + @count) * sector_size)

@@ -17,7 +17,7 @@ pub type Drive<D: Device> {
   pub readonly writes: ProofOnly<List<Transfer>> = proof_only([]),
   has_unflushed: ProofOnly<Bool> = proof_only(false),
 
-  // There's one only while the last transfer was a `read_part`.
+  // There's one only while the last transfer was a `read_within_sector`.
   bookmark: Bookmark? = none,
 }
   // What was read before a write is never used after it.
@@ -57,7 +57,7 @@ pub fn Drive.read(edit self, sector: Int, edit into: [u8]) fails DeviceError | E
 
 // Reads some of one sector, from its byte `start`. If that carries on from the last transfer, the
 // head has just passed the sector, so it comes from memory in place of a seek back.
-pub fn Drive.read_part(edit self, sector: Int, start: Size, edit into: [u8])
+pub fn Drive.read_within_sector(edit self, sector: Int, start: Size, edit into: [u8])
     fails DeviceError | Error {
   require start + into.size <= sector_size
 

@@ -26,15 +26,15 @@ test "after a failed write, nothing reaches the disk until a restart, which flus
 }
 
 test "only a read that carries on from the last transfer is spared the disk" {
-  var drive = Drive.new(MemoryDisk(4096)), part = [u8(0); 100]
-  drive.read_part(1, 0, edit part)
-  drive.read_part(1, 100, edit part)
+  var drive = Drive.new(MemoryDisk(4096)), into = [u8(0); 100]
+  drive.read_within_sector(1, 0, edit into)
+  drive.read_within_sector(1, 100, edit into)
   expect drive.meter.traffic == Traffic { seeks: 1, sectors_read: 1 }
 
-  drive.read_part(1, 100, edit part)
-  drive.read_part(3, 200, edit part)
+  drive.read_within_sector(1, 100, edit into)
+  drive.read_within_sector(3, 200, edit into)
   expect drive.meter.traffic == Traffic { seeks: 3, sectors_read: 3 }
   drive.write(3, [u8(7); sector_size])
-  drive.read_part(3, 300, edit part)
-  expect part == [u8(7); 100]
+  drive.read_within_sector(3, 300, edit into)
+  expect into == [u8(7); 100]
 }

@@ -127,7 +127,7 @@ fn entries_in(area: [u8], generation: Size) -> List<List<u8>> fails Error {
   }
 
   // Each entry is flushed before the next is begun, so a crash can only tear the last. If even a
-  // piece of another comes after it, this one was saved, and leaving it out would lose a write.
+  // sector of another comes after it, this one was saved, and leaving it out would lose a write.
   prove every bodies: List<List<u8>> {
     if has_only(area, generation, bodies) { found == bodies }
   }
@@ -146,15 +146,17 @@ fn frame(edit out: List<u8>, generation: Size, body: [u8]) {
   out.clear()
   for index in 0..sectors_for(body.size) {
     invariant out.size == index * sector_size
-    invariant every done in 0..index { is_part(sector_of(out, done), generation, body, done) }
+    invariant every done in 0..index {
+      is_entry_sector(sector_of(out, done), generation, body, done)
+    }
 
-    put_part(edit out, generation, body, index)
+    put_entry_sector(edit out, generation, body, index)
   }
 }
 
-fn put_part(edit out: List<u8>, generation: Size, body: [u8], index: Size) {
+fn put_entry_sector(edit out: List<u8>, generation: Size, body: [u8], index: Size) {
   claim out.size == old out.size + sector_size and out[..old out.size] == old out
-  claim is_part(out[old out.size..], generation, body, index)
+  claim is_entry_sector(out[old out.size..], generation, body, index)
 
   end = out.size + sector_size
   out.push(if index == 0 { starts_entry } else { continues_entry })

@@ -194,6 +194,6 @@ proof fn has_each_byte(area: [u8], start: Int, generation: Size, body: [u8]) {
   require has_body(area, start, generation, body)
   claim every index in 0..body.size { area.get(place_of(start, index)) == body[index] } by {
     spec number = (header_size + index) / sector_room
-    prove has_piece(sector_of(area, start + number), generation, body, number)
+    prove has_share(sector_of(area, start + number), generation, body, number)
   }
 }

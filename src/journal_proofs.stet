@@ -29,12 +29,12 @@ spec fn has_stamp(sector: [u8], generation: Size, index: Int) -> Bool {
 }
 
 // Whether the sector is this one of the body's entry.
-spec fn is_part(sector: [u8], generation: Size, body: [u8], index: Int) -> Bool {
-  has_exact_stamp(sector, generation, index) and has_piece(sector, generation, body, index)
+spec fn is_entry_sector(sector: [u8], generation: Size, body: [u8], index: Int) -> Bool {
+  has_exact_stamp(sector, generation, index) and has_share(sector, generation, body, index)
 }
 
-// Whether it has what that one does after its stamp.
-spec fn has_piece(sector: [u8], generation: Size, body: [u8], index: Int) -> Bool {
+// Whether it has that one's share of the entry, which is all that comes after its stamp.
+spec fn has_share(sector: [u8], generation: Size, body: [u8], index: Int) -> Bool {
   has_bytes(sector, body, body.size, index)
     and if index == 0 {
       spacing.decode(sector.load_le64(size_at)) == body.size
@@ -44,7 +44,7 @@ spec fn has_piece(sector: [u8], generation: Size, body: [u8], index: Int) -> Boo
     }
 }
 
-// Whether it has its share of a body of this size, which starts with `bytes`.
+// Whether it has the right bytes of a body of this size, which starts with `bytes`.
 spec fn has_bytes(sector: [u8], bytes: [u8], size: Int, index: Int) -> Bool {
   (first, end) = (body_offset(index, size), body_offset(index + 1, size))
   start = stamp_size + (if index == 0 { header_size } else { 0 })
@@ -58,7 +58,7 @@ spec fn has_bytes(sector: [u8], bytes: [u8], size: Int, index: Int) -> Bool {
 pub spec fn has_entry(area: [u8], at: Int, generation: Size, body: [u8]) -> Bool {
   0 <= at <= area.size / sector_size - length(body.size)
     and every sector in at..at + length(body.size) {
-      is_part(sector_of(area, sector), generation, body, sector - at)
+      is_entry_sector(sector_of(area, sector), generation, body, sector - at)
     }
 }
 
@@ -66,7 +66,7 @@ pub spec fn has_entry(area: [u8], at: Int, generation: Size, body: [u8]) -> Bool
 spec fn has_body(area: [u8], at: Int, generation: Size, body: [u8]) -> Bool {
   0 <= at <= area.size / sector_size - length(body.size)
     and every sector in at..at + length(body.size) {
-      has_piece(sector_of(area, sector), generation, body, sector - at)
+      has_share(sector_of(area, sector), generation, body, sector - at)
     }
 }
 
@@ -84,7 +84,7 @@ spec fn is_whole(area: [u8], at: Int, generation: Size) -> Bool {
     }
 }
 
-// Whether all that's there from the sector `at` onward could be pieces of one entry. Each entry is
+// Whether all that's there from the sector `at` onward could belong to one entry. Each entry is
 // flushed before the next is begun, so that's the most that a crash can leave.
 spec fn is_torn_at_most(area: [u8], at: Int, generation: Size) -> Bool {
   not is_whole(area, at, generation) and every later in at + 1..area.size / sector_size {

@@ -41,7 +41,12 @@ pub spec fn waiting_after_record(
 }
 
 // Replaying `log` and then `more` is the same as replaying them both together.
-pub proof fn replays_in_two_parts(saved: Catalog, log: [Record], between: Catalog, more: [Record]) {
+pub proof fn replays_in_two_stages(
+  saved: Catalog,
+  log: [Record],
+  between: Catalog,
+  more: [Record],
+) {
   require every name: Text { between.shape(name) == shape_after(saved, log, name) }
   claim every name: Text {
     shape_after(saved, log + more, name) == shape_after(between, more, name)
@@ -53,7 +58,7 @@ pub proof fn replays_in_two_parts(saved: Catalog, log: [Record], between: Catalo
   }
 
   if more.size > 0 {
-    replays_in_two_parts(saved, log, between, more[..more.size - 1])
+    replays_in_two_stages(saved, log, between, more[..more.size - 1])
   }
 }
 

@@ -36,10 +36,10 @@ test "it agrees with a list of flags" (steps: List<Step>) {
         found = space.find(count, none)
         expect (found is none) == (count > is_free.count(flag => flag))
         runs = found else continue
-        expect runs.sum(piece => piece.count) == count
-        for piece in runs {
-          expect is_free[piece.start..piece.end()].all(flag => flag) and space.occupy(piece)
-          is_free[piece.start..piece.end()].fill(false)
+        expect runs.sum(taken => taken.count) == count
+        for taken in runs {
+          expect is_free[taken.start..taken.end()].all(flag => flag) and space.occupy(taken)
+          is_free[taken.start..taken.end()].fill(false)
         }
       }
     }

@@ -20,7 +20,7 @@ import ./journal_version_1
 import ./journal_version_2
 import ./layout { Layout, Options, Superblock }
 import ./recent_patches { RecentPatches }
-import ./replay { replays_in_two_parts, shape_after, waiting_after, waiting_after_record }
+import ./replay { replays_in_two_stages, shape_after, waiting_after, waiting_after_record }
 
 pub type Volume {
   layout: Layout,
@@ -80,8 +80,8 @@ pub fn mount<D: Device>(edit drive: Drive<D>) -> Volume {
   drive.restart()
   var volume = load(edit drive)
 
-  // This is needed even if there were no entries. Pieces of a torn one may still be there, and in
-  // the same generation, pieces of a new one could complete it and bring back a write that was
+  // This is needed even if there were no entries. Sectors of a torn one may still be there, and in
+  // the same generation, those of a new one could complete it and bring back a write that was
   // absent.
   volume.checkpoint(edit drive)
   volume
@@ -287,7 +287,12 @@ pub fn Volume.read_bytes<D: Device>(
       done += count
     } else {
       count = min(left, sector_size - skip)
-      @backlog.read_part(edit drive, file.on_disk(first), skip, edit into[done..done + count])
+      @backlog.read_within_sector(
+        edit drive,
+        file.on_disk(first),
+        skip,
+        edit into[done..done + count],
+      )
       done += count
     }
   }

@@ -193,7 +193,7 @@ proof fn follows_one_more(before: Volume, after: Volume, saved: Catalog, log: [L
   claim after.follows(saved, joined(log))
 
   spec earlier = joined(log[..log.size - 1])
-  replays_in_two_parts(saved, earlier, before.catalog, log[log.size - 1])
+  replays_in_two_stages(saved, earlier, before.catalog, log[log.size - 1])
 }
 
 proof fn waits_one_more(before: Volume, after: Volume, records: [Record]) {

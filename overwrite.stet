@@ -63,9 +63,12 @@ pub const block_size = catalog.block_size
 pub const hard_disk: Prices = cost.hard_disk
 pub const solid_state: Prices = cost.solid_state
 
-// Each change is on the disk when its call returns, so there's nothing to close. A call that fails
-// with an Error has changed nothing. If the disk fails to write or flush, the call fails with a
-// DeviceError and may have taken effect, and others fail with `:needs_recovery` until `recover`.
+// Each change is on the disk when its call returns, but only a checkpoint saves the reading
+// histories. So to keep those, call `checkpoint` before you drop it or take its disk back.
+//
+// A call that fails with an Error has changed nothing. If the disk fails to write or flush, the
+// call fails with a DeviceError and may have taken effect, and others fail with `:needs_recovery`
+// until `recover`.
 pub unique type FileSystem<D: Device> {
   drive: Drive<D>,
   volume: Volume,
@@ -162,7 +165,9 @@ pub fn FileSystem.remove(edit self, name: Str) fails Error | DeviceError {
     @volume.keeps_others(@drive.writes, old @volume, old @drive.writes, [name])
   }
 
-  _ = @size(name)
+  // These refuse a stopped file system and a missing file.
+  @drive.check_working()
+  _ = @volume.catalog.file(name)
   @volume.commit(edit @drive, [Record { change: :remove(name) }])
 }
 

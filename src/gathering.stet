@@ -1,6 +1,8 @@
-// Moves a file's blocks until they're in one piece. Like a redirect, a move writes only to free
-// blocks, and then switches the file to them. So a crash between two moves, or during one, leaves
-// the file's bytes as they were.
+// Puts a file's blocks in one piece, by one of two kinds of step. While any block is free it makes
+// moves, which like redirects write only to free blocks, and then switch the file to them. With no
+// block free it makes swaps, each of which exchanges two of the file's blocks by one journal entry
+// that has the bytes of both. So a crash during any step, or between two, leaves the file's bytes
+// as they were.
 import ./block_map { BlockMap, is_one_piece }
 import ./catalog {
   File, Update, block_size, free_blocks_are_in_data_area, sectors_have_one_owner, sectors_per_block,

@@ -189,6 +189,7 @@ fn FreeSpace.pool_for(self, needs: [Need]) -> FreeSpace? {
   var pool = FreeSpace(Run { start: 0, count: 0 })
   starts = (try @find(count, none)).map(run => run.start) + needs.filter_map(need => need.preferred)
   for start in starts {
+    // The pool only ever has blocks that are free here.
     invariant pool.is_within(self)
 
     if @by_start.get(start) is some(room) and not pool.by_start.has(start) {

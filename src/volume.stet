@@ -179,8 +179,10 @@ fn Volume.apply_all(edit self, records: [Record]) -> Bool {
   for done, record in records {
     invariant if (old self).is_sound() { @is_sound() }
     invariant @is_after_all(old self, records[..done])
-    invariant if (old self).is_sound() { @has_all_waiting(records[..done]) }
     invariant if (old self).is_sound() { @keeps_waiting(old self, names_in(records[..done])) }
+
+    // This is the fact that `waits_one_more` carries from one record to the next.
+    invariant if (old self).is_sound() { @has_all_waiting(records[..done]) }
 
     spec before = self
     if not @apply(record) { return false }
